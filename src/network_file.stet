@@ -1,0 +1,77 @@
+// Reads a network from the JSON file that staff write.
+import json { Json }
+import unicode
+import ./amounts { Amount, Rank, max_money }
+import ./network { Asset, Debt, Institution, Network }
+
+data DebtEntry { debtor: Text, creditor: Text? = none, amount: Amount, rank: Rank = 1 }
+
+data NetworkFile is Json {
+  own_bank: Text,
+  asset: Asset,
+  institutions: List<Institution>,
+  debts: List<DebtEntry>,
+}
+
+pub data Invalid { message: Text }
+
+// Unknown fields are refused, since a misspelled "creditor" would send a debt outside the network.
+pub fn parse(source: [u8]) -> Network {
+  file = json.decode_strict<NetworkFile>(source) catch e { fail Invalid { message: describe(e) } }
+
+  names = Names.of(file.institutions)
+  own_bank = names.position(file.own_bank, "own_bank")
+  var debts = List<Debt>()
+  for index, entry in file.debts { debts.push(names.resolve(entry, "debts[{index}]")) }
+
+  Network(file.asset, file.institutions, debts, own_bank) catch too_large {
+    fail Invalid { message: "{too_large.what} more than {max_money.with_commas()}" }
+  }
+}
+
+fn describe(error: json.Error) -> Text {
+  if error.path.is_empty() { "{error.reason}" } else { "{error.path}: {error.reason}" }
+}
+
+// Each institution's position, by the key of its name.
+type Names { positions: Map<Text, Size> }
+
+fn Names.of(institutions: [Institution]) -> Names {
+  var positions = Map<Text, Size>()
+  for position, institution in institutions {
+    field = "institutions[{position}].name"
+    key = unicode.name_key(institution.name)
+    if key.is_empty() { fail Invalid { message: "{field}: can't be blank" } }
+    if institution.name.chars.any(c => c.is_unsafe_to_print()) {
+      fail Invalid { message: "{field}: can't have control characters" }
+    }
+
+    if positions.has(key) {
+      fail Invalid { message: "{field}: {json.quote(institution.name)} is listed twice" }
+    }
+
+    positions[key] = position
+  }
+
+  Names { positions }
+}
+
+fn Names.position(self, name: Str, field: Str) -> Size {
+  @positions.get(unicode.name_key(name))
+    else fail Invalid { message: "{field}: no institution is named {json.quote(name)}" }
+}
+
+fn Names.resolve(self, entry: DebtEntry, field: Str) -> Debt {
+  debtor = @position(entry.debtor, "{field}.debtor")
+  creditor: Size? = if entry.creditor is some(name) {
+    @position(name, "{field}.creditor")
+  } else {
+    none
+  }
+
+  if creditor == debtor {
+    fail Invalid { message: "{field}: an institution can't owe itself" }
+  }
+
+  Debt { debtor, creditor, amount: entry.amount, rank: entry.rank }
+}
