@@ -1,0 +1,58 @@
+// The market for the asset: what holdings are worth, what has to be sold, and what that does to the
+// price.
+import ./amounts { Percent, Percentage, Price, UnitPrice, Units }
+import ./payout { Funds, whole }
+
+// A price is in millionths, and so has 10,000 steps to the cent.
+const funds_per_price_step = whole / 10_000
+pub const hundred_percent = Percentage(100).units
+
+pub fn value_of(units: Units, price: Price) -> Funds {
+  i128(units) * price.units * funds_per_price_step
+}
+
+// Returns the fewest whole units that raise what's needed, or all of them if that isn't enough.
+pub fn units_to_sell(needed: Funds, holdings: Units, price: Price) -> Units {
+  if needed <= 0 { return 0 }
+  if needed >= value_of(holdings, price) { return holdings }
+
+  each_unit = value_of(1, price)
+  Int((needed + each_unit - 1) / each_unit)
+}
+
+// The price falls in a straight line with the share of the network's holdings that's sold. The fall
+// is rounded down, so that rounding never causes a failure.
+pub fn price_after_sales(
+  opening: Price,
+  fall_if_all_sold: Percent,
+  sold: Units,
+  held: Units,
+) -> Price {
+  require sold <= held
+
+  if sold == 0 { return opening }
+  fall = i128(opening.units) * fall_if_all_sold.units * sold / (i128(held) * hundred_percent)
+  opening - UnitPrice.units(Int(fall))
+}
+
+test "only as many whole units as are needed are sold" {
+  unit = value_of(1, 2.5)
+  expect unit == payout.funds_of(2.50)
+  expect units_to_sell(-unit, 10, 2.5) == 0
+  expect units_to_sell(0, 10, 2.5) == 0
+  expect units_to_sell(4 * unit, 10, 2.5) == 4
+  expect units_to_sell(4 * unit + 1, 10, 2.5) == 5
+  expect units_to_sell(11 * unit, 10, 2.5) == 10
+}
+
+test "a worthless asset is all sold, but only by those who need cash" {
+  expect units_to_sell(1, 10, 0) == 10
+  expect units_to_sell(0, 10, 0) == 0
+}
+
+test "the price falls with the share that's sold" {
+  expect price_after_sales(100, 30, 0, 0) == 100
+  expect price_after_sales(100, 30, 5, 10) == 85
+  expect price_after_sales(100, 100, 10, 10) == 0
+  expect price_after_sales(1, 100, 2, 3) == 0.333334
+}

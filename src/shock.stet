@@ -1,0 +1,24 @@
+// The shock that starts a cascade.
+import ./amounts { Percent, Price, UnitPrice }
+import ./market { hundred_percent }
+import ./network { Network }
+import ./payout { Funds, funds_of }
+
+// A shock takes a percentage off the asset's price, or off the cash of the listed institutions.
+pub type Target = price | cash(List<Size>)
+pub data Shock { size: Percent, target: Target }
+
+// Returns the price after the shock, before anything is sold.
+pub fn Shock.opening_price(self, network: Network) -> Price {
+  price = network.asset.price
+  match @target {
+    :price => price - UnitPrice.units(Int(i128(price.units) * @size.units / hundred_percent))
+    :cash(_) => price
+  }
+}
+
+pub fn Shock.cash_left(self, network: Network, institution: Size) -> Funds {
+  cash = funds_of(network.institutions[institution].cash)
+  is_hit = @target is :cash(hit) and hit.has(institution)
+  if is_hit { cash - cash / hundred_percent * @size.units } else { cash }
+}
