@@ -1,0 +1,60 @@
+import ./amounts { Amount }
+import ./samples { bank, network_of, owes, price_shock }
+
+fn Equilibrium.payments(self, network: Network) -> List<Amount> {
+  network.debts.map(debt => @state.payouts[debt.debtor].payment(debt))
+}
+
+fn Equilibrium.rounds(self) -> List<(Int, Int, Cause)> {
+  @failures.map(failure => (failure.round, failure.institution, failure.cause()))
+}
+
+test "a failure spreads along a chain, a round at a time" {
+  debts = [owes(2, 1, 100), owes(1, 0, 100), owes(0, none, 100)]
+  network = network_of([bank(10), bank(10), bank(0, 10)], debts)
+  expect clear(network, price_shock(0)).rounds() == []
+
+  cleared = clear(network, price_shock(50))
+  expect cleared.rounds() == [(1, 2, :direct), (2, 1, :contagion), (3, 0, :contagion)]
+  expect cleared.payments(network) == [50, 60, 70]
+}
+
+test "a failed institution pays less again when its losses come back to it" {
+  debts = [owes(0, 1, 100), owes(0, none, 100), owes(1, 0, 100)]
+  network = network_of([bank(30), bank(10)], debts)
+  cleared = clear(network, price_shock(0))
+  expect cleared.rounds() == [(1, 0, :direct), (2, 1, :contagion)]
+  expect cleared.payments(network) == [40, 40, 50]
+}
+
+test "a fire sale brings down a holder that's owed nothing" {
+  network = network_of([bank(0, 10), bank(0, 10)], [owes(0, none, 90), owes(1, none, 101)], 40)
+  cleared = clear(network, price_shock(0))
+  expect cleared.failures == [
+    Failure { institution: 1, round: 1, price: 10 },
+    Failure { institution: 0, round: 2, price: 6 },
+  ]
+  expect cleared.payments(network) == [60, 60]
+}
+
+test "sales alone can cause a failure, which isn't direct" {
+  network = network_of([bank(0, 10)], [owes(0, none, 100)], 10)
+  expect clear(network, price_shock(0)).rounds() == [(2, 0, :contagion)]
+}
+
+test "of two equilibria, the one with the higher price is found" {
+  // Selling all 100 units would make them worthless, but 12 raise enough at 8.80.
+  network = network_of([bank(0, 100)], [owes(0, none, 100)], 100)
+  cleared = clear(network, price_shock(0))
+  expect cleared.rounds() == []
+  expect (cleared.state.price, cleared.state.units_sold(network, 0)) == (8.8, 12)
+}
+
+test "rounding doesn't bring down an institution that can just pay" {
+  // With no cash, all that 0 pays comes back to it, in thirds.
+  debts = [owes(0, 1, 1), owes(1, 2, 1), owes(1, 3, 2), owes(2, 0, 5), owes(3, 0, 5)]
+  network = network_of([bank(0), bank(0), bank(0), bank(0)], debts)
+  cleared = clear(network, price_shock(0))
+  expect cleared.rounds() == [(1, 1, :direct), (1, 2, :direct), (1, 3, :direct)]
+  expect cleared.payments(network) == [1, 0.33, 0.66, 0.33, 0.66]
+}
