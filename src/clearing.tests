@@ -1,5 +1,7 @@
+import random
 import ./amounts { Amount }
-import ./samples { bank, network_of, owes, price_shock }
+import ./model
+import ./samples { bank, network_of, owes, price_shock, random_network, random_shock }
 
 fn Equilibrium.payments(self, network: Network) -> List<Amount> {
   network.debts.map(debt => @state.payouts[debt.debtor].payment(debt))
@@ -57,4 +59,28 @@ test "rounding doesn't bring down an institution that can just pay" {
   cleared = clear(network, price_shock(0))
   expect cleared.rounds() == [(1, 1, :direct), (1, 2, :direct), (1, 3, :direct)]
   expect cleared.payments(network) == [1, 0.33, 0.66, 0.33, 0.66]
+}
+
+fn Equilibrium.outcome(self, network: Network) -> model.Outcome {
+  count = network.institutions.size
+  model.Outcome {
+    rounds: List.filled_by(count, who => @failures.first_where(f => f.institution == who)?.round),
+    payments: @payments(network).map(payment => payment.units),
+    units_sold: List.filled_by(count, who => @state.units_sold(network, who)),
+    price: @state.price.units,
+  }
+}
+
+test "random networks settle as the plain model does" {
+  var deep_cascades = 0
+  for seed in 0..2000 {
+    var rng = random.new(u64(seed))
+    network = random_network(edit rng)
+    shock = random_shock(edit rng)
+    cleared = clear(network, shock)
+    expect (seed, cleared.outcome(network)) == (seed, model.solve(network, shock))
+    if cleared.failures.any(failure => failure.round >= 3) { deep_cascades += 1 }
+  }
+
+  expect deep_cascades >= 50
 }

@@ -1,0 +1,108 @@
+// A slow and plain version of the rules in README.md, for small amounts. It keeps a payment for
+// each debt, works everything out afresh at each step, and calls none of the program's code.
+import ./network { Debt, Network }
+import ./shock { Shock }
+
+const cent: i128 = 1_000_000_000_000_000_000_000_000
+
+pub data Outcome {
+  rounds: List<Int?>,   // The round in which each institution fails.
+  payments: List<Int>,  // In cents, for each debt.
+  units_sold: List<Int>,
+  price: Int,  // In millionths.
+}
+
+type World { network: Network, shock: Shock, payments: List<i128>, price: Int }
+
+fn divide_up(a: i128, b: i128) -> i128 { (a + b - 1) / b }
+
+fn World.owed(self, who: Int, counts: fn(Debt) -> Bool) -> i128 {
+  @network.debts.sum(debt => if debt.debtor == who and counts(debt) {
+    debt.amount.units
+  } else {
+    0
+  })
+}
+
+// Returns the institution's cash and receipts.
+fn World.income(self, who: Int) -> i128 {
+  kept = if @shock.target is :cash(hit) and hit.has(who) {
+    10_000 - @shock.size.units
+  } else {
+    10_000
+  }
+
+  var income = cent * @network.institutions[who].cash.units * kept / 10_000
+  for index, debt in @network.debts {
+    if debt.creditor == who { income += @payments[index] }
+  }
+
+  income
+}
+
+fn World.worth(self, units: Int) -> i128 { cent / 10_000 * @price * units }
+
+fn World.assets(self, who: Int) -> i128 {
+  @income(who) + @worth(@network.institutions[who].holdings)
+}
+
+fn World.units_sold(self, who: Int) -> Int {
+  needed = @owed(who, _ => true) * cent - @income(who)
+  var units = 0
+  while units < @network.institutions[who].holdings and @worth(units) < needed { units += 1 }
+  units
+}
+
+fn World.payment(self, debt: Debt) -> i128 {
+  if debt.amount == 0 { return 0 }
+  senior = @owed(debt.debtor, other => other.rank < debt.rank)
+  equal = @owed(debt.debtor, other => other.rank == debt.rank)
+  available = (@assets(debt.debtor) - senior * cent).clamp(0, equal * cent)
+  divide_up(available * debt.amount.units, equal)
+}
+
+fn World.market_price(self, opening: Int) -> Int {
+  var sold = 0, held = 0
+  for who, institution in @network.institutions {
+    sold += @units_sold(who)
+    held += institution.holdings
+  }
+
+  if held == 0 { return opening }
+  fall = @network.asset.fall_if_all_sold.units
+  (opening * (held * 10_000 - fall * sold)).ceil_div(held * 10_000)
+}
+
+pub fn solve(network: Network, shock: Shock) -> Outcome {
+  kept = if shock.target is :price { 10_000 - shock.size.units } else { 10_000 }
+  opening = (network.asset.price.units * kept).ceil_div(10_000)
+  in_full = network.debts.map(debt => cent * debt.amount.units)
+  var world = World { network, shock, payments: in_full, price: opening }
+
+  // Every round but the first has a failure, so this is enough of them.
+  var rounds = List<Int?>.filled(network.institutions.size, none)
+  for round in 1..=rounds.size + 1 {
+    for who, edit failed_in in rounds {
+      is_short = world.assets(who) < world.owed(who, _ => true) * cent
+      if failed_in is none and is_short { failed_in = round }
+    }
+
+    loop {
+      payments = network.debts.map(debt => {
+        if rounds[debt.debtor] is none { cent * debt.amount.units } else { world.payment(debt) }
+      })
+
+      price = world.market_price(opening)
+      if payments == world.payments and price == world.price { break }
+      world.payments = payments
+      world.price = price
+    }
+  }
+
+  Outcome {
+    rounds,
+    payments: world.payments.map(payment => Int(payment / cent)),
+    units_sold: List.filled_by(rounds.size, who => world.units_sold(who)),
+    price: world.price,
+  }
+}
