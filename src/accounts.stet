@@ -1,0 +1,25 @@
+// Adds up, in cents, what each institution owes, pays and loses.
+import ./amounts { Money }
+import ./network { Network }
+import ./payout { Payout }
+
+pub data Account {
+  owed: Money = 0,
+  paid: Money = 0,
+  credit_loss: Money = 0,  // What its own debtors leave unpaid.
+}
+
+pub fn Account.shortfall(self) -> Money { @owed - @paid }
+
+// Returns an account for each institution, given each one's payout.
+pub fn tally(network: Network, payouts: [Payout]) -> List<Account> {
+  var accounts = List.filled(network.institutions.size, Account {})
+  for debt in network.debts {
+    paid = payouts[debt.debtor].payment(debt)
+    accounts[debt.debtor].owed += debt.amount
+    accounts[debt.debtor].paid += paid
+    if debt.creditor is some(creditor) { accounts[creditor].credit_loss += debt.amount - paid }
+  }
+
+  accounts
+}
