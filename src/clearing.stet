@@ -32,6 +32,10 @@ pub data State {
 
 pub data Equilibrium { state: State, failures: List<Failure> }
 
+pub fn Equilibrium.failure_of(self, institution: Size) -> Failure? {
+  @failures.first_where(failure => failure.institution == institution)
+}
+
 pub fn clear(network: Network, shock: Shock) -> Equilibrium {
   var state = State.after(shock, network), failures = List<Failure>(), round = 1
   loop {

@@ -64,7 +64,7 @@ test "rounding doesn't bring down an institution that can just pay" {
 fn Equilibrium.outcome(self, network: Network) -> model.Outcome {
   count = network.institutions.size
   model.Outcome {
-    rounds: List.filled_by(count, who => @failures.first_where(f => f.institution == who)?.round),
+    rounds: List.filled_by(count, who => @failure_of(who)?.round),
     payments: @payments(network).map(payment => payment.units),
     units_sold: List.filled_by(count, who => @state.units_sold(network, who)),
     price: @state.price.units,

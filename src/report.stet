@@ -1,0 +1,120 @@
+// Writes the results for people to read.
+import unicode
+import ./accounts
+import ./amounts { Money, Percent, Percentage, Price }
+import ./clearing { Equilibrium, Failure, State }
+import ./market { hundred_percent }
+import ./network { Network }
+import ./payout { Recovery, whole }
+import ./shock { Shock }
+
+pub fn cascade(network: Network, shock: Shock, cleared: Equilibrium) -> Text {
+  sections = [
+    summary(network, shock, cleared),
+    failures_by_round(network, cleared.failures),
+    institutions(network, cleared.state),
+    repayments(network, cleared.state),
+  ]
+
+  sections.join("\n")
+}
+
+fn summary(network: Network, shock: Shock, cleared: Equilibrium) -> Text {
+  failures = cleared.failures
+  direct = failures.count(failure => failure.cause() == :direct)
+  own_failure = cleared.failure_of(network.own_bank)
+  own_fate = if own_failure is some(failure) { "fails {when(failure)}" } else { "survives" }
+
+  "Shock: {describe(network, shock)}\n"
+    + "Asset price: {price(network.asset.price)} before, "
+    + "{price(cleared.state.opening_price)} after the shock, "
+    + "{price(cleared.state.price)} at equilibrium\n"
+    + "Failures: {failures.size} of {network.institutions.size} "
+    + "({direct} direct, {failures.size - direct} by contagion)\n"
+    + "{name(network, network.own_bank)} {own_fate}.\n"
+}
+
+fn failures_by_round(network: Network, failures: [Failure]) -> Text {
+  if failures.is_empty() { return "No institution fails.\n" }
+
+  var rows: List<List<Text>> = [["Round", "Institution", "Cause", "Asset price"]]
+  for failure in failures {
+    rows.push([
+      "{failure.round}",
+      name(network, failure.institution),
+      failure.cause().name,
+      failure.price.text().with_commas(),
+    ])
+  }
+
+  "Failures by round\n" + unicode.format_table(rows, [:right, :left, :left, :right])
+}
+
+fn institutions(network: Network, state: State) -> Text {
+  var rows: List<List<Text>> = [
+    ["Institution", "Owes", "Pays", "Shortfall", "Credit loss", "Units sold"],
+  ]
+  for institution, account in accounts.tally(network, state.payouts) {
+    rows.push([
+      name(network, institution),
+      money(account.owed),
+      money(account.paid),
+      money(account.shortfall()),
+      money(account.credit_loss),
+      state.units_sold(network, institution).with_commas(),
+    ])
+  }
+
+  "Shortfalls\n" + unicode.format_table(rows, [:left, :right, :right, :right, :right, :right])
+}
+
+fn repayments(network: Network, state: State) -> Text {
+  debts = network.debts.filter(debt => state.payouts[debt.debtor] is not :in_full)
+  if debts.is_empty() { return "Every debt is paid in full.\n" }
+
+  var rows: List<List<Text>> = [["Debtor", "Creditor", "Rank", "Owed", "Paid", "Recovery"]]
+  for debt in debts.sorted_by(debt => (debt.debtor, debt.rank)) {
+    payout = state.payouts[debt.debtor]
+    rows.push([
+      name(network, debt.debtor),
+      if debt.creditor is some(creditor) { name(network, creditor) } else { "(outside)" },
+      "{debt.rank}",
+      money(debt.amount),
+      money(payout.payment(debt)),
+      recovery(payout.recovery(debt.rank)),
+    ])
+  }
+
+  "Payments by failed institutions (all others pay in full)\n"
+    + unicode.format_table(rows, [:left, :left, :right, :right, :right, :right])
+}
+
+fn describe(network: Network, shock: Shock) -> Text {
+  match shock.target {
+    :price => "{percent(shock.size)} off the asset's price"
+    :cash(hit) => {
+      names = hit.map(institution => name(network, institution)).join(", ")
+      "{percent(shock.size)} off the cash of {names}"
+    }
+  }
+}
+
+fn when(failure: Failure) -> Text {
+  match failure.cause() {
+    :direct => "directly"
+    :contagion => "by contagion in round {failure.round}"
+  }
+}
+
+fn name(network: Network, institution: Size) -> Text { network.institutions[institution].name }
+
+fn money(amount: Money) -> Text { amount.text().with_commas() }
+
+fn percent(size: Percent) -> Text { "{size.text().without_trailing_zeros()}%" }
+
+fn price(amount: Price) -> Text { amount.text().without_trailing_zeros().with_commas() }
+
+// This rounds down, so that only a full recovery shows as 100%.
+fn recovery(fraction: Recovery) -> Text {
+  "{Percentage.units(fraction / (whole / hundred_percent))}%"
+}
