@@ -1,24 +1,46 @@
 import cli
 import io
+import json
 import system
 import ./amounts { Percent }
 import ./clearing
+import ./network { Network }
 import ./network_file { Invalid }
 import ./report
-import ./shock { Shock }
+import ./shock { Shock, Target }
 
 // Shows how a shock spreads through the network of lenders that the JSON in FILE describes.
 data Options {
   file: cli.FileOrDash,
   shock: Percent = 0,  // the percentage that's taken off the asset's price
+  hit: List<Text>,     // take it off this institution's cash instead; may be repeated
 }
 
-Options is cli.Cli { file as "FILE", shock as "--shock PERCENT" }
+Options is cli.Cli {
+  file as "FILE", shock as "--shock PERCENT", hit as "--hit NAME"
+}
+
+data UnknownName { name: Text }
+
+fn target_of(hit: [Text], network: Network) -> Target {
+  if hit.is_empty() { return :price }
+
+  var institutions = List<Size>()
+  for name in hit {
+    institutions.push_unique(network.find(name) else fail UnknownName { name })
+  }
+
+  :cash(institutions)
+}
 
 fn analyze(source: [u8], options: Options) -> Text {
   network = network_file.parse(source)
-  shock = Shock { size: options.shock, target: :price }
+  shock = Shock { size: options.shock, target: target_of(options.hit, network) }
   report.cascade(network, shock, clearing.clear(network, shock))
+}
+
+fn complain(exit_code: u8, message: Str) -> u8 {
+  io.report(exit_code, "cascade: {system.unquoted_line(message)}")
 }
 
 fn main() -> u8 {
@@ -27,8 +49,12 @@ fn main() -> u8 {
     return io.report(2, "cascade: {e}")
   }
 
-  output = analyze(source, options) catch Invalid(invalid) {
-    return io.report(1, "cascade: {system.unquoted_line(invalid.message)}")
+  output = analyze(source, options) catch e {
+    return match e {
+      Invalid(invalid) => complain(1, invalid.message)
+      UnknownName(unknown) =>
+        complain(2, "--hit: no institution is named {json.quote(unknown.name)}")
+    }
   }
 
   io.with_stdout(add => add(output)) catch e {

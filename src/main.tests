@@ -25,6 +25,20 @@ test "the report says so if nothing fails" with scenarios {
   })
 }
 
+test "--hit takes the shock off the named institutions' cash" with scenarios {
+  with_tool(() => {
+    hits = `--hit "birch trust" --hit "Dune Mutual" --hit "Birch Trust"`
+    expect run_command("lenders.json --shock 80 {hits}").stdout.lines()[..4] == [
+      "Shock: 80% off the cash of Birch Trust, Dune Mutual",
+      "Asset price: 100 before, 100 after the shock, 81 at equilibrium",
+      "Failures: 3 of 5 (2 direct, 1 by contagion)",
+      "Harbor Bank survives.",
+    ]
+    expect run_command("lenders.json --hit Oak")
+      == CommandResult { exit_code: 2, stderr: "cascade: --hit: no institution is named \"Oak\"\n" }
+  })
+}
+
 test "a bad network exits with 1, and a bad command line with 2" with scenarios {
   with_tool(() => {
     expect run_command("-", input: lenders.replace("7700", "-1")) == CommandResult {

@@ -1,4 +1,5 @@
 // A network of institutions, their debts, and the market for the asset that they hold.
+import unicode
 import ./amounts { Amount, Money, Percent, Price, Rank, Units, max_money }
 
 pub data Asset {
@@ -54,6 +55,11 @@ pub fn Network.new(
 
   books = books_of(institutions.size, debts)
   Network { asset, institutions, debts, own_bank, books, total_holdings }
+}
+
+pub fn Network.find(self, name: Str) -> Size? {
+  key = unicode.name_key(name)
+  @institutions.find_where(institution => unicode.name_key(institution.name) == key)
 }
 
 fn Debt.is_within(self, institution_count: Int) -> Bool {
