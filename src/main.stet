@@ -3,6 +3,7 @@ import io
 import json
 import system
 import ./amounts { Percent }
+import ./breaking_point { Step }
 import ./clearing
 import ./network { Network }
 import ./network_file { Invalid }
@@ -14,10 +15,11 @@ data Options {
   file: cli.FileOrDash,
   shock: Percent = 0,  // the percentage that's taken off the asset's price
   hit: List<Text>,     // take it off this institution's cash instead; may be repeated
+  step: Step = 1,      // the gap between the shocks that are tested on your own bank
 }
 
 Options is cli.Cli {
-  file as "FILE", shock as "--shock PERCENT", hit as "--hit NAME"
+  file as "FILE", shock as "--shock PERCENT", hit as "--hit NAME", step as "--step PERCENT"
 }
 
 data UnknownName { name: Text }
@@ -36,7 +38,11 @@ fn target_of(hit: [Text], network: Network) -> Target {
 fn analyze(source: [u8], options: Options) -> Text {
   network = network_file.parse(source)
   shock = Shock { size: options.shock, target: target_of(options.hit, network) }
-  report.cascade(network, shock, clearing.clear(network, shock))
+  cleared = clearing.clear(network, shock)
+
+  sizes = breaking_point.sizes_to_test(options.step, shock.size)
+  found = breaking_point.find(network, shock.target, sizes)
+  report.cascade(network, shock, cleared) + "\n" + report.own_bank(network, options.step, found)
 }
 
 fn complain(exit_code: u8, message: Str) -> u8 {

@@ -21,7 +21,7 @@ test "the report says so if nothing fails" with scenarios {
     report = run_command("lenders.json").stdout
     expect report.contains("Failures: 0 of 5 (0 direct, 0 by contagion)\nHarbor Bank survives.\n")
     expect report.contains("\nNo institution fails.\n")
-    expect report.ends_with("\nEvery debt is paid in full.\n")
+    expect report.contains("\nEvery debt is paid in full.\n")
   })
 }
 
@@ -36,6 +36,19 @@ test "--hit takes the shock off the named institutions' cash" with scenarios {
     ]
     expect run_command("lenders.json --hit Oak")
       == CommandResult { exit_code: 2, stderr: "cascade: --hit: no institution is named \"Oak\"\n" }
+  })
+}
+
+test "--step sets which shocks are tested" with scenarios {
+  with_tool(() => {
+    expect run_command("lenders.json --step 25").stdout
+      .ends_with("(in steps of 25%):\n50%, at which it fails by contagion in round 3\n")
+    expect run_command(`lenders.json --hit "Dune Mutual"`).stdout
+      .ends_with("\nnone, even at 100%\n")
+    expect run_command("lenders.json --step 0") == CommandResult {
+      exit_code: 2,
+      stderr: "cascade: --step: must be more than 0, and at most 100 (see --help)\n",
+    }
   })
 }
 

@@ -2,6 +2,7 @@
 import unicode
 import ./accounts
 import ./amounts { Money, Percent, Percentage, Price }
+import ./breaking_point { BreakingPoint, Step }
 import ./clearing { Equilibrium, Failure, State }
 import ./market { hundred_percent }
 import ./network { Network }
@@ -17,6 +18,16 @@ pub fn cascade(network: Network, shock: Shock, cleared: Equilibrium) -> Text {
   ]
 
   sections.join("\n")
+}
+
+pub fn own_bank(network: Network, step: Step, found: BreakingPoint?) -> Text {
+  answer = match found {
+    none => "none, even at 100%"
+    some(point) => "{percent(point.size)}, at which it fails {when(point.failure)}"
+  }
+
+  "Smallest tested shock that brings down {name(network, network.own_bank)} "
+    + "(in steps of {percent(step)}):\n{answer}\n"
 }
 
 fn summary(network: Network, shock: Shock, cleared: Equilibrium) -> Text {

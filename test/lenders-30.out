@@ -27,3 +27,6 @@ Birch Trust    Cedar Savings     2  1,500.00  1,005.00    67.00%
 Birch Trust    Harbor Bank       2  1,000.00    670.00    67.00%
 Cedar Savings  (outside)         1  4,000.00  4,000.00   100.00%
 Cedar Savings  Harbor Bank       2  1,500.00  1,195.00    79.66%
+
+Smallest tested shock that brings down Harbor Bank (in steps of 1%):
+42%, at which it fails by contagion in round 3

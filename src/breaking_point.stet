@@ -1,0 +1,33 @@
+// Finds the smallest tested shock that brings down the committee's own bank.
+import ./amounts { Percent, Percentage }
+import ./clearing { Failure, clear }
+import ./network { Network }
+import ./shock { Shock, Target }
+
+pub type Step = Percentage where 0 < it <= 100, "must be more than 0, and at most 100"
+
+pub data BreakingPoint { size: Percent, failure: Failure }
+
+// Returns 0, each multiple of the step below 100, the size that the user asked about, and 100.
+// With the user's size among them, the answer can't be above a shock that the report shows is
+// fatal.
+pub fn sizes_to_test(step: Step, asked: Percent) -> List<Percent> {
+  var sizes = List<Percent>()
+  for units in 0..=Percentage(100).units {
+    size = Percentage.units(units)
+    if size % step == 0 or size == asked or size == 100 { sizes.push(size) }
+  }
+
+  sizes
+}
+
+// The sizes are in rising order. Returns none if the bank survives them all.
+pub fn find(network: Network, target: Target, sizes: [Percent]) -> BreakingPoint? {
+  for size in sizes {
+    failure =
+      clear(network, Shock { size, target: copy target }).failure_of(network.own_bank) else continue
+    return BreakingPoint { size, failure }
+  }
+
+  none
+}
