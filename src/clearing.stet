@@ -8,6 +8,7 @@ import ./market
 import ./network { Network }
 import ./payout { Funds, Payout, affordable, funds_of }
 import ./shock { Shock }
+import ./shortcut { Shortcut }
 
 pub type Cause = direct | contagion
 
@@ -76,15 +77,22 @@ fn State.newly_failing(self, network: Network) -> List<Size> {
 
 // Lowers the failed institutions' payouts and the price, until a whole pass changes nothing.
 fn State.settle(edit self, network: Network, failures: [Failure]) {
+  var shortcut = Shortcut()
   loop {
     var has_moved = false
     for failure in failures {
       institution = failure.institution
-      if @lower_payout(institution, @can_afford(network, institution)) { has_moved = true }
+      if @lower_payout(institution, @can_afford(network, institution)) {
+        has_moved = true
+        shortcut.note_move(institution)
+      }
     }
 
     price = @price_after_sales(network)
     if price < @price { @price = price } else if not has_moved { return }
+
+    limits = shortcut.limits(network, @payouts, institution => @funds(network, institution))
+    for (institution, limit) in limits { _ = @lower_payout(institution, limit) }
   }
 }
 

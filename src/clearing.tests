@@ -1,6 +1,7 @@
 import random
 import ./amounts { Amount }
 import ./model
+import ./network { Debt }
 import ./samples { bank, network_of, owes, price_shock, random_network, random_shock }
 
 fn Equilibrium.payments(self, network: Network) -> List<Amount> {
@@ -61,6 +62,31 @@ test "rounding doesn't bring down an institution that can just pay" {
   expect cleared.payments(network) == [1, 0.33, 0.66, 0.33, 0.66]
 }
 
+test "a cent's gap drains a cycle of billions, without a pass for each cent" {
+  debts = [owes(0, none, 1), owes(0, 1, 1_000_000_000, rank: 2), owes(1, 0, 1_000_000_000)]
+  network = network_of([bank(0.99), bank(0)], debts)
+  expect clear(network, price_shock(0)).payments(network) == [0.99, 0, 0]
+}
+
+test "a cycle of millions that leaks a little pays what comes into it" {
+  debts = [owes(0, none, 1), owes(0, 1, 10_000_000), owes(1, 0, 10_000_000)]
+  network = network_of([bank(0.25), bank(0)], debts)
+  expect clear(network, price_shock(0)).payments(network) == [0.25, 2_500_000, 2_500_000]
+}
+
+test "a long ring drains, whichever way round it's listed" {
+  step = each(1, 99)
+  var debts: List<Debt> = [owes(0, none, 0.01)]
+  for debtor in 0..100 {
+    debts.push(owes(debtor, (debtor + step) % 100, 1_000_000_000, rank: 2))
+  }
+
+  network = network_of(List.filled(100, bank(0)), debts)
+  cleared = clear(network, price_shock(0))
+  expect cleared.failures.size == 100
+  expect cleared.payments(network).all(payment => payment == 0)
+}
+
 fn Equilibrium.outcome(self, network: Network) -> model.Outcome {
   count = network.institutions.size
   model.Outcome {
@@ -83,4 +109,16 @@ test "random networks settle as the plain model does" {
   }
 
   expect deep_cascades >= 50
+}
+
+test "random networks with a slow cycle settle as the plain model does" {
+  for seed in 0..300 {
+    var rng = random.new(u64(seed))
+    small = random_network(edit rng)
+    count = 2 + rng.below(small.institutions.size - 1)
+    ring = List.filled_by(count, at => owes(at, (at + 1) % count, 500, 1 + rng.below(3)))
+    network = network_of(small.institutions, small.debts + ring, small.asset.fall_if_all_sold)
+    shock = random_shock(edit rng)
+    expect (seed, clear(network, shock).outcome(network)) == (seed, model.solve(network, shock))
+  }
 }

@@ -1,0 +1,102 @@
+// Skips ahead when iteration is slow.
+//
+// If two failed institutions owe each other a billion and are a cent short, each pass lowers their
+// payments by a cent. So after many passes, this solves for the payouts that are still moving, with
+// all else held where it is. All else can only fall, so the equilibrium is never above the answer.
+import ./elimination { Constraint, Loan }
+import ./network { Network }
+import ./payout { Funds, PartialRecovery, Payout, funds_of, whole }
+
+// Most rounds settle before the first attempt.
+const first_wait = 64
+
+// A multiplication in the elimination takes about as long as a pass spends on this many debts.
+const debts_per_multiplication = 32
+
+pub type Shortcut {
+  last_moved: Map<Size, Int> = Map(),  // The last pass that lowered each institution's payout.
+  passes: Int = 0,
+  wait: Int = first_wait,
+  next_attempt: Int = first_wait,
+}
+
+pub fn Shortcut.new() -> Shortcut { Shortcut {} }
+
+pub fn Shortcut.note_move(edit self, institution: Size) { @last_moved[institution] = @passes }
+
+// Call this after each pass. It returns payouts that institutions can be lowered to, usually none.
+// An attempt may take as long as the passes before it did, so it never slows a round by much.
+pub fn Shortcut.limits(
+  edit self,
+  network: Network,
+  payouts: [Payout],
+  funds: fn(Size) -> Funds,
+) -> List<(Size, Payout)> {
+  @passes += 1
+  if @passes < @next_attempt { return [] }
+
+  moving = @last_moved.filter_map((institution, pass) => if pass >= @passes / 2 {
+    institution
+  } else {
+    none
+  })
+
+  budget = @wait * (1 + network.debts.size / debts_per_multiplication)
+  limits = solve(network, payouts, moving, budget, funds)
+  if limits is none { @wait *= 2 }
+  @next_attempt = @passes + @wait
+  limits else []
+}
+
+// The unknowns are the recoveries on the ranks that the moving institutions pay in part.
+fn solve(
+  network: Network,
+  payouts: [Payout],
+  moving: [Size],
+  budget: Int,
+  funds: fn(Size) -> Funds,
+) -> List<(Size, Payout)>? {
+  var unknowns = Map<Size, Size>()
+  for index, institution in moving { unknowns[institution] = index }
+
+  constraints = moving.map(each => constraint(network, payouts, unknowns, each, funds(each)))
+  recoveries = try elimination.highest_recoveries(constraints, budget)
+
+  var limits = List<(Size, Payout)>()
+  for index, institution in moving {
+    fraction = PartialRecovery.of(recoveries[index]) else continue
+    limits.push((institution, :partial(rank: partly_paid_rank(payouts[institution]), fraction)))
+  }
+
+  limits
+}
+
+fn constraint(
+  network: Network,
+  payouts: [Payout],
+  unknowns: Map<Size, Size>,
+  institution: Size,
+  funds: Funds,
+) -> Constraint {
+  book = network.books[institution]
+  rank = partly_paid_rank(payouts[institution])
+  var constraint = Constraint { owed: 0, base: funds, loans: [] }
+  for tranche in book.tranches {
+    if tranche.rank < rank { constraint.base -= funds_of(tranche.owed) }
+    if tranche.rank == rank { constraint.owed = tranche.owed }
+  }
+
+  for loan in book.loans {
+    debtor = unknowns.get(loan.debtor) else continue
+    if loan.rank != partly_paid_rank(payouts[loan.debtor]) { continue }
+    constraint.base -= payouts[loan.debtor].exact_payment(loan)
+    constraint.loans.push(Loan { debtor, amount: loan.amount })
+  }
+
+  constraint
+}
+
+fn partly_paid_rank(payout: Payout) -> Int {
+  :partial(rank, _) = payout else panic("a payout that has moved is partial")
+  rank
+}
