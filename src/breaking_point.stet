@@ -21,13 +21,23 @@ pub fn sizes_to_test(step: Step, asked: Percent) -> List<Percent> {
   sizes
 }
 
-// The sizes are in rising order. Returns none if the bank survives them all.
+// The sizes are in rising order. A larger shock never leaves anyone better off, so this bisects
+// them. Returns none if the bank survives the largest.
 pub fn find(network: Network, target: Target, sizes: [Percent]) -> BreakingPoint? {
-  for size in sizes {
-    failure =
-      clear(network, Shock { size, target: copy target }).failure_of(network.own_bank) else continue
-    return BreakingPoint { size, failure }
+  var low = 0, high = sizes.size, found: BreakingPoint? = none
+  while low < high {
+    middle = (low + high) / 2
+    if own_failure(network, target, sizes[middle]) is some(failure) {
+      found = BreakingPoint { size: sizes[middle], failure }
+      high = middle
+    } else {
+      low = middle + 1
+    }
   }
 
-  none
+  found
+}
+
+fn own_failure(network: Network, target: Target, size: Percent) -> Failure? {
+  clear(network, Shock { size, target }).failure_of(network.own_bank)
 }

@@ -23,12 +23,14 @@ test "an insolvent bank needs no shock" {
 
 test "every shock from the breaking point up is fatal, and none below it" (seed: u64) {
   var rng = random.new(seed)
-  network = random_network(edit rng)
-  target = random_shock(edit rng).target
   sizes = sizes_to_test(5, 0)
-  found = find(network, target, sizes)
-  for size in sizes {
-    is_fatal = clear(network, Shock { size, target }).failure_of(0) is not none
-    expect is_fatal == (found is some(point) and size >= point.size)
+  for _ in 0..10 {
+    network = random_network(edit rng)
+    target = random_shock(edit rng).target
+    found = find(network, target, sizes)
+    for size in sizes {
+      is_fatal = clear(network, Shock { size, target }).failure_of(0) is not none
+      expect is_fatal == (found is some(point) and size >= point.size)
+    }
   }
 }
