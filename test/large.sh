@@ -1,0 +1,39 @@
+#!/bin/sh
+# Runs a large network, and the largest amounts, through the built program.
+set -eu
+
+# 10,000 institutions owe 20 others each. The committee's bank has no debts, so no shock is fatal.
+awk 'BEGIN {
+  n = 10000
+  printf "{\"own_bank\": \"safe\", \"asset\": {\"price\": 100, \"fall_if_all_sold\": 20},"
+  printf "\"institutions\": [{\"name\": \"safe\"}"
+  for (i = 0; i < n; i++) printf ",{\"name\": \"b%d\", \"cash\": %d, \"holdings\": 100}", i, i * 37 % 3000
+  printf "], \"debts\": ["
+  for (i = 0; i < n; i++) {
+    printf "%s{\"debtor\": \"b%d\", \"amount\": 6000}", i ? "," : "", i
+    for (k = 1; k <= 20; k++) {
+      printf ",{\"debtor\": \"b%d\", \"creditor\": \"b%d\", \"amount\": %d, \"rank\": 2}", \
+        i, (i + k * k * 13) % n, 1 + i * k * 7 % 499
+    }
+  }
+  print "]}"
+}' > large.json
+"$PROGRAM" large.json --shock 40 --step 0.01 > out
+grep -qx 'none, even at 100%' out
+
+# The institutions that are listed as failures, once each, are the ones with a shortfall.
+awk '$3 == "direct" || $3 == "contagion" { print $2 }' out | sort > failed
+awk '/^Shortfalls/, /^$/ { if ($1 ~ /^b/ && $4 != "0.00") print $1 }' out | sort > short
+[ "$(wc -l < failed)" -gt 1000 ]
+diff failed short
+
+cat > limits.json <<'END'
+{
+  "own_bank": "B",
+  "asset": {"price": 1000000000000, "fall_if_all_sold": 50},
+  "institutions": [{"name": "A", "holdings": 1000}, {"name": "B", "cash": 1000000000000000}],
+  "debts": [{"debtor": "A", "creditor": "B", "amount": 1000000000000000}]
+}
+END
+"$PROGRAM" limits.json --shock 50 > out
+grep -q '^A  *B  *1  *1,000,000,000,000,000.00  *250,000,000,000,000.00  *25.00%$' out
