@@ -13,6 +13,15 @@ pub fn Account.shortfall(self) -> Money { @owed - @paid }
 
 // Returns an account for each institution, given each one's payout.
 pub fn tally(network: Network, payouts: [Payout]) -> List<Account> {
+  claim result.size == network.institutions.size
+
+  // No institution pays more than it owes, and what it owes is the sum of its debts.
+  claim every account in result { 0 <= account.paid <= account.owed }
+  claim every who in 0..result.size {
+    result[who].owed.units
+      == network.debts.sum(debt => if debt.debtor == who { debt.amount.units } else { 0 })
+  }
+
   var accounts = List.filled(network.institutions.size, Account {})
   for debt in network.debts {
     paid = payouts[debt.debtor].payment(debt)

@@ -23,8 +23,19 @@ pub type PartialRecovery = Int where 0 <= it < whole
 pub fn affordable(tranches: [Tranche], funds: Funds) -> Payout {
   require funds >= 0
 
+  // Rounding never brings down an institution that can pay all that it owes.
+  claim if funds >= tranches.sum(tranche => tranche.owed.units) * whole { result is :in_full }
+
+  // It forgives no more than one part in `whole` of what's owed.
+  claim if result is :in_full {
+    funds >= tranches.sum(tranche => tranche.owed.units) * (whole - 1)
+  }
+
   var left = funds
-  for tranche in tranches {
+  for at, tranche in tranches {
+    invariant left >= 0 and left >= funds - tranches[..at].sum(each => each.owed.units) * whole
+    invariant left <= funds - tranches[..at].sum(each => each.owed.units) * (whole - 1)
+
     owed = i128(tranche.owed.units)
     if owed > 0 and left <= owed * (whole - 1) {
       return :partial(rank: tranche.rank, fraction: Int((left + owed - 1) / owed))
@@ -52,4 +63,28 @@ pub fn Payout.exact_payment(self, debt: Debt) -> Funds {
 }
 
 // Returns the payment as it's reported, rounded down to a cent.
-pub fn Payout.payment(self, debt: Debt) -> Amount { Money.units(Int(@exact_payment(debt) / whole)) }
+pub fn Payout.payment(self, debt: Debt) -> Amount {
+  // No more is paid than is owed.
+  claim 0 <= result <= debt.amount
+
+  // It's the rank's recovery on the debt, to within a cent.
+  claim result.units * whole
+    <= debt.amount.units * @recovery(debt.rank)
+    < (result.units + 1) * whole
+
+  Money.units(Int(@exact_payment(debt) / whole))
+}
+
+// Neither of two creditors of equal rank is as much as a cent behind the other's fraction.
+pub proof fn equal_ranks_recover_alike(payout: Payout, one: Debt, other: Debt) {
+  require one.rank == other.rank and other.amount > 0
+
+  claim payout.payment(other).units * one.amount.units
+    < (payout.payment(one).units + 1) * other.amount.units
+}
+
+pub proof fn earlier_ranks_are_paid_first(payout: Payout, senior: Debt, junior: Debt) {
+  require senior.rank < junior.rank
+
+  claim payout.payment(senior) == senior.amount or payout.payment(junior) == 0
+}
