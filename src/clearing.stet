@@ -38,15 +38,21 @@ pub fn Equilibrium.failure_of(self, institution: Size) -> Failure? {
 }
 
 pub fn clear(network: Network, shock: Shock) -> Equilibrium {
+  // Each failure is listed once, and the list is in the order of the rounds.
+  claim is_listed_in_order(result.failures)
+
+  // Whoever fails in any round is still failed at the end, and everyone else pays in full.
+  claim lists_the_failed(result.failures, result.state.payouts)
+
   var state = State.after(shock, network), failures = List<Failure>(), round = 1
   loop {
-    // Round 1 may have no failures and still be followed by a fire sale.
-    failing = state.newly_failing(network)
-    if failing.is_empty() and round > 1 { return Equilibrium { state, failures } }
+    invariant is_listed_in_order(failures) and every failure in failures { failure.round < round }
+    invariant lists_the_failed(failures, state.payouts)
 
-    for institution in failing {
-      failures.push(Failure { institution, round, price: state.price })
-    }
+    // Round 1 may have no failures and still be followed by a fire sale.
+    failed_before = failures.size
+    state.add_failures(network, round, edit failures)
+    if failures.size == failed_before and round > 1 { return Equilibrium { state, failures } }
 
     state.settle(network, failures)
     round += 1
@@ -64,23 +70,42 @@ fn State.after(shock: Shock, network: Network) -> State {
   }
 }
 
-fn State.newly_failing(self, network: Network) -> List<Size> {
-  var failing = List<Size>()
-  for institution, payout in @payouts {
-    if payout is :in_full and @can_afford(network, institution) is not :in_full {
-      failing.push(institution)
+// Lists those who can no longer pay in full. They're all judged before any of their payouts is
+// lowered, so the order of the institutions doesn't matter.
+fn State.add_failures(edit self, network: Network, round: Int, edit failures: List<Failure>) {
+  proved require is_listed_in_order(failures)
+    and every failure in failures { failure.round < round }
+  proved require lists_the_failed(failures, @payouts)
+  claim is_listed_in_order(failures) and every failure in failures { failure.round <= round }
+  claim lists_the_failed(failures, @payouts)
+
+  // The set of failed institutions only grows.
+  claim (old failures).is_prefix_of(failures)
+
+  limits = List.filled_by(@payouts.size, institution => @can_afford(network, institution))
+  for institution, limit in limits {
+    invariant is_listed_in_order(failures) and every failure in failures { failure.round <= round }
+    invariant lists_the_failed(failures, @payouts)
+
+    if @payouts[institution] is :in_full and @lower_payout(institution, limit) {
+      failures.push(Failure { institution, round, price: @price })
     }
   }
-
-  failing
 }
 
 // Lowers the failed institutions' payouts and the price, until a whole pass changes nothing.
 fn State.settle(edit self, network: Network, failures: [Failure]) {
+  proved require lists_the_failed(failures, @payouts)
+  claim lists_the_failed(failures, @payouts)
+
   var shortcut = Shortcut()
   loop {
+    invariant lists_the_failed(failures, @payouts)
+
     var has_moved = false
     for failure in failures {
+      invariant lists_the_failed(failures, @payouts)
+
       institution = failure.institution
       if @lower_payout(institution, @can_afford(network, institution)) {
         has_moved = true
@@ -92,7 +117,11 @@ fn State.settle(edit self, network: Network, failures: [Failure]) {
     if price < @price { @price = price } else if not has_moved { return }
 
     limits = shortcut.limits(network, @payouts, institution => @funds(network, institution))
-    for (institution, limit) in limits { _ = @lower_payout(institution, limit) }
+    for failure in failures {
+      invariant lists_the_failed(failures, @payouts)
+
+      _ = @lower_payout(failure.institution, limits.get(failure.institution) else continue)
+    }
   }
 }
 
@@ -133,4 +162,22 @@ fn State.price_after_sales(self, network: Network) -> Price {
 
   fall = network.asset.fall_if_all_sold
   market.price_after_sales(@opening_price, fall, sold, network.total_holdings)
+}
+
+spec fn is_listed_in_order(failures: [Failure]) -> Bool {
+  every later in 0..failures.size {
+    every earlier in 0..later {
+      failures[earlier].institution != failures[later].institution
+        and failures[earlier].round <= failures[later].round
+    }
+  }
+}
+
+spec fn is_listed(failures: [Failure], institution: Int) -> Bool {
+  any failure in failures { failure.institution == institution }
+}
+
+spec fn lists_the_failed(failures: [Failure], payouts: [Payout]) -> Bool {
+  (every failure in failures { failure.institution < payouts.size })
+    and every who in 0..payouts.size { is_listed(failures, who) == (payouts[who] is not :in_full) }
 }

@@ -31,9 +31,9 @@ pub fn Shortcut.limits(
   network: Network,
   payouts: [Payout],
   funds: fn(Size) -> Funds,
-) -> List<(Size, Payout)> {
+) -> Map<Size, Payout> {
   @passes += 1
-  if @passes < @next_attempt { return [] }
+  if @passes < @next_attempt { return Map() }
 
   moving = @last_moved.filter_map((institution, pass) => if pass >= @passes / 2 {
     institution
@@ -45,7 +45,7 @@ pub fn Shortcut.limits(
   limits = solve(network, payouts, moving, budget, funds)
   if limits is none { @wait *= 2 }
   @next_attempt = @passes + @wait
-  limits else []
+  limits else Map()
 }
 
 // The unknowns are the recoveries on the ranks that the moving institutions pay in part.
@@ -55,17 +55,17 @@ fn solve(
   moving: [Size],
   budget: Int,
   funds: fn(Size) -> Funds,
-) -> List<(Size, Payout)>? {
+) -> Map<Size, Payout>? {
   var unknowns = Map<Size, Size>()
   for index, institution in moving { unknowns[institution] = index }
 
   constraints = moving.map(each => constraint(network, payouts, unknowns, each, funds(each)))
   recoveries = try elimination.highest_recoveries(constraints, budget)
 
-  var limits = List<(Size, Payout)>()
+  var limits = Map<Size, Payout>()
   for index, institution in moving {
     fraction = PartialRecovery.of(recoveries[index]) else continue
-    limits.push((institution, :partial(rank: partly_paid_rank(payouts[institution]), fraction)))
+    limits[institution] = :partial(rank: partly_paid_rank(payouts[institution]), fraction)
   }
 
   limits
