@@ -30,6 +30,16 @@ pub type Network {
   pub readonly books: List<Book>,  // One for each institution.
   pub readonly total_holdings: Units,
 }
+  claim @books.size == @institutions.size
+  claim every book in @books { is_in_rank_order(book.tranches) }
+
+pub spec fn is_in_rank_order(tranches: [Tranche]) -> Bool {
+  every later in 0..tranches.size {
+    every earlier in 0..later { tranches[earlier].rank < tranches[later].rank }
+  }
+}
+
+pub spec fn cents_owed(tranches: [Tranche]) -> Int { tranches.sum(tranche => tranche.owed.units) }
 
 pub table TooLarge | what: Str {
   debts            | "the debts add up to"
@@ -67,8 +77,17 @@ fn Debt.is_within(self, institution_count: Int) -> Bool {
 }
 
 fn books_of(institution_count: Size, debts: [Debt]) -> List<Book> {
+  claim result.size == institution_count
+  claim every book in result { is_in_rank_order(book.tranches) }
+
   var books = List.filled(institution_count, Book { tranches: [], loans: [] })
-  for debt in debts.sorted_by(debt => debt.rank) {
+  by_rank = debts.sorted_by(debt => debt.rank)
+  for at, debt in by_rank {
+    invariant every book in books { is_in_rank_order(book.tranches) }
+    invariant every book in books {
+      every tranche in book.tranches { at > 0 and tranche.rank <= by_rank[at - 1].rank }
+    }
+
     if debt.amount == 0 { continue }
     if debt.creditor is some(creditor) { books[creditor].loans.push(debt) }
 

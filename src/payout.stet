@@ -1,6 +1,6 @@
 // How an institution shares what it has among its creditors.
 import ./amounts { Amount, Money, Rank }
-import ./network { Debt, Tranche }
+import ./network { Debt, Tranche, cents_owed, is_in_rank_order }
 
 // A recovery is the fraction of a debt that's paid, in parts of `whole`.
 pub const whole = 1_000_000_000_000_000_000
@@ -24,26 +24,30 @@ pub fn affordable(tranches: [Tranche], funds: Funds) -> Payout {
   require funds >= 0
 
   // Rounding never brings down an institution that can pay all that it owes.
-  claim if funds >= tranches.sum(tranche => tranche.owed.units) * whole { result is :in_full }
+  claim if funds >= cents_owed(tranches) * whole { result is :in_full }
 
-  // It forgives no more than one part in `whole` of what's owed.
-  claim if result is :in_full {
-    funds >= tranches.sum(tranche => tranche.owed.units) * (whole - 1)
+  // The payout uses up the funds, and exceeds them by at most one part in `whole` of what's owed.
+  claim if is_in_rank_order(tranches) {
+    cost(result, tranches) <= funds + cents_owed(tranches)
+      and (result is :in_full or cost(result, tranches) >= funds)
   }
 
   var left = funds
   for at, tranche in tranches {
-    invariant left >= 0 and left >= funds - tranches[..at].sum(each => each.owed.units) * whole
-    invariant left <= funds - tranches[..at].sum(each => each.owed.units) * (whole - 1)
+    invariant left >= 0 and left >= funds - cents_owed(tranches[..at]) * whole
+    invariant left <= funds - cents_owed(tranches[..at]) * (whole - 1)
 
     owed = i128(tranche.owed.units)
     if owed > 0 and left <= owed * (whole - 1) {
-      return :partial(rank: tranche.rank, fraction: Int((left + owed - 1) / owed))
+      fraction: PartialRecovery = Int((left + owed - 1) / owed)
+      proof cost_of_partial(tranches, at, fraction)
+      return :partial(rank: tranche.rank, fraction)
     }
 
     left = max(left - funds_of(tranche.owed), 0)
   }
 
+  proof cost_in_full(:in_full, tranches)
   :in_full
 }
 
@@ -87,4 +91,38 @@ pub proof fn earlier_ranks_are_paid_first(payout: Payout, senior: Debt, junior: 
   require senior.rank < junior.rank
 
   claim payout.payment(senior) == senior.amount or payout.payment(junior) == 0
+}
+
+// What the payout comes to, in parts of a cent.
+pub spec fn cost(payout: Payout, tranches: [Tranche]) -> Int {
+  tranches.sum(tranche => tranche.owed.units * payout.recovery(tranche.rank))
+}
+
+proof fn cost_in_full(payout: Payout, tranches: [Tranche]) {
+  require every tranche in tranches { payout.recovery(tranche.rank) == whole }
+
+  claim cost(payout, tranches) == cents_owed(tranches) * whole
+
+  if tranches.size > 0 { cost_in_full(payout, tranches[..tranches.size - 1]) }
+}
+
+proof fn cost_of_partial(tranches: [Tranche], at: Int, fraction: PartialRecovery) {
+  require 0 <= at < tranches.size
+
+  spec payout = Payout.partial(rank: tranches[at].rank, fraction)
+  claim if is_in_rank_order(tranches) {
+    cost(payout, tranches)
+      == cents_owed(tranches[..at]) * whole + tranches[at].owed.units * fraction
+  }
+
+  if is_in_rank_order(tranches) {
+    cost_in_full(payout, tranches[..at])
+    prove cost(payout, tranches[at + 1..]) == 0
+  }
+}
+
+pub proof fn a_lower_payout_costs_no_more(lower: Payout, higher: Payout, tranches: [Tranche]) {
+  require not higher.is_below(lower)
+
+  claim cost(lower, tranches) <= cost(higher, tranches)
 }
