@@ -5,8 +5,8 @@
 // Nothing ever goes back up, so this stops at the best equilibrium there is.
 import ./amounts { Price, Units }
 import ./market
-import ./network { Network }
-import ./payout { Funds, Payout, affordable, funds_of }
+import ./network { Debt, Network, cents_owed }
+import ./payout { Funds, Payout, affordable, cost, funds_of, whole }
 import ./shock { Shock }
 import ./shortcut { Shortcut }
 
@@ -43,18 +43,39 @@ pub fn clear(network: Network, shock: Shock) -> Equilibrium {
 
   // Whoever fails in any round is still failed at the end, and everyone else pays in full.
   claim lists_the_failed(result.failures, result.state.payouts)
+  claim result.state.fits(network)
+
+  // A failure is direct only if the shock leaves the institution short with every debt to it paid,
+  // and nothing sold. Every other institution could pay at that point.
+  claim is_classed_by(State.after(shock, network), network, result.failures)
+
+  // At the end, nobody pays more than it has, and nobody who has failed could pay in full.
+  claim every who in 0..network.institutions.size { result.state.pays_within_means(network, who) }
+  claim every failure in result.failures { result.state.is_short(network, failure.institution) }
+
+  // Further sales aren't due to push the price any lower.
+  claim result.state.price <= result.state.price_after_sales(network)
 
   var state = State.after(shock, network), failures = List<Failure>(), round = 1
+  spec shocked = state
   loop {
+    invariant round >= 1 and state.fits(network)
+    invariant if round == 1 { state == shocked and failures.is_empty() }
+    invariant if round > 1 { is_classed_by(shocked, network, failures) }
+    invariant if round > 1 { state.price <= state.price_after_sales(network) }
+    invariant every failure in failures { state.pays_within_means(network, failure.institution) }
+    invariant every failure in failures { state.is_short(network, failure.institution) }
     invariant is_listed_in_order(failures) and every failure in failures { failure.round < round }
     invariant lists_the_failed(failures, state.payouts)
 
     // Round 1 may have no failures and still be followed by a fire sale.
     failed_before = failures.size
+    spec before = state
     state.add_failures(network, round, edit failures)
     if failures.size == failed_before and round > 1 { return Equilibrium { state, failures } }
 
     state.settle(network, failures)
+    proof losses_only_deepen(before, state, network)
     round += 1
   }
 }
@@ -75,12 +96,20 @@ fn State.after(shock: Shock, network: Network) -> State {
 fn State.add_failures(edit self, network: Network, round: Int, edit failures: List<Failure>) {
   proved require is_listed_in_order(failures)
     and every failure in failures { failure.round < round }
-  proved require lists_the_failed(failures, @payouts)
+  proved require @fits(network) and lists_the_failed(failures, @payouts)
   claim is_listed_in_order(failures) and every failure in failures { failure.round <= round }
   claim lists_the_failed(failures, @payouts)
 
   // The set of failed institutions only grows.
   claim (old failures).is_prefix_of(failures)
+  claim @is_at_most(old self) and if failures.size == old failures.size { self == old self }
+  claim every failure in failures[old failures.size..] {
+    failure.round == round and (old self).is_short(network, failure.institution)
+  }
+
+  claim every who in 0..@payouts.size {
+    @payouts[who] is not :in_full or (old self).pays_within_means(network, who)
+  }
 
   limits = List.filled_by(@payouts.size, institution => @can_afford(network, institution))
   for institution, limit in limits {
@@ -95,8 +124,11 @@ fn State.add_failures(edit self, network: Network, round: Int, edit failures: Li
 
 // Lowers the failed institutions' payouts and the price, until a whole pass changes nothing.
 fn State.settle(edit self, network: Network, failures: [Failure]) {
-  proved require lists_the_failed(failures, @payouts)
+  proved require @fits(network) and lists_the_failed(failures, @payouts)
   claim lists_the_failed(failures, @payouts)
+  claim @is_at_most(old self)
+  claim every failure in failures { @pays_within_means(network, failure.institution) }
+  claim @price <= @price_after_sales(network)
 
   var shortcut = Shortcut()
   loop {
@@ -140,12 +172,22 @@ fn State.liquid_funds(self, network: Network, institution: Size) -> Funds {
 
 // Returns what the institution could pay with if it sold all its holdings at the current price.
 fn State.funds(self, network: Network, institution: Size) -> Funds {
+  claim result == @assets(network, institution)
+
   holdings = network.institutions[institution].holdings
   @liquid_funds(network, institution) + market.value_of(holdings, @price)
 }
 
 fn State.can_afford(self, network: Network, institution: Size) -> Payout {
-  affordable(network.books[institution].tranches, @funds(network, institution))
+  claim result is :in_full or @is_short(network, institution)
+  claim if institution < @payouts.size and not result.is_below(@payouts[institution]) {
+    @pays_within_means(network, institution)
+  }
+
+  tranches = network.books[institution].tranches
+  limit = affordable(tranches, @funds(network, institution))
+  proof payout.a_lower_payout_costs_no_more(@payouts.get(institution) else limit, limit, tranches)
+  limit
 }
 
 pub fn State.units_sold(self, network: Network, institution: Size) -> Units {
@@ -180,4 +222,57 @@ spec fn is_listed(failures: [Failure], institution: Int) -> Bool {
 spec fn lists_the_failed(failures: [Failure], payouts: [Payout]) -> Bool {
   (every failure in failures { failure.institution < payouts.size })
     and every who in 0..payouts.size { is_listed(failures, who) == (payouts[who] is not :in_full) }
+}
+
+spec fn State.fits(self, network: Network) -> Bool {
+  @cash.size == network.institutions.size and @payouts.size == network.institutions.size
+}
+
+// The institution's cash, receipts and holdings, in parts of a cent.
+spec fn State.assets(self, network: Network, who: Int) -> Int {
+  receipts = network.books[who].loans.sum(loan => loan.amount.units * @recovery_on(loan))
+  @cash[who] + receipts + network.institutions[who].holdings * @price.units * (whole / 10_000)
+}
+
+spec fn State.recovery_on(self, loan: Debt) -> Int { @payouts[loan.debtor].recovery(loan.rank) }
+
+spec fn State.is_short(self, network: Network, who: Int) -> Bool {
+  @assets(network, who) < cents_owed(network.books[who].tranches) * whole
+}
+
+// This allows for rounding, by one part in `whole` of what's owed.
+spec fn State.pays_within_means(self, network: Network, who: Int) -> Bool {
+  tranches = network.books[who].tranches
+  cost(@payouts[who], tranches) <= @assets(network, who) + cents_owed(tranches)
+}
+
+spec fn State.is_at_most(self, earlier: State) -> Bool {
+  @cash == earlier.cash
+    and @price <= earlier.price
+    and @payouts.size == earlier.payouts.size
+    and every who in 0..@payouts.size { not earlier.payouts[who].is_below(@payouts[who]) }
+}
+
+spec fn is_classed_by(shocked: State, network: Network, failures: [Failure]) -> Bool {
+  every who in 0..network.institutions.size {
+    if any failure in failures { failure.institution == who and failure.cause() == :direct } {
+      shocked.is_short(network, who)
+    } else {
+      shocked.pays_within_means(network, who)
+    }
+  }
+}
+
+proof fn losses_only_deepen(earlier: State, later: State, network: Network) {
+  require earlier.fits(network) and later.is_at_most(earlier)
+
+  claim every who in 0..network.institutions.size {
+    later.assets(network, who) <= earlier.assets(network, who)
+  } by {
+    sum_le(
+      network.books[who].loans,
+      loan => loan.amount.units * later.recovery_on(loan),
+      loan => loan.amount.units * earlier.recovery_on(loan),
+    )
+  }
 }

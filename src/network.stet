@@ -32,6 +32,9 @@ pub type Network {
 }
   claim @books.size == @institutions.size
   claim every book in @books { is_in_rank_order(book.tranches) }
+  claim every book in @books {
+    every loan in book.loans { loan.debtor < @books.size }
+  }
 
 pub spec fn is_in_rank_order(tranches: [Tranche]) -> Bool {
   every later in 0..tranches.size {
@@ -79,6 +82,9 @@ fn Debt.is_within(self, institution_count: Int) -> Bool {
 fn books_of(institution_count: Size, debts: [Debt]) -> List<Book> {
   claim result.size == institution_count
   claim every book in result { is_in_rank_order(book.tranches) }
+  claim every book in result {
+    every loan in book.loans { loan.debtor < institution_count }
+  }
 
   var books = List.filled(institution_count, Book { tranches: [], loans: [] })
   by_rank = debts.sorted_by(debt => debt.rank)

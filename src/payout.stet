@@ -122,7 +122,5 @@ proof fn cost_of_partial(tranches: [Tranche], at: Int, fraction: PartialRecovery
 }
 
 pub proof fn a_lower_payout_costs_no_more(lower: Payout, higher: Payout, tranches: [Tranche]) {
-  require not higher.is_below(lower)
-
-  claim cost(lower, tranches) <= cost(higher, tranches)
+  claim higher.is_below(lower) or cost(lower, tranches) <= cost(higher, tranches)
 }
