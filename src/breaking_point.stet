@@ -24,8 +24,27 @@ pub fn sizes_to_test(step: Step, asked: Percent) -> List<Percent> {
 // The sizes are in rising order. A larger shock never leaves anyone better off, so this bisects
 // them. Returns none if the bank survives the largest.
 pub fn find(network: Network, target: Target, sizes: [Percent]) -> BreakingPoint? {
+  // The bank fails as reported at this size, and survives the one before it.
+  claim if result is some(point) {
+    any at in 0..sizes.size {
+      sizes[at] == point.size
+        and own_failure(network, target, sizes[at]) == point.failure
+        and (at == 0 or own_failure(network, target, sizes[at - 1]) is none)
+    }
+  }
+
+  claim if result is none and sizes.last() is some(largest) {
+    own_failure(network, target, largest) is none
+  }
+
   var low = 0, high = sizes.size, found: BreakingPoint? = none
   while low < high {
+    invariant 0 <= low <= high <= sizes.size and (found is none) == (high == sizes.size)
+    invariant low == 0 or own_failure(network, target, sizes[low - 1]) is none
+    invariant if found is some(point) {
+      sizes[high] == point.size and own_failure(network, target, sizes[high]) == point.failure
+    }
+
     middle = (low + high) / 2
     if own_failure(network, target, sizes[middle]) is some(failure) {
       found = BreakingPoint { size: sizes[middle], failure }

@@ -13,6 +13,10 @@ pub fn value_of(units: Units, price: Price) -> Funds {
 
 // Returns the fewest whole units that raise what's needed, or all of them if that isn't enough.
 pub fn units_to_sell(needed: Funds, holdings: Units, price: Price) -> Units {
+  claim result <= holdings
+  claim result == holdings or result * price.units * funds_per_price_step >= needed
+  claim result == 0 or (result - 1) * price.units * funds_per_price_step < needed
+
   if needed <= 0 { return 0 }
   if needed >= value_of(holdings, price) { return holdings }
 
@@ -29,6 +33,10 @@ pub fn price_after_sales(
   held: Units,
 ) -> Price {
   require sold <= held
+
+  // Selling never raises the price, or lowers it by more than selling everything would.
+  claim result <= opening
+  claim result.units * hundred_percent >= opening.units * (hundred_percent - fall_if_all_sold.units)
 
   if sold == 0 { return opening }
   fall = i128(opening.units) * fall_if_all_sold.units * sold / (i128(held) * hundred_percent)
