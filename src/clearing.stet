@@ -132,8 +132,6 @@ fn State.settle(edit self, network: Network, failures: [Failure]) {
 
   var shortcut = Shortcut()
   loop {
-    invariant lists_the_failed(failures, @payouts)
-
     var has_moved = false
     for failure in failures {
       invariant lists_the_failed(failures, @payouts)
@@ -150,8 +148,6 @@ fn State.settle(edit self, network: Network, failures: [Failure]) {
 
     limits = shortcut.limits(network, @payouts, institution => @funds(network, institution))
     for failure in failures {
-      invariant lists_the_failed(failures, @payouts)
-
       _ = @lower_payout(failure.institution, limits.get(failure.institution) else continue)
     }
   }
@@ -268,11 +264,5 @@ proof fn losses_only_deepen(earlier: State, later: State, network: Network) {
 
   claim every who in 0..network.institutions.size {
     later.assets(network, who) <= earlier.assets(network, who)
-  } by {
-    sum_le(
-      network.books[who].loans,
-      loan => loan.amount.units * later.recovery_on(loan),
-      loan => loan.amount.units * earlier.recovery_on(loan),
-    )
   }
 }

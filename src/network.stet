@@ -89,7 +89,6 @@ fn books_of(institution_count: Size, debts: [Debt]) -> List<Book> {
   var books = List.filled(institution_count, Book { tranches: [], loans: [] })
   by_rank = debts.sorted_by(debt => debt.rank)
   for at, debt in by_rank {
-    invariant every book in books { is_in_rank_order(book.tranches) }
     invariant every book in books {
       every tranche in book.tranches { at > 0 and tranche.rank <= by_rank[at - 1].rank }
     }

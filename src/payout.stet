@@ -115,10 +115,7 @@ proof fn cost_of_partial(tranches: [Tranche], at: Int, fraction: PartialRecovery
       == cents_owed(tranches[..at]) * whole + tranches[at].owed.units * fraction
   }
 
-  if is_in_rank_order(tranches) {
-    cost_in_full(payout, tranches[..at])
-    prove cost(payout, tranches[at + 1..]) == 0
-  }
+  if is_in_rank_order(tranches) { cost_in_full(payout, tranches[..at]) }
 }
 
 pub proof fn a_lower_payout_costs_no_more(lower: Payout, higher: Payout, tranches: [Tranche]) {
