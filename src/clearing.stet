@@ -34,6 +34,11 @@ pub data State {
 pub data Equilibrium { state: State, failures: List<Failure> }
 
 pub fn Equilibrium.failure_of(self, institution: Size) -> Failure? {
+  claim (result is not none) == is_listed(@failures, institution)
+  claim if result is some(failure) {
+    failure.institution == institution and @failures.has(failure)
+  }
+
   @failures.first_where(failure => failure.institution == institution)
 }
 
@@ -81,6 +86,10 @@ pub fn clear(network: Network, shock: Shock) -> Equilibrium {
 }
 
 fn State.after(shock: Shock, network: Network) -> State {
+  // Every debt is paid, and no sale has moved the price yet.
+  claim every payout in result.payouts { payout is :in_full }
+  claim result.price == shock.opening_price(network)
+
   count = network.institutions.size
   price = shock.opening_price(network)
   State {

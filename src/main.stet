@@ -14,7 +14,7 @@ import ./shock { Shock, Target }
 data Options {
   file: cli.FileOrDash,
   shock: Percent = 0,  // the percentage that's taken off the asset's price
-  hit: List<Text>,     // take it off this institution's cash instead; may be repeated
+  hit: List<Text>,     // take it off this institution's cash instead
   step: Step = 1,      // the gap between the shocks that are tested on your own bank
 }
 
