@@ -12,6 +12,10 @@ The spec is a brief. These are the choices that most affect the answers.
 - **Is an institution that's insolvent before any shock an error?** No, it's a direct failure.
 - **Which equilibrium, if there are several?** The best one for everybody, which is the one that's
   reached by iterating down from full payment. A panic that only fulfills itself isn't reported.
+- **Are 18 decimal places enough for a recovery?** Say A owes B a billion and an outsider 0.75, B
+  owes A 0.40, and neither has any cash. Exactly, B is short by 3 × 10⁻⁸ of a cent, and fails. Here
+  it survives. Only exact fractions would catch every such case, and they'd be far too slow on a
+  large network.
 
 ## Rules that must always hold
 1. No institution pays more than it owes.
@@ -23,3 +27,14 @@ The spec is a brief. These are the choices that most affect the answers.
    have, and the price is the one that the forced sales lead to.
 6. The shock that's reported to bring down the committee's bank does so, and no smaller tested one
    does.
+
+## Other rules
+- An institution that can pay exactly what it owes survives.
+- Names are matched without regard to case or to spaces at either end. A name that's blank, is
+  listed twice or has control characters is refused.
+- A debt to oneself and an unknown field are refused. A debt of 0 is allowed.
+- Debts between the same two institutions are kept apart, and never netted.
+- An institution's cash, the total of all debts, the number of units held and their total worth can
+  each be at most 10¹⁵, and the price at most 10¹². That's what the exact arithmetic has room for.
+- Within a round, failures are listed in the file's order.
+- A recovery is shown rounded down, so only a debt that's paid in full shows 100.00%.
