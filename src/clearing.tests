@@ -1,8 +1,11 @@
 import random
 import ./amounts { Amount }
+import ./exact_model
 import ./model
-import ./network { Debt }
-import ./samples { bank, network_of, owes, price_shock, random_network, random_shock }
+import ./network { Asset, Debt }
+import ./samples {
+  bank, network_of, owes, price_shock, random_network, random_shock, wide_network, wide_shock,
+}
 
 fn Equilibrium.payments(self, network: Network) -> List<Amount> {
   network.debts.map(debt => @state.payouts[debt.debtor].payment(debt))
@@ -121,4 +124,92 @@ test "random networks with a slow cycle settle as the plain model does" {
     shock = random_shock(edit rng)
     expect (seed, clear(network, shock).outcome(network)) == (seed, model.solve(network, shock))
   }
+}
+
+test "the exact model agrees with the plain one" {
+  for seed in 0..300 {
+    var rng = random.new(u64(seed))
+    network = random_network(edit rng)
+    shock = random_shock(edit rng)
+    expect (seed, exact_model.solve(network, shock)) == (seed, model.solve(network, shock))
+  }
+}
+
+fn wide_outcomes(seed: Int, digits: Int) -> (model.Outcome, model.Outcome) {
+  var rng = random.new(u64(seed))
+  network = wide_network(edit rng, digits)
+  shock = wide_shock(edit rng, network)
+  (clear(network, shock).outcome(network), exact_model.solve(network, shock))
+}
+
+test "random networks with amounts from a cent to ten million settle exactly" {
+  digits = each(2, 4, 7)
+  var deep_cascades = 0
+  for seed in 0..400 {
+    (found, exact) = wide_outcomes(seed, digits)
+    expect (seed, found) == (seed, exact)
+    if exact.rounds.has(3) { deep_cascades += 1 }
+  }
+
+  expect deep_cascades >= 20
+}
+
+test "with amounts up to ten trillion, rounding seldom shows, and never makes things worse" {
+  digits = each(9, 13)
+  var inexact = 0
+  for seed in 0..500 {
+    (found, exact) = wide_outcomes(seed, digits)
+    if found != exact { inexact += 1 }
+
+    expect found.price >= exact.price
+    for at, payment in found.payments { expect payment >= exact.payments[at] }
+    for who, round in found.rounds {
+      expect found.units_sold[who] <= exact.units_sold[who]
+      expect round is not some(late) or (exact.rounds[who] is some(early) and early <= late)
+    }
+  }
+
+  expect inexact <= if digits == 9 { 2 } else { 10 }
+}
+
+// Returns how many fail in the program, and how many would with exact fractions.
+fn failure_counts(network: Network, shock: Shock) -> (Int, Int) {
+  exact = exact_model.solve(network, shock)
+  (clear(network, shock).failures.size, exact.rounds.count(round => round is not none))
+}
+
+// The next three tests mark where rounding begins to hide a failure, as README.md describes it.
+test "the smallest gap that a shock can leave is noticed in debts of up to a trillion" {
+  (owed, counts): (Amount, (Int, Int)) =
+    each((1_000_000_000_000, (1, 1)), (1_000_000_000_000.01, (0, 1)))
+  institutions = [bank(owed - 0.01, 1)]
+  network =
+    Network(Asset { price: 0.01, fall_if_all_sold: 0 }, institutions, [owes(0, none, owed)], 0)
+  expect failure_counts(network, price_shock(0.01)) == counts
+}
+
+test "a cent's loss is followed down a chain until it's diluted past 18 places" {
+  (length, owed, counts): (Int, Amount, (Int, Int)) = each(
+    (2, 10_000_000, (2, 2)),
+    (2, 10_000_000.01, (1, 2)),
+    (3, 10_000, (3, 3)),
+    (3, 10_000.01, (2, 3)),
+    (10, 1, (9, 10)),
+  )
+
+  // Each owes the next a cent. Only the first lacks that cent, and none has anything to spare.
+  var debts = List<Debt>()
+  for who in 0..length {
+    next: Size? = if who + 1 < length { who + 1 } else { none }
+    debts += [owes(who, next, 0.01), owes(who, none, owed - 0.01)]
+  }
+
+  network = network_of(List.filled(length, bank(owed - 0.01)), debts)
+  expect failure_counts(network, price_shock(0)) == counts
+}
+
+test "a cycle that leaks too little to notice keeps paying" {
+  (owed, counts): (Amount, (Int, Int)) = each((10_000_000, (2, 2)), (1_000_000_000, (1, 2)))
+  debts = [owes(0, 1, owed), owes(0, none, 0.75), owes(1, 0, 0.40)]
+  expect failure_counts(network_of([bank(0), bank(0)], debts), price_shock(0)) == counts
 }

@@ -1,6 +1,6 @@
 // Short ways to build networks for tests. The committee's bank is always the first institution.
 import random
-import ./amounts { Amount, Percent, Rank, Units }
+import ./amounts { Amount, Money, Percent, Percentage, Rank, UnitPrice, Units }
 import ./network { Asset, Debt, Institution, Network }
 import ./shock { Shock }
 
@@ -40,4 +40,56 @@ pub fn random_network(edit rng: random.Rng) -> Network {
 pub fn random_shock(edit rng: random.Rng) -> Shock {
   size = Percent(5 * rng.below(21))
   Shock { size, target: if rng.below(2) == 0 { :price } else { :cash([rng.below(2)]) } }
+}
+
+// Returns a number of up to this many digits. Each length is as likely as any other.
+fn any_size(edit rng: random.Rng, digits: Int) -> Int { rng.below(10.pow(1 + rng.below(digits))) }
+
+// Amounts have cents, and are of every size from a cent to `digits` digits before the point. Half
+// of these networks have a ring of the largest debts, and many institutions have no capital at all.
+pub fn wide_network(edit rng: random.Rng, digits: Int) -> Network {
+  count = 2 + rng.below(9)
+  var debts = List<Debt>()
+  for _ in 0..rng.below(3 * count) {
+    debtor = rng.below(count)
+    other = rng.below(count)
+    creditor: Size? = if other == debtor { none } else { other }
+    debts.push(
+      owes(debtor, creditor, Money.units(any_size(edit rng, digits + 2)), 1 + rng.below(3))
+    )
+  }
+
+  if rng.below(2) == 0 {
+    members = 2 + rng.below(count - 1)
+    amount = Money.units(rng.below(10.pow(digits + 2)))
+    for at in 0..members {
+      debts.push(owes(at, (at + 1) % members, amount, 1 + rng.below(3)))
+    }
+  }
+
+  banks = List.filled_by(count, who => {
+    owed = debts.filter(debt => debt.debtor == who).sum(debt => debt.amount.units)
+    due = debts.filter(debt => debt.creditor == who).sum(debt => debt.amount.units)
+    cents = match rng.below(3) {
+      0 => 0
+      1 => max(owed - due, 0)
+      else => any_size(edit rng, digits + 2)
+    }
+
+    bank(Money.units(cents), rng.below(2) * any_size(edit rng, (digits + 1) / 2))
+  })
+
+  price = UnitPrice.units(any_size(edit rng, digits / 2 + 6))
+  Network(Asset { price, fall_if_all_sold: any_percent(edit rng) }, banks, debts, 0)
+}
+
+fn any_percent(edit rng: random.Rng) -> Percent {
+  Percentage.units((rng.below(11_000) - 500).clamp(0, 10_000))
+}
+
+// It may hit any number of the institutions.
+pub fn wide_shock(edit rng: random.Rng, network: Network) -> Shock {
+  everyone = List<Size>.filled_by(network.institutions.size, who => who)
+  hit = everyone.filter(_ => rng.below(2) == 0)
+  Shock { size: any_percent(edit rng), target: if rng.below(2) == 0 { :price } else { :cash(hit) } }
 }

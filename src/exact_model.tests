@@ -1,0 +1,163 @@
+// The rules in README.md, in exact fractions of a cent. Where the plain model iterates, this solves
+// equations, so it can take amounts of any size. It calls none of the program's code.
+import ./fraction { Fraction }
+import ./model { Outcome }
+import ./network { Debt, Network }
+import ./shock { Shock }
+
+// A failed institution pays the ranks before its cutoff in full, its recovery on that rank, and
+// nothing after.
+type World {
+  network: Network,
+  shock: Shock,
+  cutoffs: List<Int?>,
+  recoveries: List<Fraction>,
+  price: Int,
+}
+
+fn World.owed(self, who: Int, counts: fn(Debt) -> Bool) -> Fraction {
+  debts = @network.debts.filter(debt => debt.debtor == who and counts(debt))
+  Fraction.of(debts.sum(debt => debt.amount.units))
+}
+
+fn World.payment(self, debt: Debt) -> Fraction {
+  amount = Fraction.of(debt.amount.units)
+  cutoff = @cutoffs[debt.debtor] else return amount
+  if debt.rank < cutoff { return amount }
+  if debt.rank == cutoff { amount.times(@recoveries[debt.debtor]) } else { Fraction.of(0) }
+}
+
+// Returns the institution's cash and receipts.
+fn World.income(self, who: Int) -> Fraction {
+  is_hit = @shock.target is :cash(hit) and hit.has(who)
+  kept = if is_hit { 10_000 - @shock.size.units } else { 10_000 }
+  var income =
+    Fraction.of(i128(@network.institutions[who].cash.units) * kept).over(Fraction.of(10_000))
+  for debt in @network.debts {
+    if debt.creditor == who { income = income.plus(@payment(debt)) }
+  }
+
+  income
+}
+
+fn World.worth(self, units: Int) -> Fraction {
+  Fraction.of(i128(units) * @price).over(Fraction.of(10_000))
+}
+
+// Returns what's left once everything is sold, and the debts that count are paid.
+fn World.left(self, who: Int, counts: fn(Debt) -> Bool) -> Fraction {
+  @income(who).plus(@worth(@network.institutions[who].holdings)).minus(@owed(who, counts))
+}
+
+fn World.left_for_cutoff(self, who: Int) -> Fraction {
+  cutoff = @cutoffs[who] else return Fraction.of(0)
+  @left(who, debt => debt.rank < cutoff)
+}
+
+fn World.lower_cutoff(edit self, who: Int) {
+  cutoff = @cutoffs[who] else Int.max_value()
+  debts = @network.debts.filter(debt => debt.debtor == who and debt.amount > 0)
+  @cutoffs[who] = debts.map(debt => debt.rank).filter(rank => rank < cutoff).max()
+}
+
+// Sets the recoveries at which each payer pays out just what it has, and everyone else's to 0.
+fn World.solve_for(edit self, payers: [Int]) {
+  @recoveries = List.filled(@cutoffs.size, Fraction.of(0))
+  var rows = payers.map(who => {
+    var row = payers.map(other => if other == who {
+      @owed(who, debt => debt.rank == @cutoffs[who])
+    } else {
+      Fraction.of(0)
+        .minus(@owed(other, debt => debt.rank == @cutoffs[other] and debt.creditor == who))
+    })
+
+    row.push(@left_for_cutoff(who))
+    row
+  })
+
+  for at in 0..rows.size {
+    pivot = rows[at].map(item => item.over(rows[at][at]))
+    for edit row in rows {
+      row = List.filled_by(row.size, column => row[column].minus(pivot[column].times(row[at])))
+    }
+
+    rows[at] = pivot
+  }
+
+  for at, who in payers { @recoveries[who] = rows[at][payers.size] }
+}
+
+// Takes in each institution that has something left for its cutoff rank. If one can't even pay the
+// ranks before that, its cutoff moves, and this starts again.
+fn World.settle_payments(edit self) {
+  everyone = List.filled_by(@cutoffs.size, who => who)
+  var payers = List<Int>()
+  loop {
+    @solve_for(payers)
+    more = everyone.filter(who => not payers.has(who) and @left_for_cutoff(who).sign() > 0)
+    payers += more
+    if not more.is_empty() { continue }
+
+    short = everyone.filter(who => @left_for_cutoff(who).sign() < 0)
+    if short.is_empty() { return }
+    for who in short { @lower_cutoff(who) }
+    payers.clear()
+  }
+}
+
+fn World.units_sold(self, who: Int) -> Int {
+  needed = @owed(who, _ => true).minus(@income(who))
+  if needed.sign() <= 0 { return 0 }
+  if @left(who, _ => true).sign() < 0 { return @network.institutions[who].holdings }
+  needed.over(@worth(1)).rounded(:ceiling)
+}
+
+fn World.market_price(self, opening: Int) -> Int {
+  held = @network.institutions.sum(institution => institution.holdings)
+  if held == 0 { return opening }
+
+  sold = List.filled_by(@cutoffs.size, who => @units_sold(who)).sum()
+  fall = Fraction.of(i128(@network.asset.fall_if_all_sold.units) * sold)
+    .over(Fraction.of(i128(held) * 10_000))
+  Fraction.of(opening).times(Fraction.of(1).minus(fall)).rounded(:ceiling)
+}
+
+pub fn solve(network: Network, shock: Shock) -> Outcome {
+  count = network.institutions.size
+  kept = if shock.target is :price { 10_000 - shock.size.units } else { 10_000 }
+  opening =
+    Fraction.of(i128(network.asset.price.units) * kept).over(Fraction.of(10_000)).rounded(:ceiling)
+  var world = World {
+    network,
+    shock,
+    cutoffs: List.filled(count, none),
+    recoveries: [],
+    price: opening,
+  }
+
+  var rounds = List<Int?>.filled(count, none)
+  for round in 1..=count + 1 {
+    for who, edit failed_in in rounds {
+      if failed_in is none and world.left(who, _ => true).sign() < 0 { failed_in = round }
+    }
+
+    if round > 1 and not rounds.has(round) { break }
+    for who, failed_in in rounds {
+      if failed_in == round { world.lower_cutoff(who) }
+    }
+
+    loop {
+      world.settle_payments()
+      price = world.market_price(opening)
+      if price == world.price { break }
+      world.price = price
+    }
+  }
+
+  Outcome {
+    rounds,
+    payments: network.debts.map(debt => world.payment(debt).rounded(:floor)),
+    units_sold: List.filled_by(count, who => world.units_sold(who)),
+    price: world.price,
+  }
+}
