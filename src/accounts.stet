@@ -1,6 +1,6 @@
 // Adds up, in cents, what each institution owes, pays and loses.
 import ./amounts { Money }
-import ./network { Network }
+import ./network { Debt, Network }
 import ./payout { Payout }
 
 pub data Account {
@@ -9,7 +9,11 @@ pub data Account {
   credit_loss: Money = 0,  // What its own debtors leave unpaid.
 }
 
-pub fn Account.shortfall(self) -> Money { @owed - @paid }
+pub fn Account.shortfall(self) -> Money {
+  claim result.units + @paid.units == @owed.units
+
+  @owed - @paid
+}
 
 // Returns an account for each institution, given each one's payout.
 pub fn tally(network: Network, payouts: [Payout]) -> List<Account> {
@@ -22,6 +26,20 @@ pub fn tally(network: Network, payouts: [Payout]) -> List<Account> {
       == network.debts.sum(debt => if debt.debtor == who { debt.amount.units } else { 0 })
   }
 
+  // What it pays and loses add up the payments that are reported for each debt.
+  claim every who in 0..result.size {
+    result[who].paid.units
+      == network.debts.sum(debt => if debt.debtor == who { cents_paid(payouts, debt) } else { 0 })
+  }
+
+  claim every who in 0..result.size {
+    result[who].credit_loss.units == network.debts.sum(debt => if debt.creditor == who {
+      debt.amount.units - cents_paid(payouts, debt)
+    } else {
+      0
+    })
+  }
+
   var accounts = List.filled(network.institutions.size, Account {})
   for debt in network.debts {
     paid = payouts[debt.debtor].payment(debt)
@@ -31,4 +49,9 @@ pub fn tally(network: Network, payouts: [Payout]) -> List<Account> {
   }
 
   accounts
+}
+
+spec fn cents_paid(payouts: [Payout], debt: Debt) -> Int {
+  payout = payouts.get(debt.debtor) else return 0
+  payout.payment(debt).units
 }

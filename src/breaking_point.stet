@@ -12,6 +12,11 @@ pub data BreakingPoint { size: Percent, failure: Failure }
 // With the user's size among them, the answer can't be above a shock that the report shows is
 // fatal.
 pub fn sizes_to_test(step: Step, asked: Percent) -> List<Percent> {
+  claim is_rising(result)
+  claim every size: Percent {
+    result.has(size) == (size.units % step.units == 0 or size == asked or size == 100)
+  }
+
   var sizes = List<Percent>()
   for units in 0..=Percentage(100).units {
     size = Percentage.units(units)
@@ -21,9 +26,17 @@ pub fn sizes_to_test(step: Step, asked: Percent) -> List<Percent> {
   sizes
 }
 
+spec fn is_rising(sizes: [Percent]) -> Bool {
+  every later in 0..sizes.size {
+    every earlier in 0..later { sizes[earlier] < sizes[later] }
+  }
+}
+
 // The sizes are in rising order. A larger shock never leaves anyone better off, so this bisects
 // them. Returns none if the bank survives the largest.
 pub fn find(network: Network, target: Target, sizes: [Percent]) -> BreakingPoint? {
+  proved require is_rising(sizes)
+
   // The bank fails as reported at this size, and survives the one before it.
   claim if result is some(point) {
     any at in 0..sizes.size {

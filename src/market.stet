@@ -34,6 +34,9 @@ pub fn price_after_sales(
 ) -> Price {
   require sold <= held
 
+  // The price is on the line, rounded up to a millionth.
+  claim result.units == price_on_line(opening.units, fall_if_all_sold.units, sold, held)
+
   // Selling never raises the price, or lowers it by more than selling everything would.
   claim result <= opening
   claim result.units * hundred_percent >= opening.units * (hundred_percent - fall_if_all_sold.units)
@@ -41,6 +44,12 @@ pub fn price_after_sales(
   if sold == 0 { return opening }
   fall = i128(opening.units) * fall_if_all_sold.units * sold / (i128(held) * hundred_percent)
   opening - UnitPrice.units(Int(fall))
+}
+
+// The prices are in millionths, and the fall is in hundredths of a percent.
+pub spec fn price_on_line(opening: Int, fall_if_all_sold: Int, sold: Int, held: Int) -> Int {
+  if held <= 0 { return opening }
+  (opening * (held * 10_000 - fall_if_all_sold * sold)).ceil_div(held * 10_000)
 }
 
 test "only as many whole units as are needed are sold" {
