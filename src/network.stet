@@ -35,6 +35,31 @@ pub type Network {
   claim every book in @books {
     every loan in book.loans { loan.debtor < @books.size }
   }
+  claim @own_bank < @institutions.size
+  claim every debt in @debts { debt.is_within(@institutions.size) }
+  claim @total_holdings == @institutions.sum(institution => institution.holdings)
+  claim every who, book in @books { book.records(who, @debts) }
+
+// The book has each debt that's owed to the institution, and what it owes up to each rank.
+pub spec fn Book.records(self, who: Int, debts: [Debt]) -> Bool {
+  is_permutation(@loans, debts.filter(debt => debt.creditor == who and debt.amount > 0))
+    and cents_owed(@tranches) == owed_by(who, debts)
+    and every rank: Int {
+      cents_owed_through(rank, @tranches) == owed_through(rank, who, debts)
+    }
+}
+
+pub spec fn owed_by(who: Int, debts: [Debt]) -> Int {
+  debts.sum(debt => if debt.debtor == who { debt.amount.units } else { 0 })
+}
+
+pub spec fn owed_through(rank: Int, who: Int, debts: [Debt]) -> Int {
+  debts.sum(debt => if debt.debtor == who and debt.rank <= rank { debt.amount.units } else { 0 })
+}
+
+pub spec fn cents_owed_through(rank: Int, tranches: [Tranche]) -> Int {
+  tranches.sum(tranche => if tranche.rank <= rank { tranche.owed.units } else { 0 })
+}
 
 pub spec fn is_in_rank_order(tranches: [Tranche]) -> Bool {
   every later in 0..tranches.size {
@@ -58,6 +83,13 @@ pub fn Network.new(
 ) -> Network {
   require own_bank < institutions.size
   require debts.all(debt => debt.is_within(institutions.size))
+
+  claim if succeeds {
+    result.asset == asset
+      and result.own_bank == own_bank
+      and result.institutions == old institutions
+      and result.debts == old debts
+  }
 
   if debts.sum(debt => i128(debt.amount.units)) > Money(max_money).units { fail TooLarge.debts }
   total_holdings =
@@ -86,12 +118,16 @@ fn books_of(institution_count: Size, debts: [Debt]) -> List<Book> {
     every loan in book.loans { loan.debtor < institution_count }
   }
 
+  claim every who, book in result { book.records(who, debts) }
+
   var books = List.filled(institution_count, Book { tranches: [], loans: [] })
   by_rank = debts.sorted_by(debt => debt.rank)
   for at, debt in by_rank {
     invariant every book in books {
       every tranche in book.tranches { at > 0 and tranche.rank <= by_rank[at - 1].rank }
     }
+
+    invariant every who, book in books { book.records(who, by_rank[..at]) }
 
     if debt.amount == 0 { continue }
     if debt.creditor is some(creditor) { books[creditor].loans.push(debt) }
