@@ -3,10 +3,12 @@
 // Everyone starts out paying in full at the shocked price. Each round finds those who can't, and
 // then lowers the payouts of all who have failed, and the price, until they agree with each other.
 // Nothing ever goes back up, so this stops at the best equilibrium there is.
+part clearing_terms, proofs/clearing
+
 import ./amounts { Price, Units }
 import ./market
-import ./network { Debt, Network, cents_owed }
-import ./payout { Funds, Payout, affordable, cost, funds_of, whole }
+import ./network { Debt, Network, owed_by }
+import ./payout { Funds, Payout, affordable, funds_of, paid_by, whole }
 import ./shock { Shock }
 import ./shortcut { Shortcut }
 
@@ -88,7 +90,9 @@ pub fn clear(network: Network, shock: Shock) -> Equilibrium {
 fn State.after(shock: Shock, network: Network) -> State {
   // Every debt is paid, and no sale has moved the price yet.
   claim every payout in result.payouts { payout is :in_full }
-  claim result.price == shock.opening_price(network)
+  claim result.price == result.opening_price == shock.opening_price(network)
+  claim result.fits(network)
+  claim every who in 0..result.cash.size { result.cash[who] == shock.cash_left(network, who) }
 
   count = network.institutions.size
   price = shock.opening_price(network)
@@ -171,12 +175,17 @@ fn State.lower_payout(edit self, institution: Size, limit: Payout) -> Bool {
 
 // Returns the institution's cash, with all that its debtors pay it.
 fn State.liquid_funds(self, network: Network, institution: Size) -> Funds {
+  proved require @fits(network)
+  claim result == @cash[institution] + @receipts(network, institution)
+
   loans = network.books[institution].loans
+  proof receipts_are_in_the_book(self, network, institution)
   @cash[institution] + loans.sum(loan => @payouts[loan.debtor].exact_payment(loan))
 }
 
 // Returns what the institution could pay with if it sold all its holdings at the current price.
 fn State.funds(self, network: Network, institution: Size) -> Funds {
+  proved require @fits(network)
   claim result == @assets(network, institution)
 
   holdings = network.institutions[institution].holdings
@@ -184,6 +193,7 @@ fn State.funds(self, network: Network, institution: Size) -> Funds {
 }
 
 fn State.can_afford(self, network: Network, institution: Size) -> Payout {
+  proved require @fits(network)
   claim result is :in_full or @is_short(network, institution)
   claim if institution < @payouts.size and not result.is_below(@payouts[institution]) {
     @pays_within_means(network, institution)
@@ -191,11 +201,14 @@ fn State.can_afford(self, network: Network, institution: Size) -> Payout {
 
   tranches = network.books[institution].tranches
   limit = affordable(tranches, @funds(network, institution))
-  proof payout.a_lower_payout_costs_no_more(@payouts.get(institution) else limit, limit, tranches)
+  proof payout.a_lower_payout_costs_no_more(@payouts[institution], limit, tranches)
+  proof payout.cost_is_paid_on_the_debts(network, institution, @payouts[institution])
   limit
 }
 
 pub fn State.units_sold(self, network: Network, institution: Size) -> Units {
+  proved require @fits(network)
+
   holdings = network.institutions[institution].holdings
   if @payouts[institution] is not :in_full { return holdings }
 
@@ -204,74 +217,11 @@ pub fn State.units_sold(self, network: Network, institution: Size) -> Units {
 }
 
 fn State.price_after_sales(self, network: Network) -> Price {
+  proved require @fits(network)
+
   var sold = 0
   for institution in 0..@payouts.size { sold += @units_sold(network, institution) }
 
   fall = network.asset.fall_if_all_sold
   market.price_after_sales(@opening_price, fall, sold, network.total_holdings)
-}
-
-spec fn is_listed_in_order(failures: [Failure]) -> Bool {
-  every later in 0..failures.size {
-    every earlier in 0..later {
-      failures[earlier].institution != failures[later].institution
-        and failures[earlier].round <= failures[later].round
-    }
-  }
-}
-
-spec fn is_listed(failures: [Failure], institution: Int) -> Bool {
-  any failure in failures { failure.institution == institution }
-}
-
-spec fn lists_the_failed(failures: [Failure], payouts: [Payout]) -> Bool {
-  (every failure in failures { failure.institution < payouts.size })
-    and every who in 0..payouts.size { is_listed(failures, who) == (payouts[who] is not :in_full) }
-}
-
-spec fn State.fits(self, network: Network) -> Bool {
-  @cash.size == network.institutions.size and @payouts.size == network.institutions.size
-}
-
-// The institution's cash, receipts and holdings, in parts of a cent.
-spec fn State.assets(self, network: Network, who: Int) -> Int {
-  receipts = network.books[who].loans.sum(loan => loan.amount.units * @recovery_on(loan))
-  @cash[who] + receipts + network.institutions[who].holdings * @price.units * (whole / 10_000)
-}
-
-spec fn State.recovery_on(self, loan: Debt) -> Int { @payouts[loan.debtor].recovery(loan.rank) }
-
-spec fn State.is_short(self, network: Network, who: Int) -> Bool {
-  @assets(network, who) < cents_owed(network.books[who].tranches) * whole
-}
-
-// This allows for rounding, by one part in `whole` of what's owed.
-spec fn State.pays_within_means(self, network: Network, who: Int) -> Bool {
-  tranches = network.books[who].tranches
-  cost(@payouts[who], tranches) <= @assets(network, who) + cents_owed(tranches)
-}
-
-spec fn State.is_at_most(self, earlier: State) -> Bool {
-  @cash == earlier.cash
-    and @price <= earlier.price
-    and @payouts.size == earlier.payouts.size
-    and every who in 0..@payouts.size { not earlier.payouts[who].is_below(@payouts[who]) }
-}
-
-spec fn is_classed_by(shocked: State, network: Network, failures: [Failure]) -> Bool {
-  every who in 0..network.institutions.size {
-    if any failure in failures { failure.institution == who and failure.cause() == :direct } {
-      shocked.is_short(network, who)
-    } else {
-      shocked.pays_within_means(network, who)
-    }
-  }
-}
-
-proof fn losses_only_deepen(earlier: State, later: State, network: Network) {
-  require earlier.fits(network) and later.is_at_most(earlier)
-
-  claim every who in 0..network.institutions.size {
-    later.assets(network, who) <= earlier.assets(network, who)
-  }
 }

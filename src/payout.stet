@@ -1,6 +1,8 @@
 // How an institution shares what it has among its creditors.
 import ./amounts { Amount, Money, Rank }
-import ./network { Debt, Tranche, cents_owed, is_in_rank_order }
+import ./network {
+  Debt, Network, Tranche, cents_owed, cents_owed_through, is_in_rank_order, owed_by, owed_through,
+}
 
 // A recovery is the fraction of a debt that's paid, in parts of `whole`.
 pub const whole = 1_000_000_000_000_000_000
@@ -120,4 +122,44 @@ proof fn cost_of_partial(tranches: [Tranche], at: Int, fraction: PartialRecovery
 
 pub proof fn a_lower_payout_costs_no_more(lower: Payout, higher: Payout, tranches: [Tranche]) {
   claim higher.is_below(lower) or cost(lower, tranches) <= cost(higher, tranches)
+}
+
+// What the payout comes to on an institution's debts, in parts of a cent.
+pub spec fn paid_by(who: Int, payout: Payout, debts: [Debt]) -> Int {
+  debts.sum(debt => if debt.debtor == who {
+    debt.amount.units * payout.recovery(debt.rank)
+  } else {
+    0
+  })
+}
+
+pub proof fn cost_is_paid_on_the_debts(network: Network, who: Int, payout: Payout) {
+  require 0 <= who < network.books.size
+
+  claim cost(payout, network.books[who].tranches) == paid_by(who, payout, network.debts)
+
+  tranches = network.books[who].tranches
+  if payout is :partial(rank, fraction) {
+    cost_by_rank(rank, fraction, tranches)
+    paid_by_rank(rank, fraction, who, network.debts)
+  } else {
+    cost_in_full(payout, tranches)
+    paid_in_full(who, network.debts)
+  }
+}
+
+proof fn cost_by_rank(rank: Rank, fraction: PartialRecovery, tranches: [Tranche]) {
+  claim cost(:partial(rank, fraction), tranches)
+    == cents_owed_through(rank - 1, tranches) * (whole - fraction)
+      + cents_owed_through(rank, tranches) * fraction
+}
+
+proof fn paid_by_rank(rank: Rank, fraction: PartialRecovery, who: Int, debts: [Debt]) {
+  claim paid_by(who, :partial(rank, fraction), debts)
+    == owed_through(rank - 1, who, debts) * (whole - fraction)
+      + owed_through(rank, who, debts) * fraction
+}
+
+pub proof fn paid_in_full(who: Int, debts: [Debt]) {
+  claim paid_by(who, :in_full, debts) == owed_by(who, debts) * whole
 }

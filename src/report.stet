@@ -10,6 +10,8 @@ import ./payout { Recovery, whole }
 import ./shock { Shock }
 
 pub fn cascade(network: Network, shock: Shock, cleared: Equilibrium) -> Text {
+  proved require cleared.state.fits(network)
+
   sections = [
     summary(network, shock, cleared),
     failures_by_round(network, cleared.failures),
@@ -62,6 +64,8 @@ fn failures_by_round(network: Network, failures: [Failure]) -> Text {
 }
 
 fn institutions(network: Network, state: State) -> Text {
+  proved require state.fits(network)
+
   var rows: List<List<Text>> = [
     ["Institution", "Owes", "Pays", "Shortfall", "Credit loss", "Units sold"],
   ]

@@ -23,6 +23,8 @@ pub fn Shock.opening_price(self, network: Network) -> Price {
 }
 
 pub fn Shock.cash_left(self, network: Network, institution: Size) -> Funds {
+  require institution < network.institutions.size
+
   // Those who are named lose just that percentage of their cash, and nobody else loses any.
   spec kept = if @target is :cash(hit) and hit.has(institution) {
     10_000 - @size.units

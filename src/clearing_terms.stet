@@ -1,0 +1,67 @@
+// The terms that the claims about clearing use. They go by the network's list of debts, and not by
+// the books that the code works from. Money is in parts of a cent, with `whole` parts to the cent.
+part of clearing
+
+spec fn is_listed_in_order(failures: [Failure]) -> Bool {
+  every later in 0..failures.size {
+    every earlier in 0..later {
+      failures[earlier].institution != failures[later].institution
+        and failures[earlier].round <= failures[later].round
+    }
+  }
+}
+
+spec fn is_listed(failures: [Failure], institution: Int) -> Bool {
+  any failure in failures { failure.institution == institution }
+}
+
+spec fn lists_the_failed(failures: [Failure], payouts: [Payout]) -> Bool {
+  (every failure in failures { failure.institution < payouts.size })
+    and every who in 0..payouts.size { is_listed(failures, who) == (payouts[who] is not :in_full) }
+}
+
+pub spec fn State.fits(self, network: Network) -> Bool {
+  @cash.size == network.institutions.size and @payouts.size == network.institutions.size
+}
+
+// The institution's cash, receipts and holdings.
+spec fn State.assets(self, network: Network, who: Int) -> Int {
+  @cash[who] + @receipts(network, who) + worth(network.institutions[who].holdings, @price.units)
+}
+
+spec fn worth(units: Int, price: Int) -> Int { units * price * (whole / 10_000) }
+
+spec fn State.receipts(self, network: Network, who: Int) -> Int {
+  network.debts.sum(debt => if debt.creditor == who { @paid_on(debt) } else { 0 })
+}
+
+spec fn State.paid_on(self, debt: Debt) -> Int {
+  payout = @payouts.get(debt.debtor) else return 0
+  debt.amount.units * payout.recovery(debt.rank)
+}
+
+spec fn State.is_short(self, network: Network, who: Int) -> Bool {
+  @assets(network, who) < owed_by(who, network.debts) * whole
+}
+
+// This allows for rounding, by one part in `whole` of what's owed.
+spec fn State.pays_within_means(self, network: Network, who: Int) -> Bool {
+  paid_by(who, @payouts[who], network.debts) <= @assets(network, who) + owed_by(who, network.debts)
+}
+
+spec fn State.is_at_most(self, earlier: State) -> Bool {
+  @cash == earlier.cash
+    and @price <= earlier.price
+    and @payouts.size == earlier.payouts.size
+    and every who in 0..@payouts.size { not earlier.payouts[who].is_below(@payouts[who]) }
+}
+
+spec fn is_classed_by(shocked: State, network: Network, failures: [Failure]) -> Bool {
+  every who in 0..network.institutions.size {
+    if any failure in failures { failure.institution == who and failure.cause() == :direct } {
+      shocked.is_short(network, who)
+    } else {
+      shocked.pays_within_means(network, who)
+    }
+  }
+}
