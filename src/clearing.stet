@@ -6,7 +6,7 @@
 part clearing_terms, proofs/clearing
 
 import ./amounts { Price, Units }
-import ./market
+import ./market { price_on_line, units_needed, worth }
 import ./network { Debt, Network, owed_by }
 import ./payout { Funds, Payout, affordable, funds_of, paid_by, whole }
 import ./shock { Shock }
@@ -50,7 +50,7 @@ pub fn clear(network: Network, shock: Shock) -> Equilibrium {
 
   // Whoever fails in any round is still failed at the end, and everyone else pays in full.
   claim lists_the_failed(result.failures, result.state.payouts)
-  claim result.state.fits(network)
+  claim result.state.fits(network) and result.state.starts_from(shock, network)
 
   // A failure is direct only if the shock leaves the institution short with every debt to it paid,
   // and nothing sold. Every other institution could pay at that point.
@@ -60,16 +60,18 @@ pub fn clear(network: Network, shock: Shock) -> Equilibrium {
   claim every who in 0..network.institutions.size { result.state.pays_within_means(network, who) }
   claim every failure in result.failures { result.state.is_short(network, failure.institution) }
 
-  // Further sales aren't due to push the price any lower.
-  claim result.state.price <= result.state.price_after_sales(network)
+  // The price is the one that the forced sales lead to.
+  claim result.state.price.units == result.state.market_price(network)
 
   var state = State.after(shock, network), failures = List<Failure>(), round = 1
   spec shocked = state
+  proof nothing_starts_too_low(state, network)
   loop {
     invariant round >= 1 and state.fits(network)
     invariant if round == 1 { state == shocked and failures.is_empty() }
     invariant if round > 1 { is_classed_by(shocked, network, failures) }
-    invariant if round > 1 { state.price <= state.price_after_sales(network) }
+    invariant if round > 1 { state.price.units == state.market_price(network) }
+    invariant state.is_at_most(shocked) and state.is_not_too_low(network)
     invariant every failure in failures { state.pays_within_means(network, failure.institution) }
     invariant every failure in failures { state.is_short(network, failure.institution) }
     invariant is_listed_in_order(failures) and every failure in failures { failure.round < round }
@@ -81,6 +83,7 @@ pub fn clear(network: Network, shock: Shock) -> Equilibrium {
     state.add_failures(network, round, edit failures)
     if failures.size == failed_before and round > 1 { return Equilibrium { state, failures } }
 
+    proof lower_states_sell_more(before, state, network)
     state.settle(network, failures)
     proof losses_only_deepen(before, state, network)
     round += 1
@@ -90,9 +93,8 @@ pub fn clear(network: Network, shock: Shock) -> Equilibrium {
 fn State.after(shock: Shock, network: Network) -> State {
   // Every debt is paid, and no sale has moved the price yet.
   claim every payout in result.payouts { payout is :in_full }
-  claim result.price == result.opening_price == shock.opening_price(network)
-  claim result.fits(network)
-  claim every who in 0..result.cash.size { result.cash[who] == shock.cash_left(network, who) }
+  claim result.price == result.opening_price
+  claim result.fits(network) and result.starts_from(shock, network)
 
   count = network.institutions.size
   price = shock.opening_price(network)
@@ -138,13 +140,17 @@ fn State.add_failures(edit self, network: Network, round: Int, edit failures: Li
 // Lowers the failed institutions' payouts and the price, until a whole pass changes nothing.
 fn State.settle(edit self, network: Network, failures: [Failure]) {
   proved require @fits(network) and lists_the_failed(failures, @payouts)
+  proved require @is_not_too_low(network)
   claim lists_the_failed(failures, @payouts)
   claim @is_at_most(old self)
   claim every failure in failures { @pays_within_means(network, failure.institution) }
-  claim @price <= @price_after_sales(network)
+  claim @price.units == @market_price(network)
 
   var shortcut = Shortcut()
   loop {
+    invariant @is_at_most(old self) and @is_not_too_low(network)
+
+    spec start = self
     var has_moved = false
     for failure in failures {
       invariant lists_the_failed(failures, @payouts)
@@ -156,6 +162,8 @@ fn State.settle(edit self, network: Network, failures: [Failure]) {
       }
     }
 
+    spec paid = self
+    proof lower_states_sell_more(start, self, network)
     price = @price_after_sales(network)
     if price < @price { @price = price } else if not has_moved { return }
 
@@ -163,6 +171,8 @@ fn State.settle(edit self, network: Network, failures: [Failure]) {
     for failure in failures {
       _ = @lower_payout(failure.institution, limits.get(failure.institution) else continue)
     }
+
+    proof lower_states_sell_more(paid, self, network)
   }
 }
 
@@ -208,16 +218,25 @@ fn State.can_afford(self, network: Network, institution: Size) -> Payout {
 
 pub fn State.units_sold(self, network: Network, institution: Size) -> Units {
   proved require @fits(network)
+  claim result == @sales(network, institution)
 
   holdings = network.institutions[institution].holdings
   if @payouts[institution] is not :in_full { return holdings }
 
-  owed = network.books[institution].tranches.sum(tranche => funds_of(tranche.owed))
+  tranches = network.books[institution].tranches
+  owed = tranches.sum(tranche => funds_of(tranche.owed))
+  proof sum_scaled(
+    tranches,
+    whole,
+    tranche => tranche.owed.units,
+    tranche => funds_of(tranche.owed),
+  )
   market.units_to_sell(owed - @liquid_funds(network, institution), holdings, @price)
 }
 
 fn State.price_after_sales(self, network: Network) -> Price {
   proved require @fits(network)
+  claim result.units == @market_price(network)
 
   var sold = 0
   for institution in 0..@payouts.size { sold += @units_sold(network, institution) }

@@ -24,12 +24,15 @@ pub spec fn State.fits(self, network: Network) -> Bool {
   @cash.size == network.institutions.size and @payouts.size == network.institutions.size
 }
 
+spec fn State.starts_from(self, shock: Shock, network: Network) -> Bool {
+  @opening_price == shock.opening_price(network)
+    and every who in 0..network.institutions.size { @cash[who] == shock.cash_left(network, who) }
+}
+
 // The institution's cash, receipts and holdings.
 spec fn State.assets(self, network: Network, who: Int) -> Int {
   @cash[who] + @receipts(network, who) + worth(network.institutions[who].holdings, @price.units)
 }
-
-spec fn worth(units: Int, price: Int) -> Int { units * price * (whole / 10_000) }
 
 spec fn State.receipts(self, network: Network, who: Int) -> Int {
   network.debts.sum(debt => if debt.creditor == who { @paid_on(debt) } else { 0 })
@@ -49,8 +52,29 @@ spec fn State.pays_within_means(self, network: Network, who: Int) -> Bool {
   paid_by(who, @payouts[who], network.debts) <= @assets(network, who) + owed_by(who, network.debts)
 }
 
+// One that has failed sells all that it holds, and any other the fewest units that cover its debts.
+spec fn State.sales(self, network: Network, who: Int) -> Int {
+  holdings = network.institutions[who].holdings
+  if @payouts[who] is not :in_full { return holdings }
+
+  needed = owed_by(who, network.debts) * whole - @cash[who] - @receipts(network, who)
+  units_needed(needed, holdings, @price.units)
+}
+
+// The price that the forced sales lead to, in millionths.
+spec fn State.market_price(self, network: Network) -> Int {
+  sold = range_list(0, network.institutions.size).sum(who => @sales(network, who))
+  held = network.institutions.sum(institution => institution.holdings)
+  price_on_line(@opening_price.units, network.asset.fall_if_all_sold.units, sold, held)
+}
+
+spec fn State.is_not_too_low(self, network: Network) -> Bool {
+  @price.units >= @market_price(network)
+}
+
 spec fn State.is_at_most(self, earlier: State) -> Bool {
   @cash == earlier.cash
+    and @opening_price == earlier.opening_price
     and @price <= earlier.price
     and @payouts.size == earlier.payouts.size
     and every who in 0..@payouts.size { not earlier.payouts[who].is_below(@payouts[who]) }

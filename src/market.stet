@@ -13,6 +13,7 @@ pub fn value_of(units: Units, price: Price) -> Funds {
 
 // Returns the fewest whole units that raise what's needed, or all of them if that isn't enough.
 pub fn units_to_sell(needed: Funds, holdings: Units, price: Price) -> Units {
+  claim result == units_needed(needed, holdings, price.units)
   claim result <= holdings
   claim result == holdings or result * price.units * funds_per_price_step >= needed
   claim result == 0 or (result - 1) * price.units * funds_per_price_step < needed
@@ -46,10 +47,33 @@ pub fn price_after_sales(
   opening - UnitPrice.units(Int(fall))
 }
 
+// What the units raise, in parts of a cent. The price is in millionths.
+pub spec fn worth(units: Int, price: Int) -> Int { units * price * (whole / 10_000) }
+
+pub spec fn units_needed(needed: Int, holdings: Int, price: Int) -> Int {
+  if needed <= 0 { return 0 }
+  if price <= 0 or needed >= worth(holdings, price) { return holdings }
+  needed.ceil_div(worth(1, price))
+}
+
 // The prices are in millionths, and the fall is in hundredths of a percent.
 pub spec fn price_on_line(opening: Int, fall_if_all_sold: Int, sold: Int, held: Int) -> Int {
   if held <= 0 { return opening }
   (opening * (held * 10_000 - fall_if_all_sold * sold)).ceil_div(held * 10_000)
+}
+
+pub proof fn no_fewer_units_would_do(needed: Int, holdings: Int, price: Int, units: Int) {
+  require holdings >= 0 and price >= 0 and units >= 0
+
+  spec fewest = units_needed(needed, holdings, price)
+  claim 0 <= fewest <= holdings and (fewest == holdings or worth(fewest, price) >= needed)
+  claim if worth(units, price) >= needed { fewest <= units }
+}
+
+pub proof fn more_sales_lower_the_price(opening: Int, fall: Int, fewer: Int, more: Int, held: Int) {
+  require opening >= 0 and fall >= 0 and fewer <= more
+
+  claim price_on_line(opening, fall, more, held) <= price_on_line(opening, fall, fewer, held)
 }
 
 test "only as many whole units as are needed are sold" {
