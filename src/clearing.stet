@@ -3,12 +3,12 @@
 // Everyone starts out paying in full at the shocked price. Each round finds those who can't, and
 // then lowers the payouts of all who have failed, and the price, until they agree with each other.
 // Nothing ever goes back up, so this stops at the best equilibrium there is.
-part clearing_terms, proofs/clearing
+part clearing_terms, jump, proofs/clearing
 
 import ./amounts { Price, Units }
 import ./market { price_on_line, units_needed, worth }
 import ./network { Debt, Network, owed_by }
-import ./payout { Funds, Payout, affordable, funds_of, paid_by, whole }
+import ./payout { Funds, PartialRecovery, Payout, affordable, funds_of, paid_by, whole }
 import ./shock { Shock }
 import ./shortcut { Shortcut }
 
@@ -168,9 +168,7 @@ fn State.settle(edit self, network: Network, failures: [Failure]) {
     if price < @price { @price = price } else if not has_moved { return }
 
     limits = shortcut.limits(network, @payouts, institution => @funds(network, institution))
-    for failure in failures {
-      _ = @lower_payout(failure.institution, limits.get(failure.institution) else continue)
-    }
+    if limits is some(proposed) { _ = @jump_to(network, proposed) }
 
     proof lower_states_sell_more(paid, self, network)
   }

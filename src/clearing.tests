@@ -4,7 +4,8 @@ import ./exact_model
 import ./model
 import ./network { Asset, Debt }
 import ./samples {
-  bank, network_of, owes, price_shock, random_network, random_shock, wide_network, wide_shock,
+  bank, nested_cycles, network_of, owes, price_shock, random_network, random_shock, wide_network,
+  wide_shock,
 }
 
 fn Equilibrium.payments(self, network: Network) -> List<Amount> {
@@ -212,4 +213,57 @@ test "a cycle that leaks too little to notice keeps paying" {
   (owed, counts): (Amount, (Int, Int)) = each((10_000_000, (2, 2)), (1_000_000_000, (1, 2)))
   debts = [owes(0, 1, owed), owes(0, none, 0.75), owes(1, 0, 0.40)]
   expect failure_counts(network_of([bank(0), bank(0)], debts), price_shock(0)) == counts
+}
+
+// Two institutions owe each other 100. The first has 1 and owes 4 outside, so each can pay a
+// quarter.
+fn leaky_pair() -> Network {
+  network_of([bank(1), bank(0)], [owes(0, 1, 100), owes(0, none, 4), owes(1, 0, 100)])
+}
+
+fn limit(fraction: PartialRecovery, rounded_up_by: PartialRecovery = 0) -> Limit {
+  Limit { payout: :partial(rank: 1, fraction), rounded_up_by }
+}
+
+test "a jump is taken only if it's sure to stay above the equilibrium" {
+  quarter = whole / 4
+  half = limit(whole / 2)
+  (limits, is_taken): (List<Limit>, Bool) = each(
+    ([limit(quarter + 100), limit(quarter + 101)], true),
+    ([limit(quarter + 1, 1), limit(quarter + 1)], true),
+    ([limit(quarter + 1), limit(quarter + 1, 1)], false),
+    ([limit(quarter - 1), limit(quarter + 1)], false),
+    ([limit(quarter + 1), half], false),
+    ([limit(0), limit(1)], false),
+    ([limit(whole - 2), limit(whole - 1)], false),
+  )
+
+  var state = State.after(price_shock(0), leaky_pair())
+  state.payouts = [half.payout, half.payout]
+  expect state.jump_to(leaky_pair(), limits) == is_taken
+  expect state.payouts
+    == if is_taken { limits.map(each => each.payout) } else { [half.payout, half.payout] }
+}
+
+// A refusal could leave a cycle to drain a cent at a time.
+test "the shortcut's own limits pass the check" {
+  var jumps = 0
+  for seed in 0..1000 {
+    var rng = random.new(u64(seed))
+    network = if seed % 2 == 0 { wide_network(edit rng, 13) } else { nested_cycles(edit rng) }
+    var state = State.after(wide_shock(edit rng, network), network), failures = List<Failure>()
+    for round in 1..=4 { state.add_failures(network, round, edit failures) }
+
+    var shortcut = Shortcut(), limits: List<Limit>? = none
+    while limits is none {
+      for failure in failures { shortcut.note_move(failure.institution) }
+      limits = shortcut.limits(network, state.payouts, who => state.funds(network, who))
+    }
+
+    before = copy state.payouts
+    expect (seed, state.jump_to(network, limits else [])) == (seed, true)
+    if state.payouts != before { jumps += 1 }
+  }
+
+  expect jumps >= 500
 }

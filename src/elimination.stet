@@ -1,7 +1,7 @@
 // Bounds the recoveries of failed institutions that owe each other, by Gaussian elimination.
 import big { Integer }
 import ./amounts { Amount }
-import ./payout { Funds, Recovery, whole }
+import ./payout { Funds, whole }
 
 // What one tranche can recover, given what the others do. With `r` for the list of recoveries:
 //
@@ -11,9 +11,14 @@ import ./payout { Funds, Recovery, whole }
 pub data Constraint { owed: Amount, base: Funds, loans: List<Loan> }
 pub data Loan { debtor: Size, amount: Amount }
 
-// Returns the highest recoveries that meet all the constraints. Every step rounds up, so a bound is
-// never too low. Returns none if that would take more than `budget` multiplications.
-pub fn highest_recoveries(constraints: [Constraint], budget: Int) -> List<Recovery>? {
+// A recovery to 36 places, with `whole` of these to each part of a plain one.
+pub const fine_whole = i128(whole) * whole
+pub type FineRecovery = i128 where 0 <= it <= fine_whole
+
+// Returns bounds just above the highest recoveries that meet all the constraints. At those bounds,
+// each tranche that isn't paid in full gets more than its constraint allows, which is how a caller
+// can check them. Returns none if that would take more than `budget` multiplications.
+pub fn highest_recoveries(constraints: [Constraint], budget: Int) -> List<FineRecovery>? {
   var rows = constraints.map(constraint => Row.of(constraint)), work = 0
 
   // The `max` can be dropped from a row whose base isn't negative, and that row can then be
@@ -33,7 +38,7 @@ pub fn highest_recoveries(constraints: [Constraint], budget: Int) -> List<Recove
   rows.map(row => row.bound())
 }
 
-// The rows have this many binary places, so that rounding stays far below a part of `whole`.
+// The rows have this many binary places, so that rounding stays far below a part of `fine_whole`.
 const extra_bits = 128
 
 // A constraint in fixed point, with a weight for each recovery that it still depends on.
@@ -45,9 +50,15 @@ fn divide_up(dividend: Integer, divisor: Integer) -> Integer {
   dividend.div_rounded(divisor, :ceiling) else panic("a solved row owes more than 0")
 }
 
+// This is more than the loans gain when their debtors' bounds are rounded up to 36 places.
+fn margin(constraint: Constraint) -> Integer {
+  lent = constraint.loans.sum(loan => loan.amount.units)
+  divide_up(fixed_point(2 * lent + 1), Integer.from_int(whole))
+}
+
 fn Row.of(constraint: Constraint) -> Row {
   owed = fixed_point(constraint.owed.units)
-  var row = Row { owed, base: fixed_point(constraint.base), weights: Map() }
+  var row = Row { owed, base: fixed_point(constraint.base).add(margin(constraint)), weights: Map() }
   for loan in constraint.loans { row.add_weight(loan.debtor, fixed_point(loan.amount.units)) }
   row
 }
@@ -76,7 +87,8 @@ fn Row.add_share_of(edit self, pivot: Row, share: Integer) {
   }
 }
 
-fn Row.bound(self) -> Recovery {
+fn Row.bound(self) -> FineRecovery {
   if not @is_solved { return 0 }
-  if divide_up(@base, @owed).to_int() is some(bound) and bound < whole { bound } else { whole }
+  bound = divide_up(@base.mul_int(whole), @owed).to_i128() else return fine_whole
+  min(bound, fine_whole)
 }

@@ -9,18 +9,20 @@ fn pair(first_owes: Amount, first_base: Funds, second_base: Funds) -> List<Const
 }
 
 test "a cycle that leaks pays what comes into it" {
-  // 100/104 is rounded up on the way, which puts even an exact quarter one part higher.
-  expect highest_recoveries(pair(104, funds_of(1), 0), 100) == [whole / 4 + 1, whole / 4 + 1]
-  expect highest_recoveries(pair(103, funds_of(1), 0), 100) == [whole / 3 + 1, whole / 3 + 1]
-  expect highest_recoveries(pair(101, funds_of(50), 0), 100) == [whole, whole]
+  // The two margins, of 20,001 each, come into the cycle too, and leave by the leak of 400 or 300.
+  (quarter, third) = (fine_whole / 4, fine_whole / 3)
+  expect highest_recoveries(pair(104, funds_of(1), 0), 100) == [quarter + 101, quarter + 103]
+  expect highest_recoveries(pair(103, funds_of(1), 0), 100) == [third + 134, third + 136]
+  expect highest_recoveries(pair(101, funds_of(50), 0), 100) == [fine_whole, fine_whole]
 }
 
 test "a closed cycle that's short drains until a member pays nothing" {
-  expect highest_recoveries(pair(100, funds_of(-25.01), funds_of(25)), 100) == [0, whole / 4]
+  expect highest_recoveries(pair(100, funds_of(-25.01), funds_of(25)), 100)
+    == [0, fine_whole / 4 + 3]
 }
 
 test "a closed cycle that isn't short isn't limited" {
-  expect highest_recoveries(pair(100, 0, 0), 100) == [whole, whole]
+  expect highest_recoveries(pair(100, 0, 0), 100) == [fine_whole, fine_whole]
 }
 
 test "it gives up when the budget runs out" {

@@ -83,6 +83,24 @@ pub fn wide_network(edit rng: random.Rng, digits: Int) -> Network {
   Network(Asset { price, fall_if_all_sold: any_percent(edit rng) }, banks, debts, 0)
 }
 
+// Cycles of billions and trillions leak into each other by a cent, which is hard on the
+// elimination.
+pub fn nested_cycles(edit rng: random.Rng) -> Network {
+  count = 3 + rng.below(8)
+  var debts = List<Debt>()
+  for debtor in 0..count {
+    for _ in 0..1 + rng.below(2) {
+      creditor = (debtor + 1 + rng.below(count - 1)) % count
+      debts.push(owes(debtor, creditor, Amount(10.pow(9 + rng.below(5)) + rng.below(1000))))
+    }
+
+    other = rng.below(count)
+    debts.push(owes(debtor, if other == debtor { none } else { other }, 0.01))
+  }
+
+  network_of(List.filled_by(count, _ => bank(if rng.below(6) == 0 { 0.01 } else { 0 })), debts)
+}
+
 fn any_percent(edit rng: random.Rng) -> Percent {
   Percentage.units((rng.below(11_000) - 500).clamp(0, 10_000))
 }

@@ -3,6 +3,8 @@
 // If two failed institutions owe each other a billion and are a cent short, each pass lowers their
 // payments by a cent. So after many passes, this solves for the payouts that are still moving, with
 // all else held where it is. All else can only fall, so the equilibrium is never above the answer.
+// None of this is proved, and it needn't be, since jump.stet checks an answer before it's used.
+import ./clearing { Limit }
 import ./elimination { Constraint, Loan }
 import ./network { Network }
 import ./payout { Funds, PartialRecovery, Payout, funds_of, whole }
@@ -24,16 +26,16 @@ pub fn Shortcut.new() -> Shortcut { Shortcut {} }
 
 pub fn Shortcut.note_move(edit self, institution: Size) { @last_moved[institution] = @passes }
 
-// Call this after each pass. It returns payouts that institutions can be lowered to, usually none.
+// Call this after each pass. Now and then, it returns a limit for each institution's payout.
 // An attempt may take as long as the passes before it did, so it never slows a round by much.
 pub fn Shortcut.limits(
   edit self,
   network: Network,
   payouts: [Payout],
   funds: fn(Size) -> Funds,
-) -> Map<Size, Payout> {
+) -> List<Limit>? {
   @passes += 1
-  if @passes < @next_attempt { return Map() }
+  if @passes < @next_attempt { return none }
 
   moving = @last_moved.filter_map((institution, pass) => if pass >= @passes / 2 {
     institution
@@ -45,7 +47,7 @@ pub fn Shortcut.limits(
   limits = solve(network, payouts, moving, budget, funds)
   if limits is none { @wait *= 2 }
   @next_attempt = @passes + @wait
-  limits else Map()
+  limits
 }
 
 // The unknowns are the recoveries on the ranks that the moving institutions pay in part.
@@ -55,17 +57,21 @@ fn solve(
   moving: [Size],
   budget: Int,
   funds: fn(Size) -> Funds,
-) -> Map<Size, Payout>? {
+) -> List<Limit>? {
   var unknowns = Map<Size, Size>()
   for index, institution in moving { unknowns[institution] = index }
 
   constraints = moving.map(each => constraint(network, payouts, unknowns, each, funds(each)))
   recoveries = try elimination.highest_recoveries(constraints, budget)
 
-  var limits = Map<Size, Payout>()
+  var limits = payouts.map(payout => Limit { payout })
   for index, institution in moving {
-    fraction = PartialRecovery.of(recoveries[index]) else continue
-    limits[institution] = :partial(rank: partly_paid_rank(payouts[institution]), fraction)
+    fraction = PartialRecovery.of((recoveries[index] + whole - 1) / whole) else continue
+    payout = Payout.partial(rank: partly_paid_rank(payouts[institution]), fraction)
+    if payouts[institution].is_below(payout) { continue }
+
+    rounded_up_by = Int(i128(fraction) * whole - recoveries[index])
+    limits[institution] = Limit { payout, rounded_up_by }
   }
 
   limits
