@@ -3,11 +3,11 @@
 // Everyone starts out paying in full at the shocked price. Each round finds those who can't, and
 // then lowers the payouts of all who have failed, and the price, until they agree with each other.
 // Nothing ever goes back up, so this stops at the best equilibrium there is.
-part clearing_terms, jump, proofs/clearing
+part clearing_terms, jump, proofs/clearing, proofs/jump
 
 import ./amounts { Price, Units }
 import ./market { price_on_line, units_needed, worth }
-import ./network { Debt, Network, owed_by }
+import ./network { Debt, Network, loans_add_up, owed_by, owed_to }
 import ./payout { Funds, PartialRecovery, Payout, affordable, funds_of, paid_by, whole }
 import ./shock { Shock }
 import ./shortcut { Shortcut }
@@ -60,6 +60,11 @@ pub fn clear(network: Network, shock: Shock) -> Equilibrium {
   claim every who in 0..network.institutions.size { result.state.pays_within_means(network, who) }
   claim every failure in result.failures { result.state.is_short(network, failure.institution) }
 
+  // Those who have failed pay all that they have.
+  claim every failure in result.failures {
+    result.state.pays_all_it_has(network, failure.institution)
+  }
+
   // The price is the one that the forced sales lead to.
   claim result.state.price.units == result.state.market_price(network)
 
@@ -73,7 +78,6 @@ pub fn clear(network: Network, shock: Shock) -> Equilibrium {
     invariant if round > 1 { state.price.units == state.market_price(network) }
     invariant state.is_at_most(shocked) and state.is_not_too_low(network)
     invariant every failure in failures { state.pays_within_means(network, failure.institution) }
-    invariant every failure in failures { state.is_short(network, failure.institution) }
     invariant is_listed_in_order(failures) and every failure in failures { failure.round < round }
     invariant lists_the_failed(failures, state.payouts)
 
@@ -83,9 +87,8 @@ pub fn clear(network: Network, shock: Shock) -> Equilibrium {
     state.add_failures(network, round, edit failures)
     if failures.size == failed_before and round > 1 { return Equilibrium { state, failures } }
 
-    proof lower_states_sell_more(before, state, network)
+    proof a_step_is_not_too_low(before, state, network)
     state.settle(network, failures)
-    proof losses_only_deepen(before, state, network)
     round += 1
   }
 }
@@ -117,7 +120,8 @@ fn State.add_failures(edit self, network: Network, round: Int, edit failures: Li
 
   // The set of failed institutions only grows.
   claim (old failures).is_prefix_of(failures)
-  claim @is_at_most(old self) and if failures.size == old failures.size { self == old self }
+  claim @follows(old self, network)
+  claim if failures.size == old failures.size { self == old self }
   claim every failure in failures[old failures.size..] {
     failure.round == round and (old self).is_short(network, failure.institution)
   }
@@ -142,7 +146,7 @@ fn State.settle(edit self, network: Network, failures: [Failure]) {
   proved require @fits(network) and lists_the_failed(failures, @payouts)
   proved require @is_not_too_low(network)
   claim lists_the_failed(failures, @payouts)
-  claim @is_at_most(old self)
+  claim @is_at_most(old self) and @is_not_too_low(network)
   claim every failure in failures { @pays_within_means(network, failure.institution) }
   claim @price.units == @market_price(network)
 
@@ -150,27 +154,27 @@ fn State.settle(edit self, network: Network, failures: [Failure]) {
   loop {
     invariant @is_at_most(old self) and @is_not_too_low(network)
 
-    spec start = self
     var has_moved = false
     for failure in failures {
       invariant lists_the_failed(failures, @payouts)
+      invariant @is_at_most(old self) and @is_not_too_low(network)
 
+      spec before = self
       institution = failure.institution
       if @lower_payout(institution, @can_afford(network, institution)) {
         has_moved = true
         shortcut.note_move(institution)
+        proof a_step_is_not_too_low(before, self, network)
       }
     }
 
     spec paid = self
-    proof lower_states_sell_more(start, self, network)
     price = @price_after_sales(network)
     if price < @price { @price = price } else if not has_moved { return }
+    proof a_step_is_not_too_low(paid, self, network)
 
     limits = shortcut.limits(network, @payouts, institution => @funds(network, institution))
     if limits is some(proposed) { _ = @jump_to(network, proposed) }
-
-    proof lower_states_sell_more(paid, self, network)
   }
 }
 
@@ -187,7 +191,7 @@ fn State.liquid_funds(self, network: Network, institution: Size) -> Funds {
   claim result == @cash[institution] + @receipts(network, institution)
 
   loans = network.books[institution].loans
-  proof receipts_are_in_the_book(self, network, institution)
+  proof loans_add_up(network, institution, loan => @paid_on(loan))
   @cash[institution] + loans.sum(loan => @payouts[loan.debtor].exact_payment(loan))
 }
 
@@ -202,7 +206,7 @@ fn State.funds(self, network: Network, institution: Size) -> Funds {
 
 fn State.can_afford(self, network: Network, institution: Size) -> Payout {
   proved require @fits(network)
-  claim result is :in_full or @is_short(network, institution)
+  claim result is :in_full or @is_used_up_by(result, network, institution)
   claim if institution < @payouts.size and not result.is_below(@payouts[institution]) {
     @pays_within_means(network, institution)
   }
@@ -211,6 +215,7 @@ fn State.can_afford(self, network: Network, institution: Size) -> Payout {
   limit = affordable(tranches, @funds(network, institution))
   proof payout.a_lower_payout_costs_no_more(@payouts[institution], limit, tranches)
   proof payout.cost_is_paid_on_the_debts(network, institution, @payouts[institution])
+  proof payout.cost_is_paid_on_the_debts(network, institution, limit)
   limit
 }
 

@@ -52,6 +52,11 @@ spec fn State.pays_within_means(self, network: Network, who: Int) -> Bool {
   paid_by(who, @payouts[who], network.debts) <= @assets(network, who) + owed_by(who, network.debts)
 }
 
+// This allows for rounding, by one part in `whole` of what the institution is owed.
+spec fn State.pays_all_it_has(self, network: Network, who: Int) -> Bool {
+  paid_by(who, @payouts[who], network.debts) >= @assets(network, who) - owed_to(who, network.debts)
+}
+
 // One that has failed sells all that it holds, and any other the fewest units that cover its debts.
 spec fn State.sales(self, network: Network, who: Int) -> Int {
   holdings = network.institutions[who].holdings
@@ -66,10 +71,6 @@ spec fn State.market_price(self, network: Network) -> Int {
   sold = range_list(0, network.institutions.size).sum(who => @sales(network, who))
   held = network.institutions.sum(institution => institution.holdings)
   price_on_line(@opening_price.units, network.asset.fall_if_all_sold.units, sold, held)
-}
-
-spec fn State.is_not_too_low(self, network: Network) -> Bool {
-  @price.units >= @market_price(network)
 }
 
 spec fn State.is_at_most(self, earlier: State) -> Bool {

@@ -12,15 +12,23 @@ pub data Limit { payout: Payout, rounded_up_by: PartialRecovery = 0 }
 // Returns false, and changes nothing, if the limits fail the check.
 fn State.jump_to(edit self, network: Network, limits: [Limit]) -> Bool {
   proved require @fits(network)
+  proved require @is_not_too_low(network)
   require limits.size == @payouts.size
+  claim @is_at_most(old self) and @is_not_too_low(network)
+  claim every who in 0..@payouts.size {
+    (@payouts[who] is :in_full) == ((old @payouts)[who] is :in_full)
+  }
 
   lowered = State { ..self, payouts: limits.map(limit => limit.payout) }
   for who, limit in limits {
+    invariant every done in 0..who { @passes_check(lowered, network, limits, done) }
+
     if limit.payout == @payouts[who] and limit.rounded_up_by == 0 { continue }
     if not limit.can_replace(@payouts[who]) { return false }
     if not lowered.overpays(network, limits, who) { return false }
   }
 
+  proof a_jump_is_not_too_low(self, lowered, network, limits)
   self = lowered
   true
 }
@@ -34,7 +42,8 @@ fn Limit.can_replace(self, payout: Payout) -> Bool {
 // Returns true if the institution would pay more than it has, with the limits' rounding taken back.
 // The state's payouts are those of the limits.
 fn State.overpays(self, network: Network, limits: [Limit], who: Size) -> Bool {
-  proved require @fits(network)
+  proved require @fits(network) and limits.size == @payouts.size
+  claim result == (fine_surplus(self, network, limits, who) < 0)
 
   book = network.books[who]
   limit = limits[who]
@@ -44,6 +53,10 @@ fn State.overpays(self, network: Network, limits: [Limit], who: Size) -> Bool {
     book.tranches.sum(tranche => i128(tranche.owed.units) * limit.rounding(tranche.rank))
   rounding_received =
     book.loans.sum(loan => i128(loan.amount.units) * limits[loan.debtor].rounding(loan.rank))
+
+  proof payout.cost_is_paid_on_the_debts(network, who, limit.payout)
+  proof loans_add_up(network, who, loan => rounding_on(limits, loan))
+  proof rounding_is_on_the_debts(network, limits, who)
 
   // Multiplying the left side by `whole` would overflow, so this divides the right, rounding down.
   paid - @funds(network, who) > (rounding_paid - rounding_received).floor_div(whole)

@@ -53,6 +53,10 @@ pub spec fn owed_by(who: Int, debts: [Debt]) -> Int {
   debts.sum(debt => if debt.debtor == who { debt.amount.units } else { 0 })
 }
 
+pub spec fn owed_to(who: Int, debts: [Debt]) -> Int {
+  debts.sum(debt => if debt.creditor == who { debt.amount.units } else { 0 })
+}
+
 pub spec fn owed_through(rank: Int, who: Int, debts: [Debt]) -> Int {
   debts.sum(debt => if debt.debtor == who and debt.rank <= rank { debt.amount.units } else { 0 })
 }
@@ -138,4 +142,17 @@ fn books_of(institution_count: Size, debts: [Debt]) -> List<Book> {
   }
 
   books
+}
+
+// A total over a book's loans is a total over the network's debts.
+pub proof fn loans_add_up(network: Network, who: Int, value: fn(Debt) -> Int) {
+  require 0 <= who < network.books.size
+  require every debt in network.debts { debt.amount > 0 or value(debt) == 0 }
+
+  claim network.books[who].loans.sum(value)
+    == network.debts.sum(debt => if debt.creditor == who { value(debt) } else { 0 })
+
+  loans = network.debts.filter(debt => debt.creditor == who and debt.amount > 0)
+  permutation_sum(network.books[who].loans, loans, value)
+  filter_sum(network.debts, debt => debt.creditor == who and debt.amount > 0, value)
 }

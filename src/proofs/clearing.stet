@@ -1,4 +1,36 @@
+// Why the iteration never goes too far down.
 part of clearing
+
+// This holds of every state that the iteration passes through.
+spec fn State.is_not_too_low(self, network: Network) -> Bool {
+  @price.units >= @market_price(network) and every who in 0..network.institutions.size {
+    @payouts[who] is :in_full or (@is_short(network, who) and @pays_all_it_has(network, who))
+  }
+}
+
+// A step of the iteration lowers payouts and the price no further than the earlier state calls for.
+spec fn State.follows(self, earlier: State, network: Network) -> Bool {
+  @is_at_most(earlier)
+    and (@price == earlier.price or @price.units == earlier.market_price(network))
+    and every who in 0..network.institutions.size {
+      @payouts[who] == earlier.payouts[who] or earlier.is_used_up_by(@payouts[who], network, who)
+    }
+}
+
+spec fn State.is_used_up_by(self, payout: Payout, network: Network, who: Int) -> Bool {
+  @is_short(network, who) and paid_by(who, payout, network.debts) >= @assets(network, who)
+}
+
+proof fn a_step_is_not_too_low(earlier: State, later: State, network: Network) {
+  require earlier.fits(network) and earlier.is_not_too_low(network)
+  require later.follows(earlier, network)
+
+  claim later.is_not_too_low(network)
+
+  losses_only_deepen(earlier, later, network)
+  lower_states_sell_more(earlier, later, network)
+  prove every who in 0..network.institutions.size { owed_to(who, network.debts) >= 0 }
+}
 
 proof fn losses_only_deepen(earlier: State, later: State, network: Network) {
   require earlier.fits(network) and later.is_at_most(earlier)
@@ -8,24 +40,11 @@ proof fn losses_only_deepen(earlier: State, later: State, network: Network) {
   }
 }
 
-proof fn receipts_are_in_the_book(state: State, network: Network, who: Int) {
-  require 0 <= who < network.books.size
-
-  claim network.books[who].loans.sum(loan => state.paid_on(loan)) == state.receipts(network, who)
-
-  loans = network.debts.filter(debt => debt.creditor == who and debt.amount > 0)
-  permutation_sum(network.books[who].loans, loans, loan => state.paid_on(loan))
-  filter_sum(
-    network.debts,
-    debt => debt.creditor == who and debt.amount > 0,
-    loan => state.paid_on(loan),
-  )
-}
-
 proof fn nothing_starts_too_low(state: State, network: Network) {
   require state.fits(network) and state.price == state.opening_price
+  require every payout in state.payouts { payout is :in_full }
 
-  claim state.price.units >= state.market_price(network)
+  claim state.is_not_too_low(network)
 
   everyone = range_list(0, network.institutions.size)
   prove every who in everyone { state.sales(network, who) >= 0 }
