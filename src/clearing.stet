@@ -3,12 +3,13 @@
 // Everyone starts out paying in full at the shocked price. Each round finds those who can't, and
 // then lowers the payouts of all who have failed, and the price, until they agree with each other.
 // Nothing ever goes back up, so this stops at the best equilibrium there is.
-part clearing_terms, jump, proofs/clearing, proofs/jump
+part clearing_terms, jump, proofs/clearing, proofs/best, proofs/jump
 
 import ./amounts { Price, Units }
 import ./market { price_on_line, units_needed, worth }
 import ./network { Debt, Network, loans_add_up, owed_by, owed_to }
 import ./payout { Funds, PartialRecovery, Payout, affordable, funds_of, paid_by, whole }
+import ./settlement { Settlement }
 import ./shock { Shock }
 import ./shortcut { Shortcut }
 
@@ -67,6 +68,9 @@ pub fn clear(network: Network, shock: Shock) -> Equilibrium {
 
   // The price is the one that the forced sales lead to.
   claim result.state.price.units == result.state.market_price(network)
+
+  // No equilibrium is better for anyone, even in exact fractions.
+  claim result.state.is_best(network)
 
   var state = State.after(shock, network), failures = List<Failure>(), round = 1
   spec shocked = state

@@ -73,6 +73,19 @@ spec fn State.market_price(self, network: Network) -> Int {
   price_on_line(@opening_price.units, network.asset.fall_if_all_sold.units, sold, held)
 }
 
+// However the network could settle after the same shock, the price would be no higher, and no debt
+// would be paid any more.
+spec fn State.is_best(self, network: Network) -> Bool {
+  every other: Settlement {
+    if other.is_possible(network, @cash, @opening_price) { @is_as_good_as(other, network) }
+  }
+}
+
+spec fn State.is_as_good_as(self, other: Settlement, network: Network) -> Bool {
+  other.price <= @price.units
+    and every debt in network.debts { other.paid_on(debt) <= @paid_on(debt) * other.scale }
+}
+
 spec fn State.is_at_most(self, earlier: State) -> Bool {
   @cash == earlier.cash
     and @opening_price == earlier.opening_price

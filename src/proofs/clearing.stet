@@ -3,9 +3,11 @@ part of clearing
 
 // This holds of every state that the iteration passes through.
 spec fn State.is_not_too_low(self, network: Network) -> Bool {
-  @price.units >= @market_price(network) and every who in 0..network.institutions.size {
-    @payouts[who] is :in_full or (@is_short(network, who) and @pays_all_it_has(network, who))
-  }
+  @is_best(network)
+    and @price.units >= @market_price(network)
+    and every who in 0..network.institutions.size {
+      @payouts[who] is :in_full or (@is_short(network, who) and @pays_all_it_has(network, who))
+    }
 }
 
 // A step of the iteration lowers payouts and the price no further than the earlier state calls for.
@@ -27,6 +29,14 @@ proof fn a_step_is_not_too_low(earlier: State, later: State, network: Network) {
 
   claim later.is_not_too_low(network)
 
+  prove every other: Settlement {
+    if other.is_possible(network, earlier.cash, earlier.opening_price) {
+      later.is_as_good_as(other, network)
+    }
+  } by {
+    a_step_stays_above(other, earlier, later, network)
+  }
+
   losses_only_deepen(earlier, later, network)
   lower_states_sell_more(earlier, later, network)
   prove every who in 0..network.institutions.size { owed_to(who, network.debts) >= 0 }
@@ -45,6 +55,14 @@ proof fn nothing_starts_too_low(state: State, network: Network) {
   require every payout in state.payouts { payout is :in_full }
 
   claim state.is_not_too_low(network)
+
+  prove every other: Settlement {
+    if other.is_possible(network, state.cash, state.opening_price) {
+      state.is_as_good_as(other, network)
+    }
+  } by {
+    the_start_is_above(other, state, network)
+  }
 
   everyone = range_list(0, network.institutions.size)
   prove every who in everyone { state.sales(network, who) >= 0 }

@@ -53,6 +53,14 @@ proof fn a_jump_is_not_too_low(earlier: State, lowered: State, network: Network,
 
   prove lowered.is_at_most(earlier)
 
+  prove every other: Settlement {
+    if other.is_possible(network, earlier.cash, earlier.opening_price) {
+      lowered.is_as_good_as(other, network)
+    }
+  } by {
+    a_jump_stays_above(other, earlier, lowered, network, limits)
+  }
+
   losses_only_deepen(earlier, lowered, network)
   lower_states_sell_more(earlier, lowered, network)
   prove every who in 0..limits.size {
@@ -87,4 +95,190 @@ proof fn rounding_is_on_the_debts(network: Network, limits: [Limit], who: Int) {
       == paid_by(who, :partial(rank, fraction: limit.rounded_up_by), network.debts)
         - paid_by(who, :partial(rank, fraction: 0), network.debts)
   }
+}
+
+// How much more the other settlement pays on a debt than the limits do, with recoveries to 36
+// places.
+spec fn excess(other: Settlement, lowered: State, limits: [Limit], debt: Debt) -> Int {
+  other.paid_on(debt) * whole
+    - (lowered.paid_on(debt) * whole - rounding_on(limits, debt)) * other.scale
+}
+
+spec fn total_from(who: Int, debts: [Debt], value: fn(Debt) -> Int) -> Int {
+  debts.sum(debt => if debt.debtor == who { value(debt) } else { 0 })
+}
+
+spec fn total_to(who: Int, debts: [Debt], value: fn(Debt) -> Int) -> Int {
+  debts.sum(debt => if debt.creditor == who { value(debt) } else { 0 })
+}
+
+proof fn a_jump_stays_above(
+  other: Settlement,
+  earlier: State,
+  lowered: State,
+  network: Network,
+  limits: [Limit],
+) {
+  require earlier.can_jump(lowered, network, limits) and earlier.is_above(other, network)
+
+  claim lowered.is_as_good_as(other, network)
+
+  debts = network.debts
+  prove every debt in debts {
+    if excess(other, lowered, limits, debt) > 0 {
+      total_from(debt.debtor, debts, each => max(excess(other, lowered, limits, each), 0))
+        < total_to(debt.debtor, debts, each => max(excess(other, lowered, limits, each), 0))
+    }
+  } by {
+    an_excess_needs_a_larger_one(other, earlier, lowered, network, limits, debt)
+  }
+
+  money_is_not_made(network, debt => max(excess(other, lowered, limits, debt), 0))
+  prove every debt in debts { other.paid_on(debt) <= lowered.paid_on(debt) * other.scale } by {
+    prove excess(other, lowered, limits, debt) <= 0
+    prove rounding_on(limits, debt) * other.scale >= 0
+  }
+}
+
+// To pay more than its limit, an institution would have to be paid more again.
+proof fn an_excess_needs_a_larger_one(
+  other: Settlement,
+  earlier: State,
+  lowered: State,
+  network: Network,
+  limits: [Limit],
+  debt: Debt,
+) {
+  require earlier.can_jump(lowered, network, limits) and earlier.is_above(other, network)
+  require network.debts.has(debt) and excess(other, lowered, limits, debt) > 0
+
+  claim total_from(debt.debtor, network.debts, each => max(excess(other, lowered, limits, each), 0))
+    < total_to(debt.debtor, network.debts, each => max(excess(other, lowered, limits, each), 0))
+
+  who = debt.debtor
+  debts = network.debts
+  prove earlier.passes_check(lowered, network, limits, who)
+  prove other.paid_on(debt) <= earlier.paid_on(debt) * other.scale
+  prove limits[who].can_replace(earlier.payouts[who])
+    and fine_surplus(lowered, network, limits, who) < 0
+  prove other.is_possible_for(who, network, earlier.cash[who])
+  prove every each in debts {
+    if each.debtor == who { excess(other, lowered, limits, each) >= 0 }
+  } by {
+    an_excess_spreads(other, lowered, limits, debt, each)
+  }
+
+  excess_from(other, lowered, limits, who, debts)
+  excess_to(other, lowered, limits, who, debts)
+  holdings = network.institutions[who].holdings
+  prove worth(holdings, other.price) * other.scale
+    <= worth(holdings, lowered.price.units) * other.scale
+  prove fine_surplus(lowered, network, limits, who) * other.scale < 0
+  prove total_from(who, debts, each => excess(other, lowered, limits, each))
+    < total_to(who, debts, each => excess(other, lowered, limits, each))
+  prove total_from(who, debts, each => excess(other, lowered, limits, each))
+    == total_from(who, debts, each => max(excess(other, lowered, limits, each), 0))
+  prove total_to(who, debts, each => excess(other, lowered, limits, each))
+    <= total_to(who, debts, each => max(excess(other, lowered, limits, each), 0))
+}
+
+// Both pay rank by rank, so one that pays more on any debt pays no less on the rest.
+proof fn an_excess_spreads(
+  other: Settlement,
+  lowered: State,
+  limits: [Limit],
+  debt: Debt,
+  another: Debt,
+) {
+  require debt.debtor == another.debtor and debt.debtor < limits.size
+  require limits.size == lowered.payouts.size == other.conduct.size
+  require other.scale >= 1 and 0 <= other.conduct[debt.debtor].fraction <= whole * other.scale
+  require limits[debt.debtor].payout == lowered.payouts[debt.debtor]
+  require limits[debt.debtor].payout is :partial(_, fraction)
+    and (fraction > 0 or limits[debt.debtor].rounded_up_by == 0)
+  require excess(other, lowered, limits, debt) > 0
+
+  claim excess(other, lowered, limits, another) >= 0
+
+  limit = limits[debt.debtor]
+  at_debt = limit.payout.recovery(debt.rank) * whole - limit.rounding(debt.rank)
+  at_another = limit.payout.recovery(another.rank) * whole - limit.rounding(another.rank)
+  prove 0 <= at_debt * other.scale <= whole * whole * other.scale
+  prove 0 <= at_another * other.scale <= whole * whole * other.scale
+  prove excess(other, lowered, limits, debt)
+    == debt.amount.units * (other.recovery(debt.debtor, debt.rank) * whole - at_debt * other.scale)
+  prove other.recovery(debt.debtor, debt.rank) * whole > at_debt * other.scale
+  prove other.recovery(debt.debtor, another.rank) * whole >= at_another * other.scale
+  prove excess(other, lowered, limits, another)
+    == another.amount.units
+      * (other.recovery(debt.debtor, another.rank) * whole - at_another * other.scale)
+}
+
+proof fn excess_from(other: Settlement, lowered: State, limits: [Limit], who: Int, debts: [Debt]) {
+  require 0 <= who < lowered.payouts.size
+
+  claim total_from(who, debts, debt => excess(other, lowered, limits, debt))
+    == other.paid_by(who, debts) * whole
+      - (paid_by(who, lowered.payouts[who], debts) * whole - rounding_from(who, limits, debts))
+        * other.scale
+}
+
+proof fn excess_to(other: Settlement, lowered: State, limits: [Limit], who: Int, debts: [Debt]) {
+  spec receipts = debts.sum(debt => if debt.creditor == who { lowered.paid_on(debt) } else { 0 })
+  claim total_to(who, debts, debt => excess(other, lowered, limits, debt))
+    == other.paid_to(who, debts) * whole
+      - (receipts * whole - rounding_to(who, limits, debts)) * other.scale
+}
+
+// If all who pay anything are paid more than that, then nobody pays anything.
+proof fn money_is_not_made(network: Network, paid: fn(Debt) -> Int) {
+  require every debt in network.debts { paid(debt) >= 0 }
+  require every debt in network.debts {
+    if paid(debt) > 0 {
+      total_from(debt.debtor, network.debts, paid) < total_to(debt.debtor, network.debts, paid)
+    }
+  }
+
+  claim every debt in network.debts { paid(debt) == 0 }
+
+  debts = network.debts
+  everyone = range_list(0, network.institutions.size)
+  prove every who in everyone { total_from(who, debts, paid) <= total_to(who, debts, paid) } by {
+    prove total_to(who, debts, paid) >= 0
+    if not debts.any(debt => debt.debtor == who and paid(debt) > 0) {
+      prove total_from(who, debts, paid) == 0
+    }
+  }
+
+  totals_below(network.institutions.size, debts, paid)
+  prove debts.sum(
+    debt => if debt.creditor is some(creditor) and creditor < network.institutions.size {
+      paid(debt)
+    } else {
+      0
+    }
+  ) <= debts.sum(debt => if debt.debtor < network.institutions.size { paid(debt) } else { 0 })
+  prove every debt in debts { paid(debt) == 0 } by {
+    one_larger_term(
+      everyone,
+      Int(debt.debtor),
+      who => total_from(who, debts, paid),
+      who => total_to(who, debts, paid),
+    )
+  }
+}
+
+proof fn totals_below(count: Int, debts: [Debt], paid: fn(Debt) -> Int) {
+  require count >= 0
+
+  claim range_list(0, count).sum(who => total_from(who, debts, paid))
+    == debts.sum(debt => if debt.debtor < count { paid(debt) } else { 0 })
+  claim range_list(0, count).sum(who => total_to(who, debts, paid))
+    == debts.sum(debt => if debt.creditor is some(creditor) and creditor < count {
+      paid(debt)
+    } else {
+      0
+    })
+
+  if count > 0 { totals_below(count - 1, debts, paid) }
 }

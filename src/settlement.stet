@@ -1,0 +1,80 @@
+// The ways in which a network could settle, in exact fractions. Every equilibrium is one of them.
+// They're only for claims, which say that none is better for anyone than the one that's reported.
+import ./amounts { Price }
+import ./market { price_on_line, worth }
+import ./network { Debt, Network, owed_by }
+import ./payout { Funds, whole }
+
+// An institution pays the ranks before `rank` in full, a fraction of that rank, and nothing after.
+pub spec data Conduct { rank: Int, fraction: Int, units_sold: Int }
+
+// There are `whole × scale` parts to a recovery or a cent. The scale may be any size, so that any
+// fractions can be written. The price is in millionths.
+pub spec data Settlement { scale: Int, conduct: List<Conduct>, price: Int }
+
+// The cash and the opening price are those that a shock has left.
+pub spec fn Settlement.is_possible(self, network: Network, cash: [Funds], opening: Price) -> Bool {
+  count = network.institutions.size
+  sold = range_list(0, count).sum(who => @units_sold(who))
+  held = network.institutions.sum(institution => institution.holdings)
+  @scale >= 1
+    and @conduct.size == cash.size == count
+    and 0
+      <= @price
+      <= price_on_line(opening.units, network.asset.fall_if_all_sold.units, sold, held)
+    and every who in 0..count { @is_possible_for(who, network, cash[who]) }
+}
+
+// The institution pays no more than it has, and sells all that it holds unless less will cover its
+// debts.
+pub spec fn Settlement.is_possible_for(self, who: Int, network: Network, cash: Int) -> Bool {
+  holdings = network.institutions[who].holdings
+  sold = @units_sold(who)
+  0 <= @conduct[who].fraction <= whole * @scale
+    and 0 <= sold <= holdings
+    and @paid_by(who, network.debts) <= @raises(who, network, cash, holdings)
+    and (sold == holdings or @covers_debts(who, network, cash, sold))
+}
+
+pub spec fn Settlement.covers_debts(
+  self,
+  who: Int,
+  network: Network,
+  cash: Int,
+  units: Int,
+) -> Bool {
+  @raises(who, network, cash, units) >= owed_by(who, network.debts) * whole * @scale
+}
+
+// What the institution has from its cash, its debtors and selling this many units.
+pub spec fn Settlement.raises(self, who: Int, network: Network, cash: Int, units: Int) -> Int {
+  (cash + worth(units, @price)) * @scale + @paid_to(who, network.debts)
+}
+
+pub spec fn Settlement.paid_by(self, who: Int, debts: [Debt]) -> Int {
+  debts.sum(debt => if debt.debtor == who { @paid_on(debt) } else { 0 })
+}
+
+pub spec fn Settlement.paid_to(self, who: Int, debts: [Debt]) -> Int {
+  debts.sum(debt => if debt.creditor == who { @paid_on(debt) } else { 0 })
+}
+
+pub spec fn Settlement.paid_on(self, debt: Debt) -> Int {
+  debt.amount.units * @recovery(debt.debtor, debt.rank)
+}
+
+pub spec fn Settlement.recovery(self, who: Int, rank: Int) -> Int {
+  conduct = @conduct.get(who) else return 0
+  if rank < conduct.rank {
+    whole * @scale
+  } else if rank == conduct.rank {
+    conduct.fraction
+  } else {
+    0
+  }
+}
+
+pub spec fn Settlement.units_sold(self, who: Int) -> Int {
+  conduct = @conduct.get(who) else return 0
+  conduct.units_sold
+}
