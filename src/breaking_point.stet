@@ -1,6 +1,6 @@
 // Finds the smallest tested shock that brings down the committee's own bank.
 import ./amounts { Percent, Percentage }
-import ./clearing { Failure, clear }
+import ./clearing { Failure, can_survive, clear, must_fail }
 import ./network { Network }
 import ./shock { Shock, Target }
 
@@ -50,12 +50,29 @@ pub fn find(network: Network, target: Target, sizes: [Percent]) -> BreakingPoint
     own_failure(network, target, largest) is none
   }
 
+  // It can survive every smaller shock in the list, to within rounding, and no larger one.
+  claim every size in sizes {
+    if result is some(point) and size >= point.size {
+      must_fail(network, Shock { size, target }, network.own_bank)
+    } else {
+      can_survive(network, Shock { size, target }, network.own_bank)
+    }
+  }
+
   var low = 0, high = sizes.size, found: BreakingPoint? = none
   while low < high {
     invariant 0 <= low <= high <= sizes.size and (found is none) == (high == sizes.size)
     invariant low == 0 or own_failure(network, target, sizes[low - 1]) is none
     invariant if found is some(point) {
       sizes[high] == point.size and own_failure(network, target, sizes[high]) == point.failure
+    }
+
+    invariant every size in sizes[..low] {
+      can_survive(network, Shock { size, target }, network.own_bank)
+    }
+
+    invariant every size in sizes[high..] {
+      must_fail(network, Shock { size, target }, network.own_bank)
     }
 
     middle = (low + high) / 2
@@ -71,5 +88,38 @@ pub fn find(network: Network, target: Target, sizes: [Percent]) -> BreakingPoint
 }
 
 fn own_failure(network: Network, target: Target, size: Percent) -> Failure? {
-  clear(network, Shock { size, target }).failure_of(network.own_bank)
+  claim every smaller: Percent {
+    if result is none and smaller <= size {
+      can_survive(network, Shock { size: smaller, target }, network.own_bank)
+    }
+  }
+
+  claim every larger: Percent {
+    if result is not none and larger >= size {
+      must_fail(network, Shock { size: larger, target }, network.own_bank)
+    }
+  }
+
+  shock = Shock { size, target }
+  cleared = clear(network, shock)
+  failure = cleared.failure_of(network.own_bank)
+  prove every smaller: Percent {
+    if failure is none and smaller <= size {
+      can_survive(network, Shock { size: smaller, target }, network.own_bank)
+    }
+  } by {
+    clearing.survivors_survive_smaller_shocks(
+      network, shock, cleared.state, network.own_bank, smaller,
+    )
+  }
+
+  prove every larger: Percent {
+    if failure is not none and larger >= size {
+      must_fail(network, Shock { size: larger, target }, network.own_bank)
+    }
+  } by {
+    clearing.failures_fail_at_larger_shocks(network, shock, cleared.state, network.own_bank, larger)
+  }
+
+  failure
 }

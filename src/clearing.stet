@@ -3,11 +3,11 @@
 // Everyone starts out paying in full at the shocked price. Each round finds those who can't, and
 // then lowers the payouts of all who have failed, and the price, until they agree with each other.
 // Nothing ever goes back up, so this stops at the best equilibrium there is.
-part clearing_terms, jump, proofs/clearing, proofs/best, proofs/jump
+part clearing_terms, jump, proofs/clearing, proofs/best, proofs/jump, proofs/shocks
 
-import ./amounts { Price, Units }
+import ./amounts { Percent, Price, Units }
 import ./market { price_on_line, units_needed, worth }
-import ./network { Debt, Network, loans_add_up, owed_by, owed_to }
+import ./network { Debt, Institution, Network, loans_add_up, owed_by, owed_to }
 import ./payout { Funds, PartialRecovery, Payout, affordable, funds_of, paid_by, whole }
 import ./settlement { Settlement }
 import ./shock { Shock }

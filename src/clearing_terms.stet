@@ -103,3 +103,29 @@ spec fn is_classed_by(shocked: State, network: Network, failures: [Failure]) -> 
     }
   }
 }
+
+// After this shock, the network can settle with the institution paying in full. This allows for
+// rounding, as `pays_within_means` does.
+pub spec fn can_survive(network: Network, shock: Shock, who: Int) -> Bool {
+  any state: State {
+    state.fits(network)
+      and state.starts_from(shock, network)
+      and state.is_sustainable(network)
+      and state.payouts.get(who) == :in_full
+  }
+}
+
+spec fn State.is_sustainable(self, network: Network) -> Bool {
+  @price.units <= @market_price(network)
+    and every who in 0..network.institutions.size { @pays_within_means(network, who) }
+}
+
+// After this shock, the institution can't cover its debts however the network settles.
+pub spec fn must_fail(network: Network, shock: Shock, who: Int) -> Bool {
+  start = State.after(shock, network)
+  0 <= who < network.institutions.size and every other: Settlement {
+    if other.is_possible(network, start.cash, start.opening_price) {
+      not other.covers_debts(who, network, start.cash[who], network.institutions[who].holdings)
+    }
+  }
+}

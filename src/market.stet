@@ -76,6 +76,18 @@ pub proof fn more_sales_lower_the_price(opening: Int, fall: Int, fewer: Int, mor
   claim price_on_line(opening, fall, more, held) <= price_on_line(opening, fall, fewer, held)
 }
 
+pub proof fn a_higher_opening_stays_higher(
+  lower: Int,
+  higher: Int,
+  fall: Int,
+  sold: Int,
+  held: Int,
+) {
+  require lower <= higher and 0 <= fall <= 10_000 and sold <= held
+
+  claim price_on_line(lower, fall, sold, held) <= price_on_line(higher, fall, sold, held)
+}
+
 test "only as many whole units as are needed are sold" {
   unit = value_of(1, 2.5)
   expect unit == payout.funds_of(2.50)
