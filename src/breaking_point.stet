@@ -1,6 +1,6 @@
 // Finds the smallest tested shock that brings down the committee's own bank.
 import ./amounts { Percent, Percentage }
-import ./clearing { Failure, can_survive, clear, must_fail }
+import ./clearing { Equilibrium, Failure, can_survive, clear, must_fail }
 import ./network { Network }
 import ./shock { Shock, Target }
 
@@ -8,14 +8,57 @@ pub type Step = Percentage where 0 < it <= 100, "must be more than 0, and at mos
 
 pub data BreakingPoint { size: Percent, failure: Failure }
 
-// Returns 0, each multiple of the step below 100, the size that the user asked about, and 100.
-// With the user's size among them, the answer can't be above a shock that the report shows is
-// fatal.
-pub fn sizes_to_test(step: Step, asked: Percent) -> List<Percent> {
-  claim is_rising(result)
-  claim every size: Percent {
-    result.has(size) == (size.units % step.units == 0 or size == asked or size == 100)
+pub data Findings { cleared: Equilibrium, breaking_point: BreakingPoint? }
+
+// Clears the network after the shock that the user asked about, and searches the tested shocks.
+pub fn assess(network: Network, asked: Shock, step: Step) -> Findings {
+  claim result.cleared == clear(network, asked)
+  claim result.cleared.state.fits(network)
+
+  // The bank fails as reported, at a tested size.
+  claim if result.breaking_point is some(point) {
+    is_tested(point.size, step, asked.size)
+      and own_failure(network, asked.target, point.size) == point.failure
+      and must_fail(network, Shock { size: point.size, target: asked.target }, network.own_bank)
   }
+
+  // It can survive every smaller tested shock, to within rounding.
+  claim every size: Percent {
+    if is_tested(size, step, asked.size)
+        and (result.breaking_point is not some(point) or size < point.size) {
+      can_survive(network, Shock { size, target: asked.target }, network.own_bank)
+    }
+  }
+
+  // A report in which the bank fails never goes on to say that it would take a larger shock.
+  claim if result.cleared.failure_of(network.own_bank) is not none {
+    result.breaking_point is some(point) and point.size <= asked.size
+  }
+
+  cleared = clear(network, asked)
+  is_fatal = cleared.failure_of(network.own_bank) is not none
+
+  // Rounding can hide a failure at one shock that it doesn't at a smaller one, so the search
+  // doesn't look above a shock that's known to be fatal.
+  tested = sizes_to_test(step, asked.size)
+  sizes = if is_fatal {
+    tested[..=tested.find(asked.size) else panic("the asked size is tested")]
+  } else {
+    tested[..]
+  }
+
+  Findings { cleared, breaking_point: find(network, asked.target, sizes) }
+}
+
+// The tested sizes are each multiple of the step from 0, the one that the user asked about,
+// and 100.
+spec fn is_tested(size: Percent, step: Step, asked: Percent) -> Bool {
+  size.units % step.units == 0 or size == asked or size == 100
+}
+
+fn sizes_to_test(step: Step, asked: Percent) -> List<Percent> {
+  claim is_rising(result)
+  claim every size: Percent { result.has(size) == is_tested(size, step, asked) }
 
   var sizes = List<Percent>()
   for units in 0..=Percentage(100).units {
@@ -34,7 +77,7 @@ spec fn is_rising(sizes: [Percent]) -> Bool {
 
 // The sizes are in rising order. A larger shock never leaves anyone better off, so this bisects
 // them. Returns none if the bank survives the largest.
-pub fn find(network: Network, target: Target, sizes: [Percent]) -> BreakingPoint? {
+fn find(network: Network, target: Target, sizes: [Percent]) -> BreakingPoint? {
   proved require is_rising(sizes)
 
   // The bank fails as reported at this size, and survives the one before it.

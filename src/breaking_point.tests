@@ -1,5 +1,6 @@
 import random
-import ./samples { bank, network_of, owes, random_network, random_shock }
+import ./exact_model
+import ./samples { bank, network_of, owes, random_network, random_shock, wide_network, wide_shock }
 
 test "the tested sizes include both ends, and the one that was asked about" {
   expect sizes_to_test(30, 45.5) == [0, 30, 45.5, 60, 90, 100]
@@ -33,4 +34,49 @@ test "every shock from the breaking point up is fatal, and none below it" (seed:
       expect is_fatal == (found is some(point) and size >= point.size)
     }
   }
+}
+
+test "the search finds what trying every shock in the exact model does" {
+  var above_zero = 0
+  for seed in 0..300 {
+    var rng = random.new(u64(seed))
+    network = wide_network(edit rng, 7)
+    asked = wide_shock(edit rng, network)
+    sizes: List<Percent> = [0, 15, 30, 45, 60, 75, 90, 100, asked.size]
+    fatal = sizes.filter(
+      size => exact_model.solve(network, Shock { ..asked, size }).rounds[0] is not none
+    )
+    found = assess(network, asked, 15).breaking_point
+    expect (seed, found?.size) == (seed, fatal.min())
+    if found is some(point) and point.size > 0 { above_zero += 1 }
+  }
+
+  expect above_zero >= 10
+}
+
+test "a fatal shock is reported, even if rounding hides the failure at every larger one" {
+  // The bank just gets by on what leaks from a cycle of billions, until 4 pays that cycle a
+  // hundred-millionth of a cent less. This is only noticed if the cycle is still moving then, and
+  // any shock to 3 makes it settle earlier.
+  cycle = [
+    owes(0, none, 0.01),
+    owes(1, 0, 0.02),
+    owes(1, 2, 1_000_000_000),
+    owes(2, 1, 1_000_000_000),
+  ]
+  payers = [
+    owes(3, none, 100),
+    owes(3, 1, 0.01, rank: 2),
+    owes(4, none, 1_000_000),
+    owes(4, 1, 0.01),
+  ]
+  chain = [owes(5, 6, 0.02), owes(6, 3, 0.01), owes(6, 7, 0.01), owes(7, 4, 0.01)]
+  var banks = List.filled(8, bank(0))
+  (banks[3], banks[4]) = (bank(100), bank(1_000_000))
+  network = network_of(banks, cycle[..] + payers + chain)
+
+  asked = Shock { size: 0, target: :cash([3]) }
+  expect own_failure(network, asked.target, 1) is none
+  expect assess(network, asked, 1).breaking_point
+    == BreakingPoint { size: 0, failure: Failure { institution: 0, round: 6, price: 10 } }
 }

@@ -4,7 +4,6 @@ import json
 import system
 import ./amounts { Percent }
 import ./breaking_point { Step }
-import ./clearing
 import ./network { Network }
 import ./network_file { Invalid }
 import ./report
@@ -38,11 +37,10 @@ fn target_of(hit: [Text], network: Network) -> Target {
 fn analyze(source: [u8], options: Options) -> Text {
   network = network_file.parse(source)
   shock = Shock { size: options.shock, target: target_of(options.hit, network) }
-  cleared = clearing.clear(network, shock)
-
-  sizes = breaking_point.sizes_to_test(options.step, shock.size)
-  found = breaking_point.find(network, shock.target, sizes)
-  report.cascade(network, shock, cleared) + "\n" + report.own_bank(network, options.step, found)
+  findings = breaking_point.assess(network, shock, options.step)
+  report.cascade(network, shock, findings.cleared)
+    + "\n"
+    + report.own_bank(network, options.step, findings.breaking_point)
 }
 
 fn complain(exit_code: u8, message: Str) -> u8 {
