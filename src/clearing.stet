@@ -9,7 +9,7 @@ import ./amounts { Percent, Price, Units }
 import ./market { price_on_line, units_needed, worth }
 import ./network { Debt, Institution, Network, loans_add_up, owed_by, owed_to }
 import ./payout { Funds, PartialRecovery, Payout, affordable, funds_of, paid_by, whole }
-import ./settlement { Settlement }
+import ./settlement { Conduct, Settlement }
 import ./shock { Shock }
 import ./shortcut { Shortcut }
 
@@ -57,6 +57,13 @@ pub fn clear(network: Network, shock: Shock) -> Equilibrium {
   // and nothing sold. Every other institution could pay at that point.
   claim is_classed_by(State.after(shock, network), network, result.failures)
 
+  // Rounding can't hide a direct failure of an institution that owes less than a trillion.
+  claim every who in 0..network.institutions.size {
+    if owed_by(who, network.debts) < 100_000_000_000_000 {
+      is_direct(result.failures, who) == State.after(shock, network).is_short(network, who)
+    }
+  }
+
   // At the end, nobody pays more than it has, and nobody who has failed could pay in full.
   claim every who in 0..network.institutions.size { result.state.pays_within_means(network, who) }
   claim every failure in result.failures { result.state.is_short(network, failure.institution) }
@@ -75,6 +82,7 @@ pub fn clear(network: Network, shock: Shock) -> Equilibrium {
   var state = State.after(shock, network), failures = List<Failure>(), round = 1
   spec shocked = state
   proof nothing_starts_too_low(state, network)
+  proof a_shock_leaves_no_tiny_gaps(state, shock, network)
   loop {
     invariant round >= 1 and state.fits(network)
     invariant if round == 1 { state == shocked and failures.is_empty() }

@@ -94,9 +94,13 @@ spec fn State.is_at_most(self, earlier: State) -> Bool {
     and every who in 0..@payouts.size { not earlier.payouts[who].is_below(@payouts[who]) }
 }
 
+spec fn is_direct(failures: [Failure], who: Int) -> Bool {
+  any failure in failures { failure.institution == who and failure.cause() == :direct }
+}
+
 spec fn is_classed_by(shocked: State, network: Network, failures: [Failure]) -> Bool {
   every who in 0..network.institutions.size {
-    if any failure in failures { failure.institution == who and failure.cause() == :direct } {
+    if is_direct(failures, who) {
       shocked.is_short(network, who)
     } else {
       shocked.pays_within_means(network, who)

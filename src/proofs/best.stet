@@ -158,3 +158,40 @@ proof fn each_sells_no_less(other: Settlement, state: State, network: Network, w
   prove worth(sold, state.price.units) <= worth(holdings, state.price.units)
   market.no_fewer_units_would_do(needed, holdings, state.price.units, sold)
 }
+
+// `is_best` would say nothing if a slip ruled out every Settlement. So any state in which nobody
+// pays more than it has, with no allowance for rounding, has to be one.
+pub proof fn settlements_include_exact_states(state: State, network: Network) {
+  require state.fits(network) and state.price.units <= state.market_price(network)
+  require every who in 0..network.institutions.size {
+    paid_by(who, state.payouts[who], network.debts) <= state.assets(network, who)
+  }
+
+  claim any other: Settlement {
+    other.is_possible(network, state.cash, state.opening_price)
+      and other.scale == 1
+      and other.price == state.price.units
+      and every debt in network.debts { other.paid_on(debt) == state.paid_on(debt) }
+  }
+
+  everyone = range_list(0, network.institutions.size)
+  conduct = everyone.map(who => conduct_of(state.payouts[who], state.sales(network, who)))
+  other = Settlement { scale: 1, conduct, price: state.price.units }
+  prove every debt in network.debts { other.paid_on(debt) == state.paid_on(debt) }
+  sum_same(everyone, who => other.units_sold(who), who => state.sales(network, who))
+  prove every who in everyone { other.is_possible_for(who, network, state.cash[who]) } by {
+    prove other.paid_to(who, network.debts) == state.receipts(network, who)
+    prove other.paid_by(who, network.debts) == paid_by(who, state.payouts[who], network.debts)
+    needed = owed_by(who, network.debts) * whole - state.cash[who] - state.receipts(network, who)
+    market.no_fewer_units_would_do(needed, network.institutions[who].holdings, state.price.units, 0)
+  }
+
+  prove other.is_possible(network, state.cash, state.opening_price)
+}
+
+spec fn conduct_of(payout: Payout, units_sold: Int) -> Conduct {
+  match payout {
+    :in_full => Conduct { rank: Int.max_value(), fraction: whole, units_sold }
+    :partial(rank, fraction) => Conduct { rank, fraction, units_sold }
+  }
+}

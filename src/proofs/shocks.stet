@@ -165,3 +165,31 @@ proof fn nobody_sells_more_than_is_held(institutions: [Institution], sold: [Int]
     nobody_sells_more_than_is_held(institutions[..sold.size - 1], sold[..sold.size - 1])
   }
 }
+
+// Until a debt goes unpaid, every amount is a whole number of ten-thousandths of a cent.
+proof fn a_shock_leaves_no_tiny_gaps(state: State, shock: Shock, network: Network) {
+  require state.fits(network) and state.starts_from(shock, network)
+  require every payout in state.payouts { payout is :in_full }
+
+  claim every who in 0..network.institutions.size {
+    if owed_by(who, network.debts) < whole / 10_000 and state.is_short(network, who) {
+      not state.pays_within_means(network, who)
+    }
+  }
+
+  prove every who in 0..network.institutions.size {
+    if owed_by(who, network.debts) < whole / 10_000 and state.is_short(network, who) {
+      not state.pays_within_means(network, who)
+    }
+  } by {
+    payout.paid_in_full(who, network.debts)
+    sum_scaled(
+      network.debts,
+      whole,
+      debt => if debt.creditor == who { debt.amount.units } else { 0 },
+      debt => if debt.creditor == who { state.paid_on(debt) } else { 0 },
+    )
+    prove state.cash[who] % (whole / 10_000) == 0
+    prove state.assets(network, who) % (whole / 10_000) == 0
+  }
+}
