@@ -18,13 +18,30 @@ pub data Invalid { message: Text }
 // Unknown fields are refused, since a misspelled "creditor" would send a debt outside the network.
 pub fn parse(source: [u8]) -> Network {
   file = json.decode_strict<NetworkFile>(source) catch e { fail Invalid { message: describe(e) } }
+  file.network()
+}
 
-  names = Names.of(file.institutions)
-  own_bank = names.position(file.own_bank, "own_bank")
+fn NetworkFile.network(self) -> Network {
+  // The network has the file's institutions, and each of its debts, between those that it names.
+  claim if succeeds {
+    result.asset == @asset
+      and result.institutions == @institutions
+      and is_named(@institutions, result.own_bank, @own_bank)
+      and result.debts.size == @debts.size
+      and every index, entry in @debts { entry.describes(result.debts[index], @institutions) }
+  }
+
+  names = Names.of(@institutions)
+  own_bank = names.position(@own_bank, "own_bank")
   var debts = List<Debt>()
-  for index, entry in file.debts { debts.push(names.resolve(entry, "debts[{index}]")) }
+  for index, entry in @debts {
+    invariant debts.size == index
+    invariant every done in 0..index { @debts[done].describes(debts[done], @institutions) }
 
-  Network(file.asset, file.institutions, debts, own_bank) catch too_large {
+    debts.push(names.resolve(entry, "debts[{index}]"))
+  }
+
+  Network(@asset, @institutions, debts, own_bank) catch too_large {
     fail Invalid { message: "{too_large.what} more than {max_money.with_commas()}" }
   }
 }
@@ -37,6 +54,12 @@ fn describe(error: json.Error) -> Text {
 type Names { positions: Map<Text, Size> }
 
 fn Names.of(institutions: [Institution]) -> Names {
+  claim if succeeds {
+    every key, position in result.positions {
+      position < institutions.size and unicode.name_key(institutions[position].name) == key
+    }
+  }
+
   var positions = Map<Text, Size>()
   for position, institution in institutions {
     field = "institutions[{position}].name"
@@ -74,4 +97,20 @@ fn Names.resolve(self, entry: DebtEntry, field: Str) -> Debt {
   }
 
   Debt { debtor, creditor, amount: entry.amount, rank: entry.rank }
+}
+
+spec fn DebtEntry.describes(self, debt: Debt, institutions: [Institution]) -> Bool {
+  debt.amount == @amount
+    and debt.rank == @rank
+    and is_named(institutions, debt.debtor, @debtor)
+    and if @creditor is some(name) {
+      debt.creditor is some(creditor) and is_named(institutions, creditor, name)
+    } else {
+      debt.creditor is none
+    }
+}
+
+spec fn is_named(institutions: [Institution], position: Int, name: Str) -> Bool {
+  institutions.get(position) is some(found)
+    and unicode.name_key(found.name) == unicode.name_key(name)
 }
