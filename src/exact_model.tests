@@ -122,7 +122,15 @@ fn World.market_price(self, opening: Int) -> Int {
   Fraction.of(opening).times(Fraction.of(1).minus(fall)).rounded(:ceiling)
 }
 
-pub fn solve(network: Network, shock: Shock) -> Outcome {
+pub data Solution {
+  outcome: Outcome,
+  round_prices: List<Int>,  // The price as each round begins.
+  recoveries: List<Int>,    // In hundredths of a percent, for each debt.
+}
+
+pub fn solve(network: Network, shock: Shock) -> Outcome { solve_in_detail(network, shock).outcome }
+
+pub fn solve_in_detail(network: Network, shock: Shock) -> Solution {
   count = network.institutions.size
   kept = if shock.target is :price { 10_000 - shock.size.units } else { 10_000 }
   opening =
@@ -135,8 +143,9 @@ pub fn solve(network: Network, shock: Shock) -> Outcome {
     price: opening,
   }
 
-  var rounds = List<Int?>.filled(count, none)
+  var rounds = List<Int?>.filled(count, none), round_prices = List<Int>()
   for round in 1..=count + 1 {
+    round_prices.push(world.price)
     for who, edit failed_in in rounds {
       if failed_in is none and world.left(who, _ => true).sign() < 0 { failed_in = round }
     }
@@ -154,10 +163,14 @@ pub fn solve(network: Network, shock: Shock) -> Outcome {
     }
   }
 
-  Outcome {
+  outcome = Outcome {
     rounds,
     payments: network.debts.map(debt => world.payment(debt).rounded(:floor)),
     units_sold: List.filled_by(count, who => world.units_sold(who)),
     price: world.price,
   }
+
+  recoveries =
+    network.debts.map(debt => world.payment(Debt { ..debt, amount: 100 }).rounded(:floor))
+  Solution { outcome, round_prices, recoveries }
 }

@@ -1,5 +1,9 @@
 // These tests run the real main on a simulated machine.
+import random
 import server/scenarios { CommandResult, run_command, start_command }
+import ./amounts { Percentage }
+import ./report_model
+import ./samples { wide_network, wide_shock }
 
 const lenders: Str = embed "../examples/lenders.json"
 
@@ -14,6 +18,30 @@ test "the whole report, from a file or from standard input" with scenarios {
     expect run_command("lenders.json --shock 30") == CommandResult { stdout: lenders_at_30 }
     expect run_command("- --shock 30", input: lenders) == CommandResult { stdout: lenders_at_30 }
   })
+}
+
+test "the whole report on a random network is the one that the exact model expects" with scenarios {
+  with_tool(
+    () => for seed in 0..200 {
+      var rng = random.new(u64(seed))
+      drawn = wide_network(edit rng, 7)
+      own_bank = rng.below(drawn.institutions.size)
+      network = Network(drawn.asset, drawn.institutions, drawn.debts, own_bank)
+      step: Percent = Percentage.units(1000 + rng.below(9001))
+
+      // With no --hit, the shock is to the price.
+      var shock = wide_shock(edit rng, network), command = "- --shock {shock.size} --step {step}"
+      if shock.target == :cash([]) { shock.target = :price }
+      if shock.target is :cash(hit) {
+        for who in hit { command.add(" --hit \"{report_model.name(who)}\"") }
+      }
+
+      run = run_command(command, input: report_model.file(network))
+      expect (seed, run.exit_code, run.stderr) == (seed, 0, "")
+      expect (seed, run.stdout.lines().map(line => line.words().list().join(" ")))
+        == (seed, report_model.report(network, shock, step).lines().map(line => Text(line)))
+    }
+  )
 }
 
 test "the report says so if nothing fails" with scenarios {

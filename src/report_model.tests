@@ -1,0 +1,133 @@
+// Writes a network as a file, and the report that the exact model expects for it. The report has
+// one space between columns, and uses none of the program's code.
+import ./amounts { Percent }
+import ./exact_model { Solution }
+import ./network { Network }
+import ./shock { Shock }
+
+pub fn name(who: Int) -> Text { "Lender {who}" }
+
+fn decimal(units: Int, places: Int) -> Text {
+  "{(units / 10.pow(places)).with_commas()}.{(units % 10.pow(places)).zero_pad(places)}"
+}
+
+fn money(cents: Int) -> Text { decimal(cents, 2) }
+
+fn brief(units: Int, places: Int) -> Text { decimal(units, places).without_trailing_zeros() }
+
+pub fn file(network: Network) -> Text {
+  institutions = List.filled_by(network.institutions.size, who => {
+    each = network.institutions[who]
+    "\{\"name\": \"{name(who)}\", \"cash\": {each.cash}, \"holdings\": {each.holdings}}"
+  })
+
+  debts = network.debts.map(debt => {
+    creditor = if debt.creditor is some(who) { "\"creditor\": \"{name(who)}\", " } else { "" }
+    "\{\"debtor\": \"{name(debt.debtor)}\", {creditor}\"amount\": {debt.amount}, \"rank\": {debt.rank}}"
+  })
+
+  "\{\"own_bank\": \"{name(network.own_bank)}\", "
+    + "\"asset\": \{\"price\": {network.asset.price}, "
+    + "\"fall_if_all_sold\": {network.asset.fall_if_all_sold}}, "
+    + "\"institutions\": [{institutions.join(", ")}], \"debts\": [{debts.join(", ")}]}"
+}
+
+pub fn report(network: Network, shock: Shock, step: Percent) -> Text {
+  solution = exact_model.solve_in_detail(network, shock)
+  [
+    summary(network, shock, solution),
+    failures(solution),
+    shortfalls(network, solution),
+    payments(network, solution),
+    breaking_point(network, shock, step),
+  ].join("\n")
+}
+
+fn how_it_fails(round: Int) -> Text {
+  if round == 1 { "fails directly" } else { "fails by contagion in round {round}" }
+}
+
+fn summary(network: Network, shock: Shock, solution: Solution) -> Text {
+  target = match shock.target {
+    :price => "the asset's price"
+    :cash(hit) => "the cash of {hit.map(who => name(who)).join(", ")}"
+  }
+
+  rounds = solution.outcome.rounds
+  failed = rounds.count(round => round is not none)
+  direct = rounds.count(round => round == 1)
+  fate = if rounds[network.own_bank] is some(round) { how_it_fails(round) } else { "survives" }
+  "Shock: {brief(shock.size.units, 2)}% off {target}\n"
+    + "Asset price: {brief(network.asset.price.units, 6)} before, "
+    + "{brief(solution.round_prices[0], 6)} after the shock, "
+    + "{brief(solution.outcome.price, 6)} at equilibrium\n"
+    + "Failures: {failed} of {rounds.size} ({direct} direct, {failed - direct} by contagion)\n"
+    + "{name(network.own_bank)} {fate}.\n"
+}
+
+fn failures(solution: Solution) -> Text {
+  var rows = ""
+  for at, price in solution.round_prices {
+    cause = if at == 0 { "direct" } else { "contagion" }
+    for who, round in solution.outcome.rounds {
+      if round == at + 1 {
+        rows.add("{at + 1} {name(who)} {cause} {decimal(price, 6)}\n")
+      }
+    }
+  }
+
+  if rows.is_empty() { return "No institution fails.\n" }
+  "Failures by round\nRound Institution Cause Asset price\n{rows}"
+}
+
+fn shortfalls(network: Network, solution: Solution) -> Text {
+  var text = "Shortfalls\nInstitution Owes Pays Shortfall Credit loss Units sold\n"
+  for who, sold in solution.outcome.units_sold {
+    var owed = 0, paid = 0, lost = 0
+    for at, debt in network.debts {
+      payment = solution.outcome.payments[at]
+      if debt.debtor == who { (owed, paid) = (owed + debt.amount.units, paid + payment) }
+      if debt.creditor == who { lost += debt.amount.units - payment }
+    }
+
+    text.add("{name(who)} {money(owed)} {money(paid)} {money(owed - paid)} {money(lost)} ")
+    text.add("{sold.with_commas()}\n")
+  }
+
+  text
+}
+
+fn payments(network: Network, solution: Solution) -> Text {
+  ranks = Set.of(network.debts.map(debt => debt.rank)).keys().sorted()
+  var rows = ""
+  for who, round in solution.outcome.rounds {
+    if round is none { continue }
+    for rank in ranks {
+      for at, debt in network.debts {
+        if debt.debtor != who or debt.rank != rank { continue }
+        creditor = if debt.creditor is some(other) { name(other) } else { "(outside)" }
+        rows.add("{name(who)} {creditor} {rank} {money(debt.amount.units)} ")
+        rows.add("{money(solution.outcome.payments[at])} {decimal(solution.recoveries[at], 2)}%\n")
+      }
+    }
+  }
+
+  if rows.is_empty() { return "Every debt is paid in full.\n" }
+  "Payments by failed institutions (all others pay in full)\n"
+    + "Debtor Creditor Rank Owed Paid Recovery\n{rows}"
+}
+
+// This tries every tested shock in turn.
+fn breaking_point(network: Network, shock: Shock, step: Percent) -> Text {
+  heading = "Smallest tested shock that brings down {name(network.own_bank)} "
+    + "(in steps of {brief(step.units, 2)}%):\n"
+  var sizes: List<Percent> = [shock.size, 100]
+  for times in 0..=10_000 / step.units { sizes.push(step * times) }
+  for size in sizes.sorted() {
+    round =
+      exact_model.solve(network, Shock { ..shock, size }).rounds[network.own_bank] else continue
+    return "{heading}{brief(size.units, 2)}%, at which it {how_it_fails(round)}\n"
+  }
+
+  "{heading}none, even at 100%\n"
+}
