@@ -39,6 +39,11 @@ test "a wrong number is refused" {
   expect complaint("7.25", "7.255") == "debts[0].amount: must have at most 2 digits after the point"
   expect complaint(`"rank": 2`, `"rank": 0`) == "debts[0].rank: must be 1 or more"
   expect complaint("30", "101") == "asset.fall_if_all_sold: must be a percentage from 0 to 100"
+  expect complaint("1.25", "1000000000000") == "accepted"
+  expect complaint("1.25", "1000000000000.000001")
+    == "asset.price: must be from 0 to 1,000,000,000,000"
+  expect complaint("10.5", "1000000000000000.01")
+    == "institutions[0].cash: must be from 0 to 1,000,000,000,000,000"
   expect complaint("7.25", "1000000000000000")
     == "the debts add up to more than 1,000,000,000,000,000"
 }

@@ -37,3 +37,20 @@ cat > limits.json <<'END'
 END
 "$PROGRAM" limits.json --shock 50 > out
 grep -q '^A  *B  *1  *1,000,000,000,000,000.00  *250,000,000,000,000.00  *25.00%$' out
+
+# The largest cycle there can be leaks 4.00 and takes in 1.00, so it pays a quarter.
+# Plain iteration would never get there, so this only ends if the shortcut passes its check.
+cat > cycle.json <<'END'
+{
+  "own_bank": "B",
+  "asset": {"price": 0, "fall_if_all_sold": 0},
+  "institutions": [{"name": "A", "cash": 1}, {"name": "B"}],
+  "debts": [
+    {"debtor": "A", "amount": 4},
+    {"debtor": "A", "creditor": "B", "amount": 499999999999998},
+    {"debtor": "B", "creditor": "A", "amount": 499999999999998}
+  ]
+}
+END
+"$PROGRAM" cycle.json > out
+grep -q '^B  *A  *1  *499,999,999,999,998.00  *124,999,999,999,999.50  *25.00%$' out
