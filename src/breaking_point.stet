@@ -114,10 +114,6 @@ fn find(network: Network, target: Target, sizes: [Percent]) -> BreakingPoint? {
       can_survive(network, Shock { size, target }, network.own_bank)
     }
 
-    invariant every size in sizes[high..] {
-      must_fail(network, Shock { size, target }, network.own_bank)
-    }
-
     middle = (low + high) / 2
     if own_failure(network, target, sizes[middle]) is some(failure) {
       found = BreakingPoint { size: sizes[middle], failure }

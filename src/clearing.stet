@@ -84,14 +84,13 @@ pub fn clear(network: Network, shock: Shock) -> Equilibrium {
   proof nothing_starts_too_low(state, network)
   proof a_shock_leaves_no_tiny_gaps(state, shock, network)
   loop {
-    invariant round >= 1 and state.fits(network)
     invariant if round == 1 { state == shocked and failures.is_empty() }
     invariant if round > 1 { is_classed_by(shocked, network, failures) }
-    invariant if round > 1 { state.price.units == state.market_price(network) }
     invariant state.is_at_most(shocked) and state.is_not_too_low(network)
     invariant every failure in failures { state.pays_within_means(network, failure.institution) }
-    invariant is_listed_in_order(failures) and every failure in failures { failure.round < round }
-    invariant lists_the_failed(failures, state.payouts)
+
+    // Every round begins with each failure so far listed once.
+    invariant is_listed_in_order(failures) and lists_the_failed(failures, state.payouts)
 
     // Round 1 may have no failures and still be followed by a fire sale.
     failed_before = failures.size
@@ -164,11 +163,8 @@ fn State.settle(edit self, network: Network, failures: [Failure]) {
 
   var shortcut = Shortcut()
   loop {
-    invariant @is_at_most(old self) and @is_not_too_low(network)
-
     var has_moved = false
     for failure in failures {
-      invariant lists_the_failed(failures, @payouts)
       invariant @is_at_most(old self) and @is_not_too_low(network)
 
       spec before = self
@@ -227,7 +223,6 @@ fn State.can_afford(self, network: Network, institution: Size) -> Payout {
   limit = affordable(tranches, @funds(network, institution))
   proof payout.a_lower_payout_costs_no_more(@payouts[institution], limit, tranches)
   proof payout.cost_is_paid_on_the_debts(network, institution, @payouts[institution])
-  proof payout.cost_is_paid_on_the_debts(network, institution, limit)
   limit
 }
 

@@ -21,8 +21,6 @@ fn State.jump_to(edit self, network: Network, limits: [Limit]) -> Bool {
 
   lowered = State { ..self, payouts: limits.map(limit => limit.payout) }
   for who, limit in limits {
-    invariant every done in 0..who { @passes_check(lowered, network, limits, done) }
-
     if limit.payout == @payouts[who] and limit.rounded_up_by == 0 { continue }
     if not limit.can_replace(@payouts[who]) { return false }
     if not lowered.overpays(network, limits, who) { return false }

@@ -154,5 +154,4 @@ pub proof fn loans_add_up(network: Network, who: Int, value: fn(Debt) -> Int) {
 
   loans = network.debts.filter(debt => debt.creditor == who and debt.amount > 0)
   permutation_sum(network.books[who].loans, loans, value)
-  filter_sum(network.debts, debt => debt.creditor == who and debt.amount > 0, value)
 }

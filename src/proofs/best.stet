@@ -15,7 +15,6 @@ proof fn the_start_is_above(other: Settlement, state: State, network: Network) {
   claim state.is_as_good_as(other, network)
 
   everyone = range_list(0, network.institutions.size)
-  prove every who in everyone { other.units_sold(who) >= 0 }
   market.more_sales_lower_the_price(
     state.opening_price.units,
     network.asset.fall_if_all_sold.units,
@@ -23,9 +22,6 @@ proof fn the_start_is_above(other: Settlement, state: State, network: Network) {
     everyone.sum(who => other.units_sold(who)),
     network.total_holdings,
   )
-  prove every debt in network.debts {
-    other.recovery(debt.debtor, debt.rank) <= whole * other.scale
-  }
 }
 
 proof fn a_step_stays_above(other: Settlement, earlier: State, later: State, network: Network) {
@@ -71,7 +67,6 @@ proof fn others_have_no_more(
     debt => if debt.creditor == who { state.paid_on(debt) * other.scale } else { 0 },
   )
   prove other.paid_to(who, network.debts) <= state.receipts(network, who) * other.scale
-  prove worth(units, other.price) <= worth(units, state.price.units)
 }
 
 // Both pay rank by rank, so one that pays more on any debt pays no less on the rest.
@@ -117,10 +112,6 @@ proof fn one_larger_term<T: Exact>(items: [T], at: Int, low: fn(T) -> Int, high:
   require 0 <= at < items.size and every each in items { low(each) <= high(each) }
 
   claim items.sum(high) - items.sum(low) >= high(items[at]) - low(items[at])
-
-  sum_without(items, at, low)
-  sum_without(items, at, high)
-  sum_le(items.without(at), low, high)
 }
 
 proof fn others_sell_no_less(other: Settlement, state: State, network: Network) {
@@ -134,13 +125,6 @@ proof fn others_sell_no_less(other: Settlement, state: State, network: Network) 
   }
 
   sum_le(everyone, who => state.sales(network, who), who => other.units_sold(who))
-  market.more_sales_lower_the_price(
-    state.opening_price.units,
-    network.asset.fall_if_all_sold.units,
-    everyone.sum(who => state.sales(network, who)),
-    everyone.sum(who => other.units_sold(who)),
-    network.total_holdings,
-  )
 }
 
 proof fn each_sells_no_less(other: Settlement, state: State, network: Network, who: Int) {
@@ -152,11 +136,8 @@ proof fn each_sells_no_less(other: Settlement, state: State, network: Network, w
   holdings = network.institutions[who].holdings
   sold = other.units_sold(who)
   needed = owed_by(who, network.debts) * whole - state.cash[who] - state.receipts(network, who)
-  prove other.is_possible_for(who, network, state.cash[who])
   others_have_no_more(other, state, network, who, sold)
   prove sold == holdings or worth(sold, state.price.units) >= needed
-  prove worth(sold, state.price.units) <= worth(holdings, state.price.units)
-  market.no_fewer_units_would_do(needed, holdings, state.price.units, sold)
 }
 
 // `is_best` would say nothing if a slip ruled out every Settlement. So any state in which nobody

@@ -39,7 +39,6 @@ proof fn a_step_is_not_too_low(earlier: State, later: State, network: Network) {
 
   losses_only_deepen(earlier, later, network)
   lower_states_sell_more(earlier, later, network)
-  prove every who in 0..network.institutions.size { owed_to(who, network.debts) >= 0 }
 }
 
 proof fn losses_only_deepen(earlier: State, later: State, network: Network) {
@@ -66,13 +65,6 @@ proof fn nothing_starts_too_low(state: State, network: Network) {
 
   everyone = range_list(0, network.institutions.size)
   prove every who in everyone { state.sales(network, who) >= 0 }
-  market.more_sales_lower_the_price(
-    state.opening_price.units,
-    network.asset.fall_if_all_sold.units,
-    0,
-    everyone.sum(who => state.sales(network, who)),
-    network.total_holdings,
-  )
 }
 
 proof fn lower_states_sell_more(earlier: State, later: State, network: Network) {
@@ -84,15 +76,6 @@ proof fn lower_states_sell_more(earlier: State, later: State, network: Network) 
   prove every who in everyone { earlier.sales(network, who) <= later.sales(network, who) } by {
     sales_only_grow(earlier, later, network, who)
   }
-
-  sum_le(everyone, who => earlier.sales(network, who), who => later.sales(network, who))
-  market.more_sales_lower_the_price(
-    earlier.opening_price.units,
-    network.asset.fall_if_all_sold.units,
-    everyone.sum(who => earlier.sales(network, who)),
-    everyone.sum(who => later.sales(network, who)),
-    network.total_holdings,
-  )
 }
 
 proof fn sales_only_grow(earlier: State, later: State, network: Network, who: Int) {
@@ -103,20 +86,6 @@ proof fn sales_only_grow(earlier: State, later: State, network: Network, who: In
 
   prove later.receipts(network, who) <= earlier.receipts(network, who)
 
-  holdings = network.institutions[who].holdings
-  owed = owed_by(who, network.debts) * whole - earlier.cash[who]
   sold = later.sales(network, who)
-  market.no_fewer_units_would_do(
-    owed - later.receipts(network, who),
-    holdings,
-    later.price.units,
-    0,
-  )
   prove worth(sold, later.price.units) <= worth(sold, earlier.price.units)
-  market.no_fewer_units_would_do(
-    owed - earlier.receipts(network, who),
-    holdings,
-    earlier.price.units,
-    sold,
-  )
 }

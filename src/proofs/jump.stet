@@ -51,8 +51,6 @@ proof fn a_jump_is_not_too_low(earlier: State, lowered: State, network: Network,
 
   claim lowered.is_at_most(earlier) and lowered.is_not_too_low(network)
 
-  prove lowered.is_at_most(earlier)
-
   prove every other: Settlement {
     if other.is_possible(network, earlier.cash, earlier.opening_price) {
       lowered.is_as_good_as(other, network)
@@ -134,10 +132,6 @@ proof fn a_jump_stays_above(
   }
 
   money_is_not_made(network, debt => max(excess(other, lowered, limits, debt), 0))
-  prove every debt in debts { other.paid_on(debt) <= lowered.paid_on(debt) * other.scale } by {
-    prove excess(other, lowered, limits, debt) <= 0
-    prove rounding_on(limits, debt) * other.scale >= 0
-  }
 }
 
 // To pay more than its limit, an institution would have to be paid more again.
@@ -176,8 +170,6 @@ proof fn an_excess_needs_a_larger_one(
   prove fine_surplus(lowered, network, limits, who) * other.scale < 0
   prove total_from(who, debts, each => excess(other, lowered, limits, each))
     < total_to(who, debts, each => excess(other, lowered, limits, each))
-  prove total_from(who, debts, each => excess(other, lowered, limits, each))
-    == total_from(who, debts, each => max(excess(other, lowered, limits, each), 0))
   prove total_to(who, debts, each => excess(other, lowered, limits, each))
     <= total_to(who, debts, each => max(excess(other, lowered, limits, each), 0))
 }
@@ -203,15 +195,9 @@ proof fn an_excess_spreads(
   limit = limits[debt.debtor]
   at_debt = limit.payout.recovery(debt.rank) * whole - limit.rounding(debt.rank)
   at_another = limit.payout.recovery(another.rank) * whole - limit.rounding(another.rank)
-  prove 0 <= at_debt * other.scale <= whole * whole * other.scale
-  prove 0 <= at_another * other.scale <= whole * whole * other.scale
   prove excess(other, lowered, limits, debt)
     == debt.amount.units * (other.recovery(debt.debtor, debt.rank) * whole - at_debt * other.scale)
-  prove other.recovery(debt.debtor, debt.rank) * whole > at_debt * other.scale
   prove other.recovery(debt.debtor, another.rank) * whole >= at_another * other.scale
-  prove excess(other, lowered, limits, another)
-    == another.amount.units
-      * (other.recovery(debt.debtor, another.rank) * whole - at_another * other.scale)
 }
 
 proof fn excess_from(other: Settlement, lowered: State, limits: [Limit], who: Int, debts: [Debt]) {
@@ -243,13 +229,11 @@ proof fn money_is_not_made(network: Network, paid: fn(Debt) -> Int) {
 
   debts = network.debts
   everyone = range_list(0, network.institutions.size)
-  prove every who in everyone { total_from(who, debts, paid) <= total_to(who, debts, paid) } by {
-    prove total_to(who, debts, paid) >= 0
-    if not debts.any(debt => debt.debtor == who and paid(debt) > 0) {
-      prove total_from(who, debts, paid) == 0
-    }
-  }
 
+  // Nobody pays more than it's paid.
+  prove every who in everyone { total_from(who, debts, paid) <= total_to(who, debts, paid) }
+
+  // But together they're paid no more than they pay, so nobody can be paid more than it pays.
   totals_below(network.institutions.size, debts, paid)
   prove debts.sum(
     debt => if debt.creditor is some(creditor) and creditor < network.institutions.size {

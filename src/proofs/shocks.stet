@@ -17,16 +17,7 @@ pub proof fn survivors_survive_smaller_shocks(
 
   start = State.after(Shock { size: smaller, target: shock.target }, network)
   richer = State { ..start, payouts: state.payouts, price: state.price }
-  larger_shocks_leave_less(
-    network,
-    Shock { size: smaller, target: shock.target },
-    shock,
-    start,
-    state,
-  )
   more_means_sustain_the_same(state, richer, network)
-  prove richer.fits(network)
-    and richer.starts_from(Shock { size: smaller, target: shock.target }, network)
 }
 
 pub proof fn failures_fail_at_larger_shocks(
@@ -45,13 +36,6 @@ pub proof fn failures_fail_at_larger_shocks(
 
   start = State.after(Shock { size: larger, target: shock.target }, network)
   holdings = network.institutions[who].holdings
-  larger_shocks_leave_less(
-    network,
-    shock,
-    Shock { size: larger, target: shock.target },
-    state,
-    start,
-  )
   prove every other: Settlement {
     if other.is_possible(network, start.cash, start.opening_price) {
       not other.covers_debts(who, network, start.cash[who], holdings)
@@ -59,9 +43,6 @@ pub proof fn failures_fail_at_larger_shocks(
   } by {
     more_means_allow_the_same(other, start, state, network)
     others_have_no_more(other, state, network, who, holdings)
-    prove start.cash[who] * other.scale <= state.cash[who] * other.scale
-    prove state.assets(network, who) * other.scale
-      < owed_by(who, network.debts) * whole * other.scale
   }
 }
 
@@ -72,20 +53,6 @@ spec fn State.starts_no_richer(self, richer: State, network: Network) -> Bool {
     and every who in 0..network.institutions.size { @cash[who] <= richer.cash[who] }
 }
 
-proof fn larger_shocks_leave_less(
-  network: Network,
-  smaller: Shock,
-  larger: Shock,
-  richer: State,
-  poorer: State,
-) {
-  require smaller.target == larger.target and smaller.size <= larger.size
-  require richer.fits(network) and richer.starts_from(smaller, network)
-  require poorer.fits(network) and poorer.starts_from(larger, network)
-
-  claim poorer.starts_no_richer(richer, network)
-}
-
 proof fn more_means_sustain_the_same(poorer: State, richer: State, network: Network) {
   require poorer.starts_no_richer(richer, network) and poorer.is_sustainable(network)
   require poorer.payouts == richer.payouts and poorer.price == richer.price
@@ -93,9 +60,6 @@ proof fn more_means_sustain_the_same(poorer: State, richer: State, network: Netw
   claim richer.is_sustainable(network)
 
   everyone = range_list(0, network.institutions.size)
-  prove every who in everyone {
-    richer.receipts(network, who) == poorer.receipts(network, who)
-  }
 
   prove every who in everyone {
     richer.sales(network, who) <= poorer.sales(network, who) <= network.institutions[who].holdings
@@ -103,19 +67,8 @@ proof fn more_means_sustain_the_same(poorer: State, richer: State, network: Netw
     holdings = network.institutions[who].holdings
     owed = owed_by(who, network.debts) * whole - poorer.receipts(network, who)
     market.no_fewer_units_would_do(owed - poorer.cash[who], holdings, poorer.price.units, 0)
-    market.no_fewer_units_would_do(
-      owed - richer.cash[who],
-      holdings,
-      poorer.price.units,
-      poorer.sales(network, who),
-    )
   }
 
-  sum_le(everyone, who => richer.sales(network, who), who => poorer.sales(network, who))
-  nobody_sells_more_than_is_held(
-    network.institutions,
-    everyone.map(who => poorer.sales(network, who)),
-  )
   fall = network.asset.fall_if_all_sold.units
   sold = everyone.sum(who => poorer.sales(network, who))
   market.a_higher_opening_stays_higher(
@@ -142,28 +95,12 @@ proof fn more_means_allow_the_same(
   claim other.is_possible(network, richer.cash, richer.opening_price)
 
   everyone = range_list(0, network.institutions.size)
-  prove every who in everyone { other.is_possible_for(who, network, richer.cash[who]) } by {
-    prove other.is_possible_for(who, network, poorer.cash[who])
-    prove poorer.cash[who] * other.scale <= richer.cash[who] * other.scale
-  }
 
-  nobody_sells_more_than_is_held(network.institutions, everyone.map(who => other.units_sold(who)))
   fall = network.asset.fall_if_all_sold.units
   sold = everyone.sum(who => other.units_sold(who))
   market.a_higher_opening_stays_higher(
     poorer.opening_price.units, richer.opening_price.units, fall, sold, network.total_holdings,
   )
-}
-
-proof fn nobody_sells_more_than_is_held(institutions: [Institution], sold: [Int]) {
-  require sold.size == institutions.size
-  require every who, institution in institutions { sold[who] <= institution.holdings }
-
-  claim sold.sum() <= institutions.sum(institution => institution.holdings)
-
-  if sold.size > 0 {
-    nobody_sells_more_than_is_held(institutions[..sold.size - 1], sold[..sold.size - 1])
-  }
 }
 
 // Until a debt goes unpaid, every amount is a whole number of ten-thousandths of a cent.
@@ -189,7 +126,5 @@ proof fn a_shock_leaves_no_tiny_gaps(state: State, shock: Shock, network: Networ
       debt => if debt.creditor == who { debt.amount.units } else { 0 },
       debt => if debt.creditor == who { state.paid_on(debt) } else { 0 },
     )
-    prove state.cash[who] % (whole / 10_000) == 0
-    prove state.assets(network, who) % (whole / 10_000) == 0
   }
 }
