@@ -14,8 +14,13 @@ The spec is a brief. These are the choices that most affect the answers.
   reached by iterating down from full payment. A panic that only fulfills itself isn't reported.
 - **Are 18 decimal places enough for a recovery?** Say A owes B a billion and an outsider 0.75, B
   owes A 0.40, and neither has any cash. Exactly, B is short by 3 × 10⁻⁸ of a cent, and fails. Here
-  it survives. Only exact fractions would catch every such case, and they'd be far too slow on a
+  it survives. Small debts can do the same, if a loss is diluted along a chain (see Rounding in
+  README.md). Only exact fractions would catch every such case, and they'd be far too slow on a
   large network.
+- **Must rule 6 hold even where rounding hides a failure?** Today it may not. A failure that's
+  hidden at one shock can be noticed at a smaller one, which the bisection may never try. Trying
+  every shock would close this, but takes up to 101 clearings in place of 7, or 10,001 in place of 14
+  with the finest step. The `--shock` itself is never passed over.
 
 ## Rules that must always hold
 1. No institution pays more than it owes.

@@ -66,39 +66,78 @@ them paid. After each round, the failed institutions' payments and everyone's sa
 whoever can't pay then fails by contagion in the next. So a fire sale can cause failures in round 2
 when round 1 had none. Each failure is shown with the price at which it was judged.
 
-A larger shock never helps anyone, so the smallest fatal one is found by bisection, among the
-multiples of the step, the `--shock` and 100%.
-
-Recoveries are kept to 18 decimal places and the price to 6, and both are rounded up, so rounding
-never causes a failure. But a gap of less than one part in 10¹⁸ of a debt goes unnoticed. In a cycle
-of debts that are about a billion times the money that enters or leaves it, that can overstate
-payments, or hide the failure of an institution with no capital at all. Payments are rounded down to
-a cent in the report, so an institution's may be a few cents below its means.
+Apart from rounding, a larger shock never helps anyone, so the smallest fatal one is found by
+bisection, among the multiples of the step, the `--shock` and 100%.
 
 A network of 10,000 institutions and 210,000 debts takes a second or two. One in which nearly all
 fail and owe nothing outside is slower: about 8 seconds for 1,000 institutions.
 
+## Rounding
+Recoveries are kept to 18 decimal places and the price to 6, and both are rounded up, so rounding
+never causes a failure. Payments are rounded down to a cent in the report, so an institution's may
+be a few cents below its means.
+
+But a gap of less than one part in 10¹⁸ of a debt goes unnoticed, which can hide the failure of an
+institution with next to no capital. A large cycle of debts can magnify such a gap, and so overstate
+payments. The table shows where it begins. In its chains, the first debtor is a cent short, each
+owes the next a cent among its other debts, and none has anything to spare.
+
+| The failure of | Is noticed | Is hidden |
+|-|-|-|
+| One that the shock leaves short by the least it can | If it owes a trillion | At a cent more |
+| The second in a chain | If each owes 10 million | At a cent more |
+| The third in a chain | If each owes 10,000 | At a cent more |
+| One in a chain where each owes 1.00 | If it's the ninth | If it's the tenth |
+
+In a one-off comparison with exact fractions, on 40,000 random networks of each size, none differed
+with amounts from a cent to 10 million. With amounts up to a billion, 41 differed, by up to 337 on a
+payment, and 4 missed a failure. Up to ten trillion, 477 differed, by up to 8 million, and 21 missed
+a failure.
+
+A failure that's hidden at one shock may be noticed at a smaller one. The bisection can then report
+too large a shock, or none. It never reports more than a `--shock` at which your bank fails.
+
 ## What's proved
-These are proved for every run that finishes:
-- No payment is more than its debt, and no institution pays more than it owes in all.
+These are proved for every run that finishes, from the decoded file to the figures that the report
+is written from. "To within rounding" means one part in 10¹⁸ of what the institution owes or is
+owed, which is at most a tenth of a cent.
+- The network has the file's institutions, and each of its debts, between those that it names. The
+  rules below go by those debts.
+- A shock takes just its percentage off the price, or off the cash of those who are hit.
+- No payment is more than its debt, and no institution pays more than it owes in all. What each
+  owes, pays and loses are the sums of its debts and of the payments.
 - Creditors of equal rank recover the same fraction, to within a cent. A later rank gets nothing
   until the earlier ones are paid in full.
 - The list of failures only grows from round to round, and has nobody twice. Those on it are just
   the ones who don't end up paying in full.
-- A failure is direct only if the shock alone leaves the institution short, and everyone else could
-  pay at that point. At the end, nobody who has failed could pay in full, and nobody pays more than
-  it has. "Could pay" and "has" allow for rounding, by one part in 10¹⁸ of what's owed. These go by
-  each institution's debts as they've been grouped by rank and creditor, and the grouping is only
-  tested.
-- Your bank fails at the reported shock, and survives the tested shock before it. If none is
-  reported, it survives the largest.
+- A failure is direct only if the shock alone leaves the institution short. Everyone else could pay
+  at that point: exactly if it owes less than a trillion, and otherwise to within rounding.
+- The result is an equilibrium. Nobody who has failed could pay in full. To within rounding, they
+  pay all that they have, and nobody pays more than it has. They sell all their holdings, everyone
+  else sells the fewest units that cover its debts, and the price is the one that those sales lead
+  to.
+- No equilibrium has a higher price or pays more on any debt, even with recoveries in exact
+  fractions. So every failure that's reported is unavoidable.
+- The tested shocks are just the multiples of the step, the `--shock` and 100%. Your bank fails at
+  the reported one, however the network settles. For every smaller one, or for all of them if none
+  is reported, the network can settle with your bank paying in full, to within rounding.
+
+The shortcut that skips ahead in a slowly draining cycle isn't proved. Its answer is checked on
+every call, and is ignored if it fails. It's proved that one which passes keeps the rules above.
+
+The claims are on `clear`, `assess`, `tally` and the functions that they call. Their terms are in
+src/clearing_terms.stet and src/settlement.stet.
 
 ## What's only tested
-- That the failed pay all that they have, that the shock and the price follow the model above, and
-  that the equilibrium is the best one. These are compared with a plain model on 2,300 random
-  networks, along with each failure's round, each payment and each sale.
-- That your bank survives every smaller tested shock, and not just the one before.
-- That the iteration ends, and ends soon when a cycle of debts drains slowly.
-- Reading the file and the options, and writing the report.
+- How far the result is above the exact one, and the round and price at which each contagion is
+  reported. Rounds, payments, sales and the price equal a plain model's on 2,300 small random
+  networks, and an exact model's on 1,200 with amounts from a cent to 10 million. On 1,000 with
+  amounts up to ten trillion, at most 12 may differ. The table under Rounding is tested too.
+- That your bank survives every smaller tested shock with no allowance for rounding. The search is
+  compared with trying each shock in the exact model.
+- That the iteration ends, and that the shortcut's answers pass their check, so that it ends soon
+  when a cycle of debts drains slowly.
+- Decoding the JSON, refusing a bad file and accepting a good one, reading the options, and writing
+  the report. The whole report is compared with the exact model's on 200 random networks.
 
 Overflow is checked at run time, and the largest amounts that a file may have are tested.

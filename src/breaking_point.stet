@@ -75,8 +75,8 @@ spec fn is_rising(sizes: [Percent]) -> Bool {
   }
 }
 
-// The sizes are in rising order. A larger shock never leaves anyone better off, so this bisects
-// them. Returns none if the bank survives the largest.
+// The sizes are in rising order. Apart from rounding, a larger shock never leaves anyone better
+// off, so this bisects them. Returns none if the bank survives the largest.
 fn find(network: Network, target: Target, sizes: [Percent]) -> BreakingPoint? {
   proved require is_rising(sizes)
 
@@ -93,7 +93,7 @@ fn find(network: Network, target: Target, sizes: [Percent]) -> BreakingPoint? {
     own_failure(network, target, largest) is none
   }
 
-  // It can survive every smaller shock in the list, to within rounding, and no larger one.
+  // It can survive the sizes below that one, to within rounding, and can't survive the rest.
   claim every size in sizes {
     if result is some(point) and size >= point.size {
       must_fail(network, Shock { size, target }, network.own_bank)

@@ -7,7 +7,7 @@ part clearing_terms, jump, proofs/clearing, proofs/best, proofs/jump, proofs/sho
 
 import ./amounts { Percent, Price, Units }
 import ./market { price_on_line, units_needed, worth }
-import ./network { Debt, Institution, Network, loans_add_up, owed_by, owed_to }
+import ./network { Debt, Network, loans_add_up, owed_by, owed_to }
 import ./payout { Funds, PartialRecovery, Payout, affordable, funds_of, paid_by, whole }
 import ./settlement { Conduct, Settlement }
 import ./shock { Shock }

@@ -23,7 +23,8 @@ pub fn file(network: Network) -> Text {
 
   debts = network.debts.map(debt => {
     creditor = if debt.creditor is some(who) { "\"creditor\": \"{name(who)}\", " } else { "" }
-    "\{\"debtor\": \"{name(debt.debtor)}\", {creditor}\"amount\": {debt.amount}, \"rank\": {debt.rank}}"
+    "\{\"debtor\": \"{name(debt.debtor)}\", {creditor}"
+      + "\"amount\": {debt.amount}, \"rank\": {debt.rank}}"
   })
 
   "\{\"own_bank\": \"{name(network.own_bank)}\", "

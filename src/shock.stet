@@ -10,8 +10,7 @@ pub data Shock { size: Percent, target: Target }
 
 // Returns the price after the shock, before anything is sold.
 pub fn Shock.opening_price(self, network: Network) -> Price {
-  // A shock to the price leaves the rest of it, rounded up to a millionth. One to cash leaves it
-  // all.
+  // Only a shock to the price lowers it, and what's left is rounded up to a millionth.
   spec kept = if @target is :price { 10_000 - @size.units } else { 10_000 }
   claim (result.units - 1) * 10_000 < network.asset.price.units * kept <= result.units * 10_000
 
