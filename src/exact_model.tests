@@ -27,6 +27,15 @@ fn World.payment(self, debt: Debt) -> Fraction {
   if debt.rank == cutoff { amount.times(@recoveries[debt.debtor]) } else { Fraction.of(0) }
 }
 
+fn World.cents_paid(self, counts: fn(Debt) -> Bool) -> Int {
+  var total = Fraction.of(0)
+  for debt in @network.debts {
+    if counts(debt) { total = total.plus(@payment(debt)) }
+  }
+
+  total.rounded(:floor)
+}
+
 // Returns the institution's cash and receipts.
 fn World.income(self, who: Int) -> Fraction {
   is_hit = @shock.target is :cash(hit) and hit.has(who)
@@ -126,6 +135,8 @@ pub data Solution {
   outcome: Outcome,
   round_prices: List<Int>,  // The price as each round begins.
   recoveries: List<Int>,    // In hundredths of a percent, for each debt.
+  paid: List<Int>,          // In whole cents, by each institution.
+  received: List<Int>,
 }
 
 pub fn solve(network: Network, shock: Shock) -> Outcome { solve_in_detail(network, shock).outcome }
@@ -172,5 +183,7 @@ pub fn solve_in_detail(network: Network, shock: Shock) -> Solution {
 
   recoveries =
     network.debts.map(debt => world.payment(Debt { ..debt, amount: 100 }).rounded(:floor))
-  Solution { outcome, round_prices, recoveries }
+  paid = List.filled_by(count, who => world.cents_paid(debt => debt.debtor == who))
+  received = List.filled_by(count, who => world.cents_paid(debt => debt.creditor == who))
+  Solution { outcome, round_prices, recoveries, paid, received }
 }

@@ -84,13 +84,10 @@ fn failures(solution: Solution) -> Text {
 fn shortfalls(network: Network, solution: Solution) -> Text {
   var text = "Shortfalls\nInstitution Owes Pays Shortfall Credit loss Units sold\n"
   for who, sold in solution.outcome.units_sold {
-    var owed = 0, paid = 0, lost = 0
-    for at, debt in network.debts {
-      payment = solution.outcome.payments[at]
-      if debt.debtor == who { (owed, paid) = (owed + debt.amount.units, paid + payment) }
-      if debt.creditor == who { lost += debt.amount.units - payment }
-    }
-
+    owed = network.debts.filter(debt => debt.debtor == who).sum(debt => debt.amount.units)
+    due = network.debts.filter(debt => debt.creditor == who).sum(debt => debt.amount.units)
+    paid = solution.paid[who]
+    lost = due - solution.received[who]
     text.add("{name(who)} {money(owed)} {money(paid)} {money(owed - paid)} {money(lost)} ")
     text.add("{sold.with_commas()}\n")
   }
