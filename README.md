@@ -74,8 +74,8 @@ fail and owe nothing outside is slower: about 8 seconds for 1,000 institutions.
 
 ## Rounding
 Recoveries are kept to 18 decimal places and the price to 6, and both are rounded up, so rounding
-never causes a failure. Payments are rounded down to a cent in the report, so an institution's may
-be a few cents below its means.
+never causes a failure. The report rounds payments down to a cent, and shortfalls and losses up.
+An institution's totals are rounded just once, so its listed payments may add up to a little less.
 
 But a gap of less than one part in 10¹⁸ of a debt goes unnoticed, which can hide the failure of an
 institution with next to no capital. A large cycle of debts can magnify such a gap, and so overstate
@@ -105,7 +105,8 @@ owed, which is at most a tenth of a cent.
   rules below go by those debts.
 - A shock takes just its percentage off the price, or off the cash of those who are hit.
 - No payment is more than its debt, and no institution pays more than it owes in all. What each
-  owes, pays and loses are the sums of its debts and of the payments.
+  owes is the sum of its debts. What it pays and loses are within a cent of the equilibrium's
+  figures, however many debts it has.
 - Creditors of equal rank recover the same fraction, to within a cent. A later rank gets nothing
   until the earlier ones are paid in full.
 - The list of failures only grows from round to round, and has nobody twice. Those on it are just

@@ -1,12 +1,12 @@
-// Adds up, in cents, what each institution owes, pays and loses.
+// Adds up what each institution owes, pays and loses. Only the totals are rounded to a cent.
 import ./amounts { Money }
-import ./network { Debt, Network }
-import ./payout { Payout, paid_by, whole }
+import ./network { Debt, Network, owed_by }
+import ./payout { Funds, Payout, funds_of, paid_by, whole }
 
 pub data Account {
-  owed: Money = 0,
-  paid: Money = 0,
-  credit_loss: Money = 0,  // What its own debtors leave unpaid.
+  owed: Money,
+  paid: Money,
+  credit_loss: Money,  // What its own debtors leave unpaid.
 }
 
 pub fn Account.shortfall(self) -> Money {
@@ -22,24 +22,7 @@ pub fn tally(network: Network, payouts: [Payout]) -> List<Account> {
 
   // No institution pays more than it owes, and what it owes is the sum of its debts.
   claim every account in result { 0 <= account.paid <= account.owed }
-  claim every who in 0..result.size {
-    result[who].owed.units
-      == network.debts.sum(debt => if debt.debtor == who { debt.amount.units } else { 0 })
-  }
-
-  // What it pays and loses add up the payments that are reported for each debt.
-  claim every who in 0..result.size {
-    result[who].paid.units
-      == network.debts.sum(debt => if debt.debtor == who { cents_paid(payouts, debt) } else { 0 })
-  }
-
-  claim every who in 0..result.size {
-    result[who].credit_loss.units == network.debts.sum(debt => if debt.creditor == who {
-      debt.amount.units - cents_paid(payouts, debt)
-    } else {
-      0
-    })
-  }
+  claim every who in 0..result.size { result[who].owed.units == owed_by(who, network.debts) }
 
   // What it pays and loses are within a cent of the equilibrium's, however many debts make them up.
   claim every who in 0..result.size {
@@ -50,20 +33,41 @@ pub fn tally(network: Network, payouts: [Payout]) -> List<Account> {
     0 <= result[who].credit_loss.units * whole - lost_by(who, payouts, network.debts) < whole
   }
 
-  var accounts = List.filled(network.institutions.size, Account {})
+  exact_accounts(network, payouts).map(account => account.rounded())
+}
+
+data ExactAccount { owed: Money = 0, paid: Funds = 0, lost: Funds = 0 }
+
+fn exact_accounts(network: Network, payouts: [Payout]) -> List<ExactAccount> {
+  proved require payouts.size == network.institutions.size
+  claim result.size == payouts.size
+  claim every account in result { 0 <= account.paid <= account.owed.units * whole }
+  claim every account in result { account.lost >= 0 }
+  claim every who in 0..result.size { result[who].owed.units == owed_by(who, network.debts) }
+  claim every who in 0..result.size {
+    result[who].paid == paid_by(who, payouts[who], network.debts)
+  }
+
+  claim every who in 0..result.size { result[who].lost == lost_by(who, payouts, network.debts) }
+
+  var accounts = List.filled(payouts.size, ExactAccount {})
   for debt in network.debts {
-    paid = payouts[debt.debtor].payment(debt)
+    paid = payouts[debt.debtor].exact_payment(debt)
     accounts[debt.debtor].owed += debt.amount
     accounts[debt.debtor].paid += paid
-    if debt.creditor is some(creditor) { accounts[creditor].credit_loss += debt.amount - paid }
+    if debt.creditor is some(creditor) { accounts[creditor].lost += funds_of(debt.amount) - paid }
   }
 
   accounts
 }
 
-spec fn cents_paid(payouts: [Payout], debt: Debt) -> Int {
-  payout = payouts.get(debt.debtor) else return 0
-  payout.payment(debt).units
+// What's unpaid is rounded up, so that even a part of a cent shows.
+fn ExactAccount.rounded(self) -> Account {
+  Account {
+    owed: @owed,
+    paid: Money.units(Int(@paid / whole)),
+    credit_loss: Money.units(Int((@lost + whole - 1) / whole)),
+  }
 }
 
 // What the institution's debtors leave unpaid, in parts of a cent.
