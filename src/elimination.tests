@@ -1,3 +1,4 @@
+import random
 import ./payout { funds_of }
 
 // Two tranches, of which the first pays 100 to the second, and the second pays 100 back.
@@ -27,4 +28,49 @@ test "a closed cycle that isn't short isn't limited" {
 
 test "it gives up when the budget runs out" {
   expect highest_recoveries(pair(104, funds_of(1), 0), 1) is none
+}
+
+type Shape = line | tree | dealers
+
+// Returns pairs that lend to each other, with the institutions in a random order.
+fn links(shape: Shape, count: Size, edit rng: random.Rng) -> List<(Size, Size)> {
+  var order = List<Size>.filled_by(count, at => at), pairs = List<(Size, Size)>()
+  rng.shuffle(edit order)
+  for at in 1..count {
+    partners: List<Int> = match shape {
+      :line => [at - 1]
+      :tree => [rng.below(at)]
+      :dealers => List.filled_by(2, _ => rng.below(min(at, 10)))
+    }
+
+    for partner in partners { pairs.push((order[at], order[partner])) }
+  }
+
+  pairs
+}
+
+test "a sparse network takes work in step with its size, however it's listed" (seed: u64) {
+  var rng = random.new(seed)
+  count = 200
+
+  // The bases are worked back from the answer, and many are negative.
+  percents = List.filled_by(count, _ => 1 + rng.below(99))
+  var constraints =
+    percents.map(percent => Constraint { owed: 100, base: funds_of(Amount(percent)), loans: [] })
+  for (one, other) in links(Shape.all[rng.below(3)], count, edit rng) {
+    for (debtor, creditor) in [(one, other), (other, one)] {
+      amount = Amount(1 + rng.below(1000))
+      paid = funds_of(amount) / 100 * percents[debtor]
+      constraints[debtor].owed += amount
+      constraints[debtor].base += paid
+      constraints[creditor].base -= paid
+      constraints[creditor].loans.push(Loan { debtor, amount })
+    }
+  }
+
+  found = highest_recoveries(constraints, 50 * count)
+  expect found is not none
+  for at, recovery in found else [] {
+    expect 0 < recovery - fine_whole / 100 * percents[at] < 10_000
+  }
 }
