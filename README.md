@@ -69,8 +69,10 @@ when round 1 had none. Each failure is shown with the price at which it was judg
 Apart from rounding, a larger shock never helps anyone, so the smallest fatal one is found by
 bisection, among the multiples of the step, the `--shock` and 100%.
 
-A network of 10,000 institutions and 210,000 debts takes a second or two. One in which nearly all
-fail and owe nothing outside is slower: about 8 seconds for 1,000 institutions.
+A network of 10,000 institutions and 210,000 debts takes a second or two. It's slower if
+there are very many rounds, or if nearly all fail and owe next to nothing outside. A thousand such
+institutions take under a second if they lend through a few dealers, but can take minutes if they
+lend to each other at random.
 
 ## Rounding
 Recoveries are kept to 18 decimal places and the price to 6, and both are rounded up, so rounding

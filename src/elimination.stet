@@ -19,30 +19,63 @@ pub type FineRecovery = i128 where 0 <= it <= fine_whole
 // each tranche that isn't paid in full gets more than its constraint allows, which is how a caller
 // can check them. Returns none if that would take more than `budget` multiplications.
 pub fn highest_recoveries(constraints: [Constraint], budget: Int) -> List<FineRecovery>? {
-  var rows = constraints.map(constraint => Row.of(constraint)), work = 0
+  rows = constraints.map(constraint => Row.of(constraint))
+  var recoveries = List.filled(rows.size, fixed_point(0)), payers = Set<Size>(), work_left = budget
 
-  // The `max` can be dropped from a row whose base isn't negative, and that row can then be
-  // substituted into the others, which only raises their bases. The rows that remain pay nothing.
-  while rows.find_where(row => not row.is_solved and not row.base.negative) is some(index) {
-    rows[index].solve_for(index)
-    pivot = copy rows[index]
-    for edit row in rows {
-      weight = row.weights.swap_remove(index) else continue
-      row.add_share_of(pivot, weight)
-      work += 1 + pivot.weights.size
+  // The `max` can be dropped from a row that has something to pay with. Solving for those rows only
+  // raises what the others have. The rows that remain at the end pay nothing.
+  loop {
+    known_payers = payers.size
+    for index, row in rows {
+      if payers.has(index) or row.funds(recoveries).negative { continue }
+      payers.add(index)
+      recoveries[index] = row.recovery(recoveries)
     }
 
-    if work > budget { return none }
+    if payers.size == known_payers { return recoveries.map(recovery => bound(recovery)) }
+    recoveries = try solve(rows, payers, edit work_left)
   }
-
-  rows.map(row => row.bound())
 }
 
-// The rows have this many binary places, so that rounding stays far below a part of `fine_whole`.
+// Returns the recoveries at which the payers pay just what they have, and the rest pay nothing.
+fn solve(take rows: List<Row>, payers: Set<Size>, edit work_left: Int) -> List<Integer>? {
+  // These are the pending rows that depend on each recovery.
+  var creditors = List.filled(rows.size, Set<Size>())
+  for index in payers {
+    rows[index].weights.retain((debtor, _) => payers.has(debtor))
+    for debtor, _ in rows[index].weights { creditors[debtor].add(index) }
+  }
+
+  // Substituting a row links each of its creditors to each of its debtors. So the one that makes
+  // the fewest links goes next, which keeps a sparse network sparse.
+  var pending = payers.keys(), substituted = List<Size>()
+  while pending.find_min_by(each => creditors[each].size * rows[each].weights.size) is some(at) {
+    index = pending.swap_remove(at)
+    for debtor, _ in rows[index].weights { creditors[debtor].swap_remove(index) }
+    rows[index].solve_for(index)
+
+    pivot = copy rows[index]
+    for creditor in creditors[index].keys() {
+      rows[creditor].substitute(index, pivot)
+      for debtor, _ in pivot.weights { creditors[debtor].add(creditor) }
+    }
+
+    substituted.push(index)
+    work_left -= (1 + creditors[index].size) * (1 + pivot.weights.size)
+    if work_left < 0 { return none }
+  }
+
+  var recoveries = List.filled(rows.size, fixed_point(0))
+  for index in reverse substituted { recoveries[index] = rows[index].recovery(recoveries) }
+  recoveries
+}
+
+// Rows and recoveries have this many binary places, so that rounding stays far below a part of
+// `fine_whole`.
 const extra_bits = 128
 
 // A constraint in fixed point, with a weight for each recovery that it still depends on.
-type Row { owed: Integer, base: Integer, weights: Map<Size, Integer>, is_solved: Bool = false }
+type Row { owed: Integer, base: Integer, weights: Map<Size, Integer> }
 
 fn fixed_point(n: i128) -> Integer { Integer.from_i128(n).shl(extra_bits) }
 
@@ -76,19 +109,26 @@ fn Row.solve_for(edit self, own: Size) {
   if @owed.sign() <= 0 {
     self = Row.of(Constraint { owed: 0.01, base: whole, loans: [] })
   }
-
-  @is_solved = true
 }
 
-fn Row.add_share_of(edit self, pivot: Row, share: Integer) {
+fn Row.substitute(edit self, solved: Size, pivot: Row) {
+  share = @weights.swap_remove(solved) else panic("a creditor's row has a weight for its debtor")
   @base = @base.add(divide_up(pivot.base.mul(share), pivot.owed))
   for debtor, weight in pivot.weights {
     @add_weight(debtor, divide_up(weight.mul(share), pivot.owed))
   }
 }
 
-fn Row.bound(self) -> FineRecovery {
-  if not @is_solved { return 0 }
-  bound = divide_up(@base.mul_int(whole), @owed).to_i128() else return fine_whole
-  min(bound, fine_whole)
+fn Row.funds(self, recoveries: [Integer]) -> Integer {
+  var funds = @base.shl(extra_bits)
+  for debtor, weight in @weights { funds = funds.add(weight.mul(recoveries[debtor])) }
+  funds
+}
+
+fn Row.recovery(self, recoveries: [Integer]) -> Integer { divide_up(@funds(recoveries), @owed) }
+
+// A recovery can be negative in a closed cycle, where another is held to paying in full.
+fn bound(recovery: Integer) -> FineRecovery {
+  fine = divide_up(recovery.mul_int(whole), fixed_point(1)).to_i128() else return fine_whole
+  max(0, min(fine, fine_whole))
 }

@@ -26,6 +26,15 @@ test "a closed cycle that isn't short isn't limited" {
   expect highest_recoveries(pair(100, 0, 0), 100) == [fine_whole, fine_whole]
 }
 
+test "a bound isn't negative, even for one in a closed cycle that's short when it's paid in full" {
+  bases = [funds_of(500), 0, funds_of(-200)]
+  ring = List.filled_by(3, at => {
+    Constraint { owed: 100, base: bases[at], loans: [Loan { debtor: (at + 2) % 3, amount: 100 }] }
+  })
+
+  expect highest_recoveries(ring, 100) == [fine_whole, fine_whole, 0]
+}
+
 test "it gives up when the budget runs out" {
   expect highest_recoveries(pair(104, funds_of(1), 0), 1) is none
 }
