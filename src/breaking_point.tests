@@ -75,7 +75,7 @@ test "a fatal shock is reported, even if rounding hides the failure at every lar
   (banks[3], banks[4]) = (bank(100), bank(1_000_000))
   network = network_of(banks, cycle[..] + payers + chain)
 
-  asked = Shock { size: 0, target: :cash([3]) }
+  asked = Shock { size: each(0, 5, 100), target: :cash([3]) }
   expect own_failure(network, asked.target, 1) is none
   expect assess(network, asked, 1).breaking_point
     == BreakingPoint { size: 0, failure: Failure { institution: 0, round: 6, price: 10 } }
