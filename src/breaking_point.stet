@@ -30,6 +30,14 @@ pub fn assess(network: Network, asked: Shock, step: Step) -> Findings {
     }
   }
 
+  // Asking about a smaller tested shock never shows the bank failing.
+  claim every size: Percent {
+    if is_tested(size, step, asked.size)
+        and (result.breaking_point is not some(point) or size < point.size) {
+      clear(network, Shock { size, target: asked.target }).failure_of(network.own_bank) is none
+    }
+  }
+
   // A report in which the bank fails never goes on to say that it would take a larger shock.
   claim if result.cleared.failure_of(network.own_bank) is not none {
     result.breaking_point is some(point) and point.size <= asked.size
