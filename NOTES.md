@@ -17,10 +17,6 @@ The spec is a brief. These are the choices that most affect the answers.
   it survives. Small debts can do the same, if a loss is diluted along a chain (see Rounding in
   README.md). Only exact fractions would catch every such case, and they'd be far too slow on a
   large network.
-- **Must rule 6 hold even where rounding hides a failure?** Today it may not. A failure that's
-  hidden at one shock can be noticed at a smaller one, which the bisection may never try. Trying
-  every shock would close this, but takes up to 101 clearings in place of 7, or 10,001 in place of 14
-  with the finest step. The `--shock` itself is never passed over.
 
 ## Rules that must always hold
 1. No institution pays more than it owes.

@@ -66,8 +66,10 @@ them paid. After each round, the failed institutions' payments and everyone's sa
 whoever can't pay then fails by contagion in the next. So a fire sale can cause failures in round 2
 when round 1 had none. Each failure is shown with the price at which it was judged.
 
-Apart from rounding, a larger shock never helps anyone, so the smallest fatal one is found by
-bisection, among the multiples of the step, the `--shock` and 100%.
+The tested shocks are the multiples of the step, the `--shock` and 100%. A larger shock never helps
+anyone, so bisection skips those that your bank is sure to survive, even without rounding, and the
+rest are tried in turn. That's usually just one, but can be all of them if the bank has nothing to
+spare.
 
 A network of 10,000 institutions and 210,000 debts takes a second or two. It's slower if
 there are very many rounds, or if nearly all fail and owe next to nothing outside. A thousand such
@@ -96,8 +98,8 @@ with amounts from a cent to 10 million. With amounts up to a billion, 41 differe
 payment, and 4 missed a failure. Up to ten trillion, 477 differed, by up to 8 million, and 21 missed
 a failure.
 
-A failure that's hidden at one shock may be noticed at a smaller one. The bisection can then report
-too large a shock, or none. It never reports more than a `--shock` at which your bank fails.
+A failure that's hidden at one shock may be noticed at a smaller one. The report can then show your
+bank surviving a shock that's above the smallest fatal one, and it's the fatal one that's right.
 
 ## What's proved
 These are proved for every run that finishes, from the decoded file to the figures that the report
@@ -123,7 +125,7 @@ owed, which is at most a tenth of a cent.
   fractions. So every failure that's reported is unavoidable.
 - The tested shocks are just the multiples of the step, the `--shock` and 100%. Your bank fails at
   the reported one, however the network settles. For every smaller one, or for all of them if none
-  is reported, the network can settle with your bank paying in full, to within rounding.
+  is reported, a run with that `--shock` shows your bank surviving.
 
 The shortcut that skips ahead in a slowly draining cycle isn't proved. Its answer is checked on
 every call, and is ignored if it fails. It's proved that one which passes keeps the rules above.

@@ -1,6 +1,6 @@
 // Finds the smallest tested shock that brings down the committee's own bank.
 import ./amounts { Percent, Percentage }
-import ./clearing { Equilibrium, Failure, can_survive, clear, must_fail }
+import ./clearing { Equilibrium, Failure, can_survive, clear, is_sure_to_survive, must_fail }
 import ./network { Network }
 import ./shock { Shock, Target }
 
@@ -34,7 +34,9 @@ pub fn assess(network: Network, asked: Shock, step: Step) -> Findings {
   claim every size: Percent {
     if is_tested(size, step, asked.size)
         and (result.breaking_point is not some(point) or size < point.size) {
-      clear(network, Shock { size, target: asked.target }).failure_of(network.own_bank) is none
+      if clear(network, Shock { size, target: asked.target }) returns other {
+        other.failure_of(network.own_bank) is none
+      }
     }
   }
 
@@ -46,8 +48,7 @@ pub fn assess(network: Network, asked: Shock, step: Step) -> Findings {
   cleared = clear(network, asked)
   is_fatal = cleared.failure_of(network.own_bank) is not none
 
-  // Rounding can hide a failure at one shock that it doesn't at a smaller one, so the search
-  // doesn't look above a shock that's known to be fatal.
+  // The search needn't look above a shock that's known to be fatal.
   tested = sizes_to_test(step, asked.size)
   sizes = if is_fatal {
     tested[..=tested.find(asked.size) else panic("the asked size is tested")]
@@ -83,22 +84,17 @@ spec fn is_rising(sizes: [Percent]) -> Bool {
   }
 }
 
-// The sizes are in rising order. Apart from rounding, a larger shock never leaves anyone better
-// off, so this bisects them. Returns none if the bank survives the largest.
+// The sizes are in rising order. Returns none if the bank survives them all.
 fn find(network: Network, target: Target, sizes: [Percent]) -> BreakingPoint? {
   proved require is_rising(sizes)
 
-  // The bank fails as reported at this size, and survives the one before it.
+  // The bank fails as reported at this size, and survives every one before it.
   claim if result is some(point) {
-    any at in 0..sizes.size {
-      sizes[at] == point.size
-        and own_failure(network, target, sizes[at]) == point.failure
-        and (at == 0 or own_failure(network, target, sizes[at - 1]) is none)
-    }
+    sizes.has(point.size) and own_failure(network, target, point.size) == point.failure
   }
 
-  claim if result is none and sizes.last() is some(largest) {
-    own_failure(network, target, largest) is none
+  claim every size in sizes {
+    (result is some(point) and size >= point.size) or own_failure(network, target, size) is none
   }
 
   // It can survive the sizes below that one, to within rounding, and can't survive the rest.
@@ -110,31 +106,33 @@ fn find(network: Network, target: Target, sizes: [Percent]) -> BreakingPoint? {
     }
   }
 
-  var low = 0, high = sizes.size, found: BreakingPoint? = none
-  while low < high {
-    invariant 0 <= low <= high <= sizes.size and (found is none) == (high == sizes.size)
-    invariant low == 0 or own_failure(network, target, sizes[low - 1]) is none
-    invariant if found is some(point) {
-      sizes[high] == point.size and own_failure(network, target, sizes[high]) == point.failure
+  // Rounding can hide a failure at one shock that it doesn't at a smaller one. So the bisection
+  // only skips the sizes up to one that the bank is sure to survive, and the rest are tried in
+  // turn.
+  harmless = sizes.partition_point(size => is_harmless(network, target, size))
+  for at in harmless..sizes.size {
+    invariant every size in sizes[..at] {
+      own_failure(network, target, size) is none
+        and can_survive(network, Shock { size, target }, network.own_bank)
     }
 
-    invariant every size in sizes[..low] {
-      can_survive(network, Shock { size, target }, network.own_bank)
-    }
-
-    middle = (low + high) / 2
-    if own_failure(network, target, sizes[middle]) is some(failure) {
-      found = BreakingPoint { size: sizes[middle], failure }
-      high = middle
-    } else {
-      low = middle + 1
-    }
+    failure = own_failure(network, target, sizes[at]) else continue
+    return BreakingPoint { size: sizes[at], failure }
   }
 
-  found
+  none
+}
+
+fn is_harmless(network: Network, target: Target, size: Percent) -> Bool {
+  claim every smaller: Percent {
+    if result and smaller <= size { own_failure(network, target, smaller) is none }
+  }
+
+  is_sure_to_survive(network, Shock { size, target }, network.own_bank)
 }
 
 fn own_failure(network: Network, target: Target, size: Percent) -> Failure? {
+  claim result == clear(network, Shock { size, target }).failure_of(network.own_bank)
   claim every smaller: Percent {
     if result is none and smaller <= size {
       can_survive(network, Shock { size: smaller, target }, network.own_bank)

@@ -3,12 +3,14 @@
 // Everyone starts out paying in full at the shocked price. Each round finds those who can't, and
 // then lowers the payouts of all who have failed, and the price, until they agree with each other.
 // Nothing ever goes back up, so this stops at the best equilibrium there is.
-part clearing_terms, jump, proofs/clearing, proofs/best, proofs/jump, proofs/shocks
+part clearing_terms, jump, sure_survival, proofs/clearing, proofs/best, proofs/jump, proofs/shocks
 
 import ./amounts { Percent, Price, Units }
 import ./market { price_on_line, units_needed, worth }
 import ./network { Debt, Network, loans_add_up, owed_by, owed_to }
-import ./payout { Funds, PartialRecovery, Payout, affordable, funds_of, paid_by, whole }
+import ./payout {
+  Funds, PartialRecovery, Payout, affordable, funds_of, most_rounding, paid_by, whole,
+}
 import ./settlement { Conduct, Settlement }
 import ./shock { Shock }
 import ./shortcut { Shortcut }
@@ -79,14 +81,26 @@ pub fn clear(network: Network, shock: Shock) -> Equilibrium {
   // No equilibrium is better for anyone, even in exact fractions.
   claim result.state.is_best(network)
 
-  var state = State.after(shock, network), failures = List<Failure>(), round = 1
-  spec shocked = state
+  shocked = State.after(shock, network)
+  proof a_shock_leaves_no_tiny_gaps(shocked, shock, network)
+  shocked.cascade(network)
+}
+
+// Runs the rounds, from a state in which every debt is paid and nothing has been sold.
+fn State.cascade(self, network: Network) -> Equilibrium {
+  proved require @fits(network) and @price == @opening_price
+  proved require every payout in @payouts { payout is :in_full }
+  claim is_listed_in_order(result.failures) and is_classed_by(self, network, result.failures)
+  claim lists_the_failed(result.failures, result.state.payouts)
+  claim result.state.is_at_most(self) and result.state.is_not_too_low(network)
+  claim result.state.is_sustainable(network)
+
+  var state = copy self, failures = List<Failure>(), round = 1
   proof nothing_starts_too_low(state, network)
-  proof a_shock_leaves_no_tiny_gaps(state, shock, network)
   loop {
-    invariant if round == 1 { state == shocked and failures.is_empty() }
-    invariant if round > 1 { is_classed_by(shocked, network, failures) }
-    invariant state.is_at_most(shocked) and state.is_not_too_low(network)
+    invariant if round == 1 { state == self and failures.is_empty() }
+    invariant if round > 1 { is_classed_by(self, network, failures) }
+    invariant state.is_at_most(self) and state.is_not_too_low(network)
     invariant every failure in failures { state.pays_within_means(network, failure.institution) }
 
     // Every round begins with each failure so far listed once.

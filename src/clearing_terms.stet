@@ -124,6 +124,13 @@ spec fn State.is_sustainable(self, network: Network) -> Bool {
     and every who in 0..network.institutions.size { @pays_within_means(network, who) }
 }
 
+// The same, with no allowance for rounding.
+spec fn State.is_exactly_sustainable(self, network: Network) -> Bool {
+  @price.units <= @market_price(network) and every who in 0..network.institutions.size {
+    paid_by(who, @payouts[who], network.debts) <= @assets(network, who)
+  }
+}
+
 // After this shock, the institution can't cover its debts however the network settles.
 pub spec fn must_fail(network: Network, shock: Shock, who: Int) -> Bool {
   start = State.after(shock, network)

@@ -45,8 +45,7 @@ fn State.overpays(self, network: Network, limits: [Limit], who: Size) -> Bool {
 
   book = network.books[who]
   limit = limits[who]
-  paid =
-    book.tranches.sum(tranche => i128(tranche.owed.units) * limit.payout.recovery(tranche.rank))
+  paid = limit.payout.total(book.tranches)
   rounding_paid =
     book.tranches.sum(tranche => i128(tranche.owed.units) * limit.rounding(tranche.rank))
   rounding_received =

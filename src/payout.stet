@@ -21,9 +21,9 @@ pub type Payout = in_full | partial(rank: Rank, fraction: PartialRecovery)
 pub type PartialRecovery = Int where 0 <= it < whole
 
 // Returns the most that the funds can pay. The fraction is rounded up, so that rounding never
-// causes a failure.
+// causes a failure. The funds are only negative if that rounding was held back from them.
 pub fn affordable(tranches: [Tranche], funds: Funds) -> Payout {
-  require funds >= 0
+  require funds >= 0 or funds >= -most_rounding(tranches)
 
   // Rounding never brings down an institution that can pay all that it owes.
   claim if funds >= cents_owed(tranches) * whole { result is :in_full }
@@ -34,10 +34,10 @@ pub fn affordable(tranches: [Tranche], funds: Funds) -> Payout {
       and (result is :in_full or cost(result, tranches) >= funds)
   }
 
-  var left = funds
+  var left = max(funds, 0)
   for at, tranche in tranches {
     invariant left >= 0 and left >= funds - cents_owed(tranches[..at]) * whole
-    invariant left <= funds - cents_owed(tranches[..at]) * (whole - 1)
+    invariant left <= max(funds, 0) - cents_owed(tranches[..at]) * (whole - 1)
 
     owed = i128(tranche.owed.units)
     if owed > 0 and left <= owed * (whole - 1) {
@@ -51,6 +51,19 @@ pub fn affordable(tranches: [Tranche], funds: Funds) -> Payout {
 
   proof cost_in_full(:in_full, tranches)
   :in_full
+}
+
+// Returns the most that rounding adds to a payout: one part in `whole` of what's owed.
+pub fn most_rounding(tranches: [Tranche]) -> Funds {
+  claim result == cents_owed(tranches)
+
+  tranches.sum(tranche => i128(tranche.owed.units))
+}
+
+pub fn Payout.total(self, tranches: [Tranche]) -> Funds {
+  claim result == cost(self, tranches)
+
+  tranches.sum(tranche => i128(tranche.owed.units) * @recovery(tranche.rank))
 }
 
 pub fn Payout.recovery(self, debt_rank: Rank) -> Recovery {

@@ -143,10 +143,7 @@ proof fn each_sells_no_less(other: Settlement, state: State, network: Network, w
 // `is_best` would say nothing if a slip ruled out every Settlement. So any state in which nobody
 // pays more than it has, with no allowance for rounding, has to be one.
 pub proof fn settlements_include_exact_states(state: State, network: Network) {
-  require state.fits(network) and state.price.units <= state.market_price(network)
-  require every who in 0..network.institutions.size {
-    paid_by(who, state.payouts[who], network.debts) <= state.assets(network, who)
-  }
+  require state.fits(network) and state.is_exactly_sustainable(network)
 
   claim any other: Settlement {
     other.is_possible(network, state.cash, state.opening_price)

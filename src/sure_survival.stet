@@ -1,0 +1,52 @@
+// Makes sure that an institution doesn't owe its survival to rounding.
+//
+// Clearing rounds recoveries up, so a payout can be a little more than there is. Holding that much
+// back from an institution's cash makes its payout err the other way.
+part of clearing
+
+// Returns false if the institution fails, or if it's too close to call.
+pub fn is_sure_to_survive(network: Network, shock: Shock, who: Size) -> Bool {
+  require who < network.institutions.size
+  claim if result { not must_fail(network, shock, who) }
+
+  failed = clear(network, shock).failures.map(failure => failure.institution)
+  if failed.has(who) { return false }
+
+  // Holding back from everyone tips over all who can just pay, so that's the second choice.
+  everyone = List<Size>.filled_by(network.institutions.size, each => each)
+  survives_exactly(network, shock, who, failed) or survives_exactly(network, shock, who, everyone)
+}
+
+// Returns true if the institution pays in full, and nobody pays any more than it has.
+fn survives_exactly(network: Network, shock: Shock, who: Size, held_back: [Size]) -> Bool {
+  require who < network.institutions.size
+  claim if result { not must_fail(network, shock, who) }
+
+  shocked = State.after(shock, network)
+  var cautious = copy shocked
+  for each in held_back {
+    cautious.cash[each] -= most_rounding(network.books[each].tranches)
+  }
+
+  settled = State { ..cautious.cascade(network).state, cash: shocked.cash }
+  if settled.payouts[who] is not :in_full or not settled.is_exact(network) { return false }
+
+  proof an_exact_survivor_need_not_fail(settled, network, shock, who)
+  true
+}
+
+fn State.is_exact(self, network: Network) -> Bool {
+  proved require @fits(network)
+  claim if result { @is_exactly_sustainable(network) }
+
+  for who, book in network.books {
+    invariant every done in 0..who {
+      paid_by(done, @payouts[done], network.debts) <= @assets(network, done)
+    }
+
+    proof payout.cost_is_paid_on_the_debts(network, who, @payouts[who])
+    if @payouts[who].total(book.tranches) > @funds(network, who) { return false }
+  }
+
+  @price <= @price_after_sales(network)
+}
