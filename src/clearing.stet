@@ -70,6 +70,9 @@ pub fn clear(network: Network, shock: Shock) -> Equilibrium {
   claim every who in 0..network.institutions.size { result.state.pays_within_means(network, who) }
   claim every failure in result.failures { result.state.is_short(network, failure.institution) }
 
+  // Everyone who's listed leaves something unpaid.
+  claim result.state.defaults_are_real(network)
+
   // Those who have failed pay all that they have.
   claim every failure in result.failures {
     result.state.pays_all_it_has(network, failure.institution)
@@ -93,7 +96,7 @@ fn State.cascade(self, network: Network) -> Equilibrium {
   claim is_listed_in_order(result.failures) and is_classed_by(self, network, result.failures)
   claim lists_the_failed(result.failures, result.state.payouts)
   claim result.state.is_at_most(self) and result.state.is_not_too_low(network)
-  claim result.state.is_sustainable(network)
+  claim result.state.is_sustainable(network) and result.state.defaults_are_real(network)
 
   var state = copy self, failures = List<Failure>(), round = 1
   proof nothing_starts_too_low(state, network)
@@ -101,6 +104,7 @@ fn State.cascade(self, network: Network) -> Equilibrium {
     invariant if round == 1 { state == self and failures.is_empty() }
     invariant if round > 1 { is_classed_by(self, network, failures) }
     invariant state.is_at_most(self) and state.is_not_too_low(network)
+    invariant state.defaults_are_real(network)
     invariant every failure in failures { state.pays_within_means(network, failure.institution) }
 
     // Every round begins with each failure so far listed once.
@@ -146,6 +150,7 @@ fn State.add_failures(edit self, network: Network, round: Int, edit failures: Li
   // The set of failed institutions only grows.
   claim (old failures).is_prefix_of(failures)
   claim @follows(old self, network)
+  claim if (old self).defaults_are_real(network) { @defaults_are_real(network) }
   claim if failures.size == old failures.size { self == old self }
   claim every failure in failures[old failures.size..] {
     failure.round == round and (old self).is_short(network, failure.institution)
@@ -229,6 +234,7 @@ fn State.funds(self, network: Network, institution: Size) -> Funds {
 fn State.can_afford(self, network: Network, institution: Size) -> Payout {
   proved require @fits(network)
   claim result is :in_full or @is_used_up_by(result, network, institution)
+  claim result is :in_full or leaves_unpaid(result, network, institution)
   claim if institution < @payouts.size and not result.is_below(@payouts[institution]) {
     @pays_within_means(network, institution)
   }

@@ -57,6 +57,15 @@ spec fn State.pays_all_it_has(self, network: Network, who: Int) -> Bool {
   paid_by(who, @payouts[who], network.debts) >= @assets(network, who) - owed_to(who, network.debts)
 }
 
+spec fn leaves_unpaid(payout: Payout, network: Network, who: Int) -> Bool {
+  paid_by(who, payout, network.debts) < owed_by(who, network.debts) * whole
+}
+
+// A payout that's partial at a rank where nothing is owed could still pay every debt.
+spec fn State.defaults_are_real(self, network: Network) -> Bool {
+  every who, payout in @payouts { payout is :in_full or leaves_unpaid(payout, network, who) }
+}
+
 // One that has failed sells all that it holds, and any other the fewest units that cover its debts.
 spec fn State.sales(self, network: Network, who: Int) -> Int {
   holdings = network.institutions[who].holdings

@@ -34,6 +34,11 @@ pub fn affordable(tranches: [Tranche], funds: Funds) -> Payout {
       and (result is :in_full or cost(result, tranches) >= funds)
   }
 
+  // A partial payout leaves something unpaid.
+  claim if is_in_rank_order(tranches) and result is not :in_full {
+    cost(result, tranches) < cents_owed(tranches) * whole
+  }
+
   var left = max(funds, 0)
   for at, tranche in tranches {
     invariant left >= 0 and left >= funds - cents_owed(tranches[..at]) * whole
