@@ -8,10 +8,14 @@ The spec is a brief. These are the choices that most affect the answers.
 - **How does the price fall?** In a straight line with the units sold, down to a stated fall if
   every unit in the network is sold. Every sale is made at the price that the market settles at.
 - **Is a failure by fire sale direct?** No. Only an institution that the shock would bring down
-  with every debt to it paid, and nothing sold, is a direct failure. All others are contagion.
+  with every debt to it paid, and nothing sold, is a direct failure. All others are contagion,
+  even one that's brought down by nothing but its own sales.
 - **Is an institution that's insolvent before any shock an error?** No, it's a direct failure.
 - **Which equilibrium, if there are several?** The best one for everybody, which is the one that's
   reached by iterating down from full payment. A panic that only fulfills itself isn't reported.
+- **Are 6 decimal places enough for the price?** It's rounded up after the shock and after sales,
+  which can hide a gap of up to 1,000 for each billion units held, and so a direct failure. More
+  places would need a lower limit on the price, or a wider type for it.
 - **Are 18 decimal places enough for a recovery?** Say A owes B a billion and an outsider 0.75, B
   owes A 0.40, and neither has any cash. Exactly, B is short by 3 × 10⁻⁸ of a cent, and fails. Here
   it survives. Small debts can do the same, if a loss is diluted along a chain (see Rounding in
@@ -33,7 +37,8 @@ The spec is a brief. These are the choices that most affect the answers.
 - An institution that can pay exactly what it owes survives.
 - Names are matched without regard to case or to spaces at either end. A name that's blank, is
   listed twice or has control characters is refused.
-- A debt to oneself and an unknown field are refused. A debt of 0 is allowed.
+- A debt to oneself and an unknown field are refused. A debt of 0 is allowed, and one whose
+  `creditor` is null is owed outside the network.
 - Debts between the same two institutions are kept apart, and never netted.
 - An institution's cash, the total of all debts, the number of units held and their total worth can
   each be at most 10¹⁵, and the price at most 10¹². That's what the exact arithmetic has room for.

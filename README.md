@@ -34,7 +34,8 @@ The first of those begins and ends like this ([the whole report](test/lenders-30
 | `--step PERCENT` | The gap between the shocks that are tested on your bank. The default is 1. |
 
 The file may be `-`, for standard input. The exit code is 0 whoever fails, 1 for a mistake in the
-network, 2 for a wrong option or a file that can't be read, and 3 if output was lost.
+network, 2 for a wrong option or a file that can't be read, 3 if output was lost, and 141 if its
+reader went away.
 
 ## The network file
 ```json
@@ -81,7 +82,10 @@ Recoveries are kept to 18 decimal places and the price to 6, and both are rounde
 never causes a failure. The report rounds payments down to a cent, and shortfalls and losses up.
 An institution's totals are rounded just once, so its listed payments may add up to a little less.
 
-But a gap of less than one part in 10¹⁸ of a debt goes unnoticed, which can hide the failure of an
+But rounding can hide a failure. The price's adds up to a millionth to each unit, or 1,000 to a
+billion units. A bank with a billion at 0.987654 survives a 1% shock that would leave it 540 short.
+
+And a gap of less than one part in 10¹⁸ of a debt goes unnoticed, which can hide the failure of an
 institution with next to no capital. A large cycle of debts can magnify such a gap, and so overstate
 payments. The table shows where it begins. In its chains, the first debtor is a cent short, each
 owes the next a cent among its other debts, and none has anything to spare.
@@ -104,7 +108,8 @@ bank surviving a shock that's above the smallest fatal one, and it's the fatal o
 ## What's proved
 These are proved for every run that finishes, from the decoded file to the figures that the report
 is written from. "To within rounding" means one part in 10¹⁸ of what the institution owes or is
-owed, which is at most a tenth of a cent.
+owed, which is at most a tenth of a cent. Every price below is rounded up to a millionth, even where
+a rule or a model is called exact. Nothing is proved about who would fail at an unrounded price.
 - The network has the file's institutions, and each of its debts, between those that it names. The
   rules below go by those debts.
 - A shock takes just its percentage off the price, or off the cash of those who are hit.
@@ -138,10 +143,11 @@ src/clearing_terms.stet and src/settlement.stet.
   reported. Rounds, payments, sales and the price equal a plain model's on 2,300 small random
   networks, and an exact model's on 1,200 with amounts from a cent to 10 million. On 1,000 with
   amounts up to ten trillion, at most 12 may differ. The table under Rounding is tested too.
-- That your bank survives every smaller tested shock with no allowance for rounding. The search is
-  compared with trying each shock in the exact model.
+- That your bank would survive every smaller tested shock in exact fractions too. The search is
+  compared with trying each shock in the exact model. That it can usually skip most of them.
 - That the iteration ends, and that the shortcut's answers pass their check, so that it ends soon
-  when a cycle of debts drains slowly.
+  when a cycle of debts drains slowly. That the shortcut is quick on lines, trees and networks with
+  a few dealers.
 - Decoding the JSON, refusing a bad file and accepting a good one, reading the options, and writing
   the report. The whole report is compared with the exact model's on 200 random networks.
 

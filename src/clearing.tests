@@ -179,7 +179,15 @@ fn failure_counts(network: Network, shock: Shock) -> (Int, Int) {
   (clear(network, shock).failures.size, exact.rounds.count(round => round is not none))
 }
 
-// The next three tests mark where rounding begins to hide a failure, as README.md describes it.
+// The next four tests mark where rounding begins to hide a failure, as README.md describes it.
+test "rounding the price up hides a gap of less than a millionth for each unit that's held" {
+  // Unrounded, the shock would leave the holdings worth 977,777,460.
+  (owed, failures): (Amount, Int) = each((977_778_000, 0), (977_778_000.01, 1))
+  asset = Asset { price: 0.987654, fall_if_all_sold: 0 }
+  network = Network(asset, [bank(0, 1_000_000_000)], [owes(0, none, owed)], 0)
+  expect clear(network, price_shock(1)).failures.size == failures
+}
+
 test "the smallest gap that a shock can leave is noticed in debts of up to a trillion" {
   (owed, counts): (Amount, (Int, Int)) =
     each((1_000_000_000_000, (1, 1)), (1_000_000_000_000.01, (0, 1)))
