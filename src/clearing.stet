@@ -103,6 +103,8 @@ fn State.cascade(self, network: Network) -> Equilibrium {
   loop {
     invariant if round == 1 { state == self and failures.is_empty() }
     invariant if round > 1 { is_classed_by(self, network, failures) }
+
+    // The state only falls, and each round leaves those who have failed paying what they have.
     invariant state.is_at_most(self) and state.is_not_too_low(network)
     invariant state.defaults_are_real(network)
     invariant every failure in failures { state.pays_within_means(network, failure.institution) }

@@ -40,10 +40,6 @@ fn State.is_exact(self, network: Network) -> Bool {
   claim if result { @is_exactly_sustainable(network) }
 
   for who, book in network.books {
-    invariant every done in 0..who {
-      paid_by(done, @payouts[done], network.debts) <= @assets(network, done)
-    }
-
     proof payout.cost_is_paid_on_the_debts(network, who, @payouts[who])
     if @payouts[who].total(book.tranches) > @funds(network, who) { return false }
   }

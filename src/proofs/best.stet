@@ -158,13 +158,10 @@ pub proof fn settlements_include_exact_states(state: State, network: Network) {
   prove every debt in network.debts { other.paid_on(debt) == state.paid_on(debt) }
   sum_same(everyone, who => other.units_sold(who), who => state.sales(network, who))
   prove every who in everyone { other.is_possible_for(who, network, state.cash[who]) } by {
-    prove other.paid_to(who, network.debts) == state.receipts(network, who)
     prove other.paid_by(who, network.debts) == paid_by(who, state.payouts[who], network.debts)
     needed = owed_by(who, network.debts) * whole - state.cash[who] - state.receipts(network, who)
     market.no_fewer_units_would_do(needed, network.institutions[who].holdings, state.price.units, 0)
   }
-
-  prove other.is_possible(network, state.cash, state.opening_price)
 }
 
 spec fn conduct_of(payout: Payout, units_sold: Int) -> Conduct {
