@@ -82,8 +82,9 @@ Recoveries are kept to 18 decimal places and the price to 6, and both are rounde
 never causes a failure. The report rounds payments down to a cent, and shortfalls and losses up.
 An institution's totals are rounded just once, so its listed payments may add up to a little less.
 
-But rounding can hide a failure. The price's adds up to a millionth to each unit, or 1,000 to a
-billion units. A bank with a billion at 0.987654 survives a 1% shock that would leave it 540 short.
+But rounding can hide a failure. Rounding the price can add a millionth to each unit, or 1,000 to a
+billion units. A bank with a billion at 0.987654 can survive a 1% shock that would leave it 540
+short.
 
 And a gap of less than one part in 10¹⁸ of a debt goes unnoticed, which can hide the failure of an
 institution with next to no capital. A large cycle of debts can magnify such a gap, and so overstate
@@ -144,7 +145,8 @@ src/clearing_terms.stet and src/settlement.stet.
   networks, and an exact model's on 1,200 with amounts from a cent to 10 million. On 1,000 with
   amounts up to ten trillion, at most 12 may differ. The table under Rounding is tested too.
 - That your bank would survive every smaller tested shock in exact fractions too. The search is
-  compared with trying each shock in the exact model. That it can usually skip most of them.
+  compared with trying each shock in the exact model.
+- That a survivor is nearly always found to be sure to survive, so that most shocks are skipped.
 - That the iteration ends, and that the shortcut's answers pass their check, so that it ends soon
   when a cycle of debts drains slowly. That the shortcut is quick on lines, trees and networks with
   a few dealers.
