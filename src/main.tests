@@ -44,6 +44,32 @@ test "the whole report on a random network is the one that the exact model expec
   )
 }
 
+const cases = embed "../test/cases/"
+
+fn case_file(name: Str) -> Text {
+  (_, contents) = cases.first_where(file => file.0 == name) else panic("no such case")
+  contents.utf8_lossy()
+}
+
+// Runs the tool on NAME.json, and expects the report in NAME.out.
+fn expect_case(name: Str, options: Str) {
+  with_tool(() => {
+    expect run_command("- {options}", input: case_file("{name}.json"))
+      == CommandResult { stdout: case_file("{name}.out") }
+  })
+}
+
+test "a failure is only reported as contagion if it takes somebody else" with scenarios {
+  (name, options) = each(
+    ("own-sales", "--shock 10"),
+    ("exact-cover", "--shock 0"),
+    ("steep-fall", "--shock 0"),
+    ("unpaid-and-selling", "--shock 50 --hit Alder"),
+  )
+
+  expect_case(name, options)
+}
+
 test "the report says so if nothing fails" with scenarios {
   with_tool(() => {
     report = run_command("lenders.json").stdout
