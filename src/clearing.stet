@@ -6,7 +6,7 @@
 part clearing_terms, jump, sure_survival, proofs/clearing, proofs/best, proofs/jump, proofs/shocks
 
 import ./amounts { Percent, Price, Units }
-import ./market { price_on_line, units_needed, worth }
+import ./market { price_on_line, proceeds, units_needed, worth }
 import ./network { Debt, Network, loans_add_up, owed_by, owed_to }
 import ./payout {
   Funds, PartialRecovery, Payout, affordable, funds_of, most_rounding, paid_by, whole,
@@ -54,6 +54,12 @@ pub fn clear(network: Network, shock: Shock) -> Equilibrium {
   // Whoever fails in any round is still failed at the end, and everyone else pays in full.
   claim lists_the_failed(result.failures, result.state.payouts)
   claim result.state.fits(network) and result.state.starts_from(shock, network)
+
+  // A failure is contagion just when it takes somebody else's default or sales to bring it about.
+  claim every failure in result.failures {
+    (failure.cause() == :contagion)
+      == State.after(shock, network).survives_alone(network, failure.institution)
+  }
 
   // A failure is direct only if the shock leaves the institution short with every debt to it paid,
   // and nothing sold. Every other institution could pay at that point.

@@ -103,6 +103,16 @@ spec fn State.is_at_most(self, earlier: State) -> Bool {
     and every who in 0..@payouts.size { not earlier.payouts[who].is_below(@payouts[who]) }
 }
 
+// With every debt to it paid, and nobody else selling, some number of its units would cover what
+// the institution lacks.
+spec fn State.survives_alone(self, network: Network, who: Int) -> Bool {
+  lacks = (owed_by(who, network.debts) - owed_to(who, network.debts)) * whole - @cash[who]
+  held = network.institutions.sum(institution => institution.holdings)
+  any units in 0..=network.institutions[who].holdings {
+    proceeds(units, @opening_price.units, network.asset.fall_if_all_sold.units, held) >= lacks
+  }
+}
+
 spec fn is_direct(failures: [Failure], who: Int) -> Bool {
   any failure in failures { failure.institution == who and failure.cause() == :direct }
 }

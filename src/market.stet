@@ -62,6 +62,11 @@ pub spec fn price_on_line(opening: Int, fall_if_all_sold: Int, sold: Int, held: 
   (opening * (held * 10_000 - fall_if_all_sold * sold)).ceil_div(held * 10_000)
 }
 
+// What the units raise if no others are sold.
+pub spec fn proceeds(units: Int, opening: Int, fall_if_all_sold: Int, held: Int) -> Int {
+  worth(units, price_on_line(opening, fall_if_all_sold, units, held))
+}
+
 pub proof fn no_fewer_units_would_do(needed: Int, holdings: Int, price: Int, units: Int) {
   require holdings >= 0 and price >= 0 and units >= 0
 

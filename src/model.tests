@@ -62,22 +62,41 @@ fn World.payment(self, debt: Debt) -> i128 {
 }
 
 fn World.market_price(self, opening: Int) -> Int {
-  var sold = 0, held = 0
-  for who, institution in @network.institutions {
-    sold += @units_sold(who)
-    held += institution.holdings
-  }
+  var sold = 0
+  for who in 0..@network.institutions.size { sold += @units_sold(who) }
+  @price_after(opening, sold)
+}
 
+fn World.price_after(self, opening: Int, sold: Int) -> Int {
+  held = @network.institutions.sum(institution => institution.holdings)
   if held == 0 { return opening }
   fall = @network.asset.fall_if_all_sold.units
   (opening * (held * 10_000 - fall * sold)).ceil_div(held * 10_000)
 }
 
-pub fn solve(network: Network, shock: Shock) -> Outcome {
+fn World.after(shock: Shock, network: Network) -> World {
   kept = if shock.target is :price { 10_000 - shock.size.units } else { 10_000 }
   opening = (network.asset.price.units * kept).ceil_div(10_000)
   in_full = network.debts.map(debt => cent * debt.amount.units)
-  var world = World { network, shock, payments: in_full, price: opening }
+  World { network, shock, payments: in_full, price: opening }
+}
+
+// Tries each sale that the institution could make, with its debtors paying and nobody else selling.
+pub fn survives_alone(network: Network, shock: Shock, who: Int) -> Bool {
+  var world = World.after(shock, network)
+  opening = world.price
+  lacks = world.owed(who, _ => true) * cent - world.income(who)
+  for units in 0..=network.institutions[who].holdings {
+    world.price = world.price_after(opening, units)
+    if world.worth(units) >= lacks { return true }
+  }
+
+  false
+}
+
+pub fn solve(network: Network, shock: Shock) -> Outcome {
+  var world = World.after(shock, network)
+  opening = world.price
 
   // Every round but the first has a failure, so this is enough of them.
   var rounds = List<Int?>.filled(network.institutions.size, none)

@@ -2,6 +2,7 @@
 // one space between columns, and uses none of the program's code.
 import ./amounts { Percent }
 import ./exact_model { Solution }
+import ./model
 import ./network { Network }
 import ./shock { Shock }
 
@@ -37,15 +38,16 @@ pub fn report(network: Network, shock: Shock, step: Percent) -> Text {
   solution = exact_model.solve_in_detail(network, shock)
   [
     summary(network, shock, solution),
-    failures(solution),
+    failures(network, shock, solution),
     shortfalls(network, solution),
     payments(network, solution),
     breaking_point(network, shock, step),
   ].join("\n")
 }
 
-fn how_it_fails(round: Int) -> Text {
-  if round == 1 { "fails directly" } else { "fails by contagion in round {round}" }
+fn how_it_fails(network: Network, shock: Shock, round: Int) -> Text {
+  is_contagion = model.survives_alone(network, shock, network.own_bank)
+  if is_contagion { "fails by contagion in round {round}" } else { "fails directly" }
 }
 
 fn summary(network: Network, shock: Shock, solution: Solution) -> Text {
@@ -57,7 +59,12 @@ fn summary(network: Network, shock: Shock, solution: Solution) -> Text {
   rounds = solution.outcome.rounds
   failed = rounds.count(round => round is not none)
   direct = rounds.count(round => round == 1)
-  fate = if rounds[network.own_bank] is some(round) { how_it_fails(round) } else { "survives" }
+  fate = if rounds[network.own_bank] is some(round) {
+    how_it_fails(network, shock, round)
+  } else {
+    "survives"
+  }
+
   "Shock: {brief(shock.size.units, 2)}% off {target}\n"
     + "Asset price: {brief(network.asset.price.units, 6)} before, "
     + "{brief(solution.round_prices[0], 6)} after the shock, "
@@ -66,12 +73,12 @@ fn summary(network: Network, shock: Shock, solution: Solution) -> Text {
     + "{name(network.own_bank)} {fate}.\n"
 }
 
-fn failures(solution: Solution) -> Text {
+fn failures(network: Network, shock: Shock, solution: Solution) -> Text {
   var rows = ""
   for at, price in solution.round_prices {
-    cause = if at == 0 { "direct" } else { "contagion" }
     for who, round in solution.outcome.rounds {
       if round == at + 1 {
+        cause = if model.survives_alone(network, shock, who) { "contagion" } else { "direct" }
         rows.add("{at + 1} {name(who)} {cause} {decimal(price, 6)}\n")
       }
     }
@@ -122,9 +129,9 @@ fn breaking_point(network: Network, shock: Shock, step: Percent) -> Text {
   var sizes: List<Percent> = [shock.size, 100]
   for times in 0..=10_000 / step.units { sizes.push(step * times) }
   for size in sizes.sorted() {
-    round =
-      exact_model.solve(network, Shock { ..shock, size }).rounds[network.own_bank] else continue
-    return "{heading}{brief(size.units, 2)}%, at which it {how_it_fails(round)}\n"
+    tried = Shock { ..shock, size }
+    round = exact_model.solve(network, tried).rounds[network.own_bank] else continue
+    return "{heading}{brief(size.units, 2)}%, at which it {how_it_fails(network, tried, round)}\n"
   }
 
   "{heading}none, even at 100%\n"
