@@ -62,10 +62,15 @@ fewest units that cover the rest. It fails if selling them all isn't enough, and
 it has, rank by rank, and in proportion within a rank. The price falls in a straight line with the
 share of all holdings that's sold, and every sale is made at the price that results.
 
-Round 1 has the direct failures: those who can't pay at the shocked price, even with every debt to
-them paid. After each round, the failed institutions' payments and everyone's sales settle, and
-whoever can't pay then fails by contagion in the next. So a fire sale can cause failures in round 2
-when round 1 had none. Each failure is shown with the price at which it was judged.
+Round 1 has those who can't pay at the shocked price, even with every debt to them paid. After each
+round, the failed institutions' payments and everyone's sales settle, and whoever can't pay then
+fails in the next. So a fire sale can cause failures in round 2 when round 1 had none. Each failure
+is shown with the price at which it was judged.
+
+A failure is direct if the institution would fail after the shock even with every debt to it paid,
+and nobody else selling: no number of its units would cover what it lacks, at the price that this
+sale alone leads to. Covering exactly is enough, and with a steep fall, selling some can raise more
+than selling all. So a direct failure can come after round 1. Every other failure is contagion.
 
 The tested shocks are the multiples of the step, the `--shock` and 100%. A larger shock never helps
 anyone, so bisection skips those that your bank is sure to survive, even without rounding, and the
@@ -121,8 +126,11 @@ a rule or a model is called exact. Nothing is proved about who would fail at an 
   until the earlier ones are paid in full.
 - The list of failures only grows from round to round, and has nobody twice. Those on it are just
   the ones who don't end up paying in full.
-- A failure is direct only if the shock alone leaves the institution short. Everyone else could pay
-  at that point: exactly if it owes less than a trillion, and otherwise to within rounding.
+- A failure is contagion just when some number of the institution's units would have covered what it
+  lacks, with its debtors paying in full and nobody else selling.
+- A failure is in round 1 only if the shock leaves the institution short before anything is sold.
+  Everyone else could pay at that point: exactly if it owes less than a trillion, and otherwise to
+  within rounding.
 - The result is an equilibrium. Nobody who has failed could pay in full. To within rounding, they
   pay all that they have, and nobody pays more than it has. They sell all their holdings, everyone
   else sells the fewest units that cover its debts, and the price is the one that those sales lead
@@ -140,7 +148,7 @@ The claims are on `clear`, `assess`, `tally` and the functions that they call. T
 src/clearing_terms.stet and src/settlement.stet.
 
 ## What's only tested
-- How far the result is above the exact one, and the round and price at which each contagion is
+- How far the result is above the exact one, and the round and price at which each later failure is
   reported. Rounds, payments, sales and the price equal a plain model's on 2,300 small random
   networks, and an exact model's on 1,200 with amounts from a cent to 10 million. On 1,000 with
   amounts up to ten trillion, at most 12 may differ. The table under Rounding is tested too.

@@ -11,8 +11,11 @@ test "the tested sizes include both ends, and the one that was asked about" {
 test "a bank that can just pay survives, and the next step brings it down" {
   // The debtor's 100 of holdings have to raise 70 for the bank.
   network = network_of([bank(0), bank(0, 10)], [owes(1, 0, 80), owes(0, none, 70)])
-  expect find(network, :price, sizes_to_test(1, 0))
-    == BreakingPoint { size: 31, failure: Failure { institution: 0, round: 2, price: 6.9 } }
+  expect find(network, :price, sizes_to_test(1, 0)) == BreakingPoint {
+    size: 31,
+    failure: Failure { institution: 0, round: 2, cause: :contagion, price: 6.9 },
+  }
+
   expect find(network, :price, sizes_to_test(0.01, 0))?.size == 30.01
   expect find(network, :cash([1]), sizes_to_test(1, 0)) is none
 }
@@ -77,6 +80,8 @@ test "a fatal shock is reported, even if rounding hides the failure at every lar
 
   asked = Shock { size: each(0, 5, 100), target: :cash([3]) }
   expect own_failure(network, asked.target, 1) is none
-  expect assess(network, asked, 1).breaking_point
-    == BreakingPoint { size: 0, failure: Failure { institution: 0, round: 6, price: 10 } }
+  expect assess(network, asked, 1).breaking_point == BreakingPoint {
+    size: 0,
+    failure: Failure { institution: 0, round: 6, cause: :contagion, price: 10 },
+  }
 }

@@ -15,17 +15,15 @@ import ./settlement { Conduct, Settlement }
 import ./shock { Shock }
 import ./shortcut { Shortcut }
 
+// A failure is direct if it would happen with every debt to the institution paid, and nobody else
+// selling.
 pub type Cause = direct | contagion
 
 pub data Failure {
   institution: Size,
   round: Int,
+  cause: Cause,
   price: Price,  // The asset's price as the round began.
-}
-
-// Round 1 is judged before any debt goes unpaid or anything is sold.
-pub fn Failure.cause(self) -> Cause {
-  if @round == 1 { :direct } else { :contagion }
 }
 
 // The lists have an item for each institution.
@@ -56,19 +54,16 @@ pub fn clear(network: Network, shock: Shock) -> Equilibrium {
   claim result.state.fits(network) and result.state.starts_from(shock, network)
 
   // A failure is contagion just when it takes somebody else's default or sales to bring it about.
-  claim every failure in result.failures {
-    (failure.cause() == :contagion)
-      == State.after(shock, network).survives_alone(network, failure.institution)
-  }
-
-  // A failure is direct only if the shock leaves the institution short with every debt to it paid,
-  // and nothing sold. Every other institution could pay at that point.
   claim is_classed_by(State.after(shock, network), network, result.failures)
 
-  // Rounding can't hide a direct failure of an institution that owes less than a trillion.
+  // A failure is in round 1 only if the shock leaves the institution short with every debt to it
+  // paid, and nothing sold. Every other institution could pay at that point.
+  claim is_first_judged_by(State.after(shock, network), network, result.failures)
+
+  // Rounding can't hide such a failure of an institution that owes less than a trillion.
   claim every who in 0..network.institutions.size {
     if owed_by(who, network.debts) < 100_000_000_000_000 {
-      is_direct(result.failures, who) == State.after(shock, network).is_short(network, who)
+      is_in_round_1(result.failures, who) == State.after(shock, network).is_short(network, who)
     }
   }
 
@@ -99,8 +94,9 @@ pub fn clear(network: Network, shock: Shock) -> Equilibrium {
 fn State.cascade(self, network: Network) -> Equilibrium {
   proved require @fits(network) and @price == @opening_price
   proved require every payout in @payouts { payout is :in_full }
-  claim is_listed_in_order(result.failures) and is_classed_by(self, network, result.failures)
+  claim is_listed_in_order(result.failures) and is_first_judged_by(self, network, result.failures)
   claim lists_the_failed(result.failures, result.state.payouts)
+  claim is_classed_by(self, network, result.failures)
   claim result.state.is_at_most(self) and result.state.is_not_too_low(network)
   claim result.state.is_sustainable(network) and result.state.defaults_are_real(network)
 
@@ -108,7 +104,8 @@ fn State.cascade(self, network: Network) -> Equilibrium {
   proof nothing_starts_too_low(state, network)
   loop {
     invariant if round == 1 { state == self and failures.is_empty() }
-    invariant if round > 1 { is_classed_by(self, network, failures) }
+    invariant if round > 1 { is_first_judged_by(self, network, failures) }
+    invariant is_classed_by(self, network, failures)
 
     // The state only falls, and each round leaves those who have failed paying what they have.
     invariant state.is_at_most(self) and state.is_not_too_low(network)
@@ -164,6 +161,7 @@ fn State.add_failures(edit self, network: Network, round: Int, edit failures: Li
     failure.round == round and (old self).is_short(network, failure.institution)
   }
 
+  claim is_classed_by(old self, network, failures[old failures.size..])
   claim every who in 0..@payouts.size {
     @payouts[who] is not :in_full or (old self).pays_within_means(network, who)
   }
@@ -174,9 +172,30 @@ fn State.add_failures(edit self, network: Network, round: Int, edit failures: Li
     invariant lists_the_failed(failures, @payouts)
 
     if @payouts[institution] is :in_full and @lower_payout(institution, limit) {
-      failures.push(Failure { institution, round, price: @price })
+      cause = @cause_of_failure(network, institution)
+      failures.push(Failure { institution, round, cause, price: @price })
     }
   }
+}
+
+// This goes by what the shock left, so it's the same in any round.
+fn State.cause_of_failure(self, network: Network, institution: Size) -> Cause {
+  proved require @fits(network)
+  claim (result == :contagion) == @survives_alone(network, institution)
+
+  book = network.books[institution]
+  proof loans_add_up(network, institution, loan => loan.amount.units)
+  owed = book.tranches.sum(tranche => tranche.owed.units)
+  due = book.loans.sum(loan => loan.amount.units)
+  can_cover = market.can_raise(
+    i128(owed - due) * whole - @cash[institution],
+    network.institutions[institution].holdings,
+    @opening_price,
+    network.asset.fall_if_all_sold,
+    network.total_holdings,
+  )
+
+  if can_cover { :contagion } else { :direct }
 }
 
 // Lowers the failed institutions' payouts and the price, until a whole pass changes nothing.

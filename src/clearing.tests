@@ -13,7 +13,7 @@ fn Equilibrium.payments(self, network: Network) -> List<Amount> {
 }
 
 fn Equilibrium.rounds(self) -> List<(Int, Int, Cause)> {
-  @failures.map(failure => (failure.round, failure.institution, failure.cause()))
+  @failures.map(failure => (failure.round, failure.institution, failure.cause))
 }
 
 test "a failure spreads along a chain, a round at a time" {
@@ -35,18 +35,29 @@ test "a failed institution pays less again when its losses come back to it" {
 }
 
 test "a fire sale brings down a holder that's owed nothing" {
-  network = network_of([bank(0, 10), bank(0, 10)], [owes(0, none, 90), owes(1, none, 101)], 40)
+  // Alone, its ten units would raise 80.
+  (owed, cause): (Amount, Cause) = each((80, :contagion), (80.01, :direct), (90, :direct))
+  network = network_of([bank(0, 10), bank(0, 10)], [owes(0, none, owed), owes(1, none, 101)], 40)
   cleared = clear(network, price_shock(0))
   expect cleared.failures == [
-    Failure { institution: 1, round: 1, price: 10 },
-    Failure { institution: 0, round: 2, price: 6 },
+    Failure { institution: 1, round: 1, cause: :direct, price: 10 },
+    Failure { institution: 0, round: 2, cause, price: 6 },
   ]
   expect cleared.payments(network) == [60, 60]
 }
 
-test "sales alone can cause a failure, which isn't direct" {
+test "a failure by an institution's own sales is direct, though it's in round 2" {
   network = network_of([bank(0, 10)], [owes(0, none, 100)], 10)
-  expect clear(network, price_shock(0)).rounds() == [(2, 0, :contagion)]
+  expect clear(network, price_shock(0)).rounds() == [(2, 0, :direct)]
+}
+
+test "a failure is direct even if rounding hides it until a debtor defaults" {
+  // The shock leaves the first a ten-thousandth of a cent short.
+  debts = [owes(0, none, 2_000_000_000_001.01), owes(1, 0, 1)]
+  asset = Asset { price: 0.01, fall_if_all_sold: 0 }
+  network = Network(asset, [bank(2_000_000_000_000, 1), bank(0)], debts, 0)
+  expect clear(network, price_shock(0)).rounds() == [(1, 1, :direct), (2, 0, :contagion)]
+  expect clear(network, price_shock(0.01)).rounds() == [(1, 1, :direct), (2, 0, :direct)]
 }
 
 test "of two equilibria, the one with the higher price is found" {

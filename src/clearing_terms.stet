@@ -113,13 +113,19 @@ spec fn State.survives_alone(self, network: Network, who: Int) -> Bool {
   }
 }
 
-spec fn is_direct(failures: [Failure], who: Int) -> Bool {
-  any failure in failures { failure.institution == who and failure.cause() == :direct }
+spec fn is_classed_by(shocked: State, network: Network, failures: [Failure]) -> Bool {
+  every failure in failures {
+    (failure.cause == :contagion) == shocked.survives_alone(network, failure.institution)
+  }
 }
 
-spec fn is_classed_by(shocked: State, network: Network, failures: [Failure]) -> Bool {
+spec fn is_in_round_1(failures: [Failure], who: Int) -> Bool {
+  any failure in failures { failure.institution == who and failure.round == 1 }
+}
+
+spec fn is_first_judged_by(shocked: State, network: Network, failures: [Failure]) -> Bool {
   every who in 0..network.institutions.size {
-    if is_direct(failures, who) {
+    if is_in_round_1(failures, who) {
       shocked.is_short(network, who)
     } else {
       shocked.pays_within_means(network, who)

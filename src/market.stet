@@ -47,6 +47,35 @@ pub fn price_after_sales(
   opening - UnitPrice.units(Int(fall))
 }
 
+// Returns true if some number of the holdings would raise what's needed, with nobody else selling.
+// With a steep fall, that may be so although selling them all wouldn't.
+pub fn can_raise(
+  needed: Funds,
+  holdings: Units,
+  opening: Price,
+  fall_if_all_sold: Percent,
+  held: Units,
+) -> Bool {
+  require holdings <= held
+  claim result == any units in 0..=holdings {
+    proceeds(units, opening.units, fall_if_all_sold.units, held) >= needed
+  }
+
+  // Rounding the price gives the proceeds many peaks, so there's no one sale to try. But a larger
+  // sale gets no better a price, so this can skip to the units that it would take at the last one.
+  var sold: Units = 0
+  loop {
+    invariant every fewer in 0..sold {
+      proceeds(fewer, opening.units, fall_if_all_sold.units, held) < needed
+    }
+
+    price = price_after_sales(opening, fall_if_all_sold, sold, held)
+    if value_of(sold, price) >= needed { return true }
+    if sold == holdings { return false }
+    sold = units_to_sell(needed, holdings, price)
+  }
+}
+
 // What the units raise, in parts of a cent. The price is in millionths.
 pub spec fn worth(units: Int, price: Int) -> Int { units * price * (whole / 10_000) }
 
@@ -113,4 +142,28 @@ test "the price falls with the share that's sold" {
   expect price_after_sales(100, 30, 5, 10) == 85
   expect price_after_sales(100, 100, 10, 10) == 0
   expect price_after_sales(1, 100, 2, 3) == 0.333334
+}
+
+test "a sale raises what's needed if any number of the units does" {
+  // A price of a few millionths is rounded a lot.
+  (opening, fall): (Price, Percent) = (each(0, 0.000003, 0.000017, 100), each(0, 20, 66.67, 100))
+  var most: Funds = 0
+  for holdings in 0..=60 {
+    most = max(most, value_of(holdings, price_after_sales(opening, fall, holdings, 60)))
+    expect can_raise(most, holdings, opening, fall, 60)
+    expect not can_raise(most + 1, holdings, opening, fall, 60)
+  }
+}
+
+test "the best sale is found among the most units that there can be" {
+  // Selling half of them raises the most, unless rounding holds the price up for a few more.
+  (held, opening, units, price): (Units, Price, Units, Price) = each(
+    (1000, 1_000_000_000_000, 500, 500_000_000_000),
+    (30_000_000_000, 30_000, 15_000_000_000, 15_000),
+    (1_000_000_000_000_000, 1, 500_000_999_999_999, 0.5),
+  )
+
+  most = value_of(units, price)
+  expect can_raise(most, held, opening, 100, held)
+  expect not can_raise(most + 1, held, opening, 100, held)
 }

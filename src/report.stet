@@ -34,7 +34,7 @@ pub fn own_bank(network: Network, step: Step, found: BreakingPoint?) -> Text {
 
 fn summary(network: Network, shock: Shock, cleared: Equilibrium) -> Text {
   failures = cleared.failures
-  direct = failures.count(failure => failure.cause() == :direct)
+  direct = failures.count(failure => failure.cause == :direct)
   own_failure = cleared.failure_of(network.own_bank)
   own_fate = if own_failure is some(failure) { "fails {when(failure)}" } else { "survives" }
 
@@ -55,7 +55,7 @@ fn failures_by_round(network: Network, failures: [Failure]) -> Text {
     rows.push([
       "{failure.round}",
       name(network, failure.institution),
-      failure.cause().name,
+      failure.cause.name,
       failure.price.text().with_commas(),
     ])
   }
@@ -115,7 +115,7 @@ fn describe(network: Network, shock: Shock) -> Text {
 }
 
 fn when(failure: Failure) -> Text {
-  match failure.cause() {
+  match failure.cause {
     :direct => "directly"
     :contagion => "by contagion in round {failure.round}"
   }

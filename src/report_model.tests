@@ -57,8 +57,8 @@ fn summary(network: Network, shock: Shock, solution: Solution) -> Text {
   }
 
   rounds = solution.outcome.rounds
-  failed = rounds.count(round => round is not none)
-  direct = rounds.count(round => round == 1)
+  failed = List.filled_by(rounds.size, who => who).filter(who => rounds[who] is not none)
+  direct = failed.count(who => not model.survives_alone(network, shock, who))
   fate = if rounds[network.own_bank] is some(round) {
     how_it_fails(network, shock, round)
   } else {
@@ -69,7 +69,8 @@ fn summary(network: Network, shock: Shock, solution: Solution) -> Text {
     + "Asset price: {brief(network.asset.price.units, 6)} before, "
     + "{brief(solution.round_prices[0], 6)} after the shock, "
     + "{brief(solution.outcome.price, 6)} at equilibrium\n"
-    + "Failures: {failed} of {rounds.size} ({direct} direct, {failed - direct} by contagion)\n"
+    + "Failures: {failed.size} of {rounds.size} "
+    + "({direct} direct, {failed.size - direct} by contagion)\n"
     + "{name(network.own_bank)} {fate}.\n"
 }
 
