@@ -70,6 +70,10 @@ test "a failure is only reported as contagion if it takes somebody else" with sc
   expect_case(name, options)
 }
 
+test "our bank isn't said to survive a shock above its fatal one" with scenarios {
+  expect_case("hidden-failure", "--shock 5 --hit C")
+}
+
 test "the report says so if nothing fails" with scenarios {
   with_tool(() => {
     report = run_command("lenders.json").stdout
