@@ -8,7 +8,10 @@ pub type Step = Percentage where 0 < it <= 100, "must be more than 0, and at mos
 
 pub data BreakingPoint { size: Percent, failure: Failure }
 
-pub data Findings { cleared: Equilibrium, breaking_point: BreakingPoint? }
+// What the shock that the user asked about does to the bank.
+pub type Fate = survives | listed(Failure)
+
+pub data Findings { cleared: Equilibrium, fate: Fate, breaking_point: BreakingPoint? }
 
 // Clears the network after the shock that the user asked about, and searches the tested shocks.
 pub fn assess(network: Network, asked: Shock, step: Step) -> Findings {
@@ -45,18 +48,27 @@ pub fn assess(network: Network, asked: Shock, step: Step) -> Findings {
     result.breaking_point is some(point) and point.size <= asked.size
   }
 
+  // The bank is said to survive just when the shock is below the fatal one.
+  claim (result.fate is :survives)
+    == (result.breaking_point is not some(point) or asked.size < point.size)
+  claim match result.fate {
+    :listed(failure) => result.cleared.failure_of(network.own_bank) == failure
+    else => result.cleared.failure_of(network.own_bank) is none
+  }
+
   cleared = clear(network, asked)
-  is_fatal = cleared.failure_of(network.own_bank) is not none
+  listed = cleared.failure_of(network.own_bank)
 
   // The search needn't look above a shock that's known to be fatal.
   tested = sizes_to_test(step, asked.size)
-  sizes = if is_fatal {
+  sizes = if listed is not none {
     tested[..=tested.find(asked.size) else panic("the asked size is tested")]
   } else {
     tested[..]
   }
 
-  Findings { cleared, breaking_point: find(network, asked.target, sizes) }
+  fate: Fate = if listed is some(failure) { :listed(failure) } else { :survives }
+  Findings { cleared, fate, breaking_point: find(network, asked.target, sizes) }
 }
 
 // The tested sizes are each multiple of the step from 0, the one that the user asked about,

@@ -38,7 +38,7 @@ fn analyze(source: [u8], options: Options) -> Text {
   network = network_file.parse(source)
   shock = Shock { size: options.shock, target: target_of(options.hit, network) }
   findings = breaking_point.assess(network, shock, options.step)
-  report.cascade(network, shock, findings.cleared)
+  report.cascade(network, shock, findings.cleared, findings.fate)
     + "\n"
     + report.own_bank(network, options.step, findings.breaking_point)
 }

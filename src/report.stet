@@ -2,18 +2,18 @@
 import unicode
 import ./accounts
 import ./amounts { Money, Percent, Percentage, Price }
-import ./breaking_point { BreakingPoint, Step }
+import ./breaking_point { BreakingPoint, Fate, Step }
 import ./clearing { Equilibrium, Failure, State }
 import ./market { hundred_percent }
 import ./network { Network }
 import ./payout { Recovery, whole }
 import ./shock { Shock }
 
-pub fn cascade(network: Network, shock: Shock, cleared: Equilibrium) -> Text {
+pub fn cascade(network: Network, shock: Shock, cleared: Equilibrium, fate: Fate) -> Text {
   proved require cleared.state.fits(network)
 
   sections = [
-    summary(network, shock, cleared),
+    summary(network, shock, cleared, fate),
     failures_by_round(network, cleared.failures),
     institutions(network, cleared.state),
     repayments(network, cleared.state),
@@ -32,11 +32,13 @@ pub fn own_bank(network: Network, step: Step, found: BreakingPoint?) -> Text {
     + "(in steps of {percent(step)}):\n{answer}\n"
 }
 
-fn summary(network: Network, shock: Shock, cleared: Equilibrium) -> Text {
+fn summary(network: Network, shock: Shock, cleared: Equilibrium, fate: Fate) -> Text {
   failures = cleared.failures
   direct = failures.count(failure => failure.cause == :direct)
-  own_failure = cleared.failure_of(network.own_bank)
-  own_fate = if own_failure is some(failure) { "fails {when(failure)}" } else { "survives" }
+  own_fate = match fate {
+    :survives => "survives"
+    :listed(failure) => "fails {when(failure)}"
+  }
 
   "Shock: {describe(network, shock)}\n"
     + "Asset price: {price(network.asset.price)} before, "
