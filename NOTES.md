@@ -31,6 +31,8 @@ The spec is a brief. These are the choices that most affect the answers.
    have, and the price is the one that the forced sales lead to.
 6. The shock that's reported to bring down the committee's bank does so, and no smaller tested one
    does.
+7. No report says that the committee's bank survives a shock at or above the one that it gives as
+   fatal.
 
 ## Other rules
 - An institution that can pay exactly what it owes survives.

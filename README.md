@@ -108,8 +108,9 @@ with amounts from a cent to 10 million. With amounts up to a billion, 41 differe
 payment, and 4 missed a failure. Up to ten trillion, 477 differed, by up to 8 million, and 21 missed
 a failure.
 
-A failure that's hidden at one shock may be noticed at a smaller one. The report can then show your
-bank surviving a shock that's above the smallest fatal one, and it's the fatal one that's right.
+A failure that's hidden at one shock may be noticed at a smaller one. If your bank isn't listed as
+failed, but a smaller tested shock brings it down, the summary says that it "fails, but rounding
+hides that in these figures". The counts and the tables still leave that failure out.
 
 ## What's proved
 These are proved for every run that finishes, from the decoded file to the figures that the report
@@ -139,7 +140,9 @@ a rule or a model is called exact. Nothing is proved about who would fail at an 
   fractions. So every failure that's reported is unavoidable.
 - The tested shocks are just the multiples of the step, the `--shock` and 100%. Your bank fails at
   the reported one, however the network settles. For every smaller one, or for all of them if none
-  is reported, a run with that `--shock` shows your bank surviving.
+  is reported, a run with that `--shock` doesn't list your bank as failed.
+- Your bank is said to survive just when the `--shock` is below the smallest fatal one, or there's
+  none. If it's said to fail, it does however the network settles, even where rounding hides that.
 
 The shortcut that skips ahead in a slowly draining cycle isn't proved. Its answer is checked on
 every call, and is ignored if it fails. It's proved that one which passes keeps the rules above.

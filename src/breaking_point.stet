@@ -8,8 +8,9 @@ pub type Step = Percentage where 0 < it <= 100, "must be more than 0, and at mos
 
 pub data BreakingPoint { size: Percent, failure: Failure }
 
-// What the shock that the user asked about does to the bank.
-pub type Fate = survives | listed(Failure)
+// What the shock that the user asked about does to the bank. A failure is hidden if rounding keeps
+// it off the list, although a smaller shock brings the bank down.
+pub type Fate = survives | listed(Failure) | hidden
 
 pub data Findings { cleared: Equilibrium, fate: Fate, breaking_point: BreakingPoint? }
 
@@ -56,6 +57,9 @@ pub fn assess(network: Network, asked: Shock, step: Step) -> Findings {
     else => result.cleared.failure_of(network.own_bank) is none
   }
 
+  // If it's said to fail, it does, even where the figures don't show it.
+  claim result.fate is :survives or must_fail(network, asked, network.own_bank)
+
   cleared = clear(network, asked)
   listed = cleared.failure_of(network.own_bank)
 
@@ -67,8 +71,14 @@ pub fn assess(network: Network, asked: Shock, step: Step) -> Findings {
     tested[..]
   }
 
-  fate: Fate = if listed is some(failure) { :listed(failure) } else { :survives }
-  Findings { cleared, fate, breaking_point: find(network, asked.target, sizes) }
+  breaking_point = find(network, asked.target, sizes)
+  fate: Fate = match listed {
+    some(failure) => :listed(failure)
+    none if breaking_point is some(point) and point.size < asked.size => :hidden
+    none => :survives
+  }
+
+  Findings { cleared, fate, breaking_point }
 }
 
 // The tested sizes are each multiple of the step from 0, the one that the user asked about,

@@ -38,6 +38,7 @@ fn summary(network: Network, shock: Shock, cleared: Equilibrium, fate: Fate) -> 
   own_fate = match fate {
     :survives => "survives"
     :listed(failure) => "fails {when(failure)}"
+    :hidden => "fails, but rounding hides that in these figures"
   }
 
   "Shock: {describe(network, shock)}\n"
