@@ -126,6 +126,18 @@ test "a bad network exits with 1, and a bad command line with 2" with scenarios 
   })
 }
 
+test "a name that can't be read in the report is refused" with scenarios {
+  (name, complaint) = each(
+    (" (Outside) ", `" (Outside) " is reserved for creditors outside the network`),
+    (`\u200b \u2060`, "can't be blank"),
+  )
+
+  with_tool(() => {
+    expect run_command("-", input: lenders.replace("Alder Capital", name))
+      == CommandResult { exit_code: 1, stderr: "cascade: institutions[1].name: {complaint}\n" }
+  })
+}
+
 test "a reader that goes away ends the tool with 141" with scenarios {
   with_tool(() => {
     process = start_command("lenders.json")
