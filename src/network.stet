@@ -13,6 +13,9 @@ pub data Institution { name: Text, cash: Amount = 0, holdings: Units = 0 }
 // owed outside the network, for example to depositors.
 pub data Debt { debtor: Size, creditor: Size?, amount: Amount, rank: Rank }
 
+// What the report calls a creditor outside the network.
+pub const outside_name = "(outside)"
+
 // All that one institution owes at one rank.
 pub data Tranche { rank: Rank, owed: Amount }
 

@@ -2,7 +2,7 @@
 import json { Json }
 import unicode
 import ./amounts { Amount, Rank, max_money }
-import ./network { Asset, Debt, Institution, Network }
+import ./network { Asset, Debt, Institution, Network, outside_name }
 
 data DebtEntry { debtor: Text, creditor: Text? = none, amount: Amount, rank: Rank = 1 }
 
@@ -29,6 +29,11 @@ fn NetworkFile.network(self) -> Network {
       and is_named(@institutions, result.own_bank, @own_bank)
       and result.debts.size == @debts.size
       and every index, entry in @debts { entry.describes(result.debts[index], @institutions) }
+  }
+
+  // No institution has the name that the report gives to outside creditors.
+  claim if succeeds {
+    every who in 0..@institutions.size { not is_named(result.institutions, who, outside_name) }
   }
 
   names = Names.of(@institutions)

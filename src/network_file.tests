@@ -34,6 +34,48 @@ test "a wrong name is refused" {
     == "institutions[1].name: can't have control characters"
 }
 
+// Returns the complaint about the sample, with a third institution of this name.
+fn complaint_about_name(name: Str) -> Text {
+  complaint(`{"name": "Birch"`, `{"name": "Birch"}, {"name": ` + json.quote(name))
+}
+
+test "each space or zero-width character is blank by itself, and fine among letters" {
+  var tried = 0
+  for code in 0..=0x10ffff {
+    c = Char.of(u32(code)) else continue
+    is_unseen = unicode.category(c).label is "Zs" | "Cf" | "Mn" | "Me"
+    if not is_unseen and not unicode.is_default_ignorable(c) { continue }
+
+    tried += 1
+    for name in ["{c}", " {c} \u{200b}{c}"] {
+      expect (code, complaint_about_name(name)) == (code, "institutions[2].name: can't be blank")
+    }
+
+    // A mark that changes the direction of text is refused anywhere.
+    verdict = if c.is_unsafe_to_print() {
+      "institutions[2].name: can't have control characters"
+    } else {
+      "accepted"
+    }
+
+    expect (code, complaint_about_name("O{c}ak")) == (code, verdict)
+  }
+
+  expect tried >= 6000
+  expect complaint_about_name("\u{1}") == "institutions[2].name: can't have control characters"
+}
+
+test "only the report's own name for outside creditors is reserved" {
+  for name in ["(outside)", "(OUTSIDE)  ", "\u{3000}(outSide)"] {
+    expect complaint_about_name(name)
+      == "institutions[2].name: \"{name}\" is reserved for creditors outside the network"
+  }
+
+  for name in ["Outside", "(outside) Bank", "(out side)"] {
+    expect complaint_about_name(name) == "accepted"
+  }
+}
+
 test "a wrong number is refused" {
   expect complaint("7.25", "-1") == "debts[0].amount: must be from 0 to 1,000,000,000,000,000"
   expect complaint("7.25", "7.255") == "debts[0].amount: must have at most 2 digits after the point"

@@ -5,7 +5,7 @@ import ./amounts { Money, Percent, Percentage, Price }
 import ./breaking_point { BreakingPoint, Fate, Step }
 import ./clearing { Equilibrium, Failure, State }
 import ./market { hundred_percent }
-import ./network { Network }
+import ./network { Network, outside_name }
 import ./payout { Recovery, whole }
 import ./shock { Shock }
 
@@ -95,7 +95,7 @@ fn repayments(network: Network, state: State) -> Text {
     payout = state.payouts[debt.debtor]
     rows.push([
       name(network, debt.debtor),
-      if debt.creditor is some(creditor) { name(network, creditor) } else { "(outside)" },
+      if debt.creditor is some(creditor) { name(network, creditor) } else { outside_name },
       "{debt.rank}",
       money(debt.amount),
       money(payout.payment(debt)),
