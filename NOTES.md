@@ -37,7 +37,9 @@ The spec is a brief. These are the choices that most affect the answers.
 ## Other rules
 - An institution that can pay exactly what it owes survives.
 - Names are matched without regard to case or to spaces at either end. A name that's blank, is
-  listed twice or has control characters is refused.
+  listed twice or has control characters is refused, and so is "(outside)", which is reserved.
+- A name is blank if it has nothing but spaces and zero-width characters. Those are the ones that
+  take no column, such as U+200B or an accent with no letter, or that Unicode calls ignorable.
 - A debt to oneself and an unknown field are refused. A debt of 0 is allowed, and one whose
   `creditor` is null is owed outside the network.
 - Debts between the same two institutions are kept apart, and never netted.

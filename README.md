@@ -53,6 +53,7 @@ reader went away.
 - `fall_if_all_sold` is the percentage that the price loses if every unit in the network is sold.
 - `cash` and `holdings`, which are whole units of the asset, are 0 if they're left out.
 - A debt with no `creditor` is owed outside the network, for example to depositors.
+- The report calls such a creditor "(outside)", so no institution may have that name.
 - `rank` is 1 if it's left out. Rank 1 is paid first.
 - Money and percentages have up to 2 decimal places, and the price up to 6.
 
@@ -118,7 +119,7 @@ is written from. "To within rounding" means one part in 10¹⁸ of what the inst
 owed, which is at most a tenth of a cent. Every price below is rounded up to a millionth, even where
 a rule or a model is called exact. Nothing is proved about who would fail at an unrounded price.
 - The network has the file's institutions, and each of its debts, between those that it names. The
-  rules below go by those debts.
+  rules below go by those debts. No institution is named "(outside)".
 - A shock takes just its percentage off the price, or off the cash of those who are hit.
 - No payment is more than its debt, and no institution pays more than it owes in all. What each
   owes is the sum of its debts. What it pays and loses are within a cent of the equilibrium's

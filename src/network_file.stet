@@ -65,13 +65,22 @@ fn Names.of(institutions: [Institution]) -> Names {
     }
   }
 
+  reserved = unicode.name_key(outside_name)
   var positions = Map<Text, Size>()
   for position, institution in institutions {
     field = "institutions[{position}].name"
     key = unicode.name_key(institution.name)
-    if key.is_empty() { fail Invalid { message: "{field}: can't be blank" } }
+    if institution.name.chars.all(c => is_invisible(c)) {
+      fail Invalid { message: "{field}: can't be blank" }
+    }
+
     if institution.name.chars.any(c => c.is_unsafe_to_print()) {
       fail Invalid { message: "{field}: can't have control characters" }
+    }
+
+    if key == reserved {
+      name = json.quote(institution.name)
+      fail Invalid { message: "{field}: {name} is reserved for creditors outside the network" }
     }
 
     if positions.has(key) {
@@ -82,6 +91,13 @@ fn Names.of(institutions: [Institution]) -> Names {
   }
 
   Names { positions }
+}
+
+// A control character has no width either, but gets its own message.
+fn is_invisible(c: Char) -> Bool {
+  c.is_space()
+    or unicode.is_default_ignorable(c)
+    or (unicode.char_width(c) == 0 and unicode.category(c) is not :control)
 }
 
 fn Names.position(self, name: Str, field: Str) -> Size {
