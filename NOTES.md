@@ -1,23 +1,8 @@
 # Notes
 
 ## Open questions
-The spec is a brief. These are the choices that most affect the answers.
-
-- **What is a shock?** It's taken to be a percentage off the asset's price, or off the cash of
-  institutions that the user names.
-- **How does the price fall?** In a straight line with the units sold, down to a stated fall if
-  every unit in the network is sold. Every sale is made at the price that the market settles at.
-- **Is an institution that's insolvent before any shock an error?** No, it's a direct failure.
-- **Which equilibrium, if there are several?** The best one for everybody, which is the one that's
-  reached by iterating down from full payment. A panic that only fulfills itself isn't reported.
-- **Are 6 decimal places enough for the price?** It's rounded up after the shock and after sales,
-  which can hide a gap of up to 1,000 for each billion units held, and so a direct failure. More
-  places would need a lower limit on the price, or a wider type for it.
-- **Are 18 decimal places enough for a recovery?** Say A owes B a billion and an outsider 0.75, B
-  owes A 0.40, and neither has any cash. Exactly, B is short by 3 × 10⁻⁸ of a cent, and fails. Here
-  it survives. Small debts can do the same, if a loss is diluted along a chain (see Rounding in
-  README.md). Only exact fractions would catch every such case, and they'd be far too slow on a
-  large network.
+- **Should matching names ignore zero-width characters?** It doesn't. So "(outside)" or "Harbor"
+  with a U+200B added is accepted as a different name, and looks the same in the report.
 
 ## Rules that must always hold
 1. No institution pays more than it owes.
@@ -35,6 +20,15 @@ The spec is a brief. These are the choices that most affect the answers.
    fatal.
 
 ## Other rules
+- A shock is a percentage off the asset's price, or off the cash of the institutions that are named.
+- The price falls in a straight line with the units sold, down to a stated fall if every unit in the
+  network is sold. Every sale is made at the price that the market settles at.
+- An institution that's insolvent before any shock is a direct failure, and not an error.
+- If there are several equilibria, the best one for everybody is reported. A panic that only
+  fulfills itself isn't.
+- The price is quoted in millionths and rounded up, and a recovery has 18 decimal places. Both are
+  enough, and README.md has to give both limits. The report uses no exact fractions, and never says
+  "too close to call".
 - An institution that can pay exactly what it owes survives.
 - Names are matched without regard to case or to spaces at either end. A name that's blank, is
   listed twice or has control characters is refused, and so is "(outside)", which is reserved.
