@@ -122,7 +122,9 @@ fn State.cascade(self, network: Network) -> Equilibrium {
     if failures.size == failed_before and round > 1 { return Equilibrium { state, failures } }
 
     proof a_step_is_not_too_low(before, state, network)
+    spec unsettled = state
     state.settle(network, failures)
+    proof defaults_stay_real(unsettled, state, network)
     round += 1
   }
 }

@@ -49,6 +49,19 @@ proof fn losses_only_deepen(earlier: State, later: State, network: Network) {
   }
 }
 
+proof fn defaults_stay_real(earlier: State, later: State, network: Network) {
+  require earlier.defaults_are_real(network) and later.is_at_most(earlier)
+  require every who, payout in later.payouts {
+    payout is :in_full or earlier.payouts[who] is not :in_full
+  }
+
+  claim later.defaults_are_real(network)
+
+  prove every who, payout in later.payouts {
+    paid_by(who, payout, network.debts) <= paid_by(who, earlier.payouts[who], network.debts)
+  }
+}
+
 proof fn nothing_starts_too_low(state: State, network: Network) {
   require state.fits(network) and state.price == state.opening_price
   require every payout in state.payouts { payout is :in_full }
