@@ -161,7 +161,7 @@ src/clearing_terms.stet and src/settlement.stet.
 - That a survivor is nearly always found to be sure to survive, so that most shocks are skipped.
 - That the iteration ends, and that the shortcut's answers pass their check, so that it ends soon
   when a cycle of debts drains slowly. That the shortcut is quick on lines, trees and networks with
-  a few dealers.
+  a few dealers. That finding a failure's cause ends, even with the largest holdings.
 - Decoding the JSON, refusing a bad file and accepting a good one, reading the options, and writing
   the report. The whole report is compared with the exact model's on 200 random networks.
 

@@ -105,11 +105,12 @@ fn State.cascade(self, network: Network) -> Equilibrium {
   loop {
     invariant if round == 1 { state == self and failures.is_empty() }
     invariant if round > 1 { is_first_judged_by(self, network, failures) }
+
+    // A cause goes by the state that the shock left, whichever round it's found in.
     invariant is_classed_by(self, network, failures)
 
     // The state only falls, and each round leaves those who have failed paying what they have.
     invariant state.is_at_most(self) and state.is_not_too_low(network)
-    invariant state.defaults_are_real(network)
     invariant every failure in failures { state.pays_within_means(network, failure.institution) }
 
     // Every round begins with each failure so far listed once.
