@@ -6,13 +6,13 @@
 part clearing_terms, jump, sure_survival, proofs/clearing, proofs/best, proofs/jump, proofs/shocks
 
 import ./amounts { Percent, Price, Units }
-import ./market { price_on_line, proceeds, units_needed, worth }
+import ./market { is_lone_sale, price_on_line, units_needed, worth }
 import ./network { Debt, Network, loans_add_up, owed_by, owed_to }
 import ./payout {
   Funds, PartialRecovery, Payout, affordable, funds_of, most_rounding, paid_by, whole,
 }
 import ./settlement { Conduct, Settlement }
-import ./shock { Shock }
+import ./shock { Position, Shock }
 import ./shortcut { Shortcut }
 
 // A failure is direct if it would happen with every debt to the institution paid, and nobody else
@@ -28,7 +28,7 @@ pub data Failure {
 
 // The lists have an item for each institution.
 pub data State {
-  cash: List<Funds>,  // What the shock has left.
+  positions: List<Position>,
   payouts: List<Payout>,
   opening_price: Price,
   price: Price,
@@ -139,7 +139,7 @@ fn State.after(shock: Shock, network: Network) -> State {
   count = network.institutions.size
   price = shock.opening_price(network)
   State {
-    cash: List.filled_by(count, institution => shock.cash_left(network, institution)),
+    positions: shock.positions(network),
     payouts: List.filled(count, Payout.in_full),
     opening_price: price,
     price,
@@ -189,16 +189,19 @@ fn State.cause_of_failure(self, network: Network, institution: Size) -> Cause {
   book = network.books[institution]
   proof loans_add_up(network, institution, loan => loan.amount.units)
   owed = book.tranches.sum(tranche => tranche.owed.units)
-  due = book.loans.sum(loan => loan.amount.units)
-  can_cover = market.can_raise(
-    i128(owed - due) * whole - @cash[institution],
-    network.institutions[institution].holdings,
+  lent = book.loans.sum(loan => loan.amount.units)
+  position = @positions[institution]
+  holdings = network.institutions[institution].holdings
+  price = market.price_after_raising(
+    i128(owed - lent) * whole - position.cash,
+    holdings,
     @opening_price,
     network.asset.fall_if_all_sold,
     network.total_holdings,
   )
 
-  if can_cover { :contagion } else { :direct }
+  own_assets = position.cash + position.loan_book + market.value_of(holdings, price)
+  if own_assets >= i128(owed - lent) * whole { :contagion } else { :direct }
 }
 
 // Lowers the failed institutions' payouts and the price, until a whole pass changes nothing.
@@ -245,20 +248,22 @@ fn State.lower_payout(edit self, institution: Size, limit: Payout) -> Bool {
 // Returns the institution's cash, with all that its debtors pay it.
 fn State.liquid_funds(self, network: Network, institution: Size) -> Funds {
   proved require @fits(network)
-  claim result == @cash[institution] + @receipts(network, institution)
+  claim result == @positions[institution].cash + @receipts(network, institution)
 
   loans = network.books[institution].loans
   proof loans_add_up(network, institution, loan => @paid_on(loan))
-  @cash[institution] + loans.sum(loan => @payouts[loan.debtor].exact_payment(loan))
+  @positions[institution].cash + loans.sum(loan => @payouts[loan.debtor].exact_payment(loan))
 }
 
-// Returns what the institution could pay with if it sold all its holdings at the current price.
+// Returns all that the institution has for its creditors, with its holdings at the current price.
 fn State.funds(self, network: Network, institution: Size) -> Funds {
   proved require @fits(network)
   claim result == @assets(network, institution)
 
   holdings = network.institutions[institution].holdings
-  @liquid_funds(network, institution) + market.value_of(holdings, @price)
+  @liquid_funds(network, institution)
+    + @positions[institution].loan_book
+    + market.value_of(holdings, @price)
 }
 
 fn State.can_afford(self, network: Network, institution: Size) -> Payout {

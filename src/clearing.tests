@@ -5,7 +5,7 @@ import ./model
 import ./network { Asset, Debt }
 import ./samples {
   bank, nested_cycles, network_of, owes, price_shock, random_network, random_shock, wide_network,
-  wide_shock,
+  wide_shock, with_ordinary_sheets,
 }
 
 fn Equilibrium.payments(self, network: Network) -> List<Amount> {
@@ -58,6 +58,20 @@ test "a failure is direct even if rounding hides it until a debtor defaults" {
   network = Network(asset, [bank(2_000_000_000_000, 1), bank(0)], debts, 0)
   expect clear(network, price_shock(0)).rounds() == [(1, 1, :direct), (2, 0, :contagion)]
   expect clear(network, price_shock(0.01)).rounds() == [(1, 1, :direct), (2, 0, :direct)]
+}
+
+test "a loan book counts in full for creditors, but doesn't spare a sale" {
+  (loan_book, paid): (Amount, Amount) = each((500, 100), (70, 100), (69.99, 99.99))
+  network = network_of([bank(10, 2, loan_book)], [owes(0, none, 100)])
+  cleared = clear(network, price_shock(0))
+  expect cleared.payments(network) == [paid]
+  expect cleared.state.units_sold(network, 0) == 2
+}
+
+test "a loan book doesn't shrink the sale that a failure's cause goes by" {
+  // Five units would raise 25, which is enough with the loans. But it has to sell all ten.
+  network = network_of([bank(0, 10, loan_book: 25)], [owes(0, none, 50)], 100)
+  expect clear(network, price_shock(0)).rounds() == [(2, 0, :direct)]
 }
 
 test "of two equilibria, the one with the higher price is found" {
@@ -164,6 +178,36 @@ test "random networks with amounts from a cent to ten million settle exactly" {
   }
 
   expect deep_cascades >= 20
+}
+
+test "ordinary balance sheets settle as the plain model does, with the same causes" {
+  var deep_cascades = 0
+  for seed in 0..2000 {
+    var rng = random.new(u64(seed))
+    network = with_ordinary_sheets(random_network(edit rng), edit rng)
+    shock = random_shock(edit rng)
+    cleared = clear(network, shock)
+    expect (seed, cleared.outcome(network)) == (seed, model.solve(network, shock))
+    for failure in cleared.failures {
+      expect (seed, failure.cause == :contagion)
+        == (seed, model.survives_alone(network, shock, failure.institution))
+    }
+
+    if cleared.failures.any(failure => failure.round >= 3) { deep_cascades += 1 }
+  }
+
+  expect deep_cascades >= 50
+}
+
+test "ordinary balance sheets with amounts from a cent to ten million settle exactly" {
+  digits = each(2, 4, 7)
+  for seed in 0..300 {
+    var rng = random.new(u64(seed))
+    network = with_ordinary_sheets(wide_network(edit rng, digits), edit rng)
+    shock = wide_shock(edit rng, network)
+    expect (seed, clear(network, shock).outcome(network))
+      == (seed, exact_model.solve(network, shock))
+  }
 }
 
 test "with amounts up to ten trillion, rounding seldom shows, and never makes things worse" {

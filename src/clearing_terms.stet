@@ -21,17 +21,20 @@ spec fn lists_the_failed(failures: [Failure], payouts: [Payout]) -> Bool {
 }
 
 pub spec fn State.fits(self, network: Network) -> Bool {
-  @cash.size == network.institutions.size and @payouts.size == network.institutions.size
+  @positions.size == network.institutions.size and @payouts.size == network.institutions.size
 }
 
 spec fn State.starts_from(self, shock: Shock, network: Network) -> Bool {
   @opening_price == shock.opening_price(network)
-    and every who in 0..network.institutions.size { @cash[who] == shock.cash_left(network, who) }
+    and every who in 0..network.institutions.size { shock.leaves(@positions[who], network, who) }
 }
 
-// The institution's cash, receipts and holdings.
+// The institution's cash, loan book, receipts and holdings.
 spec fn State.assets(self, network: Network, who: Int) -> Int {
-  @cash[who] + @receipts(network, who) + worth(network.institutions[who].holdings, @price.units)
+  @positions[who].cash
+    + @positions[who].loan_book
+    + @receipts(network, who)
+    + worth(network.institutions[who].holdings, @price.units)
 }
 
 spec fn State.receipts(self, network: Network, who: Int) -> Int {
@@ -71,7 +74,7 @@ spec fn State.sales(self, network: Network, who: Int) -> Int {
   holdings = network.institutions[who].holdings
   if @payouts[who] is not :in_full { return holdings }
 
-  needed = owed_by(who, network.debts) * whole - @cash[who] - @receipts(network, who)
+  needed = owed_by(who, network.debts) * whole - @positions[who].cash - @receipts(network, who)
   units_needed(needed, holdings, @price.units)
 }
 
@@ -86,7 +89,7 @@ spec fn State.market_price(self, network: Network) -> Int {
 // would be paid any more.
 spec fn State.is_best(self, network: Network) -> Bool {
   every other: Settlement {
-    if other.is_possible(network, @cash, @opening_price) { @is_as_good_as(other, network) }
+    if other.is_possible(network, @positions, @opening_price) { @is_as_good_as(other, network) }
   }
 }
 
@@ -96,20 +99,26 @@ spec fn State.is_as_good_as(self, other: Settlement, network: Network) -> Bool {
 }
 
 spec fn State.is_at_most(self, earlier: State) -> Bool {
-  @cash == earlier.cash
+  @positions == earlier.positions
     and @opening_price == earlier.opening_price
     and @price <= earlier.price
     and @payouts.size == earlier.payouts.size
     and every who in 0..@payouts.size { not earlier.payouts[who].is_below(@payouts[who]) }
 }
 
-// With every debt to it paid, and nobody else selling, some number of its units would cover what
-// the institution lacks.
+// With every debt to it paid, the institution covers all that it owes at the price that its own
+// sale alone leads to.
 spec fn State.survives_alone(self, network: Network, who: Int) -> Bool {
-  lacks = (owed_by(who, network.debts) - owed_to(who, network.debts)) * whole - @cash[who]
+  position = @positions[who]
+  net_debt = (owed_by(who, network.debts) - owed_to(who, network.debts)) * whole
+  needed = net_debt - position.cash
+  holdings = network.institutions[who].holdings
   held = network.institutions.sum(institution => institution.holdings)
-  any units in 0..=network.institutions[who].holdings {
-    proceeds(units, @opening_price.units, network.asset.fall_if_all_sold.units, held) >= lacks
+  fall = network.asset.fall_if_all_sold.units
+  any units in 0..=holdings {
+    is_lone_sale(units, needed, holdings, @opening_price.units, fall, held)
+      and worth(holdings, price_on_line(@opening_price.units, fall, units, held))
+        >= net_debt - position.cash - position.loan_book
   }
 }
 
@@ -160,8 +169,8 @@ spec fn State.is_exactly_sustainable(self, network: Network) -> Bool {
 pub spec fn must_fail(network: Network, shock: Shock, who: Int) -> Bool {
   start = State.after(shock, network)
   0 <= who < network.institutions.size and every other: Settlement {
-    if other.is_possible(network, start.cash, start.opening_price) {
-      not other.covers_debts(who, network, start.cash[who], network.institutions[who].holdings)
+    if other.is_possible(network, start.positions, start.opening_price) {
+      not other.covers_debts(who, network, start.positions[who])
     }
   }
 }

@@ -1,5 +1,6 @@
 // The rules in README.md, in exact fractions of a cent. Where the plain model iterates, this solves
 // equations, so it can take amounts of any size. It calls none of the program's code.
+import ./amounts { Amount }
 import ./fraction { Fraction }
 import ./model { Outcome }
 import ./network { Debt, Network }
@@ -36,12 +37,15 @@ fn World.cents_paid(self, counts: fn(Debt) -> Bool) -> Int {
   total.rounded(:floor)
 }
 
-// Returns the institution's cash and receipts.
-fn World.income(self, who: Int) -> Fraction {
+fn World.after_hit(self, who: Int, amount: Amount) -> Fraction {
   is_hit = @shock.target is :cash(hit) and hit.has(who)
   kept = if is_hit { 10_000 - @shock.size.units } else { 10_000 }
-  var income =
-    Fraction.of(i128(@network.institutions[who].cash.units) * kept).over(Fraction.of(10_000))
+  Fraction.of(i128(amount.units) * kept).over(Fraction.of(10_000))
+}
+
+// Returns the institution's cash and receipts.
+fn World.income(self, who: Int) -> Fraction {
+  var income = @after_hit(who, @network.institutions[who].cash)
   for debt in @network.debts {
     if debt.creditor == who { income = income.plus(@payment(debt)) }
   }
@@ -53,9 +57,13 @@ fn World.worth(self, units: Int) -> Fraction {
   Fraction.of(i128(units) * @price).over(Fraction.of(10_000))
 }
 
-// Returns what's left once everything is sold, and the debts that count are paid.
+// Returns what's left of all that the institution has, once the debts that count are paid.
 fn World.left(self, who: Int, counts: fn(Debt) -> Bool) -> Fraction {
-  @income(who).plus(@worth(@network.institutions[who].holdings)).minus(@owed(who, counts))
+  institution = @network.institutions[who]
+  @income(who)
+    .plus(@after_hit(who, institution.loan_book))
+    .plus(@worth(institution.holdings))
+    .minus(@owed(who, counts))
 }
 
 fn World.left_for_cutoff(self, who: Int) -> Fraction {
@@ -117,7 +125,8 @@ fn World.settle_payments(edit self) {
 fn World.units_sold(self, who: Int) -> Int {
   needed = @owed(who, _ => true).minus(@income(who))
   if needed.sign() <= 0 { return 0 }
-  if @left(who, _ => true).sign() < 0 { return @network.institutions[who].holdings }
+  holdings = @network.institutions[who].holdings
+  if @worth(holdings).minus(needed).sign() < 0 { return holdings }
   needed.over(@worth(1)).rounded(:ceiling)
 }
 

@@ -13,7 +13,7 @@ import ./shock { Shock, Target }
 data Options {
   file: cli.FileOrDash,
   shock: Percent = 0,  // the percentage that's taken off the asset's price
-  hit: List<Text>,     // take it off this institution's cash instead
+  hit: List<Text>,     // take it off this institution's cash and loans instead
   step: Step = 1,      // the gap between the shocks that are tested on your own bank
 }
 

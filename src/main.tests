@@ -3,7 +3,7 @@ import random
 import server/scenarios { CommandResult, run_command, start_command }
 import ./amounts { Percentage }
 import ./report_model
-import ./samples { wide_network, wide_shock }
+import ./samples { wide_network, wide_shock, with_ordinary_sheets }
 
 const lenders: Str = embed "../examples/lenders.json"
 
@@ -21,10 +21,12 @@ test "the whole report, from a file or from standard input" with scenarios {
 }
 
 test "the whole report on a random network is the one that the exact model expects" with scenarios {
+  is_ordinary = each(false, true)
   with_tool(
     () => for seed in 0..200 {
       var rng = random.new(u64(seed))
-      drawn = wide_network(edit rng, 7)
+      var drawn = wide_network(edit rng, 7)
+      if is_ordinary { drawn = with_ordinary_sheets(drawn, edit rng) }
       own_bank = rng.below(drawn.institutions.size)
       network = Network(drawn.asset, drawn.institutions, drawn.debts, own_bank)
       step: Percent = Percentage.units(1000 + rng.below(9001))

@@ -47,18 +47,19 @@ pub fn price_after_sales(
   opening - UnitPrice.units(Int(fall))
 }
 
-// Returns true if some number of the holdings would raise what's needed, with nobody else selling.
-// With a steep fall, that may be so although selling them all wouldn't.
-pub fn can_raise(
+// Returns the price after selling the fewest units that raise what's needed, or all of them if none
+// do, with nobody else selling. With a steep fall, some may be enough although all wouldn't be.
+pub fn price_after_raising(
   needed: Funds,
   holdings: Units,
   opening: Price,
   fall_if_all_sold: Percent,
   held: Units,
-) -> Bool {
+) -> Price {
   require holdings <= held
-  claim result == any units in 0..=holdings {
-    proceeds(units, opening.units, fall_if_all_sold.units, held) >= needed
+  claim any units in 0..=holdings {
+    is_lone_sale(units, needed, holdings, opening.units, fall_if_all_sold.units, held)
+      and result.units == price_on_line(opening.units, fall_if_all_sold.units, units, held)
   }
 
   // Rounding the price gives the proceeds many peaks, so there's no one sale to try. But a larger
@@ -70,8 +71,7 @@ pub fn can_raise(
     }
 
     price = price_after_sales(opening, fall_if_all_sold, sold, held)
-    if value_of(sold, price) >= needed { return true }
-    if sold == holdings { return false }
+    if value_of(sold, price) >= needed or sold == holdings { return price }
     sold = units_to_sell(needed, holdings, price)
   }
 }
@@ -94,6 +94,19 @@ pub spec fn price_on_line(opening: Int, fall_if_all_sold: Int, sold: Int, held: 
 // What the units raise if no others are sold.
 pub spec fn proceeds(units: Int, opening: Int, fall_if_all_sold: Int, held: Int) -> Int {
   worth(units, price_on_line(opening, fall_if_all_sold, units, held))
+}
+
+// These are the fewest units that raise what's needed if no others are sold, or all if none do.
+pub spec fn is_lone_sale(
+  units: Int,
+  needed: Int,
+  holdings: Int,
+  opening: Int,
+  fall: Int,
+  held: Int,
+) -> Bool {
+  (units == holdings or proceeds(units, opening, fall, held) >= needed)
+    and every fewer in 0..units { proceeds(fewer, opening, fall, held) < needed }
 }
 
 pub proof fn no_fewer_units_would_do(needed: Int, holdings: Int, price: Int, units: Int) {
@@ -147,11 +160,15 @@ test "the price falls with the share that's sold" {
 test "a sale raises what's needed if any number of the units does" {
   // A price of a few millionths is rounded a lot.
   (opening, fall): (Price, Percent) = (each(0, 0.000003, 0.000017, 100), each(0, 20, 66.67, 100))
-  var most: Funds = 0
+  var most: Funds = 0, price_at_most = opening
   for holdings in 0..=60 {
-    most = max(most, value_of(holdings, price_after_sales(opening, fall, holdings, 60)))
-    expect can_raise(most, holdings, opening, fall, 60)
-    expect not can_raise(most + 1, holdings, opening, fall, 60)
+    price = price_after_sales(opening, fall, holdings, 60)
+    if value_of(holdings, price) > most {
+      (most, price_at_most) = (value_of(holdings, price), price)
+    }
+
+    expect price_after_raising(most, holdings, opening, fall, 60) == price_at_most
+    expect price_after_raising(most + 1, holdings, opening, fall, 60) == price
   }
 }
 
@@ -164,6 +181,6 @@ test "the best sale is found among the most units that there can be" {
   )
 
   most = value_of(units, price)
-  expect can_raise(most, held, opening, 100, held)
-  expect not can_raise(most + 1, held, opening, 100, held)
+  expect price_after_raising(most, held, opening, 100, held) == price
+  expect price_after_raising(most + 1, held, opening, 100, held) == 0
 }

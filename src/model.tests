@@ -1,5 +1,6 @@
 // A slow and plain version of the rules in README.md, for small amounts. It keeps a payment for
 // each debt, works everything out afresh at each step, and calls none of the program's code.
+import ./amounts { Amount }
 import ./network { Debt, Network }
 import ./shock { Shock }
 
@@ -24,15 +25,19 @@ fn World.owed(self, who: Int, counts: fn(Debt) -> Bool) -> i128 {
   })
 }
 
-// Returns the institution's cash and receipts.
-fn World.income(self, who: Int) -> i128 {
+fn World.after_hit(self, who: Int, amount: Amount) -> i128 {
   kept = if @shock.target is :cash(hit) and hit.has(who) {
     10_000 - @shock.size.units
   } else {
     10_000
   }
 
-  var income = cent * @network.institutions[who].cash.units * kept / 10_000
+  cent * amount.units * kept / 10_000
+}
+
+// Returns the institution's cash and receipts.
+fn World.income(self, who: Int) -> i128 {
+  var income = @after_hit(who, @network.institutions[who].cash)
   for index, debt in @network.debts {
     if debt.creditor == who { income += @payments[index] }
   }
@@ -43,7 +48,8 @@ fn World.income(self, who: Int) -> i128 {
 fn World.worth(self, units: Int) -> i128 { cent / 10_000 * @price * units }
 
 fn World.assets(self, who: Int) -> i128 {
-  @income(who) + @worth(@network.institutions[who].holdings)
+  institution = @network.institutions[who]
+  @income(who) + @after_hit(who, institution.loan_book) + @worth(institution.holdings)
 }
 
 fn World.units_sold(self, who: Int) -> Int {
@@ -81,17 +87,18 @@ fn World.after(shock: Shock, network: Network) -> World {
   World { network, shock, payments: in_full, price: opening }
 }
 
-// Tries each sale that the institution could make, with its debtors paying and nobody else selling.
+// Sells a unit at a time until what's due is covered, with the institution's debtors paying and
+// nobody else selling, and judges it at that price.
 pub fn survives_alone(network: Network, shock: Shock, who: Int) -> Bool {
   var world = World.after(shock, network)
   opening = world.price
   lacks = world.owed(who, _ => true) * cent - world.income(who)
   for units in 0..=network.institutions[who].holdings {
     world.price = world.price_after(opening, units)
-    if world.worth(units) >= lacks { return true }
+    if world.worth(units) >= lacks { break }
   }
 
-  false
+  world.assets(who) >= world.owed(who, _ => true) * cent
 }
 
 pub fn solve(network: Network, shock: Shock) -> Outcome {

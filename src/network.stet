@@ -7,7 +7,12 @@ pub data Asset {
   fall_if_all_sold: Percent,  // How far the price falls if every unit in the network is sold.
 }
 
-pub data Institution { name: Text, cash: Amount = 0, holdings: Units = 0 }
+pub data Institution {
+  name: Text,
+  cash: Amount = 0,
+  holdings: Units = 0,
+  loan_book: Amount = 0,  // What it has lent outside the network. This is never sold.
+}
 
 // The debtor and the creditor are positions in the list of institutions. A debt with no creditor is
 // owed outside the network, for example to depositors.

@@ -90,6 +90,14 @@ test "a wrong number is refused" {
     == "the debts add up to more than 1,000,000,000,000,000"
 }
 
+test "a loan book has the same limits as cash" {
+  expect parse(sample.replace("cash", "loan_book")).institutions[0]
+    == Institution { name: "Alder", holdings: 4, loan_book: 10.50 }
+  expect complaint(`"cash": 10.5`, `"loan_book": 1000000000000000`) == "accepted"
+  expect complaint(`"cash": 10.5`, `"loan_book": ` + each("-0.01", "1000000000000000.01"))
+    == "institutions[0].loan_book: must be from 0 to 1,000,000,000,000,000"
+}
+
 test "a misspelled field and broken JSON are refused" {
   expect complaint("creditor", "lender")
     == "debts[0].lender: line 6: the name at column 25 isn't allowed here"

@@ -112,7 +112,8 @@ fn describe(network: Network, shock: Shock) -> Text {
     :price => "{percent(shock.size)} off the asset's price"
     :cash(hit) => {
       names = hit.map(institution => name(network, institution)).join(", ")
-      "{percent(shock.size)} off the cash of {names}"
+      has_loans = hit.any(institution => network.institutions[institution].loan_book > 0)
+      "{percent(shock.size)} off the {if has_loans { "cash and loans" } else { "cash" }} of {names}"
     }
   }
 }

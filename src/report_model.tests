@@ -19,7 +19,8 @@ fn brief(units: Int, places: Int) -> Text { decimal(units, places).without_trail
 pub fn file(network: Network) -> Text {
   institutions = List.filled_by(network.institutions.size, who => {
     each = network.institutions[who]
-    "\{\"name\": \"{name(who)}\", \"cash\": {each.cash}, \"holdings\": {each.holdings}}"
+    loans = if each.loan_book > 0 { ", \"loan_book\": {each.loan_book}" } else { "" }
+    "\{\"name\": \"{name(who)}\", \"cash\": {each.cash}, \"holdings\": {each.holdings}{loans}}"
   })
 
   debts = network.debts.map(debt => {
@@ -53,6 +54,8 @@ fn how_it_fails(network: Network, shock: Shock, round: Int) -> Text {
 fn summary(network: Network, shock: Shock, solution: Solution) -> Text {
   target = match shock.target {
     :price => "the asset's price"
+    :cash(hit) if hit.any(who => network.institutions[who].loan_book > 0) =>
+      "the cash and loans of {hit.map(who => name(who)).join(", ")}"
     :cash(hit) => "the cash of {hit.map(who => name(who)).join(", ")}"
   }
 

@@ -4,8 +4,8 @@ import ./amounts { Amount, Money, Percent, Percentage, Rank, UnitPrice, Units }
 import ./network { Asset, Debt, Institution, Network }
 import ./shock { Shock }
 
-pub fn bank(cash: Amount, holdings: Units = 0) -> Institution {
-  Institution { name: "Bank", cash, holdings }
+pub fn bank(cash: Amount, holdings: Units = 0, loan_book: Amount = 0) -> Institution {
+  Institution { name: "Bank", cash, holdings, loan_book }
 }
 
 pub fn owes(debtor: Size, creditor: Size?, amount: Amount, rank: Rank = 1) -> Debt {
@@ -68,11 +68,9 @@ pub fn wide_network(edit rng: random.Rng, digits: Int) -> Network {
   }
 
   banks = List.filled_by(count, who => {
-    owed = debts.filter(debt => debt.debtor == who).sum(debt => debt.amount.units)
-    due = debts.filter(debt => debt.creditor == who).sum(debt => debt.amount.units)
     cents = match rng.below(3) {
       0 => 0
-      1 => max(owed - due, 0)
+      1 => max(net_debt(who, debts), 0)
       else => any_size(edit rng, digits + 2)
     }
 
@@ -81,6 +79,25 @@ pub fn wide_network(edit rng: random.Rng, digits: Int) -> Network {
 
   price = UnitPrice.units(any_size(edit rng, digits / 2 + 6))
   Network(Asset { price, fall_if_all_sold: any_percent(edit rng) }, banks, debts, 0)
+}
+
+// Gives most institutions a loan book that just covers their debts if their holdings keep some
+// tenths of their worth, so that a fire sale matters.
+pub fn with_ordinary_sheets(network: Network, edit rng: random.Rng) -> Network {
+  var banks = copy network.institutions
+  for who, edit each in banks {
+    if rng.below(4) == 0 { continue }
+    worth = each.holdings * network.asset.price.units / 10_000 * rng.below(11) / 10
+    each.loan_book = Money.units(max(net_debt(who, network.debts) - each.cash.units - worth, 0))
+  }
+
+  Network(network.asset, banks, network.debts, network.own_bank)
+}
+
+// Returns what the institution owes less what it's owed, in cents.
+fn net_debt(who: Int, debts: [Debt]) -> Int {
+  debts.filter(debt => debt.debtor == who).sum(debt => debt.amount.units)
+    - debts.filter(debt => debt.creditor == who).sum(debt => debt.amount.units)
 }
 
 // Cycles of billions and trillions leak into each other by a cent, which is hard on the

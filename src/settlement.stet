@@ -3,7 +3,8 @@
 import ./amounts { Price }
 import ./market { price_on_line, worth }
 import ./network { Debt, Network, owed_by }
-import ./payout { Funds, whole }
+import ./payout { whole }
+import ./shock { Position }
 
 // An institution pays the ranks before `rank` in full, a fraction of that rank, and nothing after.
 pub spec data Conduct { rank: Int, fraction: Int, units_sold: Int }
@@ -12,43 +13,56 @@ pub spec data Conduct { rank: Int, fraction: Int, units_sold: Int }
 // fractions can be written. The price is in millionths.
 pub spec data Settlement { scale: Int, conduct: List<Conduct>, price: Int }
 
-// The cash and the opening price are those that a shock has left.
-pub spec fn Settlement.is_possible(self, network: Network, cash: [Funds], opening: Price) -> Bool {
+// The positions and the opening price are those that a shock has left.
+pub spec fn Settlement.is_possible(
+  self,
+  network: Network,
+  positions: [Position],
+  opening: Price,
+) -> Bool {
   count = network.institutions.size
   sold = range_list(0, count).sum(who => @units_sold(who))
   held = network.institutions.sum(institution => institution.holdings)
   @scale >= 1
-    and @conduct.size == cash.size == count
+    and @conduct.size == positions.size == count
     and 0
       <= @price
       <= price_on_line(opening.units, network.asset.fall_if_all_sold.units, sold, held)
-    and every who in 0..count { @is_possible_for(who, network, cash[who]) }
+    and every who in 0..count { @is_possible_for(who, network, positions[who]) }
 }
 
-// The institution pays no more than it has, and sells all that it holds unless less will cover its
-// debts.
-pub spec fn Settlement.is_possible_for(self, who: Int, network: Network, cash: Int) -> Bool {
+// The institution pays no more than it has. It sells all that it holds, unless it can cover its
+// debts and less will raise what's due.
+pub spec fn Settlement.is_possible_for(
+  self,
+  who: Int,
+  network: Network,
+  position: Position,
+) -> Bool {
   holdings = network.institutions[who].holdings
   sold = @units_sold(who)
   0 <= @conduct[who].fraction <= whole * @scale
     and 0 <= sold <= holdings
-    and @paid_by(who, network.debts) <= @raises(who, network, cash, holdings)
-    and (sold == holdings or @covers_debts(who, network, cash, sold))
+    and @paid_by(who, network.debts) <= @assets(who, network, position)
+    and (sold == holdings
+      or (@covers_debts(who, network, position) and @covers_due(who, network, position)))
 }
 
-pub spec fn Settlement.covers_debts(
-  self,
-  who: Int,
-  network: Network,
-  cash: Int,
-  units: Int,
-) -> Bool {
-  @raises(who, network, cash, units) >= owed_by(who, network.debts) * whole * @scale
+pub spec fn Settlement.covers_debts(self, who: Int, network: Network, position: Position) -> Bool {
+  @assets(who, network, position) >= owed_by(who, network.debts) * whole * @scale
 }
 
-// What the institution has from its cash, its debtors and selling this many units.
-pub spec fn Settlement.raises(self, who: Int, network: Network, cash: Int, units: Int) -> Int {
-  (cash + worth(units, @price)) * @scale + @paid_to(who, network.debts)
+// The institution's cash, loan book, holdings and receipts.
+pub spec fn Settlement.assets(self, who: Int, network: Network, position: Position) -> Int {
+  holdings = network.institutions[who].holdings
+  (position.cash + position.loan_book + worth(holdings, @price)) * @scale
+    + @paid_to(who, network.debts)
+}
+
+// The institution has enough for what's due from its cash, its sale and its debtors.
+pub spec fn Settlement.covers_due(self, who: Int, network: Network, position: Position) -> Bool {
+  (position.cash + worth(@units_sold(who), @price)) * @scale + @paid_to(who, network.debts)
+    >= owed_by(who, network.debts) * whole * @scale
 }
 
 pub spec fn Settlement.paid_by(self, who: Int, debts: [Debt]) -> Int {

@@ -1,12 +1,16 @@
 // The shock that starts a cascade.
-import ./amounts { Percent, Price, UnitPrice }
+import ./amounts { Amount, Percent, Price, UnitPrice }
 import ./market { hundred_percent }
 import ./network { Network }
 import ./payout { Funds, funds_of, whole }
 
-// A shock takes a percentage off the asset's price, or off the cash of the listed institutions.
+// A shock takes a percentage off the asset's price, or off the cash and the loan books of the
+// listed institutions.
 pub type Target = price | cash(List<Size>)
 pub data Shock { size: Percent, target: Target }
+
+// Where a shock leaves an institution, before anything is paid or sold.
+pub data Position { cash: Funds, loan_book: Funds }
 
 // Returns the price after the shock, before anything is sold.
 pub fn Shock.opening_price(self, network: Network) -> Price {
@@ -21,19 +25,33 @@ pub fn Shock.opening_price(self, network: Network) -> Price {
   }
 }
 
-pub fn Shock.cash_left(self, network: Network, institution: Size) -> Funds {
-  require institution < network.institutions.size
+// Returns a position for each institution.
+pub fn Shock.positions(self, network: Network) -> List<Position> {
+  claim result.size == network.institutions.size
+  claim every who, position in result { @leaves(position, network, who) }
 
-  // Those who are named lose just that percentage of their cash, and nobody else loses any.
-  spec kept = if @target is :cash(hit) and hit.has(institution) {
-    10_000 - @size.units
-  } else {
-    10_000
-  }
+  List.filled_by(network.institutions.size, who => Position {
+    cash: @left_of(network.institutions[who].cash, who),
+    loan_book: @left_of(network.institutions[who].loan_book, who),
+  })
+}
 
-  claim result == network.institutions[institution].cash.units * kept * (whole / 10_000)
+// Those who are named lose just that percentage of their cash and loans, and nobody else loses any.
+pub spec fn Shock.leaves(self, position: Position, network: Network, who: Int) -> Bool {
+  kept = (10_000 - @hit_on(who)) * (whole / 10_000)
+  position.cash == network.institutions[who].cash.units * kept
+    and position.loan_book == network.institutions[who].loan_book.units * kept
+}
 
-  cash = funds_of(network.institutions[institution].cash)
-  is_hit = @target is :cash(hit) and hit.has(institution)
-  if is_hit { cash - cash / hundred_percent * @size.units } else { cash }
+// This is in hundredths of a percent.
+pub spec fn Shock.hit_on(self, who: Int) -> Int {
+  if @target is :cash(hit) and hit.any(each => each == who) { @size.units } else { 0 }
+}
+
+fn Shock.left_of(self, amount: Amount, owner: Size) -> Funds {
+  claim result == amount.units * (10_000 - @hit_on(owner)) * (whole / 10_000)
+
+  funds = funds_of(amount)
+  is_hit = @target is :cash(hit) and hit.has(owner)
+  if is_hit { funds - funds / hundred_percent * @size.units } else { funds }
 }

@@ -1,7 +1,8 @@
 // Makes sure that an institution doesn't owe its survival to rounding.
 //
 // Clearing rounds recoveries up, so a payout can be a little more than there is. Holding that much
-// back from an institution's cash makes its payout err the other way.
+// back from an institution's loan book makes its payout err the other way. Taking it from the cash
+// would also force sales that aren't needed.
 part of clearing
 
 // Returns false if the institution fails, or if it's too close to call.
@@ -25,10 +26,10 @@ fn survives_exactly(network: Network, shock: Shock, who: Size, held_back: [Size]
   shocked = State.after(shock, network)
   var cautious = copy shocked
   for each in held_back {
-    cautious.cash[each] -= most_rounding(network.books[each].tranches)
+    cautious.positions[each].loan_book -= most_rounding(network.books[each].tranches)
   }
 
-  settled = State { ..cautious.cascade(network).state, cash: shocked.cash }
+  settled = State { ..cautious.cascade(network).state, positions: shocked.positions }
   if settled.payouts[who] is not :in_full or not settled.is_exact(network) { return false }
 
   proof an_exact_survivor_need_not_fail(settled, network, shock, who)

@@ -3,14 +3,14 @@ part of clearing
 
 spec fn State.is_above(self, other: Settlement, network: Network) -> Bool {
   @fits(network)
-    and other.is_possible(network, @cash, @opening_price)
+    and other.is_possible(network, @positions, @opening_price)
     and @is_as_good_as(other, network)
 }
 
 proof fn the_start_is_above(other: Settlement, state: State, network: Network) {
   require state.fits(network) and state.price == state.opening_price
   require every payout in state.payouts { payout is :in_full }
-  require other.is_possible(network, state.cash, state.opening_price)
+  require other.is_possible(network, state.positions, state.opening_price)
 
   claim state.is_as_good_as(other, network)
 
@@ -36,29 +36,15 @@ proof fn a_step_stays_above(other: Settlement, earlier: State, later: State, net
       other.paid_on(debt) <= later.paid_on(debt) * other.scale
     }
   } by {
-    others_have_no_more(
-      other,
-      earlier,
-      network,
-      debt.debtor,
-      network.institutions[debt.debtor].holdings,
-    )
+    others_have_no_more(other, earlier, network, debt.debtor)
     a_smaller_total_pays_no_debt_more(other, later, network, debt)
   }
 }
 
-proof fn others_have_no_more(
-  other: Settlement,
-  state: State,
-  network: Network,
-  who: Int,
-  units: Int,
-) {
-  require state.is_above(other, network) and 0 <= who < network.institutions.size and units >= 0
+proof fn others_have_no_more(other: Settlement, state: State, network: Network, who: Int) {
+  require state.is_above(other, network) and 0 <= who < network.institutions.size
 
-  claim other.raises(who, network, state.cash[who], units)
-    <= (state.cash[who] + state.receipts(network, who) + worth(units, state.price.units))
-      * other.scale
+  claim other.assets(who, network, state.positions[who]) <= state.assets(network, who) * other.scale
 
   sum_scaled(
     network.debts,
@@ -77,7 +63,7 @@ proof fn a_smaller_total_pays_no_debt_more(
   debt: Debt,
 ) {
   require state.fits(network)
-    and other.is_possible(network, state.cash, state.opening_price)
+    and other.is_possible(network, state.positions, state.opening_price)
     and network.debts.has(debt)
   require other.paid_by(debt.debtor, network.debts)
     <= paid_by(debt.debtor, state.payouts[debt.debtor], network.debts) * other.scale
@@ -135,8 +121,9 @@ proof fn each_sells_no_less(other: Settlement, state: State, network: Network, w
 
   holdings = network.institutions[who].holdings
   sold = other.units_sold(who)
-  needed = owed_by(who, network.debts) * whole - state.cash[who] - state.receipts(network, who)
-  others_have_no_more(other, state, network, who, sold)
+  needed =
+    owed_by(who, network.debts) * whole - state.positions[who].cash - state.receipts(network, who)
+  others_have_no_more(other, state, network, who)
   prove sold == holdings or worth(sold, state.price.units) >= needed
 }
 
@@ -146,7 +133,7 @@ pub proof fn settlements_include_exact_states(state: State, network: Network) {
   require state.fits(network) and state.is_exactly_sustainable(network)
 
   claim any other: Settlement {
-    other.is_possible(network, state.cash, state.opening_price)
+    other.is_possible(network, state.positions, state.opening_price)
       and other.scale == 1
       and other.price == state.price.units
       and every debt in network.debts { other.paid_on(debt) == state.paid_on(debt) }
@@ -157,9 +144,10 @@ pub proof fn settlements_include_exact_states(state: State, network: Network) {
   other = Settlement { scale: 1, conduct, price: state.price.units }
   prove every debt in network.debts { other.paid_on(debt) == state.paid_on(debt) }
   sum_same(everyone, who => other.units_sold(who), who => state.sales(network, who))
-  prove every who in everyone { other.is_possible_for(who, network, state.cash[who]) } by {
+  prove every who in everyone { other.is_possible_for(who, network, state.positions[who]) } by {
     prove other.paid_by(who, network.debts) == paid_by(who, state.payouts[who], network.debts)
-    needed = owed_by(who, network.debts) * whole - state.cash[who] - state.receipts(network, who)
+    needed =
+      owed_by(who, network.debts) * whole - state.positions[who].cash - state.receipts(network, who)
     market.no_fewer_units_would_do(needed, network.institutions[who].holdings, state.price.units, 0)
   }
 }

@@ -38,7 +38,7 @@ spec fn State.can_jump(self, lowered: State, network: Network, limits: [Limit]) 
   @fits(network)
     and lowered.fits(network)
     and limits.size == @payouts.size
-    and lowered.cash == @cash
+    and lowered.positions == @positions
     and lowered.opening_price == @opening_price
     and lowered.price == @price
     and every who in 0..limits.size {
@@ -52,7 +52,7 @@ proof fn a_jump_is_not_too_low(earlier: State, lowered: State, network: Network,
   claim lowered.is_at_most(earlier) and lowered.is_not_too_low(network)
 
   prove every other: Settlement {
-    if other.is_possible(network, earlier.cash, earlier.opening_price) {
+    if other.is_possible(network, earlier.positions, earlier.opening_price) {
       lowered.is_as_good_as(other, network)
     }
   } by {
@@ -155,7 +155,7 @@ proof fn an_excess_needs_a_larger_one(
   prove other.paid_on(debt) <= earlier.paid_on(debt) * other.scale
   prove limits[who].can_replace(earlier.payouts[who])
     and fine_surplus(lowered, network, limits, who) < 0
-  prove other.is_possible_for(who, network, earlier.cash[who])
+  prove other.is_possible_for(who, network, earlier.positions[who])
   prove every each in debts {
     if each.debtor == who { excess(other, lowered, limits, each) >= 0 }
   } by {

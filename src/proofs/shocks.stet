@@ -35,14 +35,13 @@ pub proof fn failures_fail_at_larger_shocks(
   claim must_fail(network, Shock { size: larger, target: shock.target }, who)
 
   start = State.after(Shock { size: larger, target: shock.target }, network)
-  holdings = network.institutions[who].holdings
   prove every other: Settlement {
-    if other.is_possible(network, start.cash, start.opening_price) {
-      not other.covers_debts(who, network, start.cash[who], holdings)
+    if other.is_possible(network, start.positions, start.opening_price) {
+      not other.covers_debts(who, network, start.positions[who])
     }
   } by {
     more_means_allow_the_same(other, start, state, network)
-    others_have_no_more(other, state, network, who, holdings)
+    others_have_no_more(other, state, network, who)
   }
 }
 
@@ -52,7 +51,7 @@ proof fn an_exact_survivor_need_not_fail(state: State, network: Network, shock: 
 
   claim not must_fail(network, shock, who)
 
-  prove state.cash == State.after(shock, network).cash
+  prove state.positions == State.after(shock, network).positions
 
   settlements_include_exact_states(state, network)
   payout.paid_in_full(who, network.debts)
@@ -62,7 +61,10 @@ spec fn State.starts_no_richer(self, richer: State, network: Network) -> Bool {
   @fits(network)
     and richer.fits(network)
     and @opening_price <= richer.opening_price
-    and every who in 0..network.institutions.size { @cash[who] <= richer.cash[who] }
+    and every who, position in @positions {
+      position.cash <= richer.positions[who].cash
+        and position.loan_book <= richer.positions[who].loan_book
+    }
 }
 
 proof fn more_means_sustain_the_same(poorer: State, richer: State, network: Network) {
@@ -78,7 +80,12 @@ proof fn more_means_sustain_the_same(poorer: State, richer: State, network: Netw
   } by {
     holdings = network.institutions[who].holdings
     owed = owed_by(who, network.debts) * whole - poorer.receipts(network, who)
-    market.no_fewer_units_would_do(owed - poorer.cash[who], holdings, poorer.price.units, 0)
+    market.no_fewer_units_would_do(
+      owed - poorer.positions[who].cash,
+      holdings,
+      poorer.price.units,
+      0,
+    )
   }
 
   fall = network.asset.fall_if_all_sold.units
@@ -102,9 +109,9 @@ proof fn more_means_allow_the_same(
   network: Network,
 ) {
   require poorer.starts_no_richer(richer, network)
-  require other.is_possible(network, poorer.cash, poorer.opening_price)
+  require other.is_possible(network, poorer.positions, poorer.opening_price)
 
-  claim other.is_possible(network, richer.cash, richer.opening_price)
+  claim other.is_possible(network, richer.positions, richer.opening_price)
 
   everyone = range_list(0, network.institutions.size)
 
