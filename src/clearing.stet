@@ -5,9 +5,9 @@
 // Nothing ever goes back up, so this stops at the best equilibrium there is.
 part clearing_terms, jump, sure_survival, proofs/clearing, proofs/best, proofs/jump, proofs/shocks
 
-import ./amounts { Percent, Price, Units }
+import ./amounts { Percent, Price, Rank, Units }
 import ./market { is_lone_sale, price_on_line, units_needed, worth }
-import ./network { Debt, Network, loans_add_up, owed_by, owed_to }
+import ./network { Debt, Network, due_to, loans_add_up, owed_by, owed_to }
 import ./payout {
   Funds, PartialRecovery, Payout, affordable, funds_of, most_rounding, paid_by, whole,
 }
@@ -188,12 +188,14 @@ fn State.cause_of_failure(self, network: Network, institution: Size) -> Cause {
 
   book = network.books[institution]
   proof loans_add_up(network, institution, loan => loan.amount.units)
+  proof loans_add_up(network, institution, loan => loan.due.units)
   owed = book.tranches.sum(tranche => tranche.owed.units)
   lent = book.loans.sum(loan => loan.amount.units)
+  received_now = book.loans.sum(loan => loan.due.units)
   position = @positions[institution]
   holdings = network.institutions[institution].holdings
   price = market.price_after_raising(
-    i128(owed - lent) * whole - position.cash,
+    i128(position.due.units - received_now) * whole - position.cash,
     holdings,
     @opening_price,
     network.asset.fall_if_all_sold,
@@ -245,14 +247,20 @@ fn State.lower_payout(edit self, institution: Size, limit: Payout) -> Bool {
   true
 }
 
-// Returns the institution's cash, with all that its debtors pay it.
-fn State.liquid_funds(self, network: Network, institution: Size) -> Funds {
+// Returns what the institution has due now, less its cash and what its debtors pay it now.
+fn State.cash_needed(self, network: Network, institution: Size) -> Funds {
   proved require @fits(network)
-  claim result == @positions[institution].cash + @receipts(network, institution)
+  claim result == @cash_gap(network, institution)
 
+  position = @positions[institution]
   loans = network.books[institution].loans
-  proof loans_add_up(network, institution, loan => @paid_on(loan))
-  @positions[institution].cash + loans.sum(loan => @payouts[loan.debtor].exact_payment(loan))
+  proof loans_add_up(
+    network,
+    institution,
+    loan => loan.due.units * @recovery(loan.debtor, loan.rank),
+  )
+  received = loans.sum(loan => @payouts[loan.debtor].recovered(loan.due, loan.rank))
+  funds_of(position.due) - position.cash - received
 }
 
 // Returns all that the institution has for its creditors, with its holdings at the current price.
@@ -260,10 +268,16 @@ fn State.funds(self, network: Network, institution: Size) -> Funds {
   proved require @fits(network)
   claim result == @assets(network, institution)
 
+  position = @positions[institution]
+  loans = network.books[institution].loans
+  proof loans_add_up(
+    network,
+    institution,
+    loan => loan.amount.units * @recovery(loan.debtor, loan.rank),
+  )
+  received = loans.sum(loan => @payouts[loan.debtor].recovered(loan.amount, loan.rank))
   holdings = network.institutions[institution].holdings
-  @liquid_funds(network, institution)
-    + @positions[institution].loan_book
-    + market.value_of(holdings, @price)
+  position.cash + position.loan_book + received + market.value_of(holdings, @price)
 }
 
 fn State.can_afford(self, network: Network, institution: Size) -> Payout {
@@ -288,15 +302,7 @@ pub fn State.units_sold(self, network: Network, institution: Size) -> Units {
   holdings = network.institutions[institution].holdings
   if @payouts[institution] is not :in_full { return holdings }
 
-  tranches = network.books[institution].tranches
-  owed = tranches.sum(tranche => funds_of(tranche.owed))
-  proof sum_scaled(
-    tranches,
-    whole,
-    tranche => tranche.owed.units,
-    tranche => funds_of(tranche.owed),
-  )
-  market.units_to_sell(owed - @liquid_funds(network, institution), holdings, @price)
+  market.units_to_sell(@cash_needed(network, institution), holdings, @price)
 }
 
 fn State.price_after_sales(self, network: Network) -> Price {

@@ -74,6 +74,27 @@ test "a loan book doesn't shrink the sale that a failure's cause goes by" {
   expect clear(network, price_shock(0)).rounds() == [(2, 0, :direct)]
 }
 
+test "an institution only sells for what's due, which is rounded down for each debt" {
+  (amount, sold): (Amount, Units) = each((10.01, 0), (10.02, 1), (20.01, 1), (20.02, 2))
+  network = network_of([bank(10, 10)], List.filled(2, owes(0, none, amount, percent_due: 50)))
+  expect clear(network, price_shock(0)).state.units_sold(network, 0) == sold
+}
+
+test "being due gives a debt no priority, and a failed debtor pays its recovery on that part now" {
+  // The second gets half of the 40 that's due to it, and so has to raise 30.
+  debts = [owes(0, none, 100, percent_due: 0), owes(0, 1, 100, percent_due: 40), owes(1, none, 50)]
+  network = network_of([bank(0, loan_book: 100), bank(0, 10)], debts)
+  cleared = clear(network, price_shock(0))
+  expect cleared.payments(network) == [50, 50, 50]
+  expect cleared.state.units_sold(network, 1) == 3
+}
+
+test "a failed institution sells everything, even with nothing due" {
+  (owed, sold): (Amount, Units) = each((100, 0), (100.01, 10))
+  network = network_of([bank(0, 10)], [owes(0, none, owed, percent_due: 0)], 20)
+  expect clear(network, price_shock(0)).state.units_sold(network, 0) == sold
+}
+
 test "of two equilibria, the one with the higher price is found" {
   // Selling all 100 units would make them worthless, but 12 raise enough at 8.80.
   network = network_of([bank(0, 100)], [owes(0, none, 100)], 100)

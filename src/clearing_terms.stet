@@ -42,8 +42,25 @@ spec fn State.receipts(self, network: Network, who: Int) -> Int {
 }
 
 spec fn State.paid_on(self, debt: Debt) -> Int {
-  payout = @payouts.get(debt.debtor) else return 0
-  debt.amount.units * payout.recovery(debt.rank)
+  debt.amount.units * @recovery(debt.debtor, debt.rank)
+}
+
+spec fn State.recovery(self, debtor: Int, rank: Rank) -> Int {
+  payout = @payouts.get(debtor) else return 0
+  payout.recovery(rank)
+}
+
+// What the institution has to raise for what's due now.
+spec fn State.cash_gap(self, network: Network, who: Int) -> Int {
+  @positions[who].due.units * whole - @positions[who].cash - @receipts_now(network, who)
+}
+
+spec fn State.receipts_now(self, network: Network, who: Int) -> Int {
+  network.debts.sum(debt => if debt.creditor == who { @paid_now_on(debt) } else { 0 })
+}
+
+spec fn State.paid_now_on(self, debt: Debt) -> Int {
+  debt.cents_due() * @recovery(debt.debtor, debt.rank)
 }
 
 spec fn State.is_short(self, network: Network, who: Int) -> Bool {
@@ -69,13 +86,13 @@ spec fn State.defaults_are_real(self, network: Network) -> Bool {
   every who, payout in @payouts { payout is :in_full or leaves_unpaid(payout, network, who) }
 }
 
-// One that has failed sells all that it holds, and any other the fewest units that cover its debts.
+// One that has failed sells all that it holds, and any other the fewest units that cover what
+// it has due now.
 spec fn State.sales(self, network: Network, who: Int) -> Int {
   holdings = network.institutions[who].holdings
   if @payouts[who] is not :in_full { return holdings }
 
-  needed = owed_by(who, network.debts) * whole - @positions[who].cash - @receipts(network, who)
-  units_needed(needed, holdings, @price.units)
+  units_needed(@cash_gap(network, who), holdings, @price.units)
 }
 
 // The price that the forced sales lead to, in millionths.
@@ -111,7 +128,7 @@ spec fn State.is_at_most(self, earlier: State) -> Bool {
 spec fn State.survives_alone(self, network: Network, who: Int) -> Bool {
   position = @positions[who]
   net_debt = (owed_by(who, network.debts) - owed_to(who, network.debts)) * whole
-  needed = net_debt - position.cash
+  needed = (position.due.units - due_to(who, network.debts)) * whole - position.cash
   holdings = network.institutions[who].holdings
   held = network.institutions.sum(institution => institution.holdings)
   fall = network.asset.fall_if_all_sold.units

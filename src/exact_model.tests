@@ -21,11 +21,22 @@ fn World.owed(self, who: Int, counts: fn(Debt) -> Bool) -> Fraction {
   Fraction.of(debts.sum(debt => debt.amount.units))
 }
 
+fn World.recovery(self, debt: Debt) -> Fraction {
+  cutoff = @cutoffs[debt.debtor] else return Fraction.of(1)
+  if debt.rank < cutoff { return Fraction.of(1) }
+  if debt.rank == cutoff { @recoveries[debt.debtor] } else { Fraction.of(0) }
+}
+
 fn World.payment(self, debt: Debt) -> Fraction {
-  amount = Fraction.of(debt.amount.units)
-  cutoff = @cutoffs[debt.debtor] else return amount
-  if debt.rank < cutoff { return amount }
-  if debt.rank == cutoff { amount.times(@recoveries[debt.debtor]) } else { Fraction.of(0) }
+  Fraction.of(debt.amount.units).times(@recovery(debt))
+}
+
+fn World.due(self, debt: Debt) -> Int {
+  Int(i128(debt.amount.units) * debt.percent_due.units / 10_000)
+}
+
+fn World.due_from(self, who: Int) -> Int {
+  @network.debts.filter(debt => debt.debtor == who).sum(debt => @due(debt))
 }
 
 fn World.cents_paid(self, counts: fn(Debt) -> Bool) -> Int {
@@ -122,10 +133,24 @@ fn World.settle_payments(edit self) {
   }
 }
 
+// Returns what the institution has due now, less its cash and what it gets now.
+fn World.lacks(self, who: Int) -> Fraction {
+  var lacks = Fraction.of(@due_from(who)).minus(@after_hit(who, @network.institutions[who].cash))
+  for debt in @network.debts {
+    if debt.creditor == who {
+      lacks = lacks.minus(Fraction.of(@due(debt)).times(@recovery(debt)))
+    }
+  }
+
+  lacks
+}
+
 fn World.units_sold(self, who: Int) -> Int {
-  needed = @owed(who, _ => true).minus(@income(who))
-  if needed.sign() <= 0 { return 0 }
   holdings = @network.institutions[who].holdings
+  if @cutoffs[who] is not none { return holdings }
+
+  needed = @lacks(who)
+  if needed.sign() <= 0 { return 0 }
   if @worth(holdings).minus(needed).sign() < 0 { return holdings }
   needed.over(@worth(1)).rounded(:ceiling)
 }

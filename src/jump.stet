@@ -52,7 +52,11 @@ fn State.overpays(self, network: Network, limits: [Limit], who: Size) -> Bool {
     book.loans.sum(loan => i128(loan.amount.units) * limits[loan.debtor].rounding(loan.rank))
 
   proof payout.cost_is_paid_on_the_debts(network, who, limit.payout)
-  proof loans_add_up(network, who, loan => rounding_on(limits, loan))
+  proof loans_add_up(
+    network,
+    who,
+    loan => loan.amount.units * rounding_of(limits, loan.debtor, loan.rank),
+  )
   proof rounding_is_on_the_debts(network, limits, who)
 
   // Multiplying the left side by `whole` would overflow, so this divides the right, rounding down.

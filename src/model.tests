@@ -13,7 +13,7 @@ pub data Outcome {
   price: Int,  // In millionths.
 }
 
-type World { network: Network, shock: Shock, payments: List<i128>, price: Int }
+type World { network: Network, shock: Shock, rounds: List<Int?>, payments: List<i128>, price: Int }
 
 fn divide_up(a: i128, b: i128) -> i128 { (a + b - 1) / b }
 
@@ -35,6 +35,21 @@ fn World.after_hit(self, who: Int, amount: Amount) -> i128 {
   cent * amount.units * kept / 10_000
 }
 
+fn World.due(self, debt: Debt) -> Int { debt.amount.units * debt.percent_due.units / 10_000 }
+
+// Returns what the institution has due now, less its cash and what it gets now.
+fn World.lacks(self, who: Int) -> i128 {
+  var lacks = -@after_hit(who, @network.institutions[who].cash)
+  for index, debt in @network.debts {
+    if debt.debtor == who { lacks += cent * @due(debt) }
+    if debt.creditor == who and debt.amount > 0 {
+      lacks -= divide_up(@payments[index], debt.amount.units) * @due(debt)
+    }
+  }
+
+  lacks
+}
+
 // Returns the institution's cash and receipts.
 fn World.income(self, who: Int) -> i128 {
   var income = @after_hit(who, @network.institutions[who].cash)
@@ -53,7 +68,9 @@ fn World.assets(self, who: Int) -> i128 {
 }
 
 fn World.units_sold(self, who: Int) -> Int {
-  needed = @owed(who, _ => true) * cent - @income(who)
+  if @rounds[who] is not none { return @network.institutions[who].holdings }
+
+  needed = @lacks(who)
   var units = 0
   while units < @network.institutions[who].holdings and @worth(units) < needed { units += 1 }
   units
@@ -84,7 +101,8 @@ fn World.after(shock: Shock, network: Network) -> World {
   kept = if shock.target is :price { 10_000 - shock.size.units } else { 10_000 }
   opening = (network.asset.price.units * kept).ceil_div(10_000)
   in_full = network.debts.map(debt => cent * debt.amount.units)
-  World { network, shock, payments: in_full, price: opening }
+  rounds = List<Int?>.filled(network.institutions.size, none)
+  World { network, shock, rounds, payments: in_full, price: opening }
 }
 
 // Sells a unit at a time until what's due is covered, with the institution's debtors paying and
@@ -92,7 +110,7 @@ fn World.after(shock: Shock, network: Network) -> World {
 pub fn survives_alone(network: Network, shock: Shock, who: Int) -> Bool {
   var world = World.after(shock, network)
   opening = world.price
-  lacks = world.owed(who, _ => true) * cent - world.income(who)
+  lacks = world.lacks(who)
   for units in 0..=network.institutions[who].holdings {
     world.price = world.price_after(opening, units)
     if world.worth(units) >= lacks { break }
@@ -106,16 +124,20 @@ pub fn solve(network: Network, shock: Shock) -> Outcome {
   opening = world.price
 
   // Every round but the first has a failure, so this is enough of them.
-  var rounds = List<Int?>.filled(network.institutions.size, none)
-  for round in 1..=rounds.size + 1 {
-    for who, edit failed_in in rounds {
+  count = network.institutions.size
+  for round in 1..=count + 1 {
+    for who in 0..count {
       is_short = world.assets(who) < world.owed(who, _ => true) * cent
-      if failed_in is none and is_short { failed_in = round }
+      if world.rounds[who] is none and is_short { world.rounds[who] = round }
     }
 
     loop {
       payments = network.debts.map(debt => {
-        if rounds[debt.debtor] is none { cent * debt.amount.units } else { world.payment(debt) }
+        if world.rounds[debt.debtor] is none {
+          cent * debt.amount.units
+        } else {
+          world.payment(debt)
+        }
       })
 
       price = world.market_price(opening)
@@ -126,9 +148,9 @@ pub fn solve(network: Network, shock: Shock) -> Outcome {
   }
 
   Outcome {
-    rounds,
+    rounds: world.rounds,
     payments: world.payments.map(payment => Int(payment / cent)),
-    units_sold: List.filled_by(rounds.size, who => world.units_sold(who)),
+    units_sold: List.filled_by(count, who => world.units_sold(who)),
     price: world.price,
   }
 }

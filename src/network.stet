@@ -16,7 +16,22 @@ pub data Institution {
 
 // The debtor and the creditor are positions in the list of institutions. A debt with no creditor is
 // owed outside the network, for example to depositors.
-pub data Debt { debtor: Size, creditor: Size?, amount: Amount, rank: Rank }
+pub data Debt {
+  debtor: Size,
+  creditor: Size?,
+  amount: Amount,
+  rank: Rank,
+  percent_due: Percent = 100,
+}
+
+// Returns the part of the debt that's due now, rounded down to a cent.
+pub fn Debt.due(self) -> Amount {
+  claim result.units == @cents_due()
+
+  Money.units(Int(i128(@amount.units) * @percent_due.units / Percent(100).units))
+}
+
+pub spec fn Debt.cents_due(self) -> Int { @amount.units * @percent_due.units / 10_000 }
 
 // What the report calls a creditor outside the network.
 pub const outside_name = "(outside)"
@@ -24,10 +39,18 @@ pub const outside_name = "(outside)"
 // All that one institution owes at one rank.
 pub data Tranche { rank: Rank, owed: Amount }
 
+// A debt as its creditor sees it. Clearing spends most of its time reading these, so they're kept
+// small.
+pub data Receivable { debtor: Size, rank: Rank, amount: Amount, due: Amount }
+
+pub fn Debt.receivable(self) -> Receivable {
+  Receivable { debtor: @debtor, rank: @rank, amount: @amount, due: @due() }
+}
+
 // One institution's debts, arranged for clearing.
 pub data Book {
   tranches: List<Tranche>,  // What it owes, in the order of payment.
-  loans: List<Debt>,        // What it's owed.
+  loans: List<Receivable>,  // What it's owed.
 }
 
 pub type Network {
@@ -50,11 +73,15 @@ pub type Network {
 
 // The book has each debt that's owed to the institution, and what it owes up to each rank.
 pub spec fn Book.records(self, who: Int, debts: [Debt]) -> Bool {
-  is_permutation(@loans, debts.filter(debt => debt.creditor == who and debt.amount > 0))
+  is_permutation(@loans, receivables_of(who, debts))
     and cents_owed(@tranches) == owed_by(who, debts)
     and every rank: Int {
       cents_owed_through(rank, @tranches) == owed_through(rank, who, debts)
     }
+}
+
+pub spec fn receivables_of(who: Int, debts: [Debt]) -> [Receivable] {
+  debts.filter(debt => debt.creditor == who and debt.amount > 0).map(debt => debt.receivable())
 }
 
 pub spec fn owed_by(who: Int, debts: [Debt]) -> Int {
@@ -63,6 +90,10 @@ pub spec fn owed_by(who: Int, debts: [Debt]) -> Int {
 
 pub spec fn owed_to(who: Int, debts: [Debt]) -> Int {
   debts.sum(debt => if debt.creditor == who { debt.amount.units } else { 0 })
+}
+
+pub spec fn due_to(who: Int, debts: [Debt]) -> Int {
+  debts.sum(debt => if debt.creditor == who { debt.cents_due() } else { 0 })
 }
 
 pub spec fn owed_through(rank: Int, who: Int, debts: [Debt]) -> Int {
@@ -142,7 +173,7 @@ fn books_of(institution_count: Size, debts: [Debt]) -> List<Book> {
     invariant every who, book in books { book.records(who, by_rank[..at]) }
 
     if debt.amount == 0 { continue }
-    if debt.creditor is some(creditor) { books[creditor].loans.push(debt) }
+    if debt.creditor is some(creditor) { books[creditor].loans.push(debt.receivable()) }
 
     edit tranches = books[debt.debtor].tranches
     if tranches.last()?.rank != debt.rank { tranches.push(Tranche { rank: debt.rank, owed: 0 }) }
@@ -153,13 +184,12 @@ fn books_of(institution_count: Size, debts: [Debt]) -> List<Book> {
 }
 
 // A total over a book's loans is a total over the network's debts.
-pub proof fn loans_add_up(network: Network, who: Int, value: fn(Debt) -> Int) {
+pub proof fn loans_add_up(network: Network, who: Int, value: fn(Receivable) -> Int) {
   require 0 <= who < network.books.size
-  require every debt in network.debts { debt.amount > 0 or value(debt) == 0 }
+  require every debt in network.debts { debt.amount > 0 or value(debt.receivable()) == 0 }
 
   claim network.books[who].loans.sum(value)
-    == network.debts.sum(debt => if debt.creditor == who { value(debt) } else { 0 })
+    == network.debts.sum(debt => if debt.creditor == who { value(debt.receivable()) } else { 0 })
 
-  loans = network.debts.filter(debt => debt.creditor == who and debt.amount > 0)
-  permutation_sum(network.books[who].loans, loans, value)
+  permutation_sum(network.books[who].loans, receivables_of(who, network.debts), value)
 }

@@ -5,7 +5,7 @@ fn pair(holdings: Units = 0) -> List<Institution> {
 }
 
 test "a book has a tranche for each rank that's owed anything, in the order of payment" {
-  junior = Debt { debtor: 0, creditor: 1, amount: 5, rank: 7 }
+  junior = Debt { debtor: 0, creditor: 1, amount: 5, rank: 7, percent_due: 33.33 }
   debts: List<Debt> = [
     junior,
     Debt { debtor: 0, creditor: none, amount: 3, rank: 2 },
@@ -15,7 +15,7 @@ test "a book has a tranche for each rank that's owed anything, in the order of p
 
   expect Network(asset, pair(), debts, 0).books == [
     Book { tranches: [Tranche { rank: 2, owed: 3 }, Tranche { rank: 7, owed: 6.50 }], loans: [] },
-    Book { tranches: [], loans: [junior] },
+    Book { tranches: [], loans: [Receivable { debtor: 0, rank: 7, amount: 5, due: 1.66 }] },
   ]
 }
 

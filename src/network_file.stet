@@ -1,10 +1,16 @@
 // Reads a network from the JSON file that staff write.
 import json { Json }
 import unicode
-import ./amounts { Amount, Rank, max_money }
+import ./amounts { Amount, Percent, Rank, max_money }
 import ./network { Asset, Debt, Institution, Network, outside_name }
 
-data DebtEntry { debtor: Text, creditor: Text? = none, amount: Amount, rank: Rank = 1 }
+data DebtEntry {
+  debtor: Text,
+  creditor: Text? = none,
+  amount: Amount,
+  rank: Rank = 1,
+  percent_due: Percent = 100,
+}
 
 data NetworkFile is Json {
   own_bank: Text,
@@ -117,12 +123,13 @@ fn Names.resolve(self, entry: DebtEntry, field: Str) -> Debt {
     fail Invalid { message: "{field}: an institution can't owe itself" }
   }
 
-  Debt { debtor, creditor, amount: entry.amount, rank: entry.rank }
+  Debt { debtor, creditor, amount: entry.amount, rank: entry.rank, percent_due: entry.percent_due }
 }
 
 spec fn DebtEntry.describes(self, debt: Debt, institutions: [Institution]) -> Bool {
   debt.amount == @amount
     and debt.rank == @rank
+    and debt.percent_due == @percent_due
     and is_named(institutions, debt.debtor, @debtor)
     and if @creditor is some(name) {
       debt.creditor is some(creditor) and is_named(institutions, creditor, name)

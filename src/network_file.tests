@@ -98,6 +98,15 @@ test "a loan book has the same limits as cash" {
     == "institutions[0].loan_book: must be from 0 to 1,000,000,000,000,000"
 }
 
+test "the share of a debt that's due is a percentage with up to 2 places" {
+  expect parse(sample.replace("rank", "percent_due")).debts.map(debt => debt.percent_due)
+    == [2, 100]
+  expect complaint(`"rank": 2`, `"percent_due": ` + each("-0.01", "100.01"))
+    == "debts[0].percent_due: must be a percentage from 0 to 100"
+  expect complaint(`"rank": 2`, `"percent_due": 0.125`)
+    == "debts[0].percent_due: must have at most 2 digits after the point"
+}
+
 test "a misspelled field and broken JSON are refused" {
   expect complaint("creditor", "lender")
     == "debts[0].lender: line 6: the name at column 25 isn't allowed here"

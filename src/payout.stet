@@ -82,9 +82,12 @@ pub fn Payout.is_below(self, other: Payout) -> Bool {
   rank < other_rank or (rank == other_rank and fraction < other_fraction)
 }
 
-pub fn Payout.exact_payment(self, debt: Debt) -> Funds {
-  i128(debt.amount.units) * @recovery(debt.rank)
+// Returns what's paid on a debt of this rank, or on a part of one.
+pub fn Payout.recovered(self, amount: Amount, rank: Rank) -> Funds {
+  i128(amount.units) * @recovery(rank)
 }
+
+pub fn Payout.exact_payment(self, debt: Debt) -> Funds { @recovered(debt.amount, debt.rank) }
 
 // Returns the payment as it's reported, rounded down to a cent.
 pub fn Payout.payment(self, debt: Debt) -> Amount {

@@ -25,8 +25,9 @@ pub fn file(network: Network) -> Text {
 
   debts = network.debts.map(debt => {
     creditor = if debt.creditor is some(who) { "\"creditor\": \"{name(who)}\", " } else { "" }
+    due = if debt.percent_due < 100 { ", \"percent_due\": {debt.percent_due}" } else { "" }
     "\{\"debtor\": \"{name(debt.debtor)}\", {creditor}"
-      + "\"amount\": {debt.amount}, \"rank\": {debt.rank}}"
+      + "\"amount\": {debt.amount}, \"rank\": {debt.rank}{due}}"
   })
 
   "\{\"own_bank\": \"{name(network.own_bank)}\", "

@@ -8,8 +8,14 @@ pub fn bank(cash: Amount, holdings: Units = 0, loan_book: Amount = 0) -> Institu
   Institution { name: "Bank", cash, holdings, loan_book }
 }
 
-pub fn owes(debtor: Size, creditor: Size?, amount: Amount, rank: Rank = 1) -> Debt {
-  Debt { debtor, creditor, amount, rank }
+pub fn owes(
+  debtor: Size,
+  creditor: Size?,
+  amount: Amount,
+  rank: Rank = 1,
+  percent_due: Percent = 100,
+) -> Debt {
+  Debt { debtor, creditor, amount, rank, percent_due }
 }
 
 // The asset's price is 10.
@@ -82,7 +88,7 @@ pub fn wide_network(edit rng: random.Rng, digits: Int) -> Network {
 }
 
 // Gives most institutions a loan book that just covers their debts if their holdings keep some
-// tenths of their worth, so that a fire sale matters.
+// tenths of their worth, so that a fire sale matters. Any share of a debt may be due.
 pub fn with_ordinary_sheets(network: Network, edit rng: random.Rng) -> Network {
   var banks = copy network.institutions
   for who, edit each in banks {
@@ -91,7 +97,8 @@ pub fn with_ordinary_sheets(network: Network, edit rng: random.Rng) -> Network {
     each.loan_book = Money.units(max(net_debt(who, network.debts) - each.cash.units - worth, 0))
   }
 
-  Network(network.asset, banks, network.debts, network.own_bank)
+  debts = network.debts.map(debt => Debt { ..debt, percent_due: any_share(edit rng) })
+  Network(network.asset, banks, debts, network.own_bank)
 }
 
 // Returns what the institution owes less what it's owed, in cents.
@@ -120,6 +127,11 @@ pub fn nested_cycles(edit rng: random.Rng) -> Network {
 
 fn any_percent(edit rng: random.Rng) -> Percent {
   Percentage.units((rng.below(11_000) - 500).clamp(0, 10_000))
+}
+
+// Half are whole quarters, so that ties are common.
+fn any_share(edit rng: random.Rng) -> Percent {
+  if rng.below(2) == 0 { Percent(25 * rng.below(5)) } else { any_percent(edit rng) }
 }
 
 // It may hit any number of the institutions.

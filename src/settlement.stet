@@ -61,8 +61,8 @@ pub spec fn Settlement.assets(self, who: Int, network: Network, position: Positi
 
 // The institution has enough for what's due from its cash, its sale and its debtors.
 pub spec fn Settlement.covers_due(self, who: Int, network: Network, position: Position) -> Bool {
-  (position.cash + worth(@units_sold(who), @price)) * @scale + @paid_to(who, network.debts)
-    >= owed_by(who, network.debts) * whole * @scale
+  (position.cash + worth(@units_sold(who), @price)) * @scale + @paid_now_to(who, network.debts)
+    >= position.due.units * whole * @scale
 }
 
 pub spec fn Settlement.paid_by(self, who: Int, debts: [Debt]) -> Int {
@@ -71,6 +71,14 @@ pub spec fn Settlement.paid_by(self, who: Int, debts: [Debt]) -> Int {
 
 pub spec fn Settlement.paid_to(self, who: Int, debts: [Debt]) -> Int {
   debts.sum(debt => if debt.creditor == who { @paid_on(debt) } else { 0 })
+}
+
+pub spec fn Settlement.paid_now_to(self, who: Int, debts: [Debt]) -> Int {
+  debts.sum(debt => if debt.creditor == who { @paid_now_on(debt) } else { 0 })
+}
+
+pub spec fn Settlement.paid_now_on(self, debt: Debt) -> Int {
+  debt.cents_due() * @recovery(debt.debtor, debt.rank)
 }
 
 pub spec fn Settlement.paid_on(self, debt: Debt) -> Int {

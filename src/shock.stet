@@ -1,7 +1,7 @@
 // The shock that starts a cascade.
-import ./amounts { Amount, Percent, Price, UnitPrice }
+import ./amounts { Amount, Money, Percent, Price, UnitPrice }
 import ./market { hundred_percent }
-import ./network { Network }
+import ./network { Debt, Network }
 import ./payout { Funds, funds_of, whole }
 
 // A shock takes a percentage off the asset's price, or off the cash and the loan books of the
@@ -10,7 +10,11 @@ pub type Target = price | cash(List<Size>)
 pub data Shock { size: Percent, target: Target }
 
 // Where a shock leaves an institution, before anything is paid or sold.
-pub data Position { cash: Funds, loan_book: Funds }
+pub data Position {
+  cash: Funds,
+  loan_book: Funds,
+  due: Money,  // What it has to pay now.
+}
 
 // Returns the price after the shock, before anything is sold.
 pub fn Shock.opening_price(self, network: Network) -> Price {
@@ -30,9 +34,11 @@ pub fn Shock.positions(self, network: Network) -> List<Position> {
   claim result.size == network.institutions.size
   claim every who, position in result { @leaves(position, network, who) }
 
+  due = amounts_due(network)
   List.filled_by(network.institutions.size, who => Position {
     cash: @left_of(network.institutions[who].cash, who),
     loan_book: @left_of(network.institutions[who].loan_book, who),
+    due: due[who],
   })
 }
 
@@ -41,6 +47,7 @@ pub spec fn Shock.leaves(self, position: Position, network: Network, who: Int) -
   kept = (10_000 - @hit_on(who)) * (whole / 10_000)
   position.cash == network.institutions[who].cash.units * kept
     and position.loan_book == network.institutions[who].loan_book.units * kept
+    and position.due.units == due_from(who, network.debts)
 }
 
 // This is in hundredths of a percent.
@@ -54,4 +61,18 @@ fn Shock.left_of(self, amount: Amount, owner: Size) -> Funds {
   funds = funds_of(amount)
   is_hit = @target is :cash(hit) and hit.has(owner)
   if is_hit { funds - funds / hundred_percent * @size.units } else { funds }
+}
+
+fn amounts_due(network: Network) -> List<Money> {
+  claim result.size == network.institutions.size
+  claim every who, due in result { due.units == due_from(who, network.debts) }
+
+  var due = List.filled(network.institutions.size, Money(0))
+  for debt in network.debts { due[debt.debtor] += debt.due() }
+  due
+}
+
+// What the institution has to pay now, in cents.
+pub spec fn due_from(who: Int, debts: [Debt]) -> Int {
+  debts.sum(debt => if debt.debtor == who { debt.cents_due() } else { 0 })
 }

@@ -95,7 +95,7 @@ fn constraint(
   for loan in book.loans {
     debtor = unknowns.get(loan.debtor) else continue
     if loan.rank != partly_paid_rank(payouts[loan.debtor]) { continue }
-    constraint.base -= payouts[loan.debtor].exact_payment(loan)
+    constraint.base -= payouts[loan.debtor].recovered(loan.amount, loan.rank)
     constraint.loans.push(Loan { debtor, amount: loan.amount })
   }
 

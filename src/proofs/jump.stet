@@ -3,8 +3,12 @@ part of clearing
 
 // What rounding up to 18 places has added to a payment, in parts of a part of a cent.
 spec fn rounding_on(limits: [Limit], debt: Debt) -> Int {
-  limit = limits.get(debt.debtor) else return 0
-  debt.amount.units * limit.rounding(debt.rank)
+  debt.amount.units * rounding_of(limits, debt.debtor, debt.rank)
+}
+
+spec fn rounding_of(limits: [Limit], debtor: Int, rank: Rank) -> Int {
+  limit = limits.get(debtor) else return 0
+  limit.rounding(rank)
 }
 
 spec fn rounding_from(who: Int, limits: [Limit], debts: [Debt]) -> Int {
