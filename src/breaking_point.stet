@@ -2,7 +2,7 @@
 import ./amounts { Percent, Percentage }
 import ./clearing { Equilibrium, Failure, can_survive, clear, is_sure_to_survive, must_fail }
 import ./network { Network }
-import ./shock { Shock, Target }
+import ./shock { Shock }
 
 pub type Step = Percentage where 0 < it <= 100, "must be more than 0, and at most 100"
 
@@ -22,15 +22,15 @@ pub fn assess(network: Network, asked: Shock, step: Step) -> Findings {
   // The bank fails as reported, at a tested size.
   claim if result.breaking_point is some(point) {
     is_tested(point.size, step, asked.size)
-      and own_failure(network, asked.target, point.size) == point.failure
-      and must_fail(network, Shock { size: point.size, target: asked.target }, network.own_bank)
+      and own_failure(network, asked, point.size) == point.failure
+      and must_fail(network, Shock { ..asked, size: point.size }, network.own_bank)
   }
 
   // It can survive every smaller tested shock, to within rounding.
   claim every size: Percent {
     if is_tested(size, step, asked.size)
         and (result.breaking_point is not some(point) or size < point.size) {
-      can_survive(network, Shock { size, target: asked.target }, network.own_bank)
+      can_survive(network, Shock { ..asked, size }, network.own_bank)
     }
   }
 
@@ -38,7 +38,7 @@ pub fn assess(network: Network, asked: Shock, step: Step) -> Findings {
   claim every size: Percent {
     if is_tested(size, step, asked.size)
         and (result.breaking_point is not some(point) or size < point.size) {
-      if clear(network, Shock { size, target: asked.target }) returns other {
+      if clear(network, Shock { ..asked, size }) returns other {
         other.failure_of(network.own_bank) is none
       }
     }
@@ -71,7 +71,7 @@ pub fn assess(network: Network, asked: Shock, step: Step) -> Findings {
     tested[..]
   }
 
-  breaking_point = find(network, asked.target, sizes)
+  breaking_point = find(network, asked, sizes)
   fate: Fate = match listed {
     some(failure) => :listed(failure)
     none if breaking_point is some(point) and point.size < asked.size => :hidden
@@ -106,73 +106,74 @@ spec fn is_rising(sizes: [Percent]) -> Bool {
   }
 }
 
-// The sizes are in rising order. Returns none if the bank survives them all.
-fn find(network: Network, target: Target, sizes: [Percent]) -> BreakingPoint? {
+// Tries the shock at each of the sizes, which are in rising order. Returns none if the bank
+// survives them all.
+fn find(network: Network, asked: Shock, sizes: [Percent]) -> BreakingPoint? {
   proved require is_rising(sizes)
 
   // The bank fails as reported at this size, and survives every one before it.
   claim if result is some(point) {
-    sizes.has(point.size) and own_failure(network, target, point.size) == point.failure
+    sizes.has(point.size) and own_failure(network, asked, point.size) == point.failure
   }
 
   claim every size in sizes {
-    (result is some(point) and size >= point.size) or own_failure(network, target, size) is none
+    (result is some(point) and size >= point.size) or own_failure(network, asked, size) is none
   }
 
   // It can survive the sizes below that one, to within rounding, and can't survive the rest.
   claim every size in sizes {
     if result is some(point) and size >= point.size {
-      must_fail(network, Shock { size, target }, network.own_bank)
+      must_fail(network, Shock { ..asked, size }, network.own_bank)
     } else {
-      can_survive(network, Shock { size, target }, network.own_bank)
+      can_survive(network, Shock { ..asked, size }, network.own_bank)
     }
   }
 
   // Rounding can hide a failure at one shock that it doesn't at a smaller one. So the bisection
   // only skips the sizes up to one that the bank is sure to survive, and the rest are tried in
   // turn.
-  harmless = sizes.partition_point(size => is_harmless(network, target, size))
+  harmless = sizes.partition_point(size => is_harmless(network, asked, size))
   for at in harmless..sizes.size {
     invariant every size in sizes[..at] {
-      own_failure(network, target, size) is none
-        and can_survive(network, Shock { size, target }, network.own_bank)
+      own_failure(network, asked, size) is none
+        and can_survive(network, Shock { ..asked, size }, network.own_bank)
     }
 
-    failure = own_failure(network, target, sizes[at]) else continue
+    failure = own_failure(network, asked, sizes[at]) else continue
     return BreakingPoint { size: sizes[at], failure }
   }
 
   none
 }
 
-fn is_harmless(network: Network, target: Target, size: Percent) -> Bool {
+fn is_harmless(network: Network, asked: Shock, size: Percent) -> Bool {
   claim every smaller: Percent {
-    if result and smaller <= size { own_failure(network, target, smaller) is none }
+    if result and smaller <= size { own_failure(network, asked, smaller) is none }
   }
 
-  is_sure_to_survive(network, Shock { size, target }, network.own_bank)
+  is_sure_to_survive(network, Shock { ..asked, size }, network.own_bank)
 }
 
-fn own_failure(network: Network, target: Target, size: Percent) -> Failure? {
-  claim result == clear(network, Shock { size, target }).failure_of(network.own_bank)
+fn own_failure(network: Network, asked: Shock, size: Percent) -> Failure? {
+  claim result == clear(network, Shock { ..asked, size }).failure_of(network.own_bank)
   claim every smaller: Percent {
     if result is none and smaller <= size {
-      can_survive(network, Shock { size: smaller, target }, network.own_bank)
+      can_survive(network, Shock { ..asked, size: smaller }, network.own_bank)
     }
   }
 
   claim every larger: Percent {
     if result is not none and larger >= size {
-      must_fail(network, Shock { size: larger, target }, network.own_bank)
+      must_fail(network, Shock { ..asked, size: larger }, network.own_bank)
     }
   }
 
-  shock = Shock { size, target }
+  shock = Shock { ..asked, size }
   cleared = clear(network, shock)
   failure = cleared.failure_of(network.own_bank)
   prove every smaller: Percent {
     if failure is none and smaller <= size {
-      can_survive(network, Shock { size: smaller, target }, network.own_bank)
+      can_survive(network, Shock { ..asked, size: smaller }, network.own_bank)
     }
   } by {
     clearing.survivors_survive_smaller_shocks(
@@ -182,7 +183,7 @@ fn own_failure(network: Network, target: Target, size: Percent) -> Failure? {
 
   prove every larger: Percent {
     if failure is not none and larger >= size {
-      must_fail(network, Shock { size: larger, target }, network.own_bank)
+      must_fail(network, Shock { ..asked, size: larger }, network.own_bank)
     }
   } by {
     clearing.failures_fail_at_larger_shocks(network, shock, cleared.state, network.own_bank, larger)

@@ -1,6 +1,8 @@
 import random
 import ./exact_model
-import ./samples { bank, network_of, owes, random_network, random_shock, wide_network, wide_shock }
+import ./samples {
+  bank, network_of, owes, price_shock, random_network, random_shock, wide_network, wide_shock,
+}
 
 test "the tested sizes include both ends, and the one that was asked about" {
   expect sizes_to_test(30, 45.5) == [0, 30, 45.5, 60, 90, 100]
@@ -11,18 +13,25 @@ test "the tested sizes include both ends, and the one that was asked about" {
 test "a bank that can just pay survives, and the next step brings it down" {
   // The debtor's 100 of holdings have to raise 70 for the bank.
   network = network_of([bank(0), bank(0, 10)], [owes(1, 0, 80), owes(0, none, 70)])
-  expect find(network, :price, sizes_to_test(1, 0)) == BreakingPoint {
+  expect find(network, price_shock(0), sizes_to_test(1, 0)) == BreakingPoint {
     size: 31,
     failure: Failure { institution: 0, round: 2, cause: :contagion, price: 6.9 },
   }
 
-  expect find(network, :price, sizes_to_test(0.01, 0))?.size == 30.01
-  expect find(network, :cash([1]), sizes_to_test(1, 0)) is none
+  expect find(network, price_shock(0), sizes_to_test(0.01, 0))?.size == 30.01
+  expect find(network, Shock { size: 0, target: :cash([1]) }, sizes_to_test(1, 0)) is none
+}
+
+test "the run is the same for every tested shock" {
+  // With nothing due, the holdings only have to be worth 60. A full run makes the bank sell them.
+  (run, fatal): (Percent, Percent) = each((0, 41), (100, 26))
+  network = network_of([bank(0, 10)], [owes(0, none, 60, percent_due: 0)], 20)
+  expect assess(network, Shock { size: 0, target: :price, run }, 1).breaking_point?.size == fatal
 }
 
 test "an insolvent bank needs no shock" {
   network = network_of([bank(1)], [owes(0, none, 2)])
-  expect find(network, :price, sizes_to_test(1, 0))?.size == 0
+  expect find(network, price_shock(0), sizes_to_test(1, 0))?.size == 0
 }
 
 test "every shock from the breaking point up is fatal, and none below it" (seed: u64) {
@@ -30,10 +39,10 @@ test "every shock from the breaking point up is fatal, and none below it" (seed:
   sizes = sizes_to_test(5, 0)
   for _ in 0..10 {
     network = random_network(edit rng)
-    target = random_shock(edit rng).target
-    found = find(network, target, sizes)
+    asked = random_shock(edit rng)
+    found = find(network, asked, sizes)
     for size in sizes {
-      is_fatal = clear(network, Shock { size, target }).failure_of(0) is not none
+      is_fatal = clear(network, Shock { ..asked, size }).failure_of(0) is not none
       expect is_fatal == (found is some(point) and size >= point.size)
     }
   }
@@ -79,7 +88,7 @@ test "a fatal shock is reported, even if rounding hides the failure at every lar
   network = network_of(banks, cycle[..] + payers + chain)
 
   asked = Shock { size: each(0, 5, 100), target: :cash([3]) }
-  expect own_failure(network, asked.target, 1) is none
+  expect own_failure(network, asked, 1) is none
   expect assess(network, asked, 1).breaking_point == BreakingPoint {
     size: 0,
     failure: Failure { institution: 0, round: 6, cause: :contagion, price: 10 },

@@ -5,7 +5,7 @@ import ./model
 import ./network { Asset, Debt }
 import ./samples {
   bank, nested_cycles, network_of, owes, price_shock, random_network, random_shock, wide_network,
-  wide_shock, with_ordinary_sheets,
+  wide_shock, with_any_run, with_ordinary_sheets,
 }
 
 fn Equilibrium.payments(self, network: Network) -> List<Amount> {
@@ -206,7 +206,7 @@ test "ordinary balance sheets settle as the plain model does, with the same caus
   for seed in 0..2000 {
     var rng = random.new(u64(seed))
     network = with_ordinary_sheets(random_network(edit rng), edit rng)
-    shock = random_shock(edit rng)
+    shock = with_any_run(random_shock(edit rng), edit rng)
     cleared = clear(network, shock)
     expect (seed, cleared.outcome(network)) == (seed, model.solve(network, shock))
     for failure in cleared.failures {
@@ -225,10 +225,29 @@ test "ordinary balance sheets with amounts from a cent to ten million settle exa
   for seed in 0..300 {
     var rng = random.new(u64(seed))
     network = with_ordinary_sheets(wide_network(edit rng, digits), edit rng)
-    shock = wide_shock(edit rng, network)
+    shock = with_any_run(wide_shock(edit rng, network), edit rng)
     expect (seed, clear(network, shock).outcome(network))
       == (seed, exact_model.solve(network, shock))
   }
+}
+
+test "a larger run never saves an institution" {
+  var made_worse = 0
+  for seed in 0..500 {
+    var rng = random.new(u64(seed))
+    network = with_ordinary_sheets(wide_network(edit rng, 7), edit rng)
+    shock = wide_shock(edit rng, network)
+    var earlier = clear(network, shock).failures
+    for tenths in 1..=10 {
+      cleared = clear(network, Shock { ..shock, run: Percent(10 * tenths) })
+      saved = earlier.filter(failure => cleared.failure_of(failure.institution) is none)
+      expect (seed, saved) == (seed, [])
+      if cleared.failures.size > earlier.size { made_worse += 1 }
+      earlier = cleared.failures
+    }
+  }
+
+  expect made_worse >= 20
 }
 
 test "with amounts up to ten trillion, rounding seldom shows, and never makes things worse" {

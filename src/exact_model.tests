@@ -32,7 +32,8 @@ fn World.payment(self, debt: Debt) -> Fraction {
 }
 
 fn World.due(self, debt: Debt) -> Int {
-  Int(i128(debt.amount.units) * debt.percent_due.units / 10_000)
+  percent = if debt.creditor is none { max(debt.percent_due, @shock.run) } else { debt.percent_due }
+  Int(i128(debt.amount.units) * percent.units / 10_000)
 }
 
 fn World.due_from(self, who: Int) -> Int {

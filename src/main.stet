@@ -14,11 +14,16 @@ data Options {
   file: cli.FileOrDash,
   shock: Percent = 0,  // the percentage that's taken off the asset's price
   hit: List<Text>,     // take it off this institution's cash and loans instead
+  run: Percent = 0,    // make at least this percentage of each outside debt due now
   step: Step = 1,      // the gap between the shocks that are tested on your own bank
 }
 
 Options is cli.Cli {
-  file as "FILE", shock as "--shock PERCENT", hit as "--hit NAME", step as "--step PERCENT"
+  file as "FILE",
+  shock as "--shock PERCENT",
+  hit as "--hit NAME",
+  run as "--run PERCENT",
+  step as "--step PERCENT"
 }
 
 data UnknownName { name: Text }
@@ -36,7 +41,7 @@ fn target_of(hit: [Text], network: Network) -> Target {
 
 fn analyze(source: [u8], options: Options) -> Text {
   network = network_file.parse(source)
-  shock = Shock { size: options.shock, target: target_of(options.hit, network) }
+  shock = Shock { size: options.shock, target: target_of(options.hit, network), run: options.run }
   findings = breaking_point.assess(network, shock, options.step)
   report.cascade(network, shock, findings.cleared, findings.fate)
     + "\n"

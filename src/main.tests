@@ -3,7 +3,7 @@ import random
 import server/scenarios { CommandResult, run_command, start_command }
 import ./amounts { Percentage }
 import ./report_model
-import ./samples { wide_network, wide_shock, with_ordinary_sheets }
+import ./samples { wide_network, wide_shock, with_any_run, with_ordinary_sheets }
 
 const lenders: Str = embed "../examples/lenders.json"
 
@@ -31,8 +31,12 @@ test "the whole report on a random network is the one that the exact model expec
       network = Network(drawn.asset, drawn.institutions, drawn.debts, own_bank)
       step: Percent = Percentage.units(1000 + rng.below(9001))
 
+      var shock = wide_shock(edit rng, network)
+      if is_ordinary { shock = with_any_run(shock, edit rng) }
+      var command = "- --shock {shock.size} --step {step}"
+      if is_ordinary { command.add(" --run {shock.run}") }
+
       // With no --hit, the shock is to the price.
-      var shock = wide_shock(edit rng, network), command = "- --shock {shock.size} --step {step}"
       if shock.target == :cash([]) { shock.target = :price }
       if shock.target is :cash(hit) {
         for who in hit { command.add(" --hit \"{report_model.name(who)}\"") }
@@ -124,6 +128,21 @@ test "a bad network exits with 1, and a bad command line with 2" with scenarios 
     expect run_command("lenders.json --shock 101") == CommandResult {
       exit_code: 2,
       stderr: "cascade: --shock: must be a percentage from 0 to 100 (see --help)\n",
+    }
+  })
+}
+
+test "a bad share that's due exits with 1, and a bad run with 2" with scenarios {
+  with_tool(() => {
+    expect run_command("-", input: lenders.replace("2000", `2000, "percent_due": 100.01`))
+      == CommandResult {
+        exit_code: 1,
+        stderr: "cascade: debts[0].percent_due: must be a percentage from 0 to 100\n",
+      }
+
+    expect run_command("lenders.json --run 101") == CommandResult {
+      exit_code: 2,
+      stderr: "cascade: --run: must be a percentage from 0 to 100 (see --help)\n",
     }
   })
 }

@@ -35,7 +35,10 @@ fn World.after_hit(self, who: Int, amount: Amount) -> i128 {
   cent * amount.units * kept / 10_000
 }
 
-fn World.due(self, debt: Debt) -> Int { debt.amount.units * debt.percent_due.units / 10_000 }
+fn World.due(self, debt: Debt) -> Int {
+  percent = if debt.creditor is none { max(debt.percent_due, @shock.run) } else { debt.percent_due }
+  debt.amount.units * percent.units / 10_000
+}
 
 // Returns what the institution has due now, less its cash and what it gets now.
 fn World.lacks(self, who: Int) -> i128 {

@@ -41,7 +41,8 @@ fn summary(network: Network, shock: Shock, cleared: Equilibrium, fate: Fate) -> 
     :hidden => "fails, but rounding hides that in these figures"
   }
 
-  "Shock: {describe(network, shock)}\n"
+  run = if shock.run > 0 { ", with a run of {percent(shock.run)}" } else { "" }
+  "Shock: {describe(network, shock)}{run}\n"
     + "Asset price: {price(network.asset.price)} before, "
     + "{price(cleared.state.opening_price)} after the shock, "
     + "{price(cleared.state.price)} at equilibrium\n"

@@ -69,7 +69,8 @@ fn summary(network: Network, shock: Shock, solution: Solution) -> Text {
     "survives"
   }
 
-  "Shock: {brief(shock.size.units, 2)}% off {target}\n"
+  run = if shock.run == 0 { "" } else { ", with a run of {brief(shock.run.units, 2)}%" }
+  "Shock: {brief(shock.size.units, 2)}% off {target}{run}\n"
     + "Asset price: {brief(network.asset.price.units, 6)} before, "
     + "{brief(solution.round_prices[0], 6)} after the shock, "
     + "{brief(solution.outcome.price, 6)} at equilibrium\n"

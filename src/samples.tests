@@ -87,17 +87,22 @@ pub fn wide_network(edit rng: random.Rng, digits: Int) -> Network {
   Network(Asset { price, fall_if_all_sold: any_percent(edit rng) }, banks, debts, 0)
 }
 
-// Gives most institutions a loan book that just covers their debts if their holdings keep some
-// tenths of their worth, so that a fire sale matters. Any share of a debt may be due.
+// Makes any share of each debt due. Most institutions get deposits, few of them due, and a loan
+// book that just covers their debts if their holdings keep some tenths of their worth. So runs and
+// fire sales matter.
 pub fn with_ordinary_sheets(network: Network, edit rng: random.Rng) -> Network {
   var banks = copy network.institutions
+  var debts = network.debts.map(debt => Debt { ..debt, percent_due: any_share(edit rng) })
   for who, edit each in banks {
     if rng.below(4) == 0 { continue }
-    worth = each.holdings * network.asset.price.units / 10_000 * rng.below(11) / 10
-    each.loan_book = Money.units(max(net_debt(who, network.debts) - each.cash.units - worth, 0))
+    worth = each.holdings * network.asset.price.units / 10_000
+    deposits = each.cash + Money.units(worth)
+    debts.push(owes(who, none, deposits, percent_due: Percent(rng.below(20))))
+
+    uncovered = net_debt(who, debts) - each.cash.units - worth * rng.below(11) / 10
+    each.loan_book = Money.units(max(uncovered, 0))
   }
 
-  debts = network.debts.map(debt => Debt { ..debt, percent_due: any_share(edit rng) })
   Network(network.asset, banks, debts, network.own_bank)
 }
 
@@ -139,4 +144,10 @@ pub fn wide_shock(edit rng: random.Rng, network: Network) -> Shock {
   everyone = List<Size>.filled_by(network.institutions.size, who => who)
   hit = everyone.filter(_ => rng.below(2) == 0)
   Shock { size: any_percent(edit rng), target: if rng.below(2) == 0 { :price } else { :cash(hit) } }
+}
+
+// Half of the shocks are made mild, so that there's someone left for the run to bring down.
+pub fn with_any_run(shock: Shock, edit rng: random.Rng) -> Shock {
+  size = if rng.below(2) == 0 { shock.size } else { Percentage.units(shock.size.units / 5) }
+  Shock { ..shock, size, run: any_share(edit rng) }
 }

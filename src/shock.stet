@@ -7,7 +7,12 @@ import ./payout { Funds, funds_of, whole }
 // A shock takes a percentage off the asset's price, or off the cash and the loan books of the
 // listed institutions.
 pub type Target = price | cash(List<Size>)
-pub data Shock { size: Percent, target: Target }
+
+pub data Shock {
+  size: Percent,
+  target: Target,
+  run: Percent = 0,  // At least this much of each debt to the outside is due now.
+}
 
 // Where a shock leaves an institution, before anything is paid or sold.
 pub data Position {
@@ -34,7 +39,7 @@ pub fn Shock.positions(self, network: Network) -> List<Position> {
   claim result.size == network.institutions.size
   claim every who, position in result { @leaves(position, network, who) }
 
-  due = amounts_due(network)
+  due = @amounts_due(network)
   List.filled_by(network.institutions.size, who => Position {
     cash: @left_of(network.institutions[who].cash, who),
     loan_book: @left_of(network.institutions[who].loan_book, who),
@@ -47,7 +52,7 @@ pub spec fn Shock.leaves(self, position: Position, network: Network, who: Int) -
   kept = (10_000 - @hit_on(who)) * (whole / 10_000)
   position.cash == network.institutions[who].cash.units * kept
     and position.loan_book == network.institutions[who].loan_book.units * kept
-    and position.due.units == due_from(who, network.debts)
+    and position.due.units == @due_from(who, network.debts)
 }
 
 // This is in hundredths of a percent.
@@ -63,16 +68,28 @@ fn Shock.left_of(self, amount: Amount, owner: Size) -> Funds {
   if is_hit { funds - funds / hundred_percent * @size.units } else { funds }
 }
 
-fn amounts_due(network: Network) -> List<Money> {
+fn Shock.amounts_due(self, network: Network) -> List<Money> {
   claim result.size == network.institutions.size
-  claim every who, due in result { due.units == due_from(who, network.debts) }
+  claim every who, due in result { due.units == @due_from(who, network.debts) }
 
   var due = List.filled(network.institutions.size, Money(0))
-  for debt in network.debts { due[debt.debtor] += debt.due() }
+  for debt in network.debts { due[debt.debtor] += @due_on(debt) }
   due
 }
 
+fn Shock.due_on(self, debt: Debt) -> Amount {
+  claim result.units == @cents_due(debt)
+
+  is_called_in = debt.creditor is none and debt.percent_due < @run
+  if is_called_in { Debt { ..debt, percent_due: @run }.due() } else { debt.due() }
+}
+
+pub spec fn Shock.cents_due(self, debt: Debt) -> Int {
+  least = if debt.creditor is none { @run.units } else { 0 }
+  debt.amount.units * max(debt.percent_due.units, least) / 10_000
+}
+
 // What the institution has to pay now, in cents.
-pub spec fn due_from(who: Int, debts: [Debt]) -> Int {
-  debts.sum(debt => if debt.debtor == who { debt.cents_due() } else { 0 })
+pub spec fn Shock.due_from(self, who: Int, debts: [Debt]) -> Int {
+  debts.sum(debt => if debt.debtor == who { @cents_due(debt) } else { 0 })
 }

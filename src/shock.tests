@@ -1,4 +1,5 @@
 import ./network { Asset, Institution }
+import ./samples { bank, network_of, owes }
 
 fn pair() -> Network {
   institutions = [
@@ -22,4 +23,12 @@ test "a shock to cash and loans hits only those who are named, and only once" {
   expect shock.positions(pair())[0].loan_book == funds_of(16)
   expect shock.positions(pair())[1].cash == funds_of(35)
   expect shock.positions(pair())[1].loan_book == funds_of(7)
+}
+
+test "a run raises what's due to the outside, and never lowers it" {
+  debts = [owes(0, none, 100, percent_due: 20), owes(1, 0, 100, percent_due: 20)]
+  network = network_of([bank(0), bank(0)], debts)
+  (run, due): (Percent, Money) = each((0, 20), (19.99, 20), (20.01, 20.01), (100, 100))
+  positions = Shock { size: 0, target: :price, run }.positions(network)
+  expect positions.map(position => position.due) == [due, 20]
 }

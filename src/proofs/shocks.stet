@@ -13,9 +13,9 @@ pub proof fn survivors_survive_smaller_shocks(
     and state.is_sustainable(network)
   require state.payouts.get(who) == :in_full and smaller <= shock.size
 
-  claim can_survive(network, Shock { size: smaller, target: shock.target }, who)
+  claim can_survive(network, Shock { ..shock, size: smaller }, who)
 
-  start = State.after(Shock { size: smaller, target: shock.target }, network)
+  start = State.after(Shock { ..shock, size: smaller }, network)
   richer = State { ..start, payouts: state.payouts, price: state.price }
   more_means_sustain_the_same(state, richer, network)
 }
@@ -32,9 +32,9 @@ pub proof fn failures_fail_at_larger_shocks(
     and state.is_short(network, who)
     and larger >= shock.size
 
-  claim must_fail(network, Shock { size: larger, target: shock.target }, who)
+  claim must_fail(network, Shock { ..shock, size: larger }, who)
 
-  start = State.after(Shock { size: larger, target: shock.target }, network)
+  start = State.after(Shock { ..shock, size: larger }, network)
   prove every other: Settlement {
     if other.is_possible(network, start.positions, start.opening_price) {
       not other.covers_debts(who, network, start.positions[who])
