@@ -1,7 +1,7 @@
 // Adds up what each institution owes, pays and loses. Only the totals are rounded to a cent.
 import ./amounts { Money }
 import ./network { Debt, Network, owed_by }
-import ./payout { Funds, Payout, funds_of, paid_by, whole }
+import ./payout { Funds, Payout, funds_of, paid_by, round_down, round_up, whole }
 
 pub data Account {
   owed: Money,
@@ -63,15 +63,11 @@ fn exact_accounts(network: Network, payouts: [Payout]) -> List<ExactAccount> {
 
 // What's unpaid is rounded up, so that even a part of a cent shows.
 fn ExactAccount.rounded(self) -> Account {
-  Account {
-    owed: @owed,
-    paid: Money.units(Int(@paid / whole)),
-    credit_loss: Money.units(Int((@lost + whole - 1) / whole)),
-  }
+  Account { owed: @owed, paid: round_down(@paid), credit_loss: round_up(@lost) }
 }
 
 // What the institution's debtors leave unpaid, in parts of a cent.
-spec fn lost_by(who: Int, payouts: [Payout], debts: [Debt]) -> Int {
+pub spec fn lost_by(who: Int, payouts: [Payout], debts: [Debt]) -> Int {
   debts.sum(debt => if debt.creditor == who and payouts.get(debt.debtor) is some(payout) {
     debt.amount.units * (whole - payout.recovery(debt.rank))
   } else {

@@ -3,13 +3,16 @@
 // Everyone starts out paying in full at the shocked price. Each round finds those who can't, and
 // then lowers the payouts of all who have failed, and the price, until they agree with each other.
 // Nothing ever goes back up, so this stops at the best equilibrium there is.
-part clearing_terms, jump, sure_survival, proofs/clearing, proofs/best, proofs/jump, proofs/shocks
+part capital, clearing_terms, jump, sure_survival
+part proofs/clearing, proofs/best, proofs/jump, proofs/shocks
 
-import ./amounts { Percent, Price, Rank, Units }
+import ./accounts { lost_by }
+import ./amounts { Money, Percent, Price, Rank, Units }
 import ./market { is_lone_sale, price_on_line, units_needed, worth }
 import ./network { Debt, Network, due_to, loans_add_up, owed_by, owed_to }
 import ./payout {
-  Funds, PartialRecovery, Payout, affordable, funds_of, most_rounding, paid_by, whole,
+  Funds, PartialRecovery, Payout, affordable, funds_of, most_rounding, paid_by, round_down,
+  round_up, whole,
 }
 import ./settlement { Conduct, Settlement }
 import ./shock { Position, Shock }

@@ -15,6 +15,10 @@ pub type Funds = i128
 
 pub fn funds_of(amount: Money) -> Funds { i128(amount.units) * whole }
 
+pub fn round_down(funds: Funds) -> Money { Money.units(Int(funds.floor_div(whole))) }
+
+pub fn round_up(funds: Funds) -> Money { round_down(funds + whole - 1) }
+
 // A partial payout pays the ranks before `rank` in full, a fraction of that rank, and nothing
 // after.
 pub type Payout = in_full | partial(rank: Rank, fraction: PartialRecovery)

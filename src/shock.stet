@@ -56,7 +56,7 @@ pub spec fn Shock.leaves(self, position: Position, network: Network, who: Int) -
 }
 
 // This is in hundredths of a percent.
-pub spec fn Shock.hit_on(self, who: Int) -> Int {
+spec fn Shock.hit_on(self, who: Int) -> Int {
   if @target is :cash(hit) and hit.any(each => each == who) { @size.units } else { 0 }
 }
 
