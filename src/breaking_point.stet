@@ -17,7 +17,7 @@ pub data Findings { cleared: Equilibrium, fate: Fate, breaking_point: BreakingPo
 // Clears the network after the shock that the user asked about, and searches the tested shocks.
 pub fn assess(network: Network, asked: Shock, step: Step) -> Findings {
   claim result.cleared == clear(network, asked)
-  claim result.cleared.state.fits(network)
+  claim result.cleared.state.is_settled(network)
 
   // The bank fails as reported, at a tested size.
   claim if result.breaking_point is some(point) {

@@ -166,12 +166,33 @@ fn World.market_price(self, opening: Int) -> Int {
   Fraction.of(opening).times(Fraction.of(1).minus(fall)).rounded(:ceiling)
 }
 
+// These are in cents.
+pub data Funding { capital_before: Int, capital_after: Int, due: Int, lacking: Int }
+
+fn World.funding(self, who: Int) -> Funding {
+  calm = World {
+    ..self,
+    shock: Shock { size: 0, target: :price },
+    cutoffs: List.filled(@cutoffs.size, none),
+    price: @network.asset.price.units,
+  }
+
+  lacking = @lacks(who).minus(@worth(@network.institutions[who].holdings))
+  Funding {
+    capital_before: calm.left(who, _ => true).rounded(:floor),
+    capital_after: @left(who, _ => true).rounded(:floor),
+    due: @due_from(who),
+    lacking: max(lacking.rounded(:ceiling), 0),
+  }
+}
+
 pub data Solution {
   outcome: Outcome,
   round_prices: List<Int>,  // The price as each round begins.
   recoveries: List<Int>,    // In hundredths of a percent, for each debt.
   paid: List<Int>,          // In whole cents, by each institution.
   received: List<Int>,
+  funding: List<Funding>,
 }
 
 pub fn solve(network: Network, shock: Shock) -> Outcome { solve_in_detail(network, shock).outcome }
@@ -220,5 +241,6 @@ pub fn solve_in_detail(network: Network, shock: Shock) -> Solution {
     network.debts.map(debt => world.payment(Debt { ..debt, amount: 100 }).rounded(:floor))
   paid = List.filled_by(count, who => world.cents_paid(debt => debt.debtor == who))
   received = List.filled_by(count, who => world.cents_paid(debt => debt.creditor == who))
-  Solution { outcome, round_prices, recoveries, paid, received }
+  funding = List.filled_by(count, who => world.funding(who))
+  Solution { outcome, round_prices, recoveries, paid, received, funding }
 }

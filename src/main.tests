@@ -20,6 +20,10 @@ test "the whole report, from a file or from standard input" with scenarios {
   })
 }
 
+fn single_spaced(report: Str) -> List<Text> {
+  report.lines().map(line => line.words().list().join(" "))
+}
+
 test "the whole report on a random network is the one that the exact model expects" with scenarios {
   is_ordinary = each(false, true)
   with_tool(
@@ -44,7 +48,7 @@ test "the whole report on a random network is the one that the exact model expec
 
       run = run_command(command, input: report_model.file(network))
       expect (seed, run.exit_code, run.stderr) == (seed, 0, "")
-      expect (seed, run.stdout.lines().map(line => line.words().list().join(" ")))
+      expect (seed, single_spaced(run.stdout))
         == (seed, report_model.report(network, shock, step).lines().map(line => Text(line)))
     }
   )
@@ -78,6 +82,37 @@ test "a failure is only reported as contagion if it takes somebody else" with sc
 
 test "our bank isn't said to survive a shock above its fatal one" with scenarios {
   expect_case("hidden-failure", "--shock 5 --hit C")
+}
+
+test "a hidden failure takes precedence over borrowing" with scenarios {
+  network = case_file("hidden-failure.json")
+    .replace(`"name": "Harbor"`, `"name": "Harbor", "loan_book": 5`)
+    .replace(`"debtor": "Harbor", "amount": 0.01`, `"debtor": "Harbor", "amount": 5.01`)
+  with_tool(() => {
+    lines = single_spaced(run_command("- --shock 5 --hit C", input: network).stdout)
+    expect lines.has("Harbor fails, but rounding hides that in these figures.")
+    expect lines.has("Harbor 0.01 0.00 5.01 5.00")
+  })
+}
+
+const banks: Str = embed "../examples/banks.json"
+
+test "ordinary banks sell nothing until there's a run" with scenarios {
+  (options, expected) = each(("", "banks-calm.out"), ("--run 40", "banks-run.out"))
+  with_tool(() => {
+    expect run_command("- {options}", input: banks) == CommandResult { stdout: case_file(expected) }
+  })
+}
+
+test "the report shows loan books, debts due later and borrowing" with scenarios {
+  (name, options) = each(
+    ("must-borrow", "--shock 40"),
+    ("hit-on-loans", "--shock 20 --hit Alder"),
+    ("own-sale-in-run", "--run 47.5"),
+    ("parts-of-a-cent", "--run 33.33"),
+  )
+
+  expect_case(name, options)
 }
 
 test "the report says so if nothing fails" with scenarios {

@@ -3,19 +3,21 @@ import unicode
 import ./accounts
 import ./amounts { Money, Percent, Percentage, Price }
 import ./breaking_point { BreakingPoint, Fate, Step }
-import ./clearing { Equilibrium, Failure, State }
+import ./clearing { Equilibrium, Failure, Standing, State }
 import ./market { hundred_percent }
 import ./network { Network, outside_name }
 import ./payout { Recovery, whole }
 import ./shock { Shock }
 
 pub fn cascade(network: Network, shock: Shock, cleared: Equilibrium, fate: Fate) -> Text {
-  proved require cleared.state.fits(network)
+  proved require cleared.state.is_settled(network)
 
+  standings = cleared.state.standings(network)
   sections = [
-    summary(network, shock, cleared, fate),
+    summary(network, shock, cleared, own_fate(fate, standings[network.own_bank])),
     failures_by_round(network, cleared.failures),
     institutions(network, cleared.state),
+    capital_and_funding(network, standings),
     repayments(network, cleared.state),
   ]
 
@@ -32,15 +34,9 @@ pub fn own_bank(network: Network, step: Step, found: BreakingPoint?) -> Text {
     + "(in steps of {percent(step)}):\n{answer}\n"
 }
 
-fn summary(network: Network, shock: Shock, cleared: Equilibrium, fate: Fate) -> Text {
+fn summary(network: Network, shock: Shock, cleared: Equilibrium, fate: Str) -> Text {
   failures = cleared.failures
   direct = failures.count(failure => failure.cause == :direct)
-  own_fate = match fate {
-    :survives => "survives"
-    :listed(failure) => "fails {when(failure)}"
-    :hidden => "fails, but rounding hides that in these figures"
-  }
-
   run = if shock.run > 0 { ", with a run of {percent(shock.run)}" } else { "" }
   "Shock: {describe(network, shock)}{run}\n"
     + "Asset price: {price(network.asset.price)} before, "
@@ -48,7 +44,17 @@ fn summary(network: Network, shock: Shock, cleared: Equilibrium, fate: Fate) -> 
     + "{price(cleared.state.price)} at equilibrium\n"
     + "Failures: {failures.size} of {network.institutions.size} "
     + "({direct} direct, {failures.size - direct} by contagion)\n"
-    + "{name(network, network.own_bank)} {own_fate}.\n"
+    + "{name(network, network.own_bank)} {fate}.\n"
+}
+
+fn own_fate(fate: Fate, standing: Standing) -> Text {
+  match fate {
+    :survives if standing.borrowing is some(amount) and amount > 0 =>
+      "survives, but must borrow {money(amount)}"
+    :survives => "survives"
+    :listed(failure) => "fails {when(failure)}"
+    :hidden => "fails, but rounding hides that in these figures"
+  }
 }
 
 fn failures_by_round(network: Network, failures: [Failure]) -> Text {
@@ -85,6 +91,23 @@ fn institutions(network: Network, state: State) -> Text {
   }
 
   "Shortfalls\n" + unicode.format_table(rows, [:left, :right, :right, :right, :right, :right])
+}
+
+fn capital_and_funding(network: Network, standings: [Standing]) -> Text {
+  var rows: List<List<Text>> = [
+    ["Institution", "Capital before", "Capital after", "Due now", "Must borrow"],
+  ]
+  for institution, standing in standings {
+    rows.push([
+      name(network, institution),
+      money(standing.capital_before),
+      money(standing.capital_after),
+      money(standing.due),
+      if standing.borrowing is some(amount) { money(amount) } else { "-" },
+    ])
+  }
+
+  "Capital and funding\n" + unicode.format_table(rows, [:left, :right, :right, :right, :right])
 }
 
 fn repayments(network: Network, state: State) -> Text {

@@ -12,7 +12,9 @@ fn decimal(units: Int, places: Int) -> Text {
   "{(units / 10.pow(places)).with_commas()}.{(units % 10.pow(places)).zero_pad(places)}"
 }
 
-fn money(cents: Int) -> Text { decimal(cents, 2) }
+fn money(cents: Int) -> Text {
+  if cents < 0 { "-{decimal(-cents, 2)}" } else { decimal(cents, 2) }
+}
 
 fn brief(units: Int, places: Int) -> Text { decimal(units, places).without_trailing_zeros() }
 
@@ -42,6 +44,7 @@ pub fn report(network: Network, shock: Shock, step: Percent) -> Text {
     summary(network, shock, solution),
     failures(network, shock, solution),
     shortfalls(network, solution),
+    capital_and_funding(solution),
     payments(network, solution),
     breaking_point(network, shock, step),
   ].join("\n")
@@ -65,6 +68,8 @@ fn summary(network: Network, shock: Shock, solution: Solution) -> Text {
   direct = failed.count(who => not model.survives_alone(network, shock, who))
   fate = if rounds[network.own_bank] is some(round) {
     how_it_fails(network, shock, round)
+  } else if solution.funding[network.own_bank].lacking > 0 {
+    "survives, but must borrow {money(solution.funding[network.own_bank].lacking)}"
   } else {
     "survives"
   }
@@ -103,6 +108,17 @@ fn shortfalls(network: Network, solution: Solution) -> Text {
     lost = due - solution.received[who]
     text.add("{name(who)} {money(owed)} {money(paid)} {money(owed - paid)} {money(lost)} ")
     text.add("{sold.with_commas()}\n")
+  }
+
+  text
+}
+
+fn capital_and_funding(solution: Solution) -> Text {
+  var text = "Capital and funding\nInstitution Capital before Capital after Due now Must borrow\n"
+  for who, each in solution.funding {
+    borrowing = if solution.outcome.rounds[who] is none { money(each.lacking) } else { "-" }
+    text.add("{name(who)} {money(each.capital_before)} {money(each.capital_after)} ")
+    text.add("{money(each.due)} {borrowing}\n")
   }
 
   text

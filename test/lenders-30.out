@@ -17,6 +17,14 @@ Birch Trust    5,500.00  4,675.00     825.00       820.00          10
 Cedar Savings  5,500.00  5,195.00     305.00       495.00          20
 Dune Mutual    6,500.00  6,500.00       0.00       410.00           0
 
+Capital and funding
+Institution    Capital before  Capital after   Due now  Must borrow
+Harbor Bank          1,900.00         860.00  9,300.00         0.00
+Alder Capital        1,200.00      -1,230.00  5,600.00            -
+Birch Trust            400.00        -825.00  5,500.00            -
+Cedar Savings        1,000.00        -305.00  5,500.00            -
+Dune Mutual          2,700.00       1,480.00  6,500.00         0.00
+
 Payments by failed institutions (all others pay in full)
 Debtor         Creditor       Rank      Owed      Paid  Recovery
 Alder Capital  (outside)         1  2,000.00  2,000.00   100.00%

@@ -13,6 +13,11 @@ Institution    Owes    Pays  Shortfall  Credit loss  Units sold
 Harbor       900.00  800.00     100.00         0.00          10
 Alder        900.01  800.00     100.01         0.00          10
 
+Capital and funding
+Institution  Capital before  Capital after  Due now  Must borrow
+Harbor               100.00        -100.00   900.00            -
+Alder                 99.99        -100.01   900.01            -
+
 Payments by failed institutions (all others pay in full)
 Debtor  Creditor   Rank    Owed    Paid  Recovery
 Harbor  (outside)     1  900.00  800.00    88.88%

@@ -24,6 +24,17 @@ E                        0.02            0.00            0.02            0.00   
 F                        0.02            0.00            0.02            0.02           0
 G                        0.01            0.00            0.01            0.01           0
 
+Capital and funding
+Institution  Capital before    Capital after           Due now  Must borrow
+Harbor                 0.01             0.00              0.01         0.00
+A                      0.00  -500,000,000.01  1,000,000,000.02            -
+B                      0.00  -500,000,000.00  1,000,000,000.00            -
+C                      0.00            -5.01            100.01            -
+D                      0.00            -0.01      1,000,000.01            -
+E                     -0.02            -0.02              0.02            -
+F                      0.00            -0.02              0.02            -
+G                      0.00            -0.01              0.01            -
+
 Payments by failed institutions (all others pay in full)
 Debtor  Creditor   Rank              Owed            Paid  Recovery
 A       Harbor        1              0.02            0.01    50.00%

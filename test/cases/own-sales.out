@@ -11,6 +11,10 @@ Shortfalls
 Institution    Owes    Pays  Shortfall  Credit loss  Units sold
 Harbor       750.00  720.00      30.00         0.00          10
 
+Capital and funding
+Institution  Capital before  Capital after  Due now  Must borrow
+Harbor               250.00         -30.00   750.00            -
+
 Payments by failed institutions (all others pay in full)
 Debtor  Creditor   Rank    Owed    Paid  Recovery
 Harbor  (outside)     1  750.00  720.00    96.00%

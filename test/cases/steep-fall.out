@@ -13,6 +13,11 @@ Institution    Owes  Pays  Shortfall  Credit loss  Units sold
 Harbor       250.00  0.00     250.00         0.00           8
 Outside      500.00  0.00     500.00         0.00           2
 
+Capital and funding
+Institution  Capital before  Capital after  Due now  Must borrow
+Harbor               550.00        -250.00   250.00            -
+Outside             -300.00        -500.00   500.00            -
+
 Payments by failed institutions (all others pay in full)
 Debtor   Creditor   Rank    Owed  Paid  Recovery
 Harbor   (outside)     1  250.00  0.00     0.00%

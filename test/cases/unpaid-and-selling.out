@@ -15,6 +15,12 @@ Harbor       1,140.00  950.00     190.00       200.00           0
 Alder        1,150.00  950.00     200.00       150.00          10
 Birch          200.00   50.00     150.00         0.00           0
 
+Capital and funding
+Institution  Capital before  Capital after   Due now  Must borrow
+Harbor                10.00        -190.00  1,140.00            -
+Alder                250.00        -200.00  1,150.00            -
+Birch               -150.00        -150.00    200.00            -
+
 Payments by failed institutions (all others pay in full)
 Debtor  Creditor   Rank      Owed    Paid  Recovery
 Harbor  (outside)     1  1,140.00  950.00    83.33%
