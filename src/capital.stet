@@ -13,12 +13,7 @@ pub fn State.standings(self, network: Network) -> List<Standing> {
   proved require @is_settled(network)
   claim result.size == network.institutions.size
   claim every who, standing in result { @is_shown_by(standing, network, who) }
-
-  // Losses add up, to within a cent and any shortage that rounding hides.
-  claim every who, standing in result {
-    lost = (standing.capital_before.units - standing.capital_after.units) * whole
-    (lost - @losses(network, who)).abs() < whole + owed_by(who, network.debts)
-  }
+  claim every who, standing in result { @losses_add_up_in(standing, network, who) }
 
   // Just those who have failed end with negative capital, and just the rest can borrow.
   claim every who, standing in result {
@@ -27,12 +22,26 @@ pub fn State.standings(self, network: Network) -> List<Standing> {
   }
 
   calm = State.after(Shock { size: 0, target: :price }, network)
+  prove every who in 0..network.institutions.size {
+    calm.assets(network, who) == starting_assets(network, who)
+  } by {
+    debts_are_received_or_lost(calm, who, network.debts)
+    prove lost_by(who, calm.payouts, network.debts) == 0
+  }
+
   List.filled_by(network.institutions.size, who => @standing(calm, network, who))
 }
 
 fn State.standing(self, calm: State, network: Network, who: Size) -> Standing {
-  proved require @fits(network) and calm.fits(network)
+  proved require @is_settled(network) and calm.fits(network) and who < @payouts.size
+  proved require calm.assets(network, who) == starting_assets(network, who)
+  proved require calm.payouts[who] is :in_full
+  claim @is_shown_by(result, network, who) and @losses_add_up_in(result, network, who)
+  claim (result.capital_after < 0) == (@payouts[who] is not :in_full)
+  claim (result.borrowing is none) == (@payouts[who] is not :in_full)
 
+  proof payout.paid_in_full(who, network.debts)
+  proof debts_are_received_or_lost(self, who, network.debts)
   before = calm.capital(network, who)
   after = @capital(network, who)
   hidden = hidden_shortage(after, @payouts[who])
@@ -89,6 +98,12 @@ spec fn starting_assets(network: Network, who: Int) -> Int {
     + worth(institution.holdings, network.asset.price.units)
 }
 
+// This allows for a cent, and for any shortage that rounding hides.
+spec fn State.losses_add_up_in(self, standing: Standing, network: Network, who: Int) -> Bool {
+  lost = (standing.capital_before.units - standing.capital_after.units) * whole
+  (lost - @losses(network, who)).abs() < whole + owed_by(who, network.debts)
+}
+
 // What the shock took from the institution, the fall in its holdings' worth, and its credit loss.
 spec fn State.losses(self, network: Network, who: Int) -> Int {
   institution = network.institutions[who]
@@ -96,4 +111,15 @@ spec fn State.losses(self, network: Network, who: Int) -> Int {
   taken = (institution.cash.units + institution.loan_book.units) * whole - kept
   fall = worth(institution.holdings, network.asset.price.units - @price.units)
   taken + fall + lost_by(who, @payouts, network.debts)
+}
+
+proof fn debts_are_received_or_lost(state: State, who: Int, debts: [Debt]) {
+  require every debt in debts { debt.debtor < state.payouts.size }
+
+  spec receipts = debts.sum(debt => if debt.creditor == who { state.paid_on(debt) } else { 0 })
+  claim receipts + lost_by(who, state.payouts, debts) == owed_to(who, debts) * whole
+
+  if debts.size > 0 {
+    debts_are_received_or_lost(state, who, debts[..debts.size - 1])
+  }
 }

@@ -68,6 +68,7 @@ pub type Network {
   }
   claim @own_bank < @institutions.size
   claim every debt in @debts { debt.is_within(@institutions.size) }
+  claim @debts.sum(debt => debt.amount.units) <= Money(max_money).units
   claim @total_holdings == @institutions.sum(institution => institution.holdings)
   claim every who, book in @books { book.records(who, @debts) }
 
@@ -170,7 +171,13 @@ fn books_of(institution_count: Size, debts: [Debt]) -> List<Book> {
       every tranche in book.tranches { at > 0 and tranche.rank <= by_rank[at - 1].rank }
     }
 
-    invariant every who, book in books { book.records(who, by_rank[..at]) }
+    invariant every who, book in books { identical(book.loans, receivables_of(who, by_rank[..at])) }
+    invariant every who, book in books { cents_owed(book.tranches) == owed_by(who, by_rank[..at]) }
+    invariant every who, book in books {
+      every rank: Int {
+        cents_owed_through(rank, book.tranches) == owed_through(rank, who, by_rank[..at])
+      }
+    }
 
     if debt.amount == 0 { continue }
     if debt.creditor is some(creditor) { books[creditor].loans.push(debt.receivable()) }
@@ -180,7 +187,26 @@ fn books_of(institution_count: Size, debts: [Debt]) -> List<Book> {
     tranches[tranches.size - 1].owed += debt.amount
   }
 
+  prove every who in 0..institution_count {
+    is_permutation(receivables_of(who, by_rank), receivables_of(who, debts))
+  } by {
+    receivables_in_any_order(who, by_rank, debts)
+  }
+
   books
+}
+
+proof fn receivables_in_any_order(who: Int, sorted: [Debt], debts: [Debt]) {
+  require is_permutation(sorted, debts)
+
+  claim is_permutation(receivables_of(who, sorted), receivables_of(who, debts))
+
+  permutation_filter(sorted, debts, debt => debt.creditor == who and debt.amount > 0)
+  permutation_map(
+    sorted.filter(debt => debt.creditor == who and debt.amount > 0),
+    debts.filter(debt => debt.creditor == who and debt.amount > 0),
+    debt => debt.receivable(),
+  )
 }
 
 // A total over a book's loans is a total over the network's debts.

@@ -69,11 +69,19 @@ fn Shock.left_of(self, amount: Amount, owner: Size) -> Funds {
 }
 
 fn Shock.amounts_due(self, network: Network) -> List<Money> {
+  claim never panics
   claim result.size == network.institutions.size
   claim every who, due in result { due.units == @due_from(who, network.debts) }
 
   var due = List.filled(network.institutions.size, Money(0))
-  for debt in network.debts { due[debt.debtor] += @due_on(debt) }
+  for at, debt in network.debts {
+    invariant every total in due {
+      0 <= total.units <= network.debts[..at].sum(each => each.amount.units)
+    }
+
+    due[debt.debtor] += @due_on(debt)
+  }
+
   due
 }
 

@@ -55,6 +55,27 @@ proof fn others_have_no_more(other: Settlement, state: State, network: Network, 
   prove other.paid_to(who, network.debts) <= state.receipts(network, who) * other.scale
 }
 
+proof fn others_get_no_more_now(other: Settlement, state: State, network: Network, who: Int) {
+  require state.is_above(other, network)
+
+  claim other.paid_now_to(who, network.debts) <= state.receipts_now(network, who) * other.scale
+
+  prove every debt in network.debts {
+    other.paid_now_on(debt) <= state.paid_now_on(debt) * other.scale
+  } by {
+    prove debt.amount == 0
+      or other.recovery(debt.debtor, debt.rank)
+        <= state.recovery(debt.debtor, debt.rank) * other.scale
+  }
+
+  sum_scaled(
+    network.debts,
+    other.scale,
+    debt => if debt.creditor == who { state.paid_now_on(debt) } else { 0 },
+    debt => if debt.creditor == who { state.paid_now_on(debt) * other.scale } else { 0 },
+  )
+}
+
 // Both pay rank by rank, so one that pays more on any debt pays no less on the rest.
 proof fn a_smaller_total_pays_no_debt_more(
   other: Settlement,
@@ -121,9 +142,9 @@ proof fn each_sells_no_less(other: Settlement, state: State, network: Network, w
 
   holdings = network.institutions[who].holdings
   sold = other.units_sold(who)
-  needed =
-    owed_by(who, network.debts) * whole - state.positions[who].cash - state.receipts(network, who)
+  needed = state.cash_gap(network, who)
   others_have_no_more(other, state, network, who)
+  others_get_no_more_now(other, state, network, who)
   prove sold == holdings or worth(sold, state.price.units) >= needed
 }
 
@@ -146,8 +167,10 @@ pub proof fn settlements_include_exact_states(state: State, network: Network) {
   sum_same(everyone, who => other.units_sold(who), who => state.sales(network, who))
   prove every who in everyone { other.is_possible_for(who, network, state.positions[who]) } by {
     prove other.paid_by(who, network.debts) == paid_by(who, state.payouts[who], network.debts)
-    needed =
-      owed_by(who, network.debts) * whole - state.positions[who].cash - state.receipts(network, who)
+    payout.paid_in_full(who, network.debts)
+    prove other.assets(who, network, state.positions[who]) == state.assets(network, who)
+    prove other.paid_now_to(who, network.debts) == state.receipts_now(network, who)
+    needed = state.cash_gap(network, who)
     market.no_fewer_units_would_do(needed, network.institutions[who].holdings, state.price.units, 0)
   }
 }

@@ -1,4 +1,4 @@
-// Why a larger shock never helps anyone.
+// Why a larger shock or run never helps anyone.
 part of clearing
 
 pub proof fn survivors_survive_smaller_shocks(
@@ -34,7 +34,35 @@ pub proof fn failures_fail_at_larger_shocks(
 
   claim must_fail(network, Shock { ..shock, size: larger }, who)
 
-  start = State.after(Shock { ..shock, size: larger }, network)
+  failures_fail_with_less(network, Shock { ..shock, size: larger }, state, who)
+}
+
+// Whoever is listed as failed can't cover its debts after a larger run, however the network
+// settles.
+pub proof fn a_larger_run_saves_nobody(network: Network, shock: Shock, who: Size, larger: Percent) {
+  require larger >= shock.run
+
+  claim if clear(network, shock) returns cleared and is_listed(cleared.failures, who) {
+    must_fail(network, Shock { ..shock, run: larger }, who)
+  }
+
+  if clear(network, shock) returns cleared and is_listed(cleared.failures, who) {
+    worse = Shock { ..shock, run: larger }
+    prove every each in 0..network.institutions.size {
+      shock.due_from(each, network.debts) <= worse.due_from(each, network.debts)
+    }
+
+    failures_fail_with_less(network, worse, cleared.state, who)
+  }
+}
+
+proof fn failures_fail_with_less(network: Network, worse: Shock, state: State, who: Int) {
+  require State.after(worse, network).starts_no_richer(state, network) and state.is_best(network)
+  require 0 <= who < network.institutions.size and state.is_short(network, who)
+
+  claim must_fail(network, worse, who)
+
+  start = State.after(worse, network)
   prove every other: Settlement {
     if other.is_possible(network, start.positions, start.opening_price) {
       not other.covers_debts(who, network, start.positions[who])
@@ -64,6 +92,7 @@ spec fn State.starts_no_richer(self, richer: State, network: Network) -> Bool {
     and every who, position in @positions {
       position.cash <= richer.positions[who].cash
         and position.loan_book <= richer.positions[who].loan_book
+        and position.due >= richer.positions[who].due
     }
 }
 
@@ -79,13 +108,7 @@ proof fn more_means_sustain_the_same(poorer: State, richer: State, network: Netw
     richer.sales(network, who) <= poorer.sales(network, who) <= network.institutions[who].holdings
   } by {
     holdings = network.institutions[who].holdings
-    owed = owed_by(who, network.debts) * whole - poorer.receipts(network, who)
-    market.no_fewer_units_would_do(
-      owed - poorer.positions[who].cash,
-      holdings,
-      poorer.price.units,
-      0,
-    )
+    market.no_fewer_units_would_do(poorer.cash_gap(network, who), holdings, poorer.price.units, 0)
   }
 
   fall = network.asset.fall_if_all_sold.units
