@@ -27,6 +27,19 @@ awk '/^Shortfalls/, /^$/ { if ($1 ~ /^b/ && $4 != "0.00") print $1 }' out | sort
 [ "$(wc -l < failed)" -gt 1000 ]
 diff failed short
 
+# With loan books, and nothing due, the same institutions sell nothing until there's a run.
+sed 's/"holdings": 100/&, "loan_book": 11000/g; s/"amount": 6000/"amount": 12000, "percent_due": 0/g
+  s/"rank": 2/&, "percent_due": 0/g' large.json > ordinary.json
+"$PROGRAM" ordinary.json > out
+grep -qx 'Asset price: 100 before, 100 after the shock, 100 at equilibrium' out
+
+# Those that fail in a run are the ones whose capital ends up negative.
+"$PROGRAM" ordinary.json --shock 95 --run 60 --step 0.01 > out
+awk '$3 == "direct" || $3 == "contagion" { print $2 }' out | sort > failed
+awk '/^Capital and funding/, /^$/ { if ($3 ~ /^-/) print $1 }' out | sort > short
+[ "$(wc -l < failed)" -gt 1000 ]
+diff failed short
+
 cat > limits.json <<'END'
 {
   "own_bank": "B",
@@ -37,6 +50,21 @@ cat > limits.json <<'END'
 END
 "$PROGRAM" limits.json --shock 50 > out
 grep -q '^A  *B  *1  *1,000,000,000,000,000.00  *250,000,000,000,000.00  *25.00%$' out
+
+cat > richest.json <<'END'
+{
+  "own_bank": "B",
+  "asset": {"price": 1000000000000, "fall_if_all_sold": 50},
+  "institutions": [
+    {"name": "A", "loan_book": 1000000000000000},
+    {"name": "B", "cash": 1000000000000000, "holdings": 1000, "loan_book": 1000000000000000}
+  ],
+  "debts": [{"debtor": "A", "creditor": "B", "amount": 1000000000000000, "percent_due": 99.99}]
+}
+END
+"$PROGRAM" richest.json --shock 50 --hit B --run 100 > out
+grep -q '^A  *0.00  *0.00  *999,900,000,000,000.00  *999,900,000,000,000.00$' out
+grep -q '^B  *4,000,000,000,000,000.00  *3,000,000,000,000,000.00  *0.00  *0.00$' out
 
 # The largest cycle there can be leaks 4.00 and takes in 1.00, so it pays a quarter.
 # Plain iteration would never get there, so this only ends if the shortcut passes its check.
