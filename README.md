@@ -2,8 +2,8 @@
 
 `cascade` shows how one shock spreads through a network of fictional lenders. It iterates
 proportional repayments and forced sales down to a clearing equilibrium. It reports the failures by
-round, as direct or by contagion, each institution's shortfall, the payments, the asset's price, and
-the smallest tested shock that brings down your own bank.
+round, as direct or by contagion, each institution's shortfall, capital and borrowing, the payments,
+the asset's price, and the smallest tested shock that brings down your own bank.
 
 ## Running it
 Build it with `stet release -o out/cascade`. Then:
@@ -30,12 +30,41 @@ The first of those begins and ends like this ([the whole report](test/lenders-30
 | Option | Meaning |
 |-|-|
 | `--shock PERCENT` | How much is taken off the asset's price. The default is 0. |
-| `--hit NAME` | Takes the shock off this institution's cash instead. It may be repeated. |
+| `--hit NAME` | Takes the shock off this institution's cash and loan book instead. It may be repeated. |
+| `--run PERCENT` | Makes at least this much of every debt owed outside the network due now. The default is 0. |
 | `--step PERCENT` | The gap between the shocks that are tested on your bank. The default is 1. |
 
 The file may be `-`, for standard input. The exit code is 0 whoever fails, 1 for a mistake in the
 network, 2 for a wrong option or a file that can't be read, 3 if output was lost, and 141 if its
 reader went away.
+
+## A run on ordinary banks
+The three banks in examples/banks.json have loan books, and only 5% or 10% of their deposits are
+due. Their cash covers that, so `out/cascade examples/banks.json` shows nobody selling anything
+([the whole report](test/cases/banks-calm.out)):
+
+    Shock: 0% off the asset's price
+    Asset price: 100 before, 100 after the shock, 100 at equilibrium
+    Failures: 0 of 3 (0 direct, 0 by contagion)
+    Harbor survives.
+
+With `--run 40`, all three have to sell. The fall in the price brings down Alder, whose default then
+brings down Harbor ([the whole report](test/cases/banks-run.out)):
+
+    Shock: 0% off the asset's price, with a run of 40%
+    Asset price: 100 before, 100 after the shock, 82 at equilibrium
+    Failures: 2 of 3 (0 direct, 2 by contagion)
+    Harbor fails by contagion in round 3.
+    ...
+    Capital and funding
+    Institution  Capital before  Capital after   Due now  Must borrow
+    Harbor               700.00         -60.00  3,720.00            -
+    Alder                500.00        -220.00  3,600.00            -
+    Birch              1,000.00         460.00  3,600.00         0.00
+
+Capital is all that an institution has, less all that it owes. "Before" is with no shock, no sales
+and every debt paid. "After" is at the equilibrium, with all its units, sold or not, at that price.
+A failed institution's borrowing is "-". If your bank survives but must borrow, the summary says so.
 
 ## The network file
 ```json
@@ -52,16 +81,24 @@ reader went away.
 ```
 - `fall_if_all_sold` is the percentage that the price loses if every unit in the network is sold.
 - `cash` and `holdings`, which are whole units of the asset, are 0 if they're left out.
+- An institution may have a `loan_book`, an amount that's never sold. It's 0 if it's left out.
+- A debt may have a `percent_due`, which is 100 if it's left out. That share of it, rounded down to
+  a cent, is due now.
 - A debt with no `creditor` is owed outside the network, for example to depositors.
 - The report calls such a creditor "(outside)", so no institution may have that name.
 - `rank` is 1 if it's left out. Rank 1 is paid first.
 - Money and percentages have up to 2 decimal places, and the price up to 6.
 
 ## The model
-All debts fall due at once. An institution pays from its cash and what it's paid, and sells the
-fewest units that cover the rest. It fails if selling them all isn't enough, and then pays all that
-it has, rank by rank, and in proportion within a rank. The price falls in a straight line with the
-share of all holdings that's sold, and every sale is made at the price that results.
+An institution fails if its cash, its loan book, its holdings at the current price and all that its
+debtors pay come to less than all that it owes, due or not. It then sells all its units and pays all
+that it has, rank by rank, and in proportion within a rank. Being due gives a debt no priority. A
+creditor gets a debt's recovery on the due part now, and on the rest later.
+
+Until it's listed as failed, an institution sells the fewest units that, with its cash and what it
+gets now, cover what it has due now. If none do, it sells them all, and a survivor borrows the rest
+from outside, which changes no other figure. The price falls in a straight line with the share of
+all holdings that's sold, and every sale is made at the price that results.
 
 Round 1 has those who can't pay at the shocked price, even with every debt to them paid. After each
 round, the failed institutions' payments and everyone's sales settle, and whoever can't pay then
@@ -69,14 +106,14 @@ fails in the next. So a fire sale can cause failures in round 2 when round 1 had
 is shown with the price at which it was judged.
 
 A failure is direct if the institution would fail after the shock even with every debt to it paid,
-and nobody else selling: no number of its units would cover what it lacks, at the price that this
-sale alone leads to. Covering exactly is enough, and with a steep fall, selling some can raise more
-than selling all. So a direct failure can come after round 1. Every other failure is contagion.
+at the price that its own sale alone leads to. That sale is the fewest units that would cover what's
+due, or all if none would. Covering exactly is enough, and with a steep fall, selling some can raise
+more than selling all. A direct failure can come after round 1. Every other failure is contagion.
 
-The tested shocks are the multiples of the step, the `--shock` and 100%. A larger shock never helps
-anyone, so bisection skips those that your bank is sure to survive, even without rounding, and the
-rest are tried in turn. That's usually just one, but can be all of them if the bank has nothing to
-spare.
+The tested shocks are the multiples of the step, the `--shock` and 100%, all with the same run. A
+larger shock never helps anyone, so bisection skips those that your bank is sure to survive, even
+without rounding, and the rest are tried in turn. That's usually just one, but can be all of them if
+the bank has nothing to spare.
 
 A network of 10,000 institutions and 210,000 debts takes a second or two. It's slower if
 there are very many rounds, or if nearly all fail and owe next to nothing outside. A thousand such
@@ -85,8 +122,9 @@ lend to each other at random.
 
 ## Rounding
 Recoveries are kept to 18 decimal places and the price to 6, and both are rounded up, so rounding
-never causes a failure. The report rounds payments down to a cent, and shortfalls and losses up.
-An institution's totals are rounded just once, so its listed payments may add up to a little less.
+never causes a failure. The report rounds payments and capital down to a cent, and shortfalls,
+losses and borrowing up. An institution's totals are rounded just once, so its listed payments may
+add up to a little less.
 
 But rounding can hide a failure. Rounding the price can add a millionth to each unit, or 1,000 to a
 billion units. A bank with a billion at 0.987654 can survive a 1% shock that would leave it 540
@@ -111,7 +149,8 @@ a failure.
 
 A failure that's hidden at one shock may be noticed at a smaller one. If your bank isn't listed as
 failed, but a smaller tested shock brings it down, the summary says that it "fails, but rounding
-hides that in these figures". The counts and the tables still leave that failure out.
+hides that in these figures". The counts and the tables still leave that failure out. A shortage
+that rounding hides shows as neither negative capital nor borrowing.
 
 ## What's proved
 These are proved for every run that finishes, from the decoded file to the figures that the report
@@ -120,7 +159,9 @@ owed, which is at most a tenth of a cent. Every price below is rounded up to a m
 a rule or a model is called exact. Nothing is proved about who would fail at an unrounded price.
 - The network has the file's institutions, and each of its debts, between those that it names. The
   rules below go by those debts. No institution is named "(outside)".
-- A shock takes just its percentage off the price, or off the cash of those who are hit.
+- A shock takes just its percentage off the price, or off the cash and loans of those who are hit.
+- What an institution has due now is the sum of its debts' due parts, each rounded down to a cent. A
+  run raises just those that are owed outside the network.
 - No payment is more than its debt, and no institution pays more than it owes in all. What each
   owes is the sum of its debts. What it pays and loses are within a cent of the equilibrium's
   figures, however many debts it has.
@@ -128,15 +169,15 @@ a rule or a model is called exact. Nothing is proved about who would fail at an 
   until the earlier ones are paid in full.
 - The list of failures only grows from round to round, and has nobody twice. Those on it are just
   the ones who don't end up paying in full.
-- A failure is contagion just when some number of the institution's units would have covered what it
-  lacks, with its debtors paying in full and nobody else selling.
+- A failure is contagion just when the institution would have covered all that it owes, with its
+  debtors paying in full, at the price that its own sale alone leads to.
 - A failure is in round 1 only if the shock leaves the institution short before anything is sold.
   Everyone else could pay at that point: exactly if it owes less than a trillion, and otherwise to
   within rounding.
 - The result is an equilibrium. Nobody who has failed could pay in full. To within rounding, they
   pay all that they have, and nobody pays more than it has. They sell all their holdings, everyone
-  else sells the fewest units that cover its debts, and the price is the one that those sales lead
-  to.
+  else sells the fewest units that cover what it has due, or all if none do, and the price is the
+  one that those sales lead to.
 - No equilibrium has a higher price or pays more on any debt, even with recoveries in exact
   fractions. So every failure that's reported is unavoidable.
 - The tested shocks are just the multiples of the step, the `--shock` and 100%. Your bank fails at
@@ -144,18 +185,30 @@ a rule or a model is called exact. Nothing is proved about who would fail at an 
   is reported, a run with that `--shock` doesn't list your bank as failed.
 - Your bank is said to survive just when the `--shock` is below the smallest fatal one, or there's
   none. If it's said to fail, it does however the network settles, even where rounding hides that.
+- A larger run saves nobody: whoever is listed as failed can't cover its debts after any larger run,
+  however the network settles. Rounding may still keep it off that report's list.
+- Capital and borrowing are the equilibrium's figures, rounded down and up to a cent, and capital
+  before is the file's. The exception is a shortage that's within rounding. Just those who have
+  failed end with negative capital, and just the rest have a figure for borrowing.
+- Losses add up. To within a cent and rounding, an institution's capital after is its capital
+  before, less what `--hit` took, the fall in its holdings' worth and its unrounded credit loss.
 
 The shortcut that skips ahead in a slowly draining cycle isn't proved. Its answer is checked on
 every call, and is ignored if it fails. It's proved that one which passes keeps the rules above.
 
-The claims are on `clear`, `assess`, `tally` and the functions that they call. Their terms are in
-src/clearing_terms.stet and src/settlement.stet.
+The claims are on `clear`, `assess`, `tally`, `standings`, `a_larger_run_saves_nobody` and the
+functions that they call. Their terms are in src/clearing_terms.stet, src/settlement.stet and
+src/capital.stet.
 
 ## What's only tested
 - How far the result is above the exact one, and the round and price at which each later failure is
   reported. Rounds, payments, sales and the price equal a plain model's on 2,300 small random
   networks, and an exact model's on 1,200 with amounts from a cent to 10 million. On 1,000 with
-  amounts up to ten trillion, at most 12 may differ. The table under Rounding is tested too.
+  amounts up to ten trillion, at most 12 may differ. The table under Rounding is tested too. With
+  loan books, debts due later and runs, they equal the plain model's on 2,000 more networks, and the
+  exact model's on 900.
+- That a network with no loan book, no debt due later and no run gets the report that it did before
+  those were added, apart from the table of capital.
 - That your bank would survive every smaller tested shock in exact fractions too. The search is
   compared with trying each shock in the exact model.
 - That a survivor is nearly always found to be sure to survive, so that most shocks are skipped.
@@ -163,6 +216,6 @@ src/clearing_terms.stet and src/settlement.stet.
   when a cycle of debts drains slowly. That the shortcut is quick on lines, trees and networks with
   a few dealers. That finding a failure's cause ends, even with the largest holdings.
 - Decoding the JSON, refusing a bad file and accepting a good one, reading the options, and writing
-  the report. The whole report is compared with the exact model's on 200 random networks.
+  the report. The whole report is compared with the exact model's on 400 random networks.
 
 Overflow is checked at run time, and the largest amounts that a file may have are tested.
