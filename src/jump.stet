@@ -58,6 +58,7 @@ fn State.overpays(self, network: Network, limits: [Limit], who: Size) -> Bool {
     loan => loan.amount.units * rounding_of(limits, loan.debtor, loan.rank),
   )
   proof rounding_is_on_the_debts(network, limits, who)
+  prove rounding_received == rounding_to(who, limits, network.debts)
 
   // Multiplying the left side by `whole` would overflow, so this divides the right, rounding down.
   paid - @funds(network, who) > (rounding_paid - rounding_received).floor_div(whole)

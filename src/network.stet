@@ -200,13 +200,6 @@ proof fn receivables_in_any_order(who: Int, sorted: [Debt], debts: [Debt]) {
   require is_permutation(sorted, debts)
 
   claim is_permutation(receivables_of(who, sorted), receivables_of(who, debts))
-
-  permutation_filter(sorted, debts, debt => debt.creditor == who and debt.amount > 0)
-  permutation_map(
-    sorted.filter(debt => debt.creditor == who and debt.amount > 0),
-    debts.filter(debt => debt.creditor == who and debt.amount > 0),
-    debt => debt.receivable(),
-  )
 }
 
 // A total over a book's loans is a total over the network's debts.

@@ -7,6 +7,7 @@ spec fn State.is_above(self, other: Settlement, network: Network) -> Bool {
     and @is_as_good_as(other, network)
 }
 
+// No settlement pays more than in full, and its sales can only lower the price.
 proof fn the_start_is_above(other: Settlement, state: State, network: Network) {
   require state.fits(network) and state.price == state.opening_price
   require every payout in state.payouts { payout is :in_full }
@@ -130,8 +131,6 @@ proof fn others_sell_no_less(other: Settlement, state: State, network: Network) 
   prove every who in everyone { state.sales(network, who) <= other.units_sold(who) } by {
     each_sells_no_less(other, state, network, who)
   }
-
-  sum_le(everyone, who => state.sales(network, who), who => other.units_sold(who))
 }
 
 proof fn each_sells_no_less(other: Settlement, state: State, network: Network, who: Int) {
