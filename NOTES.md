@@ -1,7 +1,14 @@
 # Notes
 
 ## Open questions
-None.
+- What should a floor do when the shock has already taken the price below it? For now the price
+  stays where the shock left it: sales neither lower it nor lift it. The ticket's "whichever is
+  higher" would lift it to the floor, but only after round 1. Take a lone bank that has 10 units at
+  100 and owes 800, with `--shock 30 --floor 90`. It fails in round 1 with 700, and would then have
+  900. It would have to recover, against rule 3, or default with enough to pay, against rule 5, or
+  be listed as failed while paying in full. And rule 4 would call that contagion, with nobody else
+  there. Lifting the price only when that rescues nobody would break rule 11. If the central bank
+  should lift the price, round 1 has to be judged at the floor too.
 
 ## Rules that must always hold
 1. No institution pays more than it owes.
@@ -23,6 +30,8 @@ None.
    what `--hit` took, the fall in its holdings' worth and its credit loss.
 9. A larger run never saves an institution, except where rounding hides its failure.
 10. With no `percent_due`, no `loan_book` and no run, every debt is due at once and nobody borrows.
+11. Raising the floor never brings down an institution, unless rounding was hiding its failure.
+12. A floor of 0 is the same as none, and changes nothing in the report.
 
 ## Other rules
 - A shock is a percentage off the asset's price, or off the cash and the loan books of the
@@ -40,6 +49,11 @@ None.
 - The summary's line for a hidden failure takes precedence over the one for borrowing.
 - The price falls in a straight line with the units sold, down to a stated fall if every unit in the
   network is sold. Every sale is made at the price that the market settles at.
+- Sales never take the price below the floor, and never raise it. That goes for the lone sale in
+  rule 4 too. The floor changes neither the price after the shock nor who fails in round 1, and is
+  the same for every tested shock. The central bank that buys at it is in no table.
+- A floor is from 0 to the asset's price in the file, with up to 6 decimal places. Any other is a
+  wrong option. One above 0 is given on the report's first line, whether or not it's reached.
 - An institution that's insolvent before any shock is a direct failure, and not an error.
 - If there are several equilibria, the best one for everybody is reported. A panic that only
   fulfills itself isn't.
