@@ -1,4 +1,5 @@
 import random
+import ./amounts { Price }
 import ./exact_model
 import ./samples {
   bank, network_of, owes, price_shock, random_network, random_shock, wide_network, wide_shock,
@@ -27,6 +28,14 @@ test "the run is the same for every tested shock" {
   (run, fatal): (Percent, Percent) = each((0, 41), (100, 26))
   network = network_of([bank(0, 10)], [owes(0, none, 60, percent_due: 0)], 20)
   expect assess(network, Shock { size: 0, target: :price, run }, 1).breaking_point?.size == fatal
+}
+
+test "the floor is the same for every tested shock, and softens none of them" {
+  // The bank needs a price of 6. Its sale takes a fifth off, unless the floor stops that.
+  (floor, fatal): (Price, Percent) = each((0, 26), (5.999999, 26), (6, 41), (10, 41))
+  network = network_of([bank(0, 10)], [owes(0, none, 60)], 20)
+  asked = Shock { ..price_shock(each(0, 30, 90)), floor }
+  expect assess(network, asked, 1).breaking_point?.size == fatal
 }
 
 test "an insolvent bank needs no shock" {

@@ -8,7 +8,7 @@ part proofs/clearing, proofs/best, proofs/jump, proofs/shocks
 
 import ./accounts { lost_by }
 import ./amounts { Money, Percent, Price, Rank, Units }
-import ./market { is_lone_sale, price_on_line, units_needed, worth }
+import ./market { is_lone_sale, sale_price, units_needed, worth }
 import ./network { Debt, Network, due_to, loans_add_up, owed_by, owed_to }
 import ./payout {
   Funds, PartialRecovery, Payout, affordable, funds_of, most_rounding, paid_by, round_down,
@@ -34,6 +34,7 @@ pub data State {
   positions: List<Position>,
   payouts: List<Payout>,
   opening_price: Price,
+  floor: Price,
   price: Price,
 }
 
@@ -145,6 +146,7 @@ fn State.after(shock: Shock, network: Network) -> State {
     positions: shock.positions(network),
     payouts: List.filled(count, Payout.in_full),
     opening_price: price,
+    floor: shock.floor,
     price,
   }
 }
@@ -203,6 +205,7 @@ fn State.cause_of_failure(self, network: Network, institution: Size) -> Cause {
     @opening_price,
     network.asset.fall_if_all_sold,
     network.total_holdings,
+    @floor,
   )
 
   own_assets = position.cash + position.loan_book + market.value_of(holdings, price)
@@ -316,5 +319,5 @@ fn State.price_after_sales(self, network: Network) -> Price {
   for institution in 0..@payouts.size { sold += @units_sold(network, institution) }
 
   fall = network.asset.fall_if_all_sold
-  market.price_after_sales(@opening_price, fall, sold, network.total_holdings)
+  market.price_after_sales(@opening_price, fall, sold, network.total_holdings, @floor)
 }

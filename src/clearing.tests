@@ -5,7 +5,7 @@ import ./model
 import ./network { Asset, Debt }
 import ./samples {
   bank, nested_cycles, network_of, owes, price_shock, random_network, random_shock, wide_network,
-  wide_shock, with_any_run, with_ordinary_sheets,
+  wide_shock, with_any_floor, with_any_run, with_ordinary_sheets,
 }
 
 fn Equilibrium.payments(self, network: Network) -> List<Amount> {
@@ -93,6 +93,24 @@ test "a failed institution sells everything, even with nothing due" {
   (owed, sold): (Amount, Units) = each((100, 0), (100.01, 10))
   network = network_of([bank(0, 10)], [owes(0, none, owed, percent_due: 0)], 20)
   expect clear(network, price_shock(0)).state.units_sold(network, 0) == sold
+}
+
+test "a floor can save a holder from a fire sale, or from its own sale alone" {
+  // Without a floor the price falls to 6, and to 8 on the first one's sale alone.
+  debts = [owes(0, none, 90), owes(1, none, 101), owes(1, 0, 5, rank: 2)]
+  network = network_of([bank(0, 10), bank(0, 10)], debts, 40)
+  (floor, cause): (Price, Cause?) =
+    each((8.499999, :direct), (8.5, :contagion), (8.999999, :contagion), (9, none))
+  cleared = clear(network, Shock { ..price_shock(0), floor })
+  expect (cleared.state.price, cleared.failure_of(0)?.cause) == (floor, cause)
+}
+
+test "a floor above the shocked price stops the fire sale, but doesn't undo the shock" {
+  network = network_of([bank(0, 10)], [owes(0, none, 80)], 40)
+  cleared = clear(network, Shock { ..price_shock(30), floor: each(7, 7.000001, 9, 10) })
+  expect cleared.failures == [Failure { institution: 0, round: 1, cause: :direct, price: 7 }]
+  expect cleared.state.price == 7
+  expect cleared.payments(network) == [70]
 }
 
 test "of two equilibria, the one with the higher price is found" {
@@ -248,6 +266,60 @@ test "a larger run never saves an institution" {
   }
 
   expect made_worse >= 20
+}
+
+test "with a floor, networks settle as the plain model does, with the same causes" {
+  var at_floor = 0, below_floor = 0
+  for seed in 0..2000 {
+    var rng = random.new(u64(seed))
+    network = with_ordinary_sheets(random_network(edit rng), edit rng)
+    shock = with_any_floor(with_any_run(random_shock(edit rng), edit rng), network, edit rng)
+    cleared = clear(network, shock)
+    expect (seed, cleared.outcome(network)) == (seed, model.solve(network, shock))
+    for failure in cleared.failures {
+      expect (seed, failure.cause == :contagion)
+        == (seed, model.survives_alone(network, shock, failure.institution))
+    }
+
+    price = cleared.state.price
+    if price == shock.floor and 0 < price < cleared.state.opening_price { at_floor += 1 }
+    if price < shock.floor { below_floor += 1 }
+  }
+
+  expect at_floor >= 100 and below_floor >= 100
+}
+
+test "with a floor, amounts from a cent to ten million settle exactly" {
+  digits = each(2, 4, 7)
+  for seed in 0..300 {
+    var rng = random.new(u64(seed))
+    network = with_ordinary_sheets(wide_network(edit rng, digits), edit rng)
+    shock = with_any_floor(with_any_run(wide_shock(edit rng, network), edit rng), network, edit rng)
+    expect (seed, clear(network, shock).outcome(network))
+      == (seed, exact_model.solve(network, shock))
+  }
+}
+
+test "raising the floor never brings down an institution, or changes round 1" {
+  var made_better = 0
+  for seed in 0..500 {
+    var rng = random.new(u64(seed))
+    network = with_ordinary_sheets(wide_network(edit rng, 7), edit rng)
+    shock = with_any_run(wide_shock(edit rng, network), edit rng)
+    var earlier = clear(network, shock)
+    for tenths in 1..=10 {
+      floor: Price = Price.units(network.asset.price.units * tenths / 10)
+      cleared = clear(network, Shock { ..shock, floor })
+      harmed = cleared.failures.filter(failure => earlier.failure_of(failure.institution) is none)
+      expect (seed, harmed) == (seed, [])
+      expect (seed, cleared.failures.filter(failure => failure.round == 1))
+        == (seed, earlier.failures.filter(failure => failure.round == 1))
+      if cleared.failures.size < earlier.failures.size { made_better += 1 }
+      earlier = cleared
+    }
+  }
+
+  expect made_better >= 20
 }
 
 test "with amounts up to ten trillion, rounding seldom shows, and never makes things worse" {

@@ -26,6 +26,7 @@ pub spec fn State.fits(self, network: Network) -> Bool {
 
 spec fn State.starts_from(self, shock: Shock, network: Network) -> Bool {
   @opening_price == shock.opening_price(network)
+    and @floor == shock.floor
     and every who in 0..network.institutions.size { shock.leaves(@positions[who], network, who) }
 }
 
@@ -99,14 +100,16 @@ spec fn State.sales(self, network: Network, who: Int) -> Int {
 spec fn State.market_price(self, network: Network) -> Int {
   sold = range_list(0, network.institutions.size).sum(who => @sales(network, who))
   held = network.institutions.sum(institution => institution.holdings)
-  price_on_line(@opening_price.units, network.asset.fall_if_all_sold.units, sold, held)
+  sale_price(@opening_price.units, network.asset.fall_if_all_sold.units, sold, held, @floor.units)
 }
 
 // However the network could settle after the same shock, the price would be no higher, and no debt
 // would be paid any more.
 spec fn State.is_best(self, network: Network) -> Bool {
   every other: Settlement {
-    if other.is_possible(network, @positions, @opening_price) { @is_as_good_as(other, network) }
+    if other.is_possible(network, @positions, @opening_price, @floor) {
+      @is_as_good_as(other, network)
+    }
   }
 }
 
@@ -118,6 +121,7 @@ spec fn State.is_as_good_as(self, other: Settlement, network: Network) -> Bool {
 spec fn State.is_at_most(self, earlier: State) -> Bool {
   @positions == earlier.positions
     and @opening_price == earlier.opening_price
+    and @floor == earlier.floor
     and @price <= earlier.price
     and @payouts.size == earlier.payouts.size
     and every who in 0..@payouts.size { not earlier.payouts[who].is_below(@payouts[who]) }
@@ -133,8 +137,8 @@ spec fn State.survives_alone(self, network: Network, who: Int) -> Bool {
   held = network.institutions.sum(institution => institution.holdings)
   fall = network.asset.fall_if_all_sold.units
   any units in 0..=holdings {
-    is_lone_sale(units, needed, holdings, @opening_price.units, fall, held)
-      and worth(holdings, price_on_line(@opening_price.units, fall, units, held))
+    is_lone_sale(units, needed, holdings, @opening_price.units, fall, held, @floor.units)
+      and worth(holdings, sale_price(@opening_price.units, fall, units, held, @floor.units))
         >= net_debt - position.cash - position.loan_book
   }
 }
@@ -186,7 +190,7 @@ spec fn State.is_exactly_sustainable(self, network: Network) -> Bool {
 pub spec fn must_fail(network: Network, shock: Shock, who: Int) -> Bool {
   start = State.after(shock, network)
   0 <= who < network.institutions.size and every other: Settlement {
-    if other.is_possible(network, start.positions, start.opening_price) {
+    if other.is_possible(network, start.positions, start.opening_price, start.floor) {
       not other.covers_debts(who, network, start.positions[who])
     }
   }

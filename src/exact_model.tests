@@ -163,7 +163,8 @@ fn World.market_price(self, opening: Int) -> Int {
   sold = List.filled_by(@cutoffs.size, who => @units_sold(who)).sum()
   fall = Fraction.of(i128(@network.asset.fall_if_all_sold.units) * sold)
     .over(Fraction.of(i128(held) * 10_000))
-  Fraction.of(opening).times(Fraction.of(1).minus(fall)).rounded(:ceiling)
+  on_line = Fraction.of(opening).times(Fraction.of(1).minus(fall)).rounded(:ceiling)
+  @shock.floor.units.clamp(on_line, opening)
 }
 
 // These are in cents.

@@ -25,26 +25,30 @@ pub fn units_to_sell(needed: Funds, holdings: Units, price: Price) -> Units {
   Int((needed + each_unit - 1) / each_unit)
 }
 
-// The price falls in a straight line with the share of the network's holdings that's sold. The fall
-// is rounded down, so that rounding never causes a failure.
+// The price falls in a straight line with the share of the network's holdings that's sold, until it
+// meets the floor. The fall is rounded down, so that rounding never causes a failure.
 pub fn price_after_sales(
   opening: Price,
   fall_if_all_sold: Percent,
   sold: Units,
   held: Units,
+  floor: Price,
 ) -> Price {
   require sold <= held
 
-  // The price is on the line, rounded up to a millionth.
-  claim result.units == price_on_line(opening.units, fall_if_all_sold.units, sold, held)
+  // The price is on the line, rounded up to a millionth, unless the floor holds it up.
+  spec on_line = price_on_line(opening.units, fall_if_all_sold.units, sold, held)
+  claim result.units == sale_price(opening.units, fall_if_all_sold.units, sold, held, floor.units)
+  claim if floor == 0 { result.units == on_line }
+  claim if floor <= opening { result.units == max(on_line, floor.units) } else { result == opening }
 
   // Selling never raises the price, or lowers it by more than selling everything would.
   claim result <= opening
   claim result.units * hundred_percent >= opening.units * (hundred_percent - fall_if_all_sold.units)
 
-  if sold == 0 { return opening }
+  if sold == 0 or opening <= floor { return opening }
   fall = i128(opening.units) * fall_if_all_sold.units * sold / (i128(held) * hundred_percent)
-  opening - UnitPrice.units(Int(fall))
+  max(opening - UnitPrice.units(Int(fall)), floor)
 }
 
 // Returns the price after selling the fewest units that raise what's needed, or all of them if none
@@ -55,11 +59,13 @@ pub fn price_after_raising(
   opening: Price,
   fall_if_all_sold: Percent,
   held: Units,
+  floor: Price,
 ) -> Price {
   require holdings <= held
   claim any units in 0..=holdings {
-    is_lone_sale(units, needed, holdings, opening.units, fall_if_all_sold.units, held)
-      and result.units == price_on_line(opening.units, fall_if_all_sold.units, units, held)
+    is_lone_sale(units, needed, holdings, opening.units, fall_if_all_sold.units, held, floor.units)
+      and result.units
+        == sale_price(opening.units, fall_if_all_sold.units, units, held, floor.units)
   }
 
   // Rounding the price gives the proceeds many peaks, so there's no one sale to try. But a larger
@@ -67,10 +73,10 @@ pub fn price_after_raising(
   var sold: Units = 0
   loop {
     invariant every fewer in 0..sold {
-      proceeds(fewer, opening.units, fall_if_all_sold.units, held) < needed
+      proceeds(fewer, opening.units, fall_if_all_sold.units, held, floor.units) < needed
     }
 
-    price = price_after_sales(opening, fall_if_all_sold, sold, held)
+    price = price_after_sales(opening, fall_if_all_sold, sold, held, floor)
     if value_of(sold, price) >= needed or sold == holdings { return price }
     sold = units_to_sell(needed, holdings, price)
   }
@@ -91,9 +97,14 @@ pub spec fn price_on_line(opening: Int, fall_if_all_sold: Int, sold: Int, held: 
   (opening * (held * 10_000 - fall_if_all_sold * sold)).ceil_div(held * 10_000)
 }
 
+// The floor stops a fall, but doesn't lift a price that opens below it.
+pub spec fn sale_price(opening: Int, fall: Int, sold: Int, held: Int, floor: Int) -> Int {
+  max(price_on_line(opening, fall, sold, held), min(floor, opening))
+}
+
 // What the units raise if no others are sold.
-pub spec fn proceeds(units: Int, opening: Int, fall_if_all_sold: Int, held: Int) -> Int {
-  worth(units, price_on_line(opening, fall_if_all_sold, units, held))
+pub spec fn proceeds(units: Int, opening: Int, fall: Int, held: Int, floor: Int) -> Int {
+  worth(units, sale_price(opening, fall, units, held, floor))
 }
 
 // These are the fewest units that raise what's needed if no others are sold, or all if none do.
@@ -104,9 +115,10 @@ pub spec fn is_lone_sale(
   opening: Int,
   fall: Int,
   held: Int,
+  floor: Int,
 ) -> Bool {
-  (units == holdings or proceeds(units, opening, fall, held) >= needed)
-    and every fewer in 0..units { proceeds(fewer, opening, fall, held) < needed }
+  (units == holdings or proceeds(units, opening, fall, held, floor) >= needed)
+    and every fewer in 0..units { proceeds(fewer, opening, fall, held, floor) < needed }
 }
 
 pub proof fn no_fewer_units_would_do(needed: Int, holdings: Int, price: Int, units: Int) {
@@ -151,24 +163,32 @@ test "a worthless asset is all sold, but only by those who need cash" {
 }
 
 test "the price falls with the share that's sold" {
-  expect price_after_sales(100, 30, 0, 0) == 100
-  expect price_after_sales(100, 30, 5, 10) == 85
-  expect price_after_sales(100, 100, 10, 10) == 0
-  expect price_after_sales(1, 100, 2, 3) == 0.333334
+  expect price_after_sales(100, 30, 0, 0, floor: 0) == 100
+  expect price_after_sales(100, 30, 5, 10, floor: 0) == 85
+  expect price_after_sales(100, 100, 10, 10, floor: 0) == 0
+  expect price_after_sales(1, 100, 2, 3, floor: 0) == 0.333334
+}
+
+test "a floor stops the fall, but never lifts the price" {
+  (floor, price): (Price, Price) =
+    each((84.999999, 85), (85, 85), (85.000001, 85.000001), (100, 100), (100.000001, 100))
+  expect price_after_sales(100, 30, 5, 10, floor) == price
+  expect price_after_sales(100, 30, 0, 10, floor) == 100
 }
 
 test "a sale raises what's needed if any number of the units does" {
   // A price of a few millionths is rounded a lot.
   (opening, fall): (Price, Percent) = (each(0, 0.000003, 0.000017, 100), each(0, 20, 66.67, 100))
+  floor: Price = each(0, 0.000002, 0.000009, 30, 75)
   var most: Funds = 0, price_at_most = opening
   for holdings in 0..=60 {
-    price = price_after_sales(opening, fall, holdings, 60)
+    price = price_after_sales(opening, fall, holdings, 60, floor)
     if value_of(holdings, price) > most {
       (most, price_at_most) = (value_of(holdings, price), price)
     }
 
-    expect price_after_raising(most, holdings, opening, fall, 60) == price_at_most
-    expect price_after_raising(most + 1, holdings, opening, fall, 60) == price
+    expect price_after_raising(most, holdings, opening, fall, 60, floor) == price_at_most
+    expect price_after_raising(most + 1, holdings, opening, fall, 60, floor) == price
   }
 }
 
@@ -181,6 +201,6 @@ test "the best sale is found among the most units that there can be" {
   )
 
   most = value_of(units, price)
-  expect price_after_raising(most, held, opening, 100, held) == price
-  expect price_after_raising(most + 1, held, opening, 100, held) == 0
+  expect price_after_raising(most, held, opening, 100, held, floor: 0) == price
+  expect price_after_raising(most + 1, held, opening, 100, held, floor: 0) == 0
 }

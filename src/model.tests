@@ -97,7 +97,10 @@ fn World.price_after(self, opening: Int, sold: Int) -> Int {
   held = @network.institutions.sum(institution => institution.holdings)
   if held == 0 { return opening }
   fall = @network.asset.fall_if_all_sold.units
-  (opening * (held * 10_000 - fall * sold)).ceil_div(held * 10_000)
+  on_line = (opening * (held * 10_000 - fall * sold)).ceil_div(held * 10_000)
+
+  // It's the higher of the line and the floor, but sales never raise the price.
+  min(max(on_line, @shock.floor.units), opening)
 }
 
 fn World.after(shock: Shock, network: Network) -> World {

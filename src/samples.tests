@@ -151,3 +151,9 @@ pub fn with_any_run(shock: Shock, edit rng: random.Rng) -> Shock {
   size = if rng.below(2) == 0 { shock.size } else { Percentage.units(shock.size.units / 5) }
   Shock { ..shock, size, run: any_share(edit rng) }
 }
+
+// Half of the floors are a share of the shocked price, and the rest may be above it.
+pub fn with_any_floor(shock: Shock, network: Network, edit rng: random.Rng) -> Shock {
+  most = if rng.below(2) == 0 { shock.opening_price(network) } else { network.asset.price }
+  Shock { ..shock, floor: UnitPrice.units(most.units * any_share(edit rng).units / 10_000) }
+}

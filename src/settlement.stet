@@ -1,7 +1,7 @@
 // The ways in which a network could settle, in exact fractions. Every equilibrium is one of them.
 // They're only for claims, which say that none is better for anyone than the one that's reported.
 import ./amounts { Price }
-import ./market { price_on_line, worth }
+import ./market { sale_price, worth }
 import ./network { Debt, Network, owed_by }
 import ./payout { whole }
 import ./shock { Position }
@@ -13,21 +13,21 @@ pub spec data Conduct { rank: Int, fraction: Int, units_sold: Int }
 // fractions can be written. The price is in millionths.
 pub spec data Settlement { scale: Int, conduct: List<Conduct>, price: Int }
 
-// The positions and the opening price are those that a shock has left.
+// The positions, the opening price and the floor are those of a shock.
 pub spec fn Settlement.is_possible(
   self,
   network: Network,
   positions: [Position],
   opening: Price,
+  floor: Price,
 ) -> Bool {
   count = network.institutions.size
   sold = range_list(0, count).sum(who => @units_sold(who))
   held = network.institutions.sum(institution => institution.holdings)
+  fall = network.asset.fall_if_all_sold.units
   @scale >= 1
     and @conduct.size == positions.size == count
-    and 0
-      <= @price
-      <= price_on_line(opening.units, network.asset.fall_if_all_sold.units, sold, held)
+    and 0 <= @price <= sale_price(opening.units, fall, sold, held, floor.units)
     and every who in 0..count { @is_possible_for(who, network, positions[who]) }
 }
 

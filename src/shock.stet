@@ -12,6 +12,7 @@ pub data Shock {
   size: Percent,
   target: Target,
   run: Percent = 0,  // At least this much of each debt to the outside is due now.
+  floor: Price = 0,  // Sales don't take the asset's price below this.
 }
 
 // Where a shock leaves an institution, before anything is paid or sold.

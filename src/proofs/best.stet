@@ -3,7 +3,7 @@ part of clearing
 
 spec fn State.is_above(self, other: Settlement, network: Network) -> Bool {
   @fits(network)
-    and other.is_possible(network, @positions, @opening_price)
+    and other.is_possible(network, @positions, @opening_price, @floor)
     and @is_as_good_as(other, network)
 }
 
@@ -11,7 +11,7 @@ spec fn State.is_above(self, other: Settlement, network: Network) -> Bool {
 proof fn the_start_is_above(other: Settlement, state: State, network: Network) {
   require state.fits(network) and state.price == state.opening_price
   require every payout in state.payouts { payout is :in_full }
-  require other.is_possible(network, state.positions, state.opening_price)
+  require other.is_possible(network, state.positions, state.opening_price, state.floor)
 
   claim state.is_as_good_as(other, network)
 
@@ -85,7 +85,7 @@ proof fn a_smaller_total_pays_no_debt_more(
   debt: Debt,
 ) {
   require state.fits(network)
-    and other.is_possible(network, state.positions, state.opening_price)
+    and other.is_possible(network, state.positions, state.opening_price, state.floor)
     and network.debts.has(debt)
   require other.paid_by(debt.debtor, network.debts)
     <= paid_by(debt.debtor, state.payouts[debt.debtor], network.debts) * other.scale
@@ -153,7 +153,7 @@ pub proof fn settlements_include_exact_states(state: State, network: Network) {
   require state.fits(network) and state.is_exactly_sustainable(network)
 
   claim any other: Settlement {
-    other.is_possible(network, state.positions, state.opening_price)
+    other.is_possible(network, state.positions, state.opening_price, state.floor)
       and other.scale == 1
       and other.price == state.price.units
       and every debt in network.debts { other.paid_on(debt) == state.paid_on(debt) }

@@ -30,7 +30,7 @@ proof fn a_step_is_not_too_low(earlier: State, later: State, network: Network) {
   claim later.is_not_too_low(network)
 
   prove every other: Settlement {
-    if other.is_possible(network, earlier.positions, earlier.opening_price) {
+    if other.is_possible(network, earlier.positions, earlier.opening_price, earlier.floor) {
       later.is_as_good_as(other, network)
     }
   } by {
@@ -69,7 +69,7 @@ proof fn nothing_starts_too_low(state: State, network: Network) {
   claim state.is_not_too_low(network)
 
   prove every other: Settlement {
-    if other.is_possible(network, state.positions, state.opening_price) {
+    if other.is_possible(network, state.positions, state.opening_price, state.floor) {
       state.is_as_good_as(other, network)
     }
   } by {

@@ -56,7 +56,7 @@ proof fn a_jump_is_not_too_low(earlier: State, lowered: State, network: Network,
   claim lowered.is_at_most(earlier) and lowered.is_not_too_low(network)
 
   prove every other: Settlement {
-    if other.is_possible(network, earlier.positions, earlier.opening_price) {
+    if other.is_possible(network, earlier.positions, earlier.opening_price, earlier.floor) {
       lowered.is_as_good_as(other, network)
     }
   } by {

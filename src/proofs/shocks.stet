@@ -64,7 +64,7 @@ proof fn failures_fail_with_less(network: Network, worse: Shock, state: State, w
 
   start = State.after(worse, network)
   prove every other: Settlement {
-    if other.is_possible(network, start.positions, start.opening_price) {
+    if other.is_possible(network, start.positions, start.opening_price, start.floor) {
       not other.covers_debts(who, network, start.positions[who])
     }
   } by {
@@ -132,9 +132,9 @@ proof fn more_means_allow_the_same(
   network: Network,
 ) {
   require poorer.starts_no_richer(richer, network)
-  require other.is_possible(network, poorer.positions, poorer.opening_price)
+  require other.is_possible(network, poorer.positions, poorer.opening_price, poorer.floor)
 
-  claim other.is_possible(network, richer.positions, richer.opening_price)
+  claim other.is_possible(network, richer.positions, richer.opening_price, richer.floor)
 
   everyone = range_list(0, network.institutions.size)
 
