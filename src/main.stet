@@ -2,12 +2,15 @@ import cli
 import io
 import json
 import system
-import ./amounts { Percent }
+import ./amounts { Percent, Price, UnitPrice }
 import ./breaking_point { Step }
 import ./network { Network }
 import ./network_file { Invalid }
 import ./report
 import ./shock { Shock, Target }
+
+// Its upper limit is checked once the file has been read.
+type Floor = UnitPrice where it >= 0, "must be from 0 to the asset's price"
 
 // Shows how a shock spreads through the network of lenders that the JSON in FILE describes.
 data Options {
@@ -15,6 +18,7 @@ data Options {
   shock: Percent = 0,  // the percentage that's taken off the asset's price
   hit: List<Text>,     // take it off this institution's cash and loans instead
   run: Percent = 0,    // make at least this percentage of each outside debt due now
+  floor: Floor = 0,    // don't let sales take the asset's price below this
   step: Step = 1,      // the gap between the shocks that are tested on your own bank
 }
 
@@ -23,10 +27,12 @@ Options is cli.Cli {
   shock as "--shock PERCENT",
   hit as "--hit NAME",
   run as "--run PERCENT",
+  floor as "--floor PRICE",
   step as "--step PERCENT"
 }
 
 data UnknownName { name: Text }
+data FloorTooHigh { price: Price }
 
 fn target_of(hit: [Text], network: Network) -> Target {
   if hit.is_empty() { return :price }
@@ -41,7 +47,10 @@ fn target_of(hit: [Text], network: Network) -> Target {
 
 fn analyze(source: [u8], options: Options) -> Text {
   network = network_file.parse(source)
-  shock = Shock { size: options.shock, target: target_of(options.hit, network), run: options.run }
+  if options.floor > network.asset.price { fail FloorTooHigh { price: network.asset.price } }
+
+  target = target_of(options.hit, network)
+  shock = Shock { size: options.shock, target, run: options.run, floor: options.floor }
   findings = breaking_point.assess(network, shock, options.step)
   report.cascade(network, shock, findings.cleared, findings.fate)
     + "\n"
@@ -63,6 +72,8 @@ fn main() -> u8 {
       Invalid(invalid) => complain(1, invalid.message)
       UnknownName(unknown) =>
         complain(2, "--hit: no institution is named {json.quote(unknown.name)}")
+      FloorTooHigh(limit) =>
+        complain(2, "--floor: must be from 0 to the asset's price of {report.price(limit.price)}")
     }
   }
 

@@ -3,7 +3,7 @@ import random
 import server/scenarios { CommandResult, run_command, start_command }
 import ./amounts { Percentage }
 import ./report_model
-import ./samples { wide_network, wide_shock, with_any_run, with_ordinary_sheets }
+import ./samples { wide_network, wide_shock, with_any_floor, with_any_run, with_ordinary_sheets }
 
 const lenders: Str = embed "../examples/lenders.json"
 
@@ -25,7 +25,7 @@ fn single_spaced(report: Str) -> List<Text> {
 }
 
 test "the whole report on a random network is the one that the exact model expects" with scenarios {
-  is_ordinary = each(false, true)
+  (is_ordinary, has_floor) = each((false, false), (true, false), (true, true))
   with_tool(
     () => for seed in 0..200 {
       var rng = random.new(u64(seed))
@@ -37,8 +37,10 @@ test "the whole report on a random network is the one that the exact model expec
 
       var shock = wide_shock(edit rng, network)
       if is_ordinary { shock = with_any_run(shock, edit rng) }
+      if has_floor { shock = with_any_floor(shock, network, edit rng) }
       var command = "- --shock {shock.size} --step {step}"
       if is_ordinary { command.add(" --run {shock.run}") }
+      if has_floor { command.add(" --floor {shock.floor}") }
 
       // With no --hit, the shock is to the price.
       if shock.target == :cash([]) { shock.target = :price }
@@ -115,6 +117,44 @@ test "the report shows loan books, debts due later and borrowing" with scenarios
   expect_case(name, options)
 }
 
+test "a floor goes with a run and a hit, and is shown even if it isn't reached" with scenarios {
+  (options, expected) = each(
+    ("--shock 1 --hit Alder --run 40 --floor 90", "banks-floor-saves.out"),
+    ("--run 20 --floor 60.5", "banks-floor-unreached.out"),
+    ("--shock 10 --hit Alder --run 40 --floor 100", "banks-floor-at-price.out"),
+  )
+
+  with_tool(() => {
+    expect run_command("- {options}", input: banks) == CommandResult { stdout: case_file(expected) }
+  })
+}
+
+test "failures, their causes and the tested shocks all go by the floor" with scenarios {
+  (name, options) = each(
+    ("floor-too-low", "--shock 10 --floor 75"),
+    ("floor-and-cause", "--shock 50 --hit Alder --floor 80"),
+    ("floor-exact-cover", "--shock 50 --hit Harbor --floor 1100.123456 --step 0.5"),
+  )
+
+  expect_case(name, options)
+}
+
+test "a floor of 0 changes nothing" with scenarios {
+  expect_case("own-sales", "--shock 10 --floor 0")
+}
+
+test "a floor above the shocked price is shown as given, and lifts nothing" with scenarios {
+  with_tool(() => {
+    report = run_command("lenders.json --shock 30 --floor 90").stdout
+    expect report.lines()[..2] == [
+      "Shock: 30% off the asset's price, with a floor of 90",
+      "Asset price: 100 before, 70 after the shock, 70 at equilibrium",
+    ]
+    expect report.lines()[1..]
+      == run_command("lenders.json --shock 30 --floor 70").stdout.lines()[1..]
+  })
+}
+
 test "the report says so if nothing fails" with scenarios {
   with_tool(() => {
     report = run_command("lenders.json").stdout
@@ -179,6 +219,21 @@ test "a bad share that's due exits with 1, and a bad run with 2" with scenarios 
       exit_code: 2,
       stderr: "cascade: --run: must be a percentage from 0 to 100 (see --help)\n",
     }
+  })
+}
+
+test "a bad floor exits with 2" with scenarios {
+  (floor, complaint) = each(
+    ("100.000001", "--floor: must be from 0 to the asset's price of 100"),
+    ("1000000000001", "--floor: must be from 0 to the asset's price of 100"),
+    ("-1", "--floor: must be from 0 to the asset's price (see --help)"),
+    ("75.0000001", "--floor has to be a number with at most 6 decimal places (see --help)"),
+    ("high", "--floor has to be a number with at most 6 decimal places (see --help)"),
+  )
+
+  with_tool(() => {
+    expect run_command("lenders.json --floor {floor}")
+      == CommandResult { exit_code: 2, stderr: "cascade: {complaint}\n" }
   })
 }
 

@@ -37,8 +37,7 @@ pub fn own_bank(network: Network, step: Step, found: BreakingPoint?) -> Text {
 fn summary(network: Network, shock: Shock, cleared: Equilibrium, fate: Str) -> Text {
   failures = cleared.failures
   direct = failures.count(failure => failure.cause == :direct)
-  run = if shock.run > 0 { ", with a run of {percent(shock.run)}" } else { "" }
-  "Shock: {describe(network, shock)}{run}\n"
+  "Shock: {describe(network, shock)}{conditions(shock)}\n"
     + "Asset price: {price(network.asset.price)} before, "
     + "{price(cleared.state.opening_price)} after the shock, "
     + "{price(cleared.state.price)} at equilibrium\n"
@@ -142,6 +141,13 @@ fn describe(network: Network, shock: Shock) -> Text {
   }
 }
 
+fn conditions(shock: Shock) -> Text {
+  var parts = List<Text>()
+  if shock.run > 0 { parts.push("a run of {percent(shock.run)}") }
+  if shock.floor > 0 { parts.push("a floor of {price(shock.floor)}") }
+  if parts.is_empty() { "" } else { ", with {parts.join(" and ")}" }
+}
+
 fn when(failure: Failure) -> Text {
   match failure.cause {
     :direct => "directly"
@@ -155,7 +161,7 @@ fn money(amount: Money) -> Text { amount.text().with_commas() }
 
 fn percent(size: Percent) -> Text { "{size.text().without_trailing_zeros()}%" }
 
-fn price(amount: Price) -> Text { amount.text().without_trailing_zeros().with_commas() }
+pub fn price(amount: Price) -> Text { amount.text().without_trailing_zeros().with_commas() }
 
 // This rounds down, so that only a full recovery shows as 100%.
 fn recovery(fraction: Recovery) -> Text {

@@ -75,7 +75,9 @@ fn summary(network: Network, shock: Shock, solution: Solution) -> Text {
   }
 
   run = if shock.run == 0 { "" } else { ", with a run of {brief(shock.run.units, 2)}%" }
-  "Shock: {brief(shock.size.units, 2)}% off {target}{run}\n"
+  joiner = if shock.run == 0 { ", with" } else { " and" }
+  floor = if shock.floor == 0 { "" } else { "{joiner} a floor of {brief(shock.floor.units, 6)}" }
+  "Shock: {brief(shock.size.units, 2)}% off {target}{run}{floor}\n"
     + "Asset price: {brief(network.asset.price.units, 6)} before, "
     + "{brief(solution.round_prices[0], 6)} after the shock, "
     + "{brief(solution.outcome.price, 6)} at equilibrium\n"
