@@ -86,6 +86,10 @@ pub fn clear(network: Network, shock: Shock) -> Equilibrium {
   // The price is the one that the forced sales lead to.
   claim result.state.price.units == result.state.market_price(network)
 
+  // Sales never take the price below the floor, and the floor never undoes any of the shock.
+  spec opening = shock.opening_price(network)
+  claim min(shock.floor, opening) <= result.state.price <= opening
+
   // No equilibrium is better for anyone, even in exact fractions.
   claim result.state.is_best(network)
 

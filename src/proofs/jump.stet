@@ -44,6 +44,7 @@ spec fn State.can_jump(self, lowered: State, network: Network, limits: [Limit]) 
     and limits.size == @payouts.size
     and lowered.positions == @positions
     and lowered.opening_price == @opening_price
+    and lowered.floor == @floor
     and lowered.price == @price
     and every who in 0..limits.size {
       lowered.payouts[who] == limits[who].payout and @passes_check(lowered, network, limits, who)

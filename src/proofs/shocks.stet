@@ -1,4 +1,4 @@
-// Why a larger shock or run never helps anyone.
+// Why a larger shock or run, or a lower floor, never helps anyone.
 part of clearing
 
 pub proof fn survivors_survive_smaller_shocks(
@@ -56,6 +56,25 @@ pub proof fn a_larger_run_saves_nobody(network: Network, shock: Shock, who: Size
   }
 }
 
+// Whoever is listed as failed can't cover its debts with a lower floor either, however the network
+// settles.
+pub proof fn a_higher_floor_brings_down_nobody(
+  network: Network,
+  shock: Shock,
+  who: Size,
+  lower: Price,
+) {
+  require lower <= shock.floor
+
+  claim if clear(network, shock) returns cleared and is_listed(cleared.failures, who) {
+    must_fail(network, Shock { ..shock, floor: lower }, who)
+  }
+
+  if clear(network, shock) returns cleared and is_listed(cleared.failures, who) {
+    failures_fail_with_less(network, Shock { ..shock, floor: lower }, cleared.state, who)
+  }
+}
+
 proof fn failures_fail_with_less(network: Network, worse: Shock, state: State, who: Int) {
   require State.after(worse, network).starts_no_richer(state, network) and state.is_best(network)
   require 0 <= who < network.institutions.size and state.is_short(network, who)
@@ -89,6 +108,7 @@ spec fn State.starts_no_richer(self, richer: State, network: Network) -> Bool {
   @fits(network)
     and richer.fits(network)
     and @opening_price <= richer.opening_price
+    and @floor <= richer.floor
     and every who, position in @positions {
       position.cash <= richer.positions[who].cash
         and position.loan_book <= richer.positions[who].loan_book
