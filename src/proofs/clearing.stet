@@ -73,6 +73,7 @@ proof fn nothing_starts_too_low(state: State, network: Network) {
       state.is_as_good_as(other, network)
     }
   } by {
+    // This is why a floor mustn't lift the price: the iteration starts at the top, and only falls.
     the_start_is_above(other, state, network)
   }
 

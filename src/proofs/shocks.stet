@@ -155,14 +155,6 @@ proof fn more_means_allow_the_same(
   require other.is_possible(network, poorer.positions, poorer.opening_price, poorer.floor)
 
   claim other.is_possible(network, richer.positions, richer.opening_price, richer.floor)
-
-  everyone = range_list(0, network.institutions.size)
-
-  fall = network.asset.fall_if_all_sold.units
-  sold = everyone.sum(who => other.units_sold(who))
-  market.a_higher_opening_stays_higher(
-    poorer.opening_price.units, richer.opening_price.units, fall, sold, network.total_holdings,
-  )
 }
 
 // Until a debt goes unpaid, every amount is a whole number of ten-thousandths of a cent.
