@@ -27,6 +27,13 @@ awk '/^Shortfalls/, /^$/ { if ($1 ~ /^b/ && $4 != "0.00") print $1 }' out | sort
 [ "$(wc -l < failed)" -gt 1000 ]
 diff failed short
 
+# A floor saves some of them, and brings down nobody else.
+"$PROGRAM" large.json --shock 40 --floor 55 --step 100 > out
+grep -qx 'Asset price: 100 before, 60 after the shock, 55 at equilibrium' out
+awk '$3 == "direct" || $3 == "contagion" { print $2 }' out | sort > still_failed
+[ -n "$(comm -23 failed still_failed)" ]
+[ -z "$(comm -13 failed still_failed)" ]
+
 # With loan books, and nothing due, the same institutions sell nothing until there's a run.
 sed 's/"holdings": 100/&, "loan_book": 11000/g; s/"amount": 6000/"amount": 12000, "percent_due": 0/g
   s/"rank": 2/&, "percent_due": 0/g' large.json > ordinary.json
@@ -50,6 +57,10 @@ cat > limits.json <<'END'
 END
 "$PROGRAM" limits.json --shock 50 > out
 grep -q '^A  *B  *1  *1,000,000,000,000,000.00  *250,000,000,000,000.00  *25.00%$' out
+"$PROGRAM" limits.json --floor 1000000000000 > out
+grep -qx 'No institution fails.' out
+"$PROGRAM" limits.json --floor 999999999999.999999 > out
+grep -q '^A  *B  *1  *1,000,000,000,000,000.00  *999,999,999,999,999.99  *99.99%$' out
 
 cat > richest.json <<'END'
 {
