@@ -32,6 +32,7 @@ The first of those begins and ends like this ([the whole report](test/lenders-30
 | `--shock PERCENT` | How much is taken off the asset's price. The default is 0. |
 | `--hit NAME` | Takes the shock off this institution's cash and loan book instead. It may be repeated. |
 | `--run PERCENT` | Makes at least this much of every debt owed outside the network due now. The default is 0. |
+| `--floor PRICE` | Stops sales from taking the asset's price below this. It's from 0, the default, to the price in the file, with up to 6 decimal places. |
 | `--step PERCENT` | The gap between the shocks that are tested on your bank. The default is 1. |
 
 The file may be `-`, for standard input. The exit code is 0 whoever fails, 1 for a mistake in the
@@ -66,6 +67,20 @@ Capital is all that an institution has, less all that it owes. "Before" is with 
 and every debt paid. "After" is at the equilibrium, with all its units, sold or not, at that price.
 A failed institution's borrowing is "-". If your bank survives but must borrow, the summary says so.
 
+## A floor under the fire sale
+`--floor` shows what happens if the central bank stands ready to buy the asset at a stated price.
+The central bank is outside the network, and is in no table. With `--run 40 --floor 90`, all three
+of those banks survive:
+
+    Shock: 0% off the asset's price, with a run of 40% and a floor of 90
+    Asset price: 100 before, 100 after the shock, 90 at equilibrium
+    Failures: 0 of 3 (0 direct, 0 by contagion)
+    Harbor survives, but must borrow 20.00.
+
+A floor doesn't soften the shock itself, so it changes neither the price after the shock nor round
+1. If the shock has already taken the price below the floor, it stays there: sales neither lower it
+nor lift it.
+
 ## The network file
 ```json
 {
@@ -98,7 +113,8 @@ creditor gets a debt's recovery on the due part now, and on the rest later.
 Until it's listed as failed, an institution sells the fewest units that, with its cash and what it
 gets now, cover what it has due now. If none do, it sells them all, and a survivor borrows the rest
 from outside, which changes no other figure. The price falls in a straight line with the share of
-all holdings that's sold, and every sale is made at the price that results.
+all holdings that's sold, until it meets any floor, and every sale is made at the price that
+results.
 
 Round 1 has those who can't pay at the shocked price, even with every debt to them paid. After each
 round, the failed institutions' payments and everyone's sales settle, and whoever can't pay then
@@ -110,10 +126,10 @@ at the price that its own sale alone leads to. That sale is the fewest units tha
 due, or all if none would. Covering exactly is enough, and with a steep fall, selling some can raise
 more than selling all. A direct failure can come after round 1. Every other failure is contagion.
 
-The tested shocks are the multiples of the step, the `--shock` and 100%, all with the same run. A
-larger shock never helps anyone, so bisection skips those that your bank is sure to survive, even
-without rounding, and the rest are tried in turn. That's usually just one, but can be all of them if
-the bank has nothing to spare.
+The tested shocks are the multiples of the step, the `--shock` and 100%, all with the same run and
+floor. A larger shock never helps anyone, so bisection skips those that your bank is sure to
+survive, even without rounding, and the rest are tried in turn. That's usually just one, but can be
+all of them if the bank has nothing to spare.
 
 A network of 10,000 institutions and 210,000 debts takes a second or two. It's slower if
 there are very many rounds, or if nearly all fail and owe next to nothing outside. A thousand such
@@ -178,6 +194,8 @@ a rule or a model is called exact. Nothing is proved about who would fail at an 
   pay all that they have, and nobody pays more than it has. They sell all their holdings, everyone
   else sells the fewest units that cover what it has due, or all if none do, and the price is the
   one that those sales lead to.
+- The price that sales lead to, at equilibrium or for a failure's cause, is the higher of the
+  straight line's and the floor. If the floor is above the shocked price, it's the shocked price.
 - No equilibrium has a higher price or pays more on any debt, even with recoveries in exact
   fractions. So every failure that's reported is unavoidable.
 - The tested shocks are just the multiples of the step, the `--shock` and 100%. Your bank fails at
@@ -187,6 +205,9 @@ a rule or a model is called exact. Nothing is proved about who would fail at an 
   none. If it's said to fail, it does however the network settles, even where rounding hides that.
 - A larger run saves nobody: whoever is listed as failed can't cover its debts after any larger run,
   however the network settles. Rounding may still keep it off that report's list.
+- Raising the floor brings down nobody: whoever is listed as failed can't cover its debts with any
+  lower floor either, however the network settles. Rounding may still keep it off that report's
+  list.
 - Capital and borrowing are the equilibrium's figures, rounded down and up to a cent, and capital
   before is the file's. The exception is a shortage that's within rounding. Just those who have
   failed end with negative capital, and just the rest have a figure for borrowing.
@@ -196,9 +217,9 @@ a rule or a model is called exact. Nothing is proved about who would fail at an 
 The shortcut that skips ahead in a slowly draining cycle isn't proved. Its answer is checked on
 every call, and is ignored if it fails. It's proved that one which passes keeps the rules above.
 
-The claims are on `clear`, `assess`, `tally`, `standings`, `a_larger_run_saves_nobody` and the
-functions that they call. Their terms are in src/clearing_terms.stet, src/settlement.stet and
-src/capital.stet.
+The claims are on `clear`, `assess`, `tally`, `standings`, `a_larger_run_saves_nobody`,
+`a_higher_floor_brings_down_nobody` and the functions that they call. Their terms are in
+src/clearing_terms.stet, src/settlement.stet, src/market.stet and src/capital.stet.
 
 ## What's only tested
 - How far the result is above the exact one, and the round and price at which each later failure is
@@ -206,7 +227,8 @@ src/capital.stet.
   networks, and an exact model's on 1,200 with amounts from a cent to 10 million. On 1,000 with
   amounts up to ten trillion, at most 12 may differ. The table under Rounding is tested too. With
   loan books, debts due later and runs, they equal the plain model's on 2,000 more networks, and the
-  exact model's on 900.
+  exact model's on 900. They do on as many again with a floor.
+- That with no floor, or a floor of 0, the whole report is what it was before floors were added.
 - That a network with no loan book, no debt due later and no run gets the report that it did before
   those were added, apart from the table of capital.
 - That your bank would survive every smaller tested shock in exact fractions too. The search is
@@ -216,6 +238,6 @@ src/capital.stet.
   when a cycle of debts drains slowly. That the shortcut is quick on lines, trees and networks with
   a few dealers. That finding a failure's cause ends, even with the largest holdings.
 - Decoding the JSON, refusing a bad file and accepting a good one, reading the options, and writing
-  the report. The whole report is compared with the exact model's on 400 random networks.
+  the report. The whole report is compared with the exact model's on 600 random networks.
 
 Overflow is checked at run time, and the largest amounts that a file may have are tested.
