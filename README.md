@@ -77,9 +77,9 @@ of those banks survive:
     Failures: 0 of 3 (0 direct, 0 by contagion)
     Harbor survives, but must borrow 20.00.
 
-A floor doesn't soften the shock itself, so it changes neither the price after the shock nor round
-1. If the shock has already taken the price below the floor, it stays there: sales neither lower it
-nor lift it.
+A floor doesn't soften the shock itself, so it changes neither round 1 nor the price after the
+shock. If the shock has already taken the price below the floor, it stays there: sales neither lower
+it nor lift it.
 
 ## The network file
 ```json
