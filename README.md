@@ -170,17 +170,23 @@ that rounding hides shows as neither negative capital nor borrowing.
 
 ## What's proved
 These are proved for every run that finishes, from the decoded file to the figures that the report
-is written from. "To within rounding" means one part in 10¹⁸ of what the institution owes or is
-owed, which is at most a tenth of a cent. Every price below is rounded up to a millionth, even where
-a rule or a model is called exact. Nothing is proved about who would fail at an unrounded price.
+is written from. Reading the options, and finding whom `--hit` names, are only tested.
+
+A reported failure is proved to be real, but a reported survival isn't, since rounding can hide a
+failure. "To within rounding" means one part in 10¹⁸ of what an institution owes or is owed, which
+is at most a tenth of a cent. That limits how far its own books are out of balance. It doesn't limit
+how far a payment is above the exact one, which can be millions (see Rounding).
+
+Every price below is rounded up to a millionth, even where a rule or a model is called exact.
+Nothing is proved about who would fail at an unrounded price.
 - The network has the file's institutions, and each of its debts, between those that it names. The
   rules below go by those debts. No institution is named "(outside)".
 - A shock takes just its percentage off the price, or off the cash and loans of those who are hit.
 - What an institution has due now is the sum of its debts' due parts, each rounded down to a cent. A
   run raises just those that are owed outside the network.
 - No payment is more than its debt, and no institution pays more than it owes in all. What each
-  owes is the sum of its debts. What it pays and loses are within a cent of the equilibrium's
-  figures, however many debts it has.
+  owes is the sum of its debts. Rounding its totals for the report changes what it pays and loses by
+  less than a cent, however many debts it has.
 - Creditors of equal rank recover the same fraction, to within a cent. A later rank gets nothing
   until the earlier ones are paid in full.
 - The list of failures only grows from round to round, and has nobody twice. Those on it are just
@@ -195,7 +201,8 @@ a rule or a model is called exact. Nothing is proved about who would fail at an 
   else sells the fewest units that cover what it has due, or all if none do, and the price is the
   one that those sales lead to.
 - The price that sales lead to, at equilibrium or for a failure's cause, is the higher of the
-  straight line's and the floor. If the floor is above the shocked price, it's the shocked price.
+  straight line's and the floor. But if the shock has already taken the price below the floor, it
+  stays where the shock left it.
 - No equilibrium has a higher price or pays more on any debt, even with recoveries in exact
   fractions. So every failure that's reported is unavoidable.
 - The tested shocks are just the multiples of the step, the `--shock` and 100%. Your bank fails at
@@ -204,13 +211,14 @@ a rule or a model is called exact. Nothing is proved about who would fail at an 
 - Your bank is said to survive just when the `--shock` is below the smallest fatal one, or there's
   none. If it's said to fail, it does however the network settles, even where rounding hides that.
 - A larger run saves nobody: whoever is listed as failed can't cover its debts after any larger run,
-  however the network settles. Rounding may still keep it off that report's list.
+  however the network settles.
 - Raising the floor brings down nobody: whoever is listed as failed can't cover its debts with any
-  lower floor either, however the network settles. Rounding may still keep it off that report's
-  list.
-- Capital and borrowing are the equilibrium's figures, rounded down and up to a cent, and capital
-  before is the file's. The exception is a shortage that's within rounding. Just those who have
-  failed end with negative capital, and just the rest have a figure for borrowing.
+  lower floor either, however the network settles.
+- Capital before is the file's and capital after is the equilibrium's, both rounded down to a cent.
+  Borrowing is what a survivor still lacks for what's due after selling all its units, rounded up.
+  All three may leave out a shortage that's within rounding.
+- Just those who have failed end with negative capital, and just the rest have a figure for
+  borrowing.
 - Losses add up. To within a cent and rounding, an institution's capital after is its capital
   before, less what `--hit` took, the fall in its holdings' worth and its unrounded credit loss.
 
