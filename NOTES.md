@@ -1,15 +1,5 @@
 # Notes
 
-## Open questions
-- What should a floor do when the shock has already taken the price below it? For now the price
-  stays where the shock left it: sales neither lower it nor lift it. The ticket's "whichever is
-  higher" would lift it to the floor, but only after round 1. Take a lone bank that has 10 units at
-  100 and owes 800, with `--shock 30 --floor 90`. It fails in round 1 with 700, and would then have
-  900. It would have to recover, against rule 3, or default with enough to pay, against rule 5, or
-  be listed as failed while paying in full. And rule 4 would call that contagion, with nobody else
-  there. Lifting the price only when that rescues nobody would break rule 11. If the central bank
-  should lift the price, round 1 has to be judged at the floor too.
-
 ## Rules that must always hold
 1. No institution pays more than it owes.
 2. Creditors of equal rank recover the same fraction, and a later rank gets nothing until the
@@ -52,6 +42,7 @@
 - Sales never take the price below the floor, and never raise it. That goes for the lone sale in
   rule 4 too. The floor changes neither the price after the shock nor who fails in round 1, and is
   the same for every tested shock. The central bank that buys at it is in no table.
+- If the shock takes the price below the floor, the price stays where the shock left it.
 - A floor is from 0 to the asset's price in the file, with up to 6 decimal places. Any other is a
   wrong option. One above 0 is given on the report's first line, whether or not it's reached.
 - An institution that's insolvent before any shock is a direct failure, and not an error.
@@ -60,6 +51,8 @@
 - The price is quoted in millionths and rounded up, and a recovery has 18 decimal places. Both are
   enough, and README.md has to give both limits. The report uses no exact fractions, and never says
   "too close to call".
+- Where a large cycle magnifies rounding, the order of the institutions and debts may change a
+  payment. README.md has to give that limit too.
 - An institution that can pay exactly what it owes survives.
 - Names are matched without regard to case or to spaces at either end. A name that's blank, is
   listed twice or has control characters is refused, and so is "(outside)", which is reserved.

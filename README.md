@@ -163,6 +163,11 @@ with amounts from a cent to 10 million. With amounts up to a billion, 41 differe
 payment, and 4 missed a failure. Up to ten trillion, 477 differed, by up to 8 million, and 21 missed
 a failure.
 
+Where a large cycle magnifies rounding, the order of the file's institutions and debts may change a
+payment. In a one-off trial, shuffling 65,000 networks changed figures in 40. What an institution
+pays moved by up to 0.05 with debts of up to 100 million, and by up to 21,083.35 with debts of up to
+100 billion. No failure, round, cause or fatal shock changed.
+
 A failure that's hidden at one shock may be noticed at a smaller one. If your bank isn't listed as
 failed, but a smaller tested shock brings it down, the summary says that it "fails, but rounding
 hides that in these figures". The counts and the tables still leave that failure out. A shortage
