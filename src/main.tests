@@ -237,6 +237,32 @@ test "a bad floor exits with 2" with scenarios {
   })
 }
 
+test "an option that takes one value can't be given twice, in either form" with scenarios {
+  option = each("--shock", "--run", "--floor", "--step")
+  (first, second) = (each(" 20", "=20"), each(" 20", "=20", " 5"))
+  with_tool(() => {
+    expect run_command("lenders.json {option}{first} {option}{second}")
+      == CommandResult { exit_code: 2, stderr: "cascade: {option} was given twice (see --help)\n" }
+  })
+}
+
+test "a repeat is refused among other options, or after a bad value" with scenarios {
+  (options, complaint) = each(
+    ("--hit Alder --shock 50 --hit Birch --shock 5", "--shock was given twice"),
+    ("--step 5 --shock 10 --step 1", "--step was given twice"),
+    ("--floor x --floor 10", "--floor was given twice"),
+  )
+
+  with_tool(() => {
+    expect run_command("- {options}", input: case_file("repeated-hit.json"))
+      == CommandResult { exit_code: 2, stderr: "cascade: {complaint} (see --help)\n" }
+  })
+}
+
+test "--hit may be repeated, even with the same name" with scenarios {
+  expect_case("repeated-hit", "--hit Alder --shock 50 --hit Birch --hit Alder")
+}
+
 test "a name that can't be read in the report is refused" with scenarios {
   (name, complaint) = each(
     (" (Outside) ", `" (Outside) " is reserved for creditors outside the network`),
