@@ -22,6 +22,7 @@
 10. With no `percent_due`, no `loan_book` and no run, every debt is due at once and nobody borrows.
 11. Raising the floor never brings down an institution, unless rounding was hiding its failure.
 12. A floor of 0 is the same as none, and changes nothing in the report.
+13. No report is printed if the value of one of its options was ignored.
 
 ## Other rules
 - A shock is a percentage off the asset's price, or off the cash and the loan books of the

@@ -35,6 +35,8 @@ The first of those begins and ends like this ([the whole report](test/lenders-30
 | `--floor PRICE` | Stops sales from taking the asset's price below this. It's from 0, the default, to the price in the file, with up to 6 decimal places. |
 | `--step PERCENT` | The gap between the shocks that are tested on your bank. The default is 1. |
 
+Giving any option but `--hit` more than once is a mistake, even with the same value.
+
 The file may be `-`, for standard input. The exit code is 0 whoever fails, 1 for a mistake in the
 network, 2 for a wrong option or a file that can't be read, 3 if output was lost, and 141 if its
 reader went away.

@@ -62,7 +62,7 @@ fn complain(exit_code: u8, message: Str) -> u8 {
 }
 
 fn main() -> u8 {
-  options = cli.read<Options>("cascade") catch e { return cli.report(e) }
+  options = cli.read<Options>("cascade", reject_repeats: true) catch e { return cli.report(e) }
   source = io.reader_or_stdin(options.file.path()).read_all() catch e {
     return io.report(2, "cascade: {e}")
   }
