@@ -139,6 +139,10 @@ test "failures, their causes and the tested shocks all go by the floor" with sce
   expect_case(name, options)
 }
 
+test "a debt of 0 has no recovery, whatever its rank gets" with scenarios {
+  expect_case("debts-of-0", "")
+}
+
 test "a floor of 0 changes nothing" with scenarios {
   expect_case("own-sales", "--shock 10 --floor 0")
 }
