@@ -3,7 +3,9 @@ import random
 import server/scenarios { CommandResult, run_command, start_command }
 import ./amounts { Percentage }
 import ./report_model
-import ./samples { wide_network, wide_shock, with_any_floor, with_any_run, with_ordinary_sheets }
+import ./samples {
+  random_network, wide_network, wide_shock, with_any_floor, with_any_run, with_ordinary_sheets,
+}
 
 const lenders: Str = embed "../examples/lenders.json"
 
@@ -54,6 +56,25 @@ test "the whole report on a random network is the one that the exact model expec
         == (seed, report_model.report(network, shock, step).lines().map(line => Text(line)))
     }
   )
+}
+
+test "a recovery reads as a loss just when some of the debt is unpaid" with scenarios {
+  with_tool(() => {
+    var debts_of_0 = 0
+    for seed in 0..100 {
+      var rng = random.new(u64(seed))
+      run = run_command("- --shock 50", input: report_model.file(random_network(edit rng)))
+      (_, some(rest)) = run.stdout.cut_text("Recovery\n") else continue
+      for row in rest.cut_text("\n\n").0.lines() {
+        [.., owed, paid, recovery] = row.words().list() else panic("a row has six columns")
+        reads_as_loss = recovery != "-" and recovery != "100.00%"
+        expect (seed, row, reads_as_loss) == (seed, row, paid != owed)
+        if owed == "0.00" { debts_of_0 += 1 }
+      }
+    }
+
+    expect debts_of_0 >= 10
+  })
 }
 
 const cases = embed "../test/cases/"

@@ -136,7 +136,8 @@ fn payments(network: Network, solution: Solution) -> Text {
         if debt.debtor != who or debt.rank != rank { continue }
         creditor = if debt.creditor is some(other) { name(other) } else { "(outside)" }
         rows.add("{name(who)} {creditor} {rank} {money(debt.amount.units)} ")
-        rows.add("{money(solution.outcome.payments[at])} {decimal(solution.recoveries[at], 2)}%\n")
+        recovery = if debt.amount == 0 { "-" } else { "{decimal(solution.recoveries[at], 2)}%" }
+        rows.add("{money(solution.outcome.payments[at])} {recovery}\n")
       }
     }
   }
