@@ -67,4 +67,5 @@
   total worth can each be at most 10¹⁵, and the price at most 10¹². That's what the exact arithmetic
   has room for.
 - Within a round, failures are listed in the file's order.
-- A recovery is shown rounded down, so only a debt that's paid in full shows 100.00%.
+- A recovery is shown rounded down, so only a debt that's paid in full shows 100.00%. A debt of 0
+  shows "-", whatever its rank recovers.

@@ -122,7 +122,7 @@ fn repayments(network: Network, state: State) -> Text {
       "{debt.rank}",
       money(debt.amount),
       money(payout.payment(debt)),
-      recovery(payout.recovery(debt.rank)),
+      if debt.amount == 0 { "-" } else { recovery(payout.recovery(debt.rank)) },
     ])
   }
 
