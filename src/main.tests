@@ -160,6 +160,10 @@ test "failures, their causes and the tested shocks all go by the floor" with sce
   expect_case(name, options)
 }
 
+test "losses go round between banks whose depositors rank first" with scenarios {
+  expect_case("depositors-first", "--shock 12 --floor 85 --step 0.1")
+}
+
 test "a debt of 0 has no recovery, whatever its rank gets" with scenarios {
   expect_case("debts-of-0", "")
 }
