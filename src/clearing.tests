@@ -3,9 +3,10 @@ import ./amounts { Amount }
 import ./exact_model
 import ./model
 import ./network { Asset, Debt }
+import ./newton
 import ./samples {
-  bank, nested_cycles, network_of, owes, price_shock, random_network, random_shock, wide_network,
-  wide_shock, with_any_floor, with_any_run, with_ordinary_sheets,
+  bank, depositors_first, nested_cycles, network_of, owes, price_shock, random_network,
+  random_shock, wide_network, wide_shock, with_any_floor, with_any_run, with_ordinary_sheets,
 }
 
 fn Equilibrium.payments(self, network: Network) -> List<Amount> {
@@ -249,6 +250,15 @@ test "ordinary balance sheets with amounts from a cent to ten million settle exa
   }
 }
 
+test "banks whose depositors rank first settle exactly, however little they're short" {
+  short: Amount = each(0.01, 1, 100)
+  seed = each(0..4)
+  var rng = random.new(u64(seed))
+  network = depositors_first(edit rng, 12, short)
+  expect clear(network, price_shock(15)).outcome(network)
+    == exact_model.solve(network, price_shock(15))
+}
+
 test "a larger run never saves an institution" {
   var made_worse = 0
   for seed in 0..500 {
@@ -468,4 +478,23 @@ test "the shortcut's own limits pass the check" {
   }
 
   expect jumps >= 500
+}
+
+// Without them it's left to elimination, which would take minutes on a large network.
+test "Newton's limits pass the check, and leave nothing for the next pass to lower" {
+  short: Amount = each(0.01, 1, 100)
+  for seed in 0..50 {
+    var rng = random.new(u64(seed))
+    network = depositors_first(edit rng, 10 + rng.below(50), short)
+    everyone = List<Size>.filled_by(network.institutions.size, who => who)
+    var state = clear(network, price_shock(15)).state
+    failed = everyone.filter(who => state.payouts[who] is not :in_full)
+    limits = newton.limits(network, state.payouts, failed, who => state.funds(network, who))
+    expect (seed, limits is not none) == (seed, true)
+
+    for who in failed { state.payouts[who] = :partial(rank: 4, fraction: 0) }
+    expect (seed, state.jump_to(network, limits else [])) == (seed, true)
+    lowered = everyone.filter(who => state.can_afford(network, who).is_below(state.payouts[who]))
+    expect (seed, lowered) == (seed, [])
+  }
 }

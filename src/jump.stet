@@ -64,6 +64,6 @@ fn State.overpays(self, network: Network, limits: [Limit], who: Size) -> Bool {
   paid - @funds(network, who) > (rounding_paid - rounding_received).floor_div(whole)
 }
 
-fn Limit.rounding(self, debt_rank: Int) -> PartialRecovery {
+pub fn Limit.rounding(self, debt_rank: Int) -> PartialRecovery {
   if @payout is :partial(rank, _) and rank == debt_rank { @rounded_up_by } else { 0 }
 }

@@ -130,6 +130,28 @@ pub fn nested_cycles(edit rng: random.Rng) -> Network {
   network_of(List.filled_by(count, _ => bank(if rng.below(6) == 0 { 0.01 } else { 0 })), debts)
 }
 
+// Banks whose depositors rank first, and that borrow from each other as much as they lend. A shock
+// of 15% to the price leaves them `short` in all, and that loss goes round until depositors bear
+// it.
+pub fn depositors_first(edit rng: random.Rng, pairs: Size, short: Amount) -> Network {
+  (count, ranks) = (2 * pairs, 1 + rng.below(2))
+  var debts: List<Debt> = [owes(1, none, short)]
+  for who in 0..count {
+    for _ in 0..5 {
+      (other, amount) = ((who + 1 + rng.below(count - 1)) % count, Amount(1 + rng.below(2000)))
+      debts.push(owes(who, other, amount, 2 + rng.below(ranks)))
+      debts.push(owes(other, who, amount, 2 + rng.below(ranks)))
+    }
+  }
+
+  for who in 0..pairs {
+    capital = Amount(rng.below(500))
+    debts += [owes(who, none, 8500 - capital), owes(pairs + who, none, 8500 + capital)]
+  }
+
+  network_of(List.filled(count, bank(0, 1000)), debts)
+}
+
 fn any_percent(edit rng: random.Rng) -> Percent {
   Percentage.units((rng.below(11_000) - 500).clamp(0, 10_000))
 }

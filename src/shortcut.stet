@@ -7,6 +7,7 @@
 import ./clearing { Limit }
 import ./elimination { Constraint, Loan }
 import ./network { Network }
+import ./newton
 import ./payout { Funds, PartialRecovery, Payout, funds_of, whole }
 
 // Most rounds settle before the first attempt.
@@ -14,6 +15,10 @@ const first_wait = 64
 
 // A multiplication in the elimination takes about as long as a pass spends on this many debts.
 const debts_per_multiplication = 32
+
+// Elimination copes with any leak, however small, but its work can grow with the cube of the number
+// of cycles. With more than about this many, Newton's method is tried first.
+const few_cycles = 50
 
 pub type Shortcut {
   last_moved: Map<Size, Int> = Map(),  // The last pass that lowered each institution's payout.
@@ -27,7 +32,7 @@ pub fn Shortcut.new() -> Shortcut { Shortcut {} }
 pub fn Shortcut.note_move(edit self, institution: Size) { @last_moved[institution] = @passes }
 
 // Call this after each pass. Now and then, it returns a limit for each institution's payout.
-// An attempt may take as long as the passes before it did, so it never slows a round by much.
+// An elimination may take as long as the passes before it did, so it never slows a round by much.
 pub fn Shortcut.limits(
   edit self,
   network: Network,
@@ -44,10 +49,43 @@ pub fn Shortcut.limits(
   })
 
   budget = @wait * (1 + network.debts.size / debts_per_multiplication)
-  limits = solve(network, payouts, moving, budget, funds)
+  limits =
+    estimate(network, payouts, moving, funds) else solve(network, payouts, moving, budget, funds)
   if limits is none { @wait *= 2 }
   @next_attempt = @passes + @wait
   limits
+}
+
+// Returns none if Newton's method lowers no payout, since elimination is finer, and still might.
+fn estimate(
+  network: Network,
+  payouts: [Payout],
+  moving: [Size],
+  funds: fn(Size) -> Funds,
+) -> List<Limit>? {
+  if not is_tangled(network, moving) { return none }
+
+  var limits = try newton.limits(network, payouts, moving, funds)
+  for who, payout in payouts {
+    if payout.is_below(limits[who].payout) { limits[who] = Limit { payout } }
+  }
+
+  if moving.any(who => limits[who].payout.is_below(payouts[who])) { limits } else { none }
+}
+
+// A line or a tree has about one linked pair for each institution, and each pair more adds a cycle.
+fn is_tangled(network: Network, moving: [Size]) -> Bool {
+  members = Set.of(moving)
+  var pairs = Set<(Size, Size)>()
+  for who in moving {
+    for loan in network.books[who].loans {
+      if members.has(loan.debtor) { pairs.add((min(who, loan.debtor), max(who, loan.debtor))) }
+    }
+
+    if pairs.size > moving.size + few_cycles { return true }
+  }
+
+  false
 }
 
 // The unknowns are the recoveries on the ranks that the moving institutions pay in part.

@@ -1,0 +1,169 @@
+// Bounds the payouts of many failed institutions that owe each other, by Newton's method.
+//
+// It starts with them paying nothing. Each step works out how far each one's books are out of
+// balance, and corrects them all in floating point, as if nobody's money would cross into another
+// rank. So the first steps find the ranks that are paid in part, and the rest add digits.
+import ./clearing { Limit }
+import ./flows { Share }
+import ./network { Book, Network, Tranche }
+import ./payout { Funds, Payout, affordable, whole }
+
+// It usually takes 10 to 20, and more if the institutions owe each other at several ranks.
+const max_steps = 100
+
+// A step may take this many passes for each loan that the average institution has made. The fewer
+// there are, the better elimination does, and so the sooner it's worth giving up.
+const passes_per_loan = 30
+
+// Returns a limit for each institution. The moving ones pay a shade more than they have, which is
+// how a caller can check them, and the rest are held where they are. Returns none if the steps
+// don't get there soon, as they may not if the institutions are far apart or hardly anything leaks.
+pub fn limits(
+  network: Network,
+  payouts: [Payout],
+  moving: [Size],
+  funds: fn(Size) -> Funds,
+) -> List<Limit>? {
+  require not moving.is_empty()
+
+  var guess = payouts.map(payout => Limit { payout })
+  max_passes = passes_per_loan * moving.sum(who => network.books[who].loans.size) / moving.size
+  own_funds = moving.map(who => funds(who) - receipts(network.books[who], guess).rounded)
+  margins = moving.map(who => margin(network.books[who]))
+  for who in moving {
+    guess[who].payout = affordable(network.books[who].tranches, 0)
+  }
+
+  var last_unknowns = List<Unknown?>(), shares = List<List<Share>>()
+  var damping = Damping {}
+  for step in 0..max_steps {
+    gaps = List.filled_by(moving.size, at => {
+      surplus(network, guess, moving[at], own_funds[at]) + 2.0 * margins[at]
+    })
+
+    if every at in 0..gaps.size { gaps[at].abs() < margins[at] } { return guess }
+
+    unknowns = unknowns_of(guess, network, moving)
+    if unknowns != last_unknowns { shares = shares_of(unknowns, network, moving) }
+    last_unknowns = unknowns
+
+    corrections = flows.totals(shares, gaps, max_passes) else {
+      if step == 0 { return none }
+
+      // The last step may have led to a cycle with no leak. Giving it one shows the way out.
+      try flows.totals(with_a_leak(shares), gaps, max_passes)
+    }
+
+    stride = damping.stride(corrections)
+    for at, who in moving {
+      guess[who] = try corrected(guess[who], stride * corrections[at], network.books[who].tranches)
+    }
+  }
+
+  none
+}
+
+// With several ranks, full steps can overshoot to and fro for ever. So once a step turns back, none
+// may be more than half as long as the one before it.
+data Damping { was_rising: Bool = true, last_length: F64 = 0.0, longest: F64 = F64.infinity() }
+
+// Returns the part of the corrections to make.
+fn Damping.stride(edit self, corrections: [F64]) -> F64 {
+  is_rising = corrections.sum() > 0.0
+  if is_rising != @was_rising { @longest = @last_length / 2.0 }
+
+  length = corrections.sum(correction => correction.abs())
+  (@was_rising, @last_length) = (is_rising, min(length, @longest))
+  @last_length / length
+}
+
+// This is far less than rounding a recovery can add to a payout, but well above the error of
+// floating point. Like all the money here, it's in the same parts of a cent as Funds.
+fn margin(book: Book) -> F64 {
+  lent = book.loans.sum(loan => loan.amount.units)
+  owed = book.tranches.sum(tranche => tranche.owed.units)
+  1e-3 + 1e-13 * F64(lent + owed)
+}
+
+data Receipts { rounded: Funds, rounded_up_by: F64 }
+
+fn receipts(book: Book, guess: [Limit]) -> Receipts {
+  var rounded: Funds = 0, rounding: i128 = 0
+  for loan in book.loans {
+    limit = guess[loan.debtor]
+    rounded += limit.payout.recovered(loan.amount, loan.rank)
+    rounding += i128(loan.amount.units) * limit.rounding(loan.rank)
+  }
+
+  Receipts { rounded, rounded_up_by: F64(rounding) / F64(whole) }
+}
+
+// Returns what the institution has less what it pays, with the limits' rounding taken back.
+fn surplus(network: Network, guess: [Limit], who: Size, own_funds: Funds) -> F64 {
+  book = network.books[who]
+  received = receipts(book, guess)
+  F64(own_funds + received.rounded - guess[who].payout.total(book.tranches))
+    + rounding_paid(guess[who], book.tranches)
+    - received.rounded_up_by
+}
+
+fn rounding_paid(limit: Limit, tranches: [Tranche]) -> F64 {
+  F64(open_tranche(limit.payout, tranches).owed.units) * F64(limit.rounded_up_by) / F64(whole)
+}
+
+// Returns the tranche that any more money goes to. If a step overshoots to paying in full, that's
+// still the last. Letting the money stop there would look like a leak that the cycle doesn't have.
+fn open_tranche(payout: Payout, tranches: [Tranche]) -> Tranche {
+  tranches.last_where(tranche => payout is not :partial(rank, _) or tranche.rank == rank)
+    else panic("a failed institution owes something at its payout's rank")
+}
+
+// The open tranche of the institution at this place in `moving`.
+data Unknown { at: Size, tranche: Tranche }
+
+fn unknowns_of(guess: [Limit], network: Network, moving: [Size]) -> List<Unknown?> {
+  var unknowns = List<Unknown?>.filled(guess.size, none)
+  for at, who in moving {
+    tranche = open_tranche(guess[who].payout, network.books[who].tranches)
+    unknowns[who] = Unknown { at, tranche }
+  }
+
+  unknowns
+}
+
+// Returns each moving institution's shares of any more that the others pay.
+fn shares_of(unknowns: [Unknown?], network: Network, moving: [Size]) -> List<List<Share>> {
+  moving.map(who => {
+    network.books[who].loans.filter_map(loan => {
+      debtor = try unknowns[loan.debtor]
+      if loan.rank != debtor.tranche.rank { return none }
+      Share { debtor: debtor.at, part: F64(loan.amount.units) / F64(debtor.tranche.owed.units) }
+    })
+  })
+}
+
+// This leaks about as much as if one institution passed nothing on.
+fn with_a_leak(shares: [List<Share>]) -> List<List<Share>> {
+  kept = 1.0 - 1.0 / F64(shares.size)
+  shares.map(each => each.map(share => Share { ..share, part: kept * share.part }))
+}
+
+// Returns the limit that pays this much more, or none if that's beyond any sum of money.
+fn corrected(limit: Limit, correction: F64, tranches: [Tranche]) -> Limit? {
+  total = limit.payout.total(tranches)
+  change = correction - rounding_paid(limit, tranches)
+  payout = affordable(tranches, max(total + try round_up(change), 0))
+  if payout is not :partial(_, fraction) or fraction == 0 { return Limit { payout } }
+
+  // After a large change this is only noise, which a later step corrects.
+  excess = F64(payout.total(tranches) - total) - change
+  rounding = excess / F64(open_tranche(payout, tranches).owed.units)
+  Limit { payout, rounded_up_by: (rounding * F64(whole)).to_int_clamped(0, whole - 1) }
+}
+
+// A float only converts to an Int, so this takes it in two halves.
+fn round_up(estimate: F64) -> Funds? {
+  high = estimate.ldexp(-62).trunc()
+  low = (estimate - high.ldexp(62)).ceil()
+  i128(try high.to_int()) * (1 << 62) + try low.to_int()
+}
