@@ -132,7 +132,7 @@ fn State.cascade(self, network: Network) -> Equilibrium {
 
     proof a_step_is_not_too_low(before, state, network)
     spec unsettled = state
-    state.settle(network, failures)
+    state.settle(network, failures.map(failure => failure.institution))
     proof defaults_stay_real(unsettled, state, network)
     round += 1
   }
@@ -216,29 +216,39 @@ fn State.cause_of_failure(self, network: Network, institution: Size) -> Cause {
   if own_assets >= i128(owed - lent) * whole { :contagion } else { :direct }
 }
 
-// Lowers the failed institutions' payouts and the price, until a whole pass changes nothing.
-fn State.settle(edit self, network: Network, failures: [Failure]) {
-  proved require @fits(network) and lists_the_failed(failures, @payouts)
-  proved require @is_not_too_low(network)
-  claim lists_the_failed(failures, @payouts)
+// Lowers these debtors' payouts and the price, until a whole pass changes nothing, or until an
+// institution that's watched has failed.
+fn State.settle(edit self, network: Network, debtors: [Size], watched: Size? = none) {
+  proved require @fits(network) and @is_not_too_low(network)
   claim @is_at_most(old self) and @is_not_too_low(network)
-  claim every failure in failures { @pays_within_means(network, failure.institution) }
-  claim @price.units == @market_price(network)
+  claim every who in 0..@payouts.size {
+    debtors.has(who) or (@payouts[who] is :in_full) == ((old @payouts)[who] is :in_full)
+  }
 
-  var shortcut = Shortcut()
+  claim if watched is none {
+    @price.units == @market_price(network)
+      and every who in debtors { @pays_within_means(network, who) }
+  }
+
+  var shortcut = Shortcut(), order = copy debtors
   loop {
-    var has_moved = false
-    for failure in failures {
+    var has_moved = false, has_spread = false
+    for institution in order {
       invariant @is_at_most(old self) and @is_not_too_low(network)
 
       spec before = self
-      institution = failure.institution
+      had_failed = @payouts[institution] is not :in_full
       if @lower_payout(institution, @can_afford(network, institution)) {
         has_moved = true
-        shortcut.note_move(institution)
+        if had_failed { shortcut.note_move(institution) } else { has_spread = true }
         proof a_step_is_not_too_low(before, self, network)
       }
     }
+
+    if watched is some(who) and @payouts[who] is not :in_full { return }
+
+    // Losses travel furthest in a pass if it goes in the order of the failures.
+    if has_spread { order.sort_by(debtor => @payouts[debtor] is :in_full) }
 
     spec paid = self
     price = @price_after_sales(network)

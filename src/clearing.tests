@@ -400,6 +400,20 @@ test "a cycle that leaks too little to notice keeps paying" {
   expect failure_counts(network_of([bank(0), bank(0)], debts), price_shock(0)) == counts
 }
 
+test "without rounds, the same institutions fail, unless the watched one does first" {
+  for seed in 0..300 {
+    var rng = random.new(u64(seed))
+    network = with_ordinary_sheets(wide_network(edit rng, 7), edit rng)
+    shock = with_any_run(wide_shock(edit rng, network), edit rng)
+    cleared = clear(network, shock).state.payouts.map(payout => payout is :in_full)
+    found = State.after(shock, network)
+      .without_rounds(network, 0).payouts
+      .map(payout => payout is :in_full)
+    expect (seed, found[0]) == (seed, cleared[0])
+    if found[0] { expect (seed, found) == (seed, cleared) }
+  }
+}
+
 // A doubt only costs time, as the search then tries each shock in turn.
 test "nearly every survivor is sure to survive, and nobody whose failure is hidden" {
   var sure = 0, doubted = 0
@@ -486,7 +500,7 @@ test "Newton's limits pass the check, and leave nothing for the next pass to low
   for seed in 0..50 {
     var rng = random.new(u64(seed))
     network = depositors_first(edit rng, 10 + rng.below(50), short)
-    everyone = List<Size>.filled_by(network.institutions.size, who => who)
+    everyone = network.everyone()
     var state = clear(network, price_shock(15)).state
     failed = everyone.filter(who => state.payouts[who] is not :in_full)
     limits = newton.limits(network, state.payouts, failed, who => state.funds(network, who))

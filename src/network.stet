@@ -146,6 +146,8 @@ pub fn Network.new(
   Network { asset, institutions, debts, own_bank, books, total_holdings }
 }
 
+pub fn Network.everyone(self) -> List<Size> { List<Size>.filled_by(@institutions.size, who => who) }
+
 pub fn Network.find(self, name: Str) -> Size? {
   key = unicode.name_key(name)
   @institutions.find_where(institution => unicode.name_key(institution.name) == key)

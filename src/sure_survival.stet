@@ -10,12 +10,26 @@ pub fn is_sure_to_survive(network: Network, shock: Shock, who: Size) -> Bool {
   require who < network.institutions.size
   claim if result { not must_fail(network, shock, who) }
 
-  failed = clear(network, shock).failures.map(failure => failure.institution)
+  settled = State.after(shock, network).without_rounds(network, who)
+  failed = network.everyone().filter(each => settled.payouts[each] is not :in_full)
   if failed.has(who) { return false }
 
   // Holding back from everyone tips over all who can just pay, so that's the second choice.
-  everyone = List<Size>.filled_by(network.institutions.size, each => each)
-  survives_exactly(network, shock, who, failed) or survives_exactly(network, shock, who, everyone)
+  survives_exactly(network, shock, who, failed)
+    or survives_exactly(network, shock, who, network.everyone())
+}
+
+// Lets everyone fail as soon as it's short, so that the network settles just once. This stops early
+// if the watched institution fails.
+fn State.without_rounds(self, network: Network, watched: Size) -> State {
+  proved require @fits(network) and @price == @opening_price
+  proved require every payout in @payouts { payout is :in_full }
+  claim result.is_at_most(self)
+
+  var state = copy self
+  proof nothing_starts_too_low(state, network)
+  state.settle(network, network.everyone(), watched)
+  state
 }
 
 // Returns true if the institution pays in full, and nobody pays any more than it has.
@@ -29,7 +43,7 @@ fn survives_exactly(network: Network, shock: Shock, who: Size, held_back: [Size]
     cautious.positions[each].loan_book -= most_rounding(network.books[each].tranches)
   }
 
-  settled = State { ..cautious.cascade(network).state, positions: shocked.positions }
+  settled = State { ..cautious.without_rounds(network, who), positions: shocked.positions }
   if settled.payouts[who] is not :in_full or not settled.is_exact(network) { return false }
 
   proof an_exact_survivor_need_not_fail(settled, network, shock, who)
