@@ -164,6 +164,10 @@ test "losses go round between banks whose depositors rank first" with scenarios 
   expect_case("depositors-first", "--shock 12 --floor 85 --step 0.1")
 }
 
+test "a bank with nothing to spare survives until the shock reaches it" with scenarios {
+  expect_case("nothing-to-spare", "--step 0.01")
+}
+
 test "a debt of 0 has no recovery, whatever its rank gets" with scenarios {
   expect_case("debts-of-0", "")
 }
