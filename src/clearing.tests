@@ -6,7 +6,8 @@ import ./network { Asset, Debt }
 import ./newton
 import ./samples {
   bank, depositors_first, nested_cycles, network_of, owes, price_shock, random_network,
-  random_shock, wide_network, wide_shock, with_any_floor, with_any_run, with_ordinary_sheets,
+  random_shock, tied_network, wide_network, wide_shock, with_any_floor, with_any_run,
+  with_ordinary_sheets,
 }
 
 fn Equilibrium.payments(self, network: Network) -> List<Amount> {
@@ -439,6 +440,21 @@ test "survival is sure with nothing to spare, or beside another that has nothing
   (creditor, cash, who): (Size?, Amount, Size) = each((none, 1, 1), (1, 0, 2))
   network = network_of([bank(1), bank(cash), bank(1)], [owes(0, creditor, 3), owes(1, none, 1)])
   expect is_sure_to_survive(network, price_shock(0), who)
+}
+
+test "every survivor is sure to survive if the payments are whole cents, whatever the ties" {
+  var survivors = 0
+  for seed in 0..1000 {
+    var rng = random.new(u64(seed))
+    network = tied_network(edit rng)
+    for who, round in exact_model.solve(network, price_shock(0)).rounds {
+      expect (seed, who, is_sure_to_survive(network, price_shock(0), who))
+        == (seed, who, round is none)
+      if round is none { survivors += 1 }
+    }
+  }
+
+  expect survivors >= 1000
 }
 
 // Two institutions owe each other 100. The first has 1 and owes 4 outside, so each can pay a

@@ -152,6 +152,33 @@ pub fn depositors_first(edit rng: random.Rng, pairs: Size, short: Amount) -> Net
   network_of(List.filled(count, bank(0, 1000)), debts)
 }
 
+// This is worked back from an equilibrium in which every payment is whole cents, and nobody has
+// anything to spare. Recoveries such as a third or five sevenths are common, and so are cycles.
+pub fn tied_network(edit rng: random.Rng) -> Network {
+  count = 2 + rng.below(9)
+  var debts = List<Debt>(), cents_needed = List.filled(count, 0)
+  for debtor in 0..count {
+    (cutoff, parts) = (1 + rng.below(4), 1 + rng.below(12))
+    parts_paid = rng.below(parts + 1)
+
+    // The first debt is owed outside, so that no cycle can pay more than this.
+    for at in 0..1 + rng.below(5) {
+      (other, rank) = if at == 0 { (debtor, cutoff) } else { (rng.below(count), 1 + rng.below(3)) }
+      part = 1 + any_size(edit rng, 6)
+      paid = part * if rank < cutoff or cutoff == 4 { parts } else if rank == cutoff { parts_paid } else { 0 }
+      debts.push(owes(debtor, if other == debtor { none } else { other }, Money.units(part * parts), rank + 1))
+      cents_needed[debtor] += paid
+      if other != debtor { cents_needed[other] -= paid }
+    }
+  }
+
+  for who, needed in cents_needed {
+    if needed < 0 { debts.push(owes(who, none, Money.units(-needed))) }
+  }
+
+  network_of(cents_needed.map(needed => bank(Money.units(max(needed, 0)))), debts)
+}
+
 fn any_percent(edit rng: random.Rng) -> Percent {
   Percentage.units((rng.below(11_000) - 500).clamp(0, 10_000))
 }
