@@ -165,8 +165,16 @@ pub fn tied_network(edit rng: random.Rng) -> Network {
     for at in 0..1 + rng.below(5) {
       (other, rank) = if at == 0 { (debtor, cutoff) } else { (rng.below(count), 1 + rng.below(3)) }
       part = 1 + any_size(edit rng, 6)
-      paid = part * if rank < cutoff or cutoff == 4 { parts } else if rank == cutoff { parts_paid } else { 0 }
-      debts.push(owes(debtor, if other == debtor { none } else { other }, Money.units(part * parts), rank + 1))
+      paid = part
+        * if rank < cutoff or cutoff == 4 { parts } else if rank == cutoff { parts_paid } else { 0 }
+      debts.push(
+        owes(
+          debtor,
+          if other == debtor { none } else { other },
+          Money.units(part * parts),
+          rank + 1,
+        )
+      )
       cents_needed[debtor] += paid
       if other != debtor { cents_needed[other] -= paid }
     }

@@ -10,26 +10,40 @@ pub fn is_sure_to_survive(network: Network, shock: Shock, who: Size) -> Bool {
   require who < network.institutions.size
   claim if result { not must_fail(network, shock, who) }
 
-  settled = State.after(shock, network).without_rounds(network, who)
-  failed = network.everyone().filter(each => settled.payouts[each] is not :in_full)
-  if failed.has(who) { return false }
+  everyone = network.everyone()
+  settled = State.after(shock, network).without_rounds(network, everyone, who)
+  if settled.payouts[who] is not :in_full { return false }
 
-  // Holding back from everyone tips over all who can just pay, so that's the second choice.
-  survives_exactly(network, shock, who, failed)
-    or survives_exactly(network, shock, who, network.everyone())
+  // Holding back from everyone tips over all who can just pay, so that's the last choice.
+  survives_in_whole_cents(network, shock, who, settled)
+    or survives_exactly(network, shock, who, settled.failed(network))
+    or survives_exactly(network, shock, who, everyone)
 }
 
-// Lets everyone fail as soon as it's short, so that the network settles just once. This stops early
-// if the watched institution fails.
-fn State.without_rounds(self, network: Network, watched: Size) -> State {
+fn State.failed(self, network: Network) -> List<Size> {
+  network.everyone().filter(who => @payouts[who] is not :in_full)
+}
+
+// Lets each of these debtors fail as soon as it's short, so that the network settles just once.
+// This stops early if the watched institution fails.
+fn State.without_rounds(self, network: Network, debtors: [Size], watched: Size) -> State {
   proved require @fits(network) and @price == @opening_price
   proved require every payout in @payouts { payout is :in_full }
   claim result.is_at_most(self)
 
   var state = copy self
   proof nothing_starts_too_low(state, network)
-  state.settle(network, network.everyone(), watched)
+  state.settle(network, debtors, watched)
   state
+}
+
+fn State.holding_back(self, network: Network, held_back: [Size]) -> State {
+  var cautious = copy self
+  for each in held_back {
+    cautious.positions[each].loan_book -= most_rounding(network.books[each].tranches)
+  }
+
+  cautious
 }
 
 // Returns true if the institution pays in full, and nobody pays any more than it has.
@@ -38,12 +52,9 @@ fn survives_exactly(network: Network, shock: Shock, who: Size, held_back: [Size]
   claim if result { not must_fail(network, shock, who) }
 
   shocked = State.after(shock, network)
-  var cautious = copy shocked
-  for each in held_back {
-    cautious.positions[each].loan_book -= most_rounding(network.books[each].tranches)
-  }
-
-  settled = State { ..cautious.without_rounds(network, who), positions: shocked.positions }
+  cautious =
+    shocked.holding_back(network, held_back).without_rounds(network, network.everyone(), who)
+  settled = State { ..cautious, positions: shocked.positions }
   if settled.payouts[who] is not :in_full or not settled.is_exact(network) { return false }
 
   proof an_exact_survivor_need_not_fail(settled, network, shock, who)
