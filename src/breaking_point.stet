@@ -151,6 +151,12 @@ fn is_harmless(network: Network, asked: Shock, size: Percent) -> Bool {
     if result and smaller <= size { own_failure(network, asked, smaller) is none }
   }
 
+  claim every smaller: Percent {
+    if result and smaller <= size {
+      can_survive(network, Shock { ..asked, size: smaller }, network.own_bank)
+    }
+  }
+
   is_sure_to_survive(network, Shock { ..asked, size }, network.own_bank)
 }
 

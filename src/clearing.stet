@@ -4,12 +4,14 @@
 // then lowers the payouts of all who have failed, and the price, until they agree with each other.
 // Nothing ever goes back up, so this stops at the best equilibrium there is.
 part capital, clearing_terms, jump, sure_survival, ties
-part proofs/clearing, proofs/best, proofs/jump, proofs/shocks
+part proofs/clearing, proofs/best, proofs/jump, proofs/shocks, proofs/ties
 
 import ./accounts { lost_by }
 import ./amounts { Amount, Money, Percent, Price, Rank, Units }
 import ./market { is_lone_sale, sale_price, units_needed, worth }
-import ./network { Debt, Network, Tranche, due_to, loans_add_up, owed_by, owed_to }
+import ./network {
+  Debt, Network, Tranche, cents_owed_through, due_to, loans_add_up, owed_by, owed_through, owed_to,
+}
 import ./payout {
   Funds, PartialRecovery, Payout, affordable, funds_of, most_rounding, paid_by, round_down,
   round_up, whole,
@@ -220,21 +222,25 @@ fn State.cause_of_failure(self, network: Network, institution: Size) -> Cause {
 // institution that's watched has failed.
 fn State.settle(edit self, network: Network, debtors: [Size], watched: Size? = none) {
   proved require @fits(network) and @is_not_too_low(network)
+  proved require every who in debtors { who < @payouts.size }
   claim @is_at_most(old self) and @is_not_too_low(network)
   claim every who in 0..@payouts.size {
     debtors.has(who) or (@payouts[who] is :in_full) == ((old @payouts)[who] is :in_full)
   }
 
-  claim if watched is none {
+  claim if watched is not some(one) or @payouts.get(one) == :in_full {
     @price.units == @market_price(network)
       and every who in debtors { @pays_within_means(network, who) }
   }
 
   var shortcut = Shortcut(), order = copy debtors
   loop {
+    invariant is_permutation(order, debtors)
+
     var has_moved = false, has_spread = false
-    for institution in order {
+    for at, institution in order {
       invariant @is_at_most(old self) and @is_not_too_low(network)
+      invariant has_moved or every who in order[..at] { @pays_within_means(network, who) }
 
       spec before = self
       had_failed = @payouts[institution] is not :in_full

@@ -9,10 +9,21 @@ part of clearing
 pub fn is_sure_to_survive(network: Network, shock: Shock, who: Size) -> Bool {
   require who < network.institutions.size
   claim if result { not must_fail(network, shock, who) }
+  claim every smaller: Percent {
+    if result and smaller <= shock.size {
+      can_survive(network, Shock { ..shock, size: smaller }, who)
+    }
+  }
 
   everyone = network.everyone()
   settled = State.after(shock, network).without_rounds(network, everyone, who)
   if settled.payouts[who] is not :in_full { return false }
+
+  prove every smaller: Percent {
+    if smaller <= shock.size { can_survive(network, Shock { ..shock, size: smaller }, who) }
+  } by {
+    survivors_survive_smaller_shocks(network, shock, settled, who, smaller)
+  }
 
   // Holding back from everyone tips over all who can just pay, so that's the last choice.
   survives_in_whole_cents(network, shock, who, settled)
@@ -29,7 +40,11 @@ fn State.failed(self, network: Network) -> List<Size> {
 fn State.without_rounds(self, network: Network, debtors: [Size], watched: Size) -> State {
   proved require @fits(network) and @price == @opening_price
   proved require every payout in @payouts { payout is :in_full }
+  proved require every who in debtors { who < @payouts.size }
   claim result.is_at_most(self)
+  claim if debtors == network.everyone() and result.payouts.get(watched) == :in_full {
+    result.is_sustainable(network)
+  }
 
   var state = copy self
   proof nothing_starts_too_low(state, network)

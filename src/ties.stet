@@ -18,16 +18,15 @@ fn ExactPayout.of(total: Funds, tranches: [Tranche]) -> ExactPayout {
   ExactPayout { rounded, excess: rounded.total(tranches) - total, owed: tranche.owed.units }
 }
 
-// Returns the cents if they're owed at the rank that's paid in part, and otherwise 0.
-fn ExactPayout.if_rounded(self, cents: Int, debt_rank: Rank) -> Int {
-  if @rounded is :partial(rank, _) and rank == debt_rank { cents } else { 0 }
+fn ExactPayout.is_rounded(self, debt_rank: Rank) -> Bool {
+  @rounded is :partial(rank, _) and rank == debt_rank
 }
 
 // Returns no less than rounding adds to the payment on this amount.
 fn ExactPayout.excess_on(self, amount: Amount, rank: Rank) -> Funds {
-  claim result * @owed >= @if_rounded(amount.units, rank) * @excess
+  claim result == @most_excess(amount.units, rank)
 
-  (@excess * @if_rounded(amount.units, rank) + @owed - 1) / @owed
+  if @is_rounded(rank) { (@excess * amount.units + @owed - 1) / @owed } else { 0 }
 }
 
 // Returns true if the institution is sure to survive. `settled` only suggests how it might.
@@ -48,30 +47,48 @@ fn survives_in_whole_cents(network: Network, shock: Shock, who: Size, settled: S
     ExactPayout.of(max(whole_cents, cautious.payouts[each].total(tranches)), tranches)
   })
 
-  rounded = State { ..shocked, payouts: payouts.map(payout => payout.rounded), price }
-  corrected = State { ..rounded, positions: less_rounding(shocked.positions, network, payouts) }
-  if rounded.payouts[who] is not :in_full or not corrected.is_exact(network) { return false }
+  positions = List.filled_by(
+    payouts.size,
+    each => less_rounding(shocked.positions[each], network, payouts, each),
+  )
+  corrected = State { ..shocked, positions, payouts: payouts.map(payout => payout.rounded), price }
+  if corrected.payouts[who] is not :in_full or not corrected.is_exact(network) { return false }
 
+  proof a_corrected_survivor_need_not_fail(corrected, network, shock, payouts, who)
   true
 }
 
-// Returns positions that make up for the rounding of the payouts, by taking it back from the
-// creditors and giving it to the debtors. Any error leaves an institution with less.
+// Returns a position that makes up for the rounding in what the institution pays and is paid. Any
+// error leaves it with less.
 fn less_rounding(
-  positions: [Position],
+  position: Position,
   network: Network,
   payouts: [ExactPayout],
-) -> List<Position> {
-  List.filled_by(positions.size, who => {
-    (position, payout, book) = (positions[who], payouts[who], network.books[who])
-    owed = book.tranches.sum(tranche => payout.if_rounded(tranche.owed.units, tranche.rank))
-    paid = payout.excess * owed / payout.owed
-    received = book.loans.sum(loan => payouts[loan.debtor].excess_on(loan.amount, loan.rank))
-    received_now = book.loans.sum(loan => payouts[loan.debtor].excess_on(loan.due, loan.rank))
-    Position {
-      ..position,
-      cash: position.cash - received_now,
-      loan_book: position.loan_book + paid - (received - received_now),
-    }
-  })
+  who: Size,
+) -> Position {
+  claim is_corrected(position, result, who, payouts, network.debts)
+
+  own = payouts[who]
+  book = network.books[who]
+  proof rounded_cents_are_on_the_debts(network, who, own)
+  proof loans_add_up(
+    network,
+    who,
+    loan => excess_of(payouts, loan.debtor, loan.amount.units, loan.rank),
+  )
+  proof loans_add_up(
+    network,
+    who,
+    loan => excess_of(payouts, loan.debtor, loan.due.units, loan.rank),
+  )
+  cents =
+    book.tranches.sum(tranche => if own.is_rounded(tranche.rank) { tranche.owed.units } else { 0 })
+  paid = own.excess * cents / own.owed
+  received = book.loans.sum(loan => payouts[loan.debtor].excess_on(loan.amount, loan.rank))
+  received_now = book.loans.sum(loan => payouts[loan.debtor].excess_on(loan.due, loan.rank))
+  Position {
+    ..position,
+    cash: position.cash - received_now,
+    loan_book: position.loan_book + paid - (received - received_now),
+  }
 }

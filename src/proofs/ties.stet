@@ -1,0 +1,280 @@
+// Why exact payouts that pass their check are a way in which the network could settle.
+part of clearing
+
+spec fn ExactPayout.most_excess(self, cents: Int, rank: Rank) -> Int {
+  if @is_rounded(rank) { (@excess * cents + @owed - 1) / @owed } else { 0 }
+}
+
+spec fn excess_of(payouts: [ExactPayout], debtor: Int, cents: Int, rank: Rank) -> Int {
+  payout = payouts.get(debtor) else return 0
+  payout.most_excess(cents, rank)
+}
+
+spec fn excess_received(who: Int, payouts: [ExactPayout], debts: [Debt]) -> Int {
+  debts.sum(debt => if debt.creditor == who {
+    excess_of(payouts, debt.debtor, debt.amount.units, debt.rank)
+  } else {
+    0
+  })
+}
+
+spec fn excess_received_now(who: Int, payouts: [ExactPayout], debts: [Debt]) -> Int {
+  debts.sum(debt => if debt.creditor == who {
+    excess_of(payouts, debt.debtor, debt.cents_due(), debt.rank)
+  } else {
+    0
+  })
+}
+
+spec fn cents_rounded(who: Int, payout: ExactPayout, debts: [Debt]) -> Int {
+  debts.sum(debt => if debt.debtor == who and payout.is_rounded(debt.rank) {
+    debt.amount.units
+  } else {
+    0
+  })
+}
+
+proof fn rounded_cents_are_on_the_debts(network: Network, who: Int, exact: ExactPayout) {
+  require 0 <= who < network.books.size
+
+  spec tranches = network.books[who].tranches
+  spec cents =
+    tranches.sum(tranche => if exact.is_rounded(tranche.rank) { tranche.owed.units } else { 0 })
+  claim cents == cents_rounded(who, exact, network.debts)
+
+  if exact.rounded is :partial(rank, _) {
+    prove cents == cents_owed_through(rank, tranches) - cents_owed_through(rank - 1, tranches)
+    prove cents_rounded(who, exact, network.debts)
+      == owed_through(rank, who, network.debts) - owed_through(rank - 1, who, network.debts)
+  }
+}
+
+spec fn is_corrected(
+  before: Position,
+  after: Position,
+  who: Int,
+  payouts: [ExactPayout],
+  debts: [Debt],
+) -> Bool {
+  payout = payouts.get(who) else return false
+  given = after.cash
+    + after.loan_book
+    - before.cash
+    - before.loan_book
+    + excess_received(who, payouts, debts)
+  after.due == before.due
+    and after.cash == before.cash - excess_received_now(who, payouts, debts)
+    and given * payout.owed <= payout.excess * cents_rounded(who, payout, debts)
+}
+
+// At a scale that's a multiple of `owed`, the recovery is lower by a whole number.
+spec fn ExactPayout.cut(self, scale: Int) -> Int { @excess * (scale / @owed) }
+
+spec fn ExactPayout.conduct(self, scale: Int, units_sold: Int) -> Conduct {
+  conduct = conduct_of(@rounded, units_sold)
+  Conduct { ..conduct, fraction: conduct.fraction * scale - @cut(scale) }
+}
+
+spec fn common_scale(payouts: [ExactPayout]) -> Int {
+  last = payouts.last() else return 1
+  common_scale(payouts[..payouts.size - 1]) * last.owed
+}
+
+proof fn the_scale_is_common(payouts: [ExactPayout], who: Int) {
+  claim common_scale(payouts) >= 1
+  claim if 0 <= who < payouts.size { common_scale(payouts) % payouts[who].owed == 0 }
+
+  if payouts.last() is some(last) {
+    rest = payouts[..payouts.size - 1]
+    the_scale_is_common(rest, who)
+    division_is_unique(common_scale(payouts), last.owed, common_scale(rest), 0)
+    if 0 <= who < rest.size {
+      owed = payouts[who].owed
+      division_is_unique(common_scale(payouts), owed, common_scale(rest) / owed * last.owed, 0)
+    }
+  }
+}
+
+// The settlement pays just what the exact payouts do, and the state has them rounded.
+spec fn pays_exactly(other: Settlement, state: State, payouts: [ExactPayout]) -> Bool {
+  other.scale >= 1
+    and other.conduct.size == payouts.size == state.payouts.size
+    and every who, payout in payouts {
+      other.scale % payout.owed == 0
+        and state.payouts[who] == payout.rounded
+        and other.conduct[who] == payout.conduct(other.scale, other.units_sold(who))
+    }
+}
+
+proof fn a_recovery_is_cut(
+  other: Settlement,
+  state: State,
+  payouts: [ExactPayout],
+  who: Int,
+  rank: Rank,
+) {
+  require pays_exactly(other, state, payouts) and 0 <= who < payouts.size
+
+  spec cut = payouts[who].cut(other.scale)
+  claim cut * payouts[who].owed == payouts[who].excess * other.scale
+  claim 0 <= other.conduct[who].fraction <= whole * other.scale
+  claim other.recovery(who, rank)
+    == state.recovery(who, rank) * other.scale - if payouts[who].is_rounded(rank) { cut } else { 0 }
+
+  prove other.scale / payouts[who].owed * payouts[who].owed == other.scale
+  prove 0 <= cut <= other.scale
+}
+
+proof fn a_payment_loses_at_most_its_excess(
+  other: Settlement,
+  state: State,
+  payouts: [ExactPayout],
+  debt: Debt,
+  cents: Int,
+) {
+  require pays_exactly(other, state, payouts) and debt.debtor < payouts.size and cents >= 0
+
+  claim cents * other.recovery(debt.debtor, debt.rank)
+    >= (
+      cents * state.recovery(debt.debtor, debt.rank)
+        - excess_of(payouts, debt.debtor, cents, debt.rank)
+    ) * other.scale
+
+  a_recovery_is_cut(other, state, payouts, debt.debtor, debt.rank)
+  payout = payouts[debt.debtor]
+  if payout.is_rounded(debt.rank) {
+    most = payout.most_excess(cents, debt.rank)
+    prove payout.excess * cents <= most * payout.owed
+    prove cents * payout.cut(other.scale) * payout.owed <= most * other.scale * payout.owed
+    prove cents * payout.cut(other.scale) <= most * other.scale
+  }
+}
+
+proof fn receipts_lose_at_most_their_excess(
+  other: Settlement,
+  state: State,
+  payouts: [ExactPayout],
+  who: Int,
+  debts: [Debt],
+) {
+  require pays_exactly(other, state, payouts) and every debt in debts { debt.debtor < payouts.size }
+
+  spec all = debts.sum(debt => if debt.creditor == who { state.paid_on(debt) } else { 0 })
+  spec now = debts.sum(debt => if debt.creditor == who { state.paid_now_on(debt) } else { 0 })
+  claim other.paid_to(who, debts) >= (all - excess_received(who, payouts, debts)) * other.scale
+  claim other.paid_now_to(who, debts)
+    >= (now - excess_received_now(who, payouts, debts)) * other.scale
+
+  if debts.last() is some(last) {
+    receipts_lose_at_most_their_excess(other, state, payouts, who, debts[..debts.size - 1])
+    a_payment_loses_at_most_its_excess(other, state, payouts, last, last.amount.units)
+    a_payment_loses_at_most_its_excess(other, state, payouts, last, last.cents_due())
+  }
+}
+
+proof fn a_total_is_cut(
+  other: Settlement,
+  state: State,
+  payouts: [ExactPayout],
+  who: Int,
+  debts: [Debt],
+) {
+  require pays_exactly(other, state, payouts) and 0 <= who < payouts.size
+
+  claim other.paid_by(who, debts)
+    == paid_by(who, state.payouts[who], debts) * other.scale
+      - cents_rounded(who, payouts[who], debts) * payouts[who].cut(other.scale)
+
+  if debts.last() is some(last) {
+    a_total_is_cut(other, state, payouts, who, debts[..debts.size - 1])
+    a_recovery_is_cut(other, state, payouts, who, last.rank)
+  }
+}
+
+proof fn exact_payouts_are_possible_for(
+  other: Settlement,
+  corrected: State,
+  network: Network,
+  payouts: [ExactPayout],
+  who: Int,
+  position: Position,
+) {
+  require corrected.fits(network) and corrected.is_exactly_sustainable(network)
+  require pays_exactly(other, corrected, payouts) and 0 <= who < payouts.size
+  require other.price == corrected.price.units
+    and other.units_sold(who) == corrected.sales(network, who)
+  require is_corrected(position, corrected.positions[who], who, payouts, network.debts)
+
+  claim other.is_possible_for(who, network, position)
+  claim if corrected.payouts[who] is :in_full { other.covers_debts(who, network, position) }
+
+  (debts, exact, after) = (network.debts, payouts[who], corrected.positions[who])
+  a_recovery_is_cut(other, corrected, payouts, who, 1)
+  a_total_is_cut(other, corrected, payouts, who, debts)
+  receipts_lose_at_most_their_excess(other, corrected, payouts, who, debts)
+
+  given = after.cash
+    + after.loan_book
+    - position.cash
+    - position.loan_book
+    + excess_received(who, payouts, debts)
+  saved = cents_rounded(who, exact, debts) * exact.cut(other.scale)
+  prove given * other.scale * exact.owed <= saved * exact.owed
+  prove given * other.scale <= saved
+  prove other.assets(who, network, position)
+    >= (corrected.assets(network, who) - given) * other.scale
+  prove other.paid_by(who, debts) <= other.assets(who, network, position)
+
+  payout.paid_in_full(who, debts)
+  needed = corrected.cash_gap(network, who)
+  market.no_fewer_units_would_do(needed, network.institutions[who].holdings, other.price, 0)
+  raised = worth(other.units_sold(who), other.price)
+  if raised >= needed {
+    prove raised * other.scale >= needed * other.scale
+    prove other.covers_due(who, network, position)
+  }
+}
+
+proof fn a_corrected_survivor_need_not_fail(
+  corrected: State,
+  network: Network,
+  shock: Shock,
+  payouts: [ExactPayout],
+  who: Int,
+) {
+  spec start = State.after(shock, network)
+
+  require corrected.fits(network) and corrected.is_exactly_sustainable(network)
+  require corrected.opening_price == start.opening_price and corrected.floor == start.floor
+  require payouts.size == corrected.payouts.size and corrected.payouts.get(who) == :in_full
+  require every each in 0..payouts.size {
+    corrected.payouts[each] == payouts[each].rounded
+      and is_corrected(
+        start.positions[each],
+        corrected.positions[each],
+        each,
+        payouts,
+        network.debts,
+      )
+  }
+
+  claim not must_fail(network, shock, who)
+
+  everyone = range_list(0, network.institutions.size)
+  scale = common_scale(payouts)
+  the_scale_is_common(payouts, 0)
+  prove every each in 0..payouts.size { scale % payouts[each].owed == 0 } by {
+    the_scale_is_common(payouts, each)
+  }
+
+  conduct = everyone.map(each => payouts[each].conduct(scale, corrected.sales(network, each)))
+  other = Settlement { scale, conduct, price: corrected.price.units }
+  prove pays_exactly(other, corrected, payouts)
+  sum_same(everyone, each => other.units_sold(each), each => corrected.sales(network, each))
+  prove every each in everyone { other.is_possible_for(each, network, start.positions[each]) } by {
+    exact_payouts_are_possible_for(other, corrected, network, payouts, each, start.positions[each])
+  }
+
+  prove other.is_possible(network, start.positions, start.opening_price, start.floor)
+  exact_payouts_are_possible_for(other, corrected, network, payouts, who, start.positions[who])
+}
