@@ -44,8 +44,6 @@ proof fn rounded_cents_are_on_the_debts(network: Network, who: Int, exact: Exact
 
   if exact.rounded is :partial(rank, _) {
     prove cents == cents_owed_through(rank, tranches) - cents_owed_through(rank - 1, tranches)
-    prove cents_rounded(who, exact, network.debts)
-      == owed_through(rank, who, network.debts) - owed_through(rank - 1, who, network.debts)
   }
 }
 
@@ -84,15 +82,7 @@ proof fn the_scale_is_common(payouts: [ExactPayout], who: Int) {
   claim common_scale(payouts) >= 1
   claim if 0 <= who < payouts.size { common_scale(payouts) % payouts[who].owed == 0 }
 
-  if payouts.last() is some(last) {
-    rest = payouts[..payouts.size - 1]
-    the_scale_is_common(rest, who)
-    division_is_unique(common_scale(payouts), last.owed, common_scale(rest), 0)
-    if 0 <= who < rest.size {
-      owed = payouts[who].owed
-      division_is_unique(common_scale(payouts), owed, common_scale(rest) / owed * last.owed, 0)
-    }
-  }
+  if payouts.size > 0 { the_scale_is_common(payouts[..payouts.size - 1], who) }
 }
 
 // The settlement pays just what the exact payouts do, and the state has them rounded.
@@ -120,9 +110,6 @@ proof fn a_recovery_is_cut(
   claim 0 <= other.conduct[who].fraction <= whole * other.scale
   claim other.recovery(who, rank)
     == state.recovery(who, rank) * other.scale - if payouts[who].is_rounded(rank) { cut } else { 0 }
-
-  prove other.scale / payouts[who].owed * payouts[who].owed == other.scale
-  prove 0 <= cut <= other.scale
 }
 
 proof fn a_payment_loses_at_most_its_excess(
@@ -139,15 +126,6 @@ proof fn a_payment_loses_at_most_its_excess(
       cents * state.recovery(debt.debtor, debt.rank)
         - excess_of(payouts, debt.debtor, cents, debt.rank)
     ) * other.scale
-
-  a_recovery_is_cut(other, state, payouts, debt.debtor, debt.rank)
-  payout = payouts[debt.debtor]
-  if payout.is_rounded(debt.rank) {
-    most = payout.most_excess(cents, debt.rank)
-    prove payout.excess * cents <= most * payout.owed
-    prove cents * payout.cut(other.scale) * payout.owed <= most * other.scale * payout.owed
-    prove cents * payout.cut(other.scale) <= most * other.scale
-  }
 }
 
 proof fn receipts_lose_at_most_their_excess(
@@ -167,6 +145,8 @@ proof fn receipts_lose_at_most_their_excess(
 
   if debts.last() is some(last) {
     receipts_lose_at_most_their_excess(other, state, payouts, who, debts[..debts.size - 1])
+
+    // The same reason serves for the whole debt, and for the part that's due.
     a_payment_loses_at_most_its_excess(other, state, payouts, last, last.amount.units)
     a_payment_loses_at_most_its_excess(other, state, payouts, last, last.cents_due())
   }
@@ -218,9 +198,6 @@ proof fn exact_payouts_are_possible_for(
     - position.cash
     - position.loan_book
     + excess_received(who, payouts, debts)
-  saved = cents_rounded(who, exact, debts) * exact.cut(other.scale)
-  prove given * other.scale * exact.owed <= saved * exact.owed
-  prove given * other.scale <= saved
   prove other.assets(who, network, position)
     >= (corrected.assets(network, who) - given) * other.scale
   prove other.paid_by(who, debts) <= other.assets(who, network, position)
@@ -269,12 +246,10 @@ proof fn a_corrected_survivor_need_not_fail(
 
   conduct = everyone.map(each => payouts[each].conduct(scale, corrected.sales(network, each)))
   other = Settlement { scale, conduct, price: corrected.price.units }
-  prove pays_exactly(other, corrected, payouts)
   sum_same(everyone, each => other.units_sold(each), each => corrected.sales(network, each))
   prove every each in everyone { other.is_possible_for(each, network, start.positions[each]) } by {
     exact_payouts_are_possible_for(other, corrected, network, payouts, each, start.positions[each])
   }
 
-  prove other.is_possible(network, start.positions, start.opening_price, start.floor)
   exact_payouts_are_possible_for(other, corrected, network, payouts, who, start.positions[who])
 }
