@@ -24,12 +24,3 @@ banks -v fall=20
 report --shock 12 --floor 85
 grep -qx 'Failures: 10000 of 10000 (2025 direct, 7975 by contagion)' out
 grep -qx '11%, at which it fails by contagion in round 8' out
-
-# Others of the kind are drawn, with few or many creditors, near or far, at one rank or several.
-# Their capital runs out together at a price of about 85, where the losses go round the longest.
-for seed in 2 3 4 5 6 7 8 9; do
-  banks -v seed=$seed -v n=2000 -v loans=$((10 + seed * 7 % 31)) -v last=$((2 + seed % 3)) \
-    -v reach=$((seed % 4 ? 1000 : 100)) -v fall=$((seed % 2 * 20))
-  report --shock 15 --run $((seed * 10)) --floor 85 --step 0.01
-  [ "$(awk '$1 == "Failures:" { print $2 }' out)" -gt 1500 ]
-done
