@@ -130,13 +130,27 @@ more than selling all. A direct failure can come after round 1. Every other fail
 
 The tested shocks are the multiples of the step, the `--shock` and 100%, all with the same run and
 floor. A larger shock never helps anyone, so bisection skips those that your bank is sure to
-survive, even without rounding, and the rest are tried in turn. That's usually just one, but can be
-all of them if the bank has nothing to spare.
+survive, even without rounding, and the rest are tried in turn. That's usually just one.
 
-A network of 10,000 institutions and 210,000 debts takes a second or two. It's slower if
-there are very many rounds, or if nearly all fail and owe next to nothing outside. A thousand such
-institutions take under a second if they lend through a few dealers, but can take minutes if they
-lend to each other at random.
+## How long it takes
+A network of 10,000 institutions and 210,000 debts takes a second or two. If depositors rank ahead
+of other banks, and some tested shock brings down nearly all of them, it takes 2 to 7 seconds, or 5
+to 20 with `--step 0.01`. It's slower if there are very many rounds.
+
+It can also be slow if nearly all fail and owe next to nothing outside. A thousand such institutions
+take under a second if they lend through a few dealers or to each other at random. They can take a
+minute or more if they're strung out in a line, or if their debts are billions of times what leaks
+out. Sparse debts at several ranks can now and then be slow too.
+
+An institution with nothing to spare, whether it's your bank or another, doesn't slow the search if
+the failed institutions that it relies on, directly or through others, pay each debt in whole cents.
+Their recoveries needn't be round: 50 on a debt of 150 will do. But with these ties every shock may
+have to be tried, if your bank's fate hangs on them, and that can take minutes:
+- An institution has exactly enough, for its debts or for what it sells to cover, from payments that
+  aren't whole cents. A third of 1.00 from one debtor and two thirds from another is such a tie.
+- An institution is short, or has something to spare, by so little that rounding hides it.
+
+If your bank itself has nothing to spare, such a tie anywhere in the network can do that.
 
 ## Rounding
 Recoveries are kept to 18 decimal places and the price to 6, and both are rounded up, so rounding
@@ -231,6 +245,8 @@ Nothing is proved about who would fail at an unrounded price.
 
 The shortcut that skips ahead in a slowly draining cycle isn't proved. Its answer is checked on
 every call, and is ignored if it fails. It's proved that one which passes keeps the rules above.
+Likewise, the payments that let the search skip a shock are checked on every call, and it's proved
+that any which pass are a way for your bank to survive in exact fractions.
 
 The claims are on `clear`, `assess`, `tally`, `standings`, `a_larger_run_saves_nobody`,
 `a_higher_floor_brings_down_nobody` and the functions that they call. Their terms are in
@@ -248,11 +264,14 @@ src/clearing_terms.stet, src/settlement.stet, src/market.stet and src/capital.st
   those were added, apart from the table of capital.
 - That your bank would survive every smaller tested shock in exact fractions too. The search is
   compared with trying each shock in the exact model.
-- That a survivor is nearly always found to be sure to survive, so that most shocks are skipped.
+- That a survivor is nearly always found to be sure to survive, so that most shocks are skipped. That
+  it always is on 1,000 networks with nothing to spare, whose payments are whole cents.
 - That the iteration ends, and that the shortcut's answers pass their check, so that it ends soon
-  when a cycle of debts drains slowly. That the shortcut is quick on lines, trees and networks with
-  a few dealers. That finding a failure's cause ends, even with the largest holdings.
-- Decoding the JSON, refusing a bad file and accepting a good one, reading the options, and writing
-  the report. The whole report is compared with the exact model's on 600 random networks.
+  when a cycle of debts drains slowly. That the shortcut is quick on lines, trees, networks with a
+  few dealers and banks whose depositors rank first. That finding a failure's cause ends, even with
+  the largest holdings.
+- Decoding the JSON, refusing a bad file and accepting a good one, reading the options, refusing one
+  that's repeated, and writing the report. The whole report is compared with the exact model's on
+  600 random networks.
 
 Overflow is checked at run time, and the largest amounts that a file may have are tested.

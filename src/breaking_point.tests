@@ -38,6 +38,21 @@ test "the floor is the same for every tested shock, and softens none of them" {
   expect assess(network, asked, 1).breaking_point?.size == fatal
 }
 
+test "a tie that isn't in whole cents leaves a doubt, but the search is still right" {
+  // The bank just gets by on a third of 1.00 and two thirds of another, and 3's debt.
+  debts = [
+    owes(1, 0, 1),
+    owes(1, none, 2),
+    owes(2, 0, 2),
+    owes(2, none, 1),
+    owes(3, 0, 7),
+    owes(0, none, 8),
+  ]
+  network = network_of([bank(0), bank(1), bank(1), bank(0, 1)], debts)
+  expect not is_harmless(network, price_shock(0), 0)
+  expect assess(network, price_shock(0), 1).breaking_point?.size == 31
+}
+
 test "an insolvent bank needs no shock" {
   network = network_of([bank(1)], [owes(0, none, 2)])
   expect find(network, price_shock(0), sizes_to_test(1, 0))?.size == 0
