@@ -37,9 +37,8 @@ fn survives_in_whole_cents(network: Network, shock: Shock, who: Size, settled: S
   // Nobody else may fail, and the price stays where it settled, so holding back tips nothing over.
   shocked = State.after(shock, network)
   (failed, price) = (settled.failed(network), settled.price)
-  cautious = State { ..shocked, opening_price: price, floor: price, price }.holding_back(
-    network, failed,
-  ).without_rounds(network, failed, who)
+  pegged = State { ..shocked, opening_price: price, floor: price, price }
+  cautious = pegged.holding_back(network, failed).without_rounds(network, failed, who)
 
   payouts = List.filled_by(network.books.size, each => {
     tranches = network.books[each].tranches

@@ -45,7 +45,8 @@ BEGIN {
 
   for (i = 0; i < n; i++) {
     if (deposits[i] < 0) deposits[i] = 0
-    printf "%s{\"debtor\": \"b%d\", \"amount\": %d, \"percent_due\": 0}", i ? "," : "", i, deposits[i]
+    printf "%s{\"debtor\": \"b%d\", \"amount\": %d, \"percent_due\": 0}", \
+      i ? "," : "", i, deposits[i]
   }
 
   print "]}"
