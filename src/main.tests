@@ -172,6 +172,27 @@ test "a debt of 0 has no recovery, whatever its rank gets" with scenarios {
   expect_case("debts-of-0", "")
 }
 
+test "the reports on ties, cycles, repeated debts and the ends of the search" with scenarios {
+  (name, options) = each(
+    ("two-debts-to-one", "--shock 55.5 --step 30"),
+    ("floor-above-shock", "--shock 30 --floor 90"),
+    ("tie-in-thirds", "--shock 30 --step 0.5"),
+    ("leaky-cycle", ""),
+    ("fatal-only-at-100", "--step 30"),
+  )
+
+  expect_case(name, options)
+}
+
+test "a misspelled field exits with 1" with scenarios {
+  with_tool(() => {
+    expect run_command("-", input: lenders.replace("creditor", "lender")) == CommandResult {
+      exit_code: 1,
+      stderr: "cascade: debts[1].lender: line 13: the name at column 33 isn't allowed here\n",
+    }
+  })
+}
+
 test "a floor of 0 changes nothing" with scenarios {
   expect_case("own-sales", "--shock 10 --floor 0")
 }
