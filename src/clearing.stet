@@ -8,6 +8,10 @@ part proofs/clearing, proofs/best, proofs/jump, proofs/shocks, proofs/ties
 
 import ./accounts { lost_by }
 import ./amounts { Amount, Money, Percent, Price, Rank, Units }
+import ./fine_payout {
+  FinePayout, most_rounding_now_to, most_rounding_of, most_rounding_received, most_rounding_to,
+  rounding_from, rounding_in, rounding_paid, rounding_received, rounding_to,
+}
 import ./market { is_lone_sale, sale_price, units_needed, worth }
 import ./network {
   Debt, Network, Tranche, cents_owed_through, due_to, loans_add_up, owed_by, owed_through, owed_to,

@@ -463,14 +463,14 @@ fn leaky_pair() -> Network {
   network_of([bank(1), bank(0)], [owes(0, 1, 100), owes(0, none, 4), owes(1, 0, 100)])
 }
 
-fn limit(fraction: PartialRecovery, rounded_up_by: PartialRecovery = 0) -> Limit {
-  Limit { payout: :partial(rank: 1, fraction), rounded_up_by }
+fn limit(fraction: PartialRecovery, rounding: PartialRecovery = 0) -> FinePayout {
+  FinePayout { rounded: :partial(rank: 1, fraction), rounding }
 }
 
 test "a jump is taken only if it's sure to stay above the equilibrium" {
   quarter = whole / 4
   half = limit(whole / 2)
-  (limits, is_taken): (List<Limit>, Bool) = each(
+  (limits, is_taken): (List<FinePayout>, Bool) = each(
     ([limit(quarter + 100), limit(quarter + 101)], true),
     ([limit(quarter + 1, 1), limit(quarter + 1)], true),
     ([limit(quarter + 1), limit(quarter + 1, 1)], false),
@@ -481,10 +481,10 @@ test "a jump is taken only if it's sure to stay above the equilibrium" {
   )
 
   var state = State.after(price_shock(0), leaky_pair())
-  state.payouts = [half.payout, half.payout]
+  state.payouts = [half.rounded, half.rounded]
   expect state.jump_to(leaky_pair(), limits) == is_taken
   expect state.payouts
-    == if is_taken { limits.map(each => each.payout) } else { [half.payout, half.payout] }
+    == if is_taken { limits.map(each => each.rounded) } else { [half.rounded, half.rounded] }
 }
 
 // A refusal could leave a cycle to drain a cent at a time.
@@ -496,7 +496,7 @@ test "the shortcut's own limits pass the check" {
     var state = State.after(wide_shock(edit rng, network), network), failures = List<Failure>()
     for round in 1..=4 { state.add_failures(network, round, edit failures) }
 
-    var shortcut = Shortcut(), limits: List<Limit>? = none
+    var shortcut = Shortcut(), limits: List<FinePayout>? = none
     while limits is none {
       for failure in failures { shortcut.note_move(failure.institution) }
       limits = shortcut.limits(network, state.payouts, who => state.funds(network, who))

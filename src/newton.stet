@@ -3,7 +3,7 @@
 // It starts with them paying nothing. Each step works out how far each one's books are out of
 // balance, and corrects them all in floating point, as if nobody's money would cross into another
 // rank. So the first steps find the ranks that are paid in part, and the rest add digits.
-import ./clearing { Limit }
+import ./fine_payout { FinePayout, rounding_received }
 import ./flows { Share }
 import ./network { Book, Network, Tranche }
 import ./payout { Funds, Payout, affordable, whole }
@@ -23,15 +23,15 @@ pub fn limits(
   payouts: [Payout],
   moving: [Size],
   funds: fn(Size) -> Funds,
-) -> List<Limit>? {
+) -> List<FinePayout>? {
   require not moving.is_empty()
 
-  var guess = payouts.map(payout => Limit { payout })
+  var guess = payouts.map(payout => FinePayout { rounded: payout })
   max_passes = passes_per_loan * moving.sum(who => network.books[who].loans.size) / moving.size
-  own_funds = moving.map(who => funds(who) - receipts(network.books[who], guess).rounded)
+  own_funds = moving.map(who => funds(who) - receipts(network.books[who], guess))
   margins = moving.map(who => margin(network.books[who]))
   for who in moving {
-    guess[who].payout = affordable(network.books[who].tranches, 0)
+    guess[who].rounded = affordable(network.books[who].tranches, 0)
   }
 
   var last_unknowns = List<Unknown?>(), shares = List<List<Share>>()
@@ -85,30 +85,21 @@ fn margin(book: Book) -> F64 {
   1e-3 + 1e-13 * F64(lent + owed)
 }
 
-data Receipts { rounded: Funds, rounded_up_by: F64 }
-
-fn receipts(book: Book, guess: [Limit]) -> Receipts {
-  var rounded: Funds = 0, rounding: i128 = 0
-  for loan in book.loans {
-    limit = guess[loan.debtor]
-    rounded += limit.payout.recovered(loan.amount, loan.rank)
-    rounding += i128(loan.amount.units) * limit.rounding(loan.rank)
-  }
-
-  Receipts { rounded, rounded_up_by: F64(rounding) / F64(whole) }
+fn receipts(book: Book, guess: [FinePayout]) -> Funds {
+  book.loans.sum(loan => guess[loan.debtor].rounded.recovered(loan.amount, loan.rank))
 }
 
 // Returns what the institution has less what it pays, with the limits' rounding taken back.
-fn surplus(network: Network, guess: [Limit], who: Size, own_funds: Funds) -> F64 {
+fn surplus(network: Network, guess: [FinePayout], who: Size, own_funds: Funds) -> F64 {
   book = network.books[who]
-  received = receipts(book, guess)
-  F64(own_funds + received.rounded - guess[who].payout.total(book.tranches))
-    + rounding_paid(guess[who], book.tranches)
-    - received.rounded_up_by
+  F64(own_funds + receipts(book, guess) - guess[who].rounded.total(book.tranches))
+    + estimated_rounding(guess[who], book.tranches)
+    - F64(rounding_received(network, guess, who)) / F64(whole)
 }
 
-fn rounding_paid(limit: Limit, tranches: [Tranche]) -> F64 {
-  F64(open_tranche(limit.payout, tranches).owed.units) * F64(limit.rounded_up_by) / F64(whole)
+// Returns what rounding adds to the payout.
+fn estimated_rounding(limit: FinePayout, tranches: [Tranche]) -> F64 {
+  F64(open_tranche(limit.rounded, tranches).owed.units) * F64(limit.rounding) / F64(whole)
 }
 
 // Returns the tranche that any more money goes to. If a step overshoots to paying in full, that's
@@ -121,10 +112,10 @@ fn open_tranche(payout: Payout, tranches: [Tranche]) -> Tranche {
 // The open tranche of the institution at this place in `moving`.
 data Unknown { at: Size, tranche: Tranche }
 
-fn unknowns_of(guess: [Limit], network: Network, moving: [Size]) -> List<Unknown?> {
+fn unknowns_of(guess: [FinePayout], network: Network, moving: [Size]) -> List<Unknown?> {
   var unknowns = List<Unknown?>.filled(guess.size, none)
   for at, who in moving {
-    tranche = open_tranche(guess[who].payout, network.books[who].tranches)
+    tranche = open_tranche(guess[who].rounded, network.books[who].tranches)
     unknowns[who] = Unknown { at, tranche }
   }
 
@@ -149,16 +140,16 @@ fn with_a_leak(shares: [List<Share>]) -> List<List<Share>> {
 }
 
 // Returns the limit that pays this much more, or none if that's beyond any sum of money.
-fn corrected(limit: Limit, correction: F64, tranches: [Tranche]) -> Limit? {
-  total = limit.payout.total(tranches)
-  change = correction - rounding_paid(limit, tranches)
+fn corrected(limit: FinePayout, correction: F64, tranches: [Tranche]) -> FinePayout? {
+  total = limit.rounded.total(tranches)
+  change = correction - estimated_rounding(limit, tranches)
   payout = affordable(tranches, max(total + try round_up(change), 0))
-  if payout is not :partial(_, fraction) or fraction == 0 { return Limit { payout } }
+  if payout is not :partial(_, fraction) or fraction == 0 { return FinePayout { rounded: payout } }
 
   // After a large change this is only noise, which a later step corrects.
-  excess = F64(payout.total(tranches) - total) - change
-  rounding = excess / F64(open_tranche(payout, tranches).owed.units)
-  Limit { payout, rounded_up_by: (rounding * F64(whole)).to_int_clamped(0, whole - 1) }
+  added = F64(payout.total(tranches) - total) - change
+  rounding = added / F64(open_tranche(payout, tranches).owed.units)
+  FinePayout { rounded: payout, rounding: (rounding * F64(whole)).to_int_clamped(0, whole - 1) }
 }
 
 // A float only converts to an Int, so this takes it in two halves.

@@ -4,8 +4,8 @@
 // payments by a cent. So after many passes, this solves for the payouts that are still moving, with
 // all else held where it is. All else can only fall, so the equilibrium is never above the answer.
 // None of this is proved, and it needn't be, since jump.stet checks an answer before it's used.
-import ./clearing { Limit }
 import ./elimination { Constraint, Loan }
+import ./fine_payout { FinePayout }
 import ./network { Network }
 import ./newton
 import ./payout { Funds, PartialRecovery, Payout, funds_of, whole }
@@ -38,7 +38,7 @@ pub fn Shortcut.limits(
   network: Network,
   payouts: [Payout],
   funds: fn(Size) -> Funds,
-) -> List<Limit>? {
+) -> List<FinePayout>? {
   @passes += 1
   if @passes < @next_attempt { return none }
 
@@ -62,15 +62,15 @@ fn estimate(
   payouts: [Payout],
   moving: [Size],
   funds: fn(Size) -> Funds,
-) -> List<Limit>? {
+) -> List<FinePayout>? {
   if not is_tangled(network, moving) { return none }
 
   var limits = try newton.limits(network, payouts, moving, funds)
   for who, payout in payouts {
-    if payout.is_below(limits[who].payout) { limits[who] = Limit { payout } }
+    if payout.is_below(limits[who].rounded) { limits[who] = FinePayout { rounded: payout } }
   }
 
-  if moving.any(who => limits[who].payout.is_below(payouts[who])) { limits } else { none }
+  if moving.any(who => limits[who].rounded.is_below(payouts[who])) { limits } else { none }
 }
 
 // A line or a tree has about one linked pair for each institution, and each pair more adds a cycle.
@@ -95,21 +95,21 @@ fn solve(
   moving: [Size],
   budget: Int,
   funds: fn(Size) -> Funds,
-) -> List<Limit>? {
+) -> List<FinePayout>? {
   var unknowns = Map<Size, Size>()
   for index, institution in moving { unknowns[institution] = index }
 
   constraints = moving.map(each => constraint(network, payouts, unknowns, each, funds(each)))
   recoveries = try elimination.highest_recoveries(constraints, budget)
 
-  var limits = payouts.map(payout => Limit { payout })
+  var limits = payouts.map(payout => FinePayout { rounded: payout })
   for index, institution in moving {
     fraction = PartialRecovery.of((recoveries[index] + whole - 1) / whole) else continue
     payout = Payout.partial(rank: partly_paid_rank(payouts[institution]), fraction)
     if payouts[institution].is_below(payout) { continue }
 
-    rounded_up_by = Int(i128(fraction) * whole - recoveries[index])
-    limits[institution] = Limit { payout, rounded_up_by }
+    rounding = Int(i128(fraction) * whole - recoveries[index])
+    limits[institution] = FinePayout { rounded: payout, rounding }
   }
 
   limits

@@ -5,30 +5,6 @@
 // tries any whole number of cents that's between the two, and checks it in exact fractions.
 part of clearing
 
-// A payout whose recovery is lower by `excess / owed` of a part, so that it can be just a third.
-data ExactPayout { rounded: Payout, excess: Funds = 0, owed: i128 = 1 }
-  where 0 <= excess < owed, excess == 0 or (rounded is :partial(_, fraction) and fraction > 0)
-
-// Returns the payout that comes to this total, unless that's within rounding of a whole rank.
-fn ExactPayout.of(total: Funds, tranches: [Tranche]) -> ExactPayout {
-  rounded = affordable(tranches, total)
-  tranche = tranches.first_where(each => 0 < rounded.recovery(each.rank) < whole)
-    else return ExactPayout { rounded }
-
-  ExactPayout { rounded, excess: rounded.total(tranches) - total, owed: tranche.owed.units }
-}
-
-fn ExactPayout.is_rounded(self, debt_rank: Rank) -> Bool {
-  @rounded is :partial(rank, _) and rank == debt_rank
-}
-
-// Returns no less than rounding adds to the payment on this amount.
-fn ExactPayout.excess_on(self, amount: Amount, rank: Rank) -> Funds {
-  claim result == @most_excess(amount.units, rank)
-
-  if @is_rounded(rank) { (@excess * amount.units + @owed - 1) / @owed } else { 0 }
-}
-
 // Returns true if the institution is sure to survive. `settled` only suggests how it might.
 fn survives_in_whole_cents(network: Network, shock: Shock, who: Size, settled: State) -> Bool {
   require who < network.institutions.size
@@ -43,7 +19,7 @@ fn survives_in_whole_cents(network: Network, shock: Shock, who: Size, settled: S
   payouts = List.filled_by(network.books.size, each => {
     tranches = network.books[each].tranches
     whole_cents = funds_of(round_down(settled.payouts[each].total(tranches)))
-    ExactPayout.of(max(whole_cents, cautious.payouts[each].total(tranches)), tranches)
+    FinePayout.of(max(whole_cents, cautious.payouts[each].total(tranches)), tranches)
   })
 
   positions = List.filled_by(
@@ -62,29 +38,13 @@ fn survives_in_whole_cents(network: Network, shock: Shock, who: Size, settled: S
 fn less_rounding(
   position: Position,
   network: Network,
-  payouts: [ExactPayout],
+  payouts: [FinePayout],
   who: Size,
 ) -> Position {
   claim is_corrected(position, result, who, payouts, network.debts)
 
-  own = payouts[who]
-  book = network.books[who]
-  proof rounded_cents_are_on_the_debts(network, who, own)
-  proof loans_add_up(
-    network,
-    who,
-    loan => excess_of(payouts, loan.debtor, loan.amount.units, loan.rank),
-  )
-  proof loans_add_up(
-    network,
-    who,
-    loan => excess_of(payouts, loan.debtor, loan.due.units, loan.rank),
-  )
-  cents =
-    book.tranches.sum(tranche => if own.is_rounded(tranche.rank) { tranche.owed.units } else { 0 })
-  paid = own.excess * cents / own.owed
-  received = book.loans.sum(loan => payouts[loan.debtor].excess_on(loan.amount, loan.rank))
-  received_now = book.loans.sum(loan => payouts[loan.debtor].excess_on(loan.due, loan.rank))
+  paid = rounding_paid(network, payouts, who) / payouts[who].divisor
+  (received, received_now) = most_rounding_received(network, payouts, who)
   Position {
     ..position,
     cash: position.cash - received_now,

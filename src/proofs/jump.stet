@@ -1,27 +1,9 @@
 // Why a jump that passes its check doesn't go too far down.
 part of clearing
 
-// What rounding up to 18 places has added to a payment, in parts of a part of a cent.
-spec fn rounding_on(limits: [Limit], debt: Debt) -> Int {
-  debt.amount.units * rounding_of(limits, debt.debtor, debt.rank)
-}
-
-spec fn rounding_of(limits: [Limit], debtor: Int, rank: Rank) -> Int {
-  limit = limits.get(debtor) else return 0
-  limit.rounding(rank)
-}
-
-spec fn rounding_from(who: Int, limits: [Limit], debts: [Debt]) -> Int {
-  debts.sum(debt => if debt.debtor == who { rounding_on(limits, debt) } else { 0 })
-}
-
-spec fn rounding_to(who: Int, limits: [Limit], debts: [Debt]) -> Int {
-  debts.sum(debt => if debt.creditor == who { rounding_on(limits, debt) } else { 0 })
-}
-
 // What an institution would have left, with recoveries to 36 places.
-spec fn fine_surplus(lowered: State, network: Network, limits: [Limit], who: Int) -> Int {
-  (lowered.assets(network, who) - paid_by(who, limits[who].payout, network.debts)) * whole
+spec fn fine_surplus(lowered: State, network: Network, limits: [FinePayout], who: Int) -> Int {
+  (lowered.assets(network, who) - paid_by(who, limits[who].rounded, network.debts)) * whole
     + rounding_from(who, limits, network.debts)
     - rounding_to(who, limits, network.debts)
 }
@@ -30,15 +12,16 @@ spec fn State.passes_check(
   self,
   lowered: State,
   network: Network,
-  limits: [Limit],
+  limits: [FinePayout],
   who: Int,
 ) -> Bool {
   limit = limits[who]
-  (limit.payout == @payouts[who] and limit.rounded_up_by == 0)
-    or (limit.can_replace(@payouts[who]) and fine_surplus(lowered, network, limits, who) < 0)
+  (limit.rounded == @payouts[who] and limit.rounding == 0)
+    or (can_replace(@payouts[who], limit.rounded)
+      and fine_surplus(lowered, network, limits, who) < 0)
 }
 
-spec fn State.can_jump(self, lowered: State, network: Network, limits: [Limit]) -> Bool {
+spec fn State.can_jump(self, lowered: State, network: Network, limits: [FinePayout]) -> Bool {
   @fits(network)
     and lowered.fits(network)
     and limits.size == @payouts.size
@@ -47,11 +30,16 @@ spec fn State.can_jump(self, lowered: State, network: Network, limits: [Limit]) 
     and lowered.floor == @floor
     and lowered.price == @price
     and every who in 0..limits.size {
-      lowered.payouts[who] == limits[who].payout and @passes_check(lowered, network, limits, who)
+      lowered.payouts[who] == limits[who].rounded and @passes_check(lowered, network, limits, who)
     }
 }
 
-proof fn a_jump_is_not_too_low(earlier: State, lowered: State, network: Network, limits: [Limit]) {
+proof fn a_jump_is_not_too_low(
+  earlier: State,
+  lowered: State,
+  network: Network,
+  limits: [FinePayout],
+) {
   require earlier.can_jump(lowered, network, limits) and earlier.is_not_too_low(network)
 
   claim lowered.is_at_most(earlier) and lowered.is_not_too_low(network)
@@ -73,38 +61,16 @@ proof fn a_jump_is_not_too_low(earlier: State, lowered: State, network: Network,
   }
 }
 
-proof fn rounding_is_small(who: Int, limits: [Limit], debts: [Debt]) {
+proof fn rounding_is_small(who: Int, limits: [FinePayout], debts: [Debt]) {
   claim rounding_from(who, limits, debts) >= 0
   claim rounding_to(who, limits, debts) <= owed_to(who, debts) * whole
 }
 
-proof fn rounding_is_on_the_debts(network: Network, limits: [Limit], who: Int) {
-  require 0 <= who < limits.size == network.books.size
-
-  claim network.books[who].tranches.sum(
-    tranche => tranche.owed.units * limits[who].rounding(tranche.rank)
-  ) == rounding_from(who, limits, network.debts)
-
-  limit = limits[who]
-  if limit.payout is :partial(rank, _) {
-    payout.cost_is_paid_on_the_debts(network, who, :partial(rank, fraction: 0))
-    payout.cost_is_paid_on_the_debts(network, who, :partial(rank, fraction: limit.rounded_up_by))
-    prove network.books[who].tranches.sum(
-      tranche => tranche.owed.units * limit.rounding(tranche.rank)
-    )
-      == payout.cost(:partial(rank, fraction: limit.rounded_up_by), network.books[who].tranches)
-        - payout.cost(:partial(rank, fraction: 0), network.books[who].tranches)
-    prove rounding_from(who, limits, network.debts)
-      == paid_by(who, :partial(rank, fraction: limit.rounded_up_by), network.debts)
-        - paid_by(who, :partial(rank, fraction: 0), network.debts)
-  }
-}
-
 // How much more the other settlement pays on a debt than the limits do, with recoveries to 36
 // places.
-spec fn excess(other: Settlement, lowered: State, limits: [Limit], debt: Debt) -> Int {
+spec fn excess(other: Settlement, lowered: State, limits: [FinePayout], debt: Debt) -> Int {
   other.paid_on(debt) * whole
-    - (lowered.paid_on(debt) * whole - rounding_on(limits, debt)) * other.scale
+    - (lowered.paid_on(debt) * whole - rounding_in(limits, debt)) * other.scale
 }
 
 spec fn total_from(who: Int, debts: [Debt], value: fn(Debt) -> Int) -> Int {
@@ -120,7 +86,7 @@ proof fn a_jump_stays_above(
   earlier: State,
   lowered: State,
   network: Network,
-  limits: [Limit],
+  limits: [FinePayout],
 ) {
   require earlier.can_jump(lowered, network, limits) and earlier.is_above(other, network)
 
@@ -145,7 +111,7 @@ proof fn an_excess_needs_a_larger_one(
   earlier: State,
   lowered: State,
   network: Network,
-  limits: [Limit],
+  limits: [FinePayout],
   debt: Debt,
 ) {
   require earlier.can_jump(lowered, network, limits) and earlier.is_above(other, network)
@@ -158,7 +124,7 @@ proof fn an_excess_needs_a_larger_one(
   debts = network.debts
   prove earlier.passes_check(lowered, network, limits, who)
   prove other.paid_on(debt) <= earlier.paid_on(debt) * other.scale
-  prove limits[who].can_replace(earlier.payouts[who])
+  prove can_replace(earlier.payouts[who], limits[who].rounded)
     and fine_surplus(lowered, network, limits, who) < 0
   prove other.is_possible_for(who, network, earlier.positions[who])
   prove every each in debts {
@@ -183,29 +149,34 @@ proof fn an_excess_needs_a_larger_one(
 proof fn an_excess_spreads(
   other: Settlement,
   lowered: State,
-  limits: [Limit],
+  limits: [FinePayout],
   debt: Debt,
   another: Debt,
 ) {
   require debt.debtor == another.debtor and debt.debtor < limits.size
   require limits.size == lowered.payouts.size == other.conduct.size
   require other.scale >= 1 and 0 <= other.conduct[debt.debtor].fraction <= whole * other.scale
-  require limits[debt.debtor].payout == lowered.payouts[debt.debtor]
-  require limits[debt.debtor].payout is :partial(_, fraction)
-    and (fraction > 0 or limits[debt.debtor].rounded_up_by == 0)
+  require limits[debt.debtor].rounded == lowered.payouts[debt.debtor]
+  require limits[debt.debtor].rounded is not :in_full
   require excess(other, lowered, limits, debt) > 0
 
   claim excess(other, lowered, limits, another) >= 0
 
   limit = limits[debt.debtor]
-  at_debt = limit.payout.recovery(debt.rank) * whole - limit.rounding(debt.rank)
-  at_another = limit.payout.recovery(another.rank) * whole - limit.rounding(another.rank)
+  at_debt = limit.rounded.recovery(debt.rank) * whole - limit.rounding_at(debt.rank)
+  at_another = limit.rounded.recovery(another.rank) * whole - limit.rounding_at(another.rank)
   prove excess(other, lowered, limits, debt)
     == debt.amount.units * (other.recovery(debt.debtor, debt.rank) * whole - at_debt * other.scale)
   prove other.recovery(debt.debtor, another.rank) * whole >= at_another * other.scale
 }
 
-proof fn excess_from(other: Settlement, lowered: State, limits: [Limit], who: Int, debts: [Debt]) {
+proof fn excess_from(
+  other: Settlement,
+  lowered: State,
+  limits: [FinePayout],
+  who: Int,
+  debts: [Debt],
+) {
   require 0 <= who < lowered.payouts.size
 
   claim total_from(who, debts, debt => excess(other, lowered, limits, debt))
@@ -214,7 +185,13 @@ proof fn excess_from(other: Settlement, lowered: State, limits: [Limit], who: In
         * other.scale
 }
 
-proof fn excess_to(other: Settlement, lowered: State, limits: [Limit], who: Int, debts: [Debt]) {
+proof fn excess_to(
+  other: Settlement,
+  lowered: State,
+  limits: [FinePayout],
+  who: Int,
+  debts: [Debt],
+) {
   spec receipts = debts.sum(debt => if debt.creditor == who { lowered.paid_on(debt) } else { 0 })
   claim total_to(who, debts, debt => excess(other, lowered, limits, debt))
     == other.paid_to(who, debts) * whole

@@ -1,57 +1,11 @@
 // Why exact payouts that pass their check are a way in which the network could settle.
 part of clearing
 
-spec fn ExactPayout.most_excess(self, cents: Int, rank: Rank) -> Int {
-  if @is_rounded(rank) { (@excess * cents + @owed - 1) / @owed } else { 0 }
-}
-
-spec fn excess_of(payouts: [ExactPayout], debtor: Int, cents: Int, rank: Rank) -> Int {
-  payout = payouts.get(debtor) else return 0
-  payout.most_excess(cents, rank)
-}
-
-spec fn excess_received(who: Int, payouts: [ExactPayout], debts: [Debt]) -> Int {
-  debts.sum(debt => if debt.creditor == who {
-    excess_of(payouts, debt.debtor, debt.amount.units, debt.rank)
-  } else {
-    0
-  })
-}
-
-spec fn excess_received_now(who: Int, payouts: [ExactPayout], debts: [Debt]) -> Int {
-  debts.sum(debt => if debt.creditor == who {
-    excess_of(payouts, debt.debtor, debt.cents_due(), debt.rank)
-  } else {
-    0
-  })
-}
-
-spec fn cents_rounded(who: Int, payout: ExactPayout, debts: [Debt]) -> Int {
-  debts.sum(debt => if debt.debtor == who and payout.is_rounded(debt.rank) {
-    debt.amount.units
-  } else {
-    0
-  })
-}
-
-proof fn rounded_cents_are_on_the_debts(network: Network, who: Int, exact: ExactPayout) {
-  require 0 <= who < network.books.size
-
-  spec tranches = network.books[who].tranches
-  spec cents =
-    tranches.sum(tranche => if exact.is_rounded(tranche.rank) { tranche.owed.units } else { 0 })
-  claim cents == cents_rounded(who, exact, network.debts)
-
-  if exact.rounded is :partial(rank, _) {
-    prove cents == cents_owed_through(rank, tranches) - cents_owed_through(rank - 1, tranches)
-  }
-}
-
 spec fn is_corrected(
   before: Position,
   after: Position,
   who: Int,
-  payouts: [ExactPayout],
+  payouts: [FinePayout],
   debts: [Debt],
 ) -> Bool {
   payout = payouts.get(who) else return false
@@ -59,63 +13,62 @@ spec fn is_corrected(
     + after.loan_book
     - before.cash
     - before.loan_book
-    + excess_received(who, payouts, debts)
+    + most_rounding_to(who, payouts, debts)
   after.due == before.due
-    and after.cash == before.cash - excess_received_now(who, payouts, debts)
-    and given * payout.owed <= payout.excess * cents_rounded(who, payout, debts)
+    and after.cash == before.cash - most_rounding_now_to(who, payouts, debts)
+    and given * payout.divisor <= rounding_from(who, payouts, debts)
 }
 
-// At a scale that's a multiple of `owed`, the recovery is lower by a whole number.
-spec fn ExactPayout.cut(self, scale: Int) -> Int { @excess * (scale / @owed) }
-
-spec fn ExactPayout.conduct(self, scale: Int, units_sold: Int) -> Conduct {
-  conduct = conduct_of(@rounded, units_sold)
-  Conduct { ..conduct, fraction: conduct.fraction * scale - @cut(scale) }
+// At a scale that's a multiple of the divisor, the recovery is lower by a whole number.
+spec fn fine_conduct(payout: FinePayout, scale: Int, units_sold: Int) -> Conduct {
+  conduct = conduct_of(payout.rounded, units_sold)
+  cut = payout.rounding * (scale / payout.divisor)
+  Conduct { ..conduct, fraction: conduct.fraction * scale - cut }
 }
 
-spec fn common_scale(payouts: [ExactPayout]) -> Int {
+spec fn common_scale(payouts: [FinePayout]) -> Int {
   last = payouts.last() else return 1
-  common_scale(payouts[..payouts.size - 1]) * last.owed
+  common_scale(payouts[..payouts.size - 1]) * last.divisor
 }
 
-proof fn the_scale_is_common(payouts: [ExactPayout], who: Int) {
+proof fn the_scale_is_common(payouts: [FinePayout], who: Int) {
   claim common_scale(payouts) >= 1
-  claim if 0 <= who < payouts.size { common_scale(payouts) % payouts[who].owed == 0 }
+  claim if 0 <= who < payouts.size { common_scale(payouts) % payouts[who].divisor == 0 }
 
   if payouts.size > 0 { the_scale_is_common(payouts[..payouts.size - 1], who) }
 }
 
 // The settlement pays just what the exact payouts do, and the state has them rounded.
-spec fn pays_exactly(other: Settlement, state: State, payouts: [ExactPayout]) -> Bool {
+spec fn pays_exactly(other: Settlement, state: State, payouts: [FinePayout]) -> Bool {
   other.scale >= 1
     and other.conduct.size == payouts.size == state.payouts.size
     and every who, payout in payouts {
-      other.scale % payout.owed == 0
+      other.scale % payout.divisor == 0
         and state.payouts[who] == payout.rounded
-        and other.conduct[who] == payout.conduct(other.scale, other.units_sold(who))
+        and other.conduct[who] == fine_conduct(payout, other.scale, other.units_sold(who))
     }
 }
 
 proof fn a_recovery_is_cut(
   other: Settlement,
   state: State,
-  payouts: [ExactPayout],
+  payouts: [FinePayout],
   who: Int,
   rank: Rank,
 ) {
   require pays_exactly(other, state, payouts) and 0 <= who < payouts.size
 
-  spec cut = payouts[who].cut(other.scale)
-  claim cut * payouts[who].owed == payouts[who].excess * other.scale
+  spec step = other.scale / payouts[who].divisor
+  claim step * payouts[who].divisor == other.scale
   claim 0 <= other.conduct[who].fraction <= whole * other.scale
   claim other.recovery(who, rank)
-    == state.recovery(who, rank) * other.scale - if payouts[who].is_rounded(rank) { cut } else { 0 }
+    == state.recovery(who, rank) * other.scale - payouts[who].rounding_at(rank) * step
 }
 
-proof fn a_payment_loses_at_most_its_excess(
+proof fn a_payment_loses_at_most_its_rounding(
   other: Settlement,
   state: State,
-  payouts: [ExactPayout],
+  payouts: [FinePayout],
   debt: Debt,
   cents: Int,
 ) {
@@ -124,14 +77,14 @@ proof fn a_payment_loses_at_most_its_excess(
   claim cents * other.recovery(debt.debtor, debt.rank)
     >= (
       cents * state.recovery(debt.debtor, debt.rank)
-        - excess_of(payouts, debt.debtor, cents, debt.rank)
+        - most_rounding_of(payouts, debt.debtor, cents, debt.rank)
     ) * other.scale
 }
 
-proof fn receipts_lose_at_most_their_excess(
+proof fn receipts_lose_at_most_their_rounding(
   other: Settlement,
   state: State,
-  payouts: [ExactPayout],
+  payouts: [FinePayout],
   who: Int,
   debts: [Debt],
 ) {
@@ -139,23 +92,23 @@ proof fn receipts_lose_at_most_their_excess(
 
   spec all = debts.sum(debt => if debt.creditor == who { state.paid_on(debt) } else { 0 })
   spec now = debts.sum(debt => if debt.creditor == who { state.paid_now_on(debt) } else { 0 })
-  claim other.paid_to(who, debts) >= (all - excess_received(who, payouts, debts)) * other.scale
+  claim other.paid_to(who, debts) >= (all - most_rounding_to(who, payouts, debts)) * other.scale
   claim other.paid_now_to(who, debts)
-    >= (now - excess_received_now(who, payouts, debts)) * other.scale
+    >= (now - most_rounding_now_to(who, payouts, debts)) * other.scale
 
   if debts.last() is some(last) {
-    receipts_lose_at_most_their_excess(other, state, payouts, who, debts[..debts.size - 1])
+    receipts_lose_at_most_their_rounding(other, state, payouts, who, debts[..debts.size - 1])
 
     // The same reason serves for the whole debt, and for the part that's due.
-    a_payment_loses_at_most_its_excess(other, state, payouts, last, last.amount.units)
-    a_payment_loses_at_most_its_excess(other, state, payouts, last, last.cents_due())
+    a_payment_loses_at_most_its_rounding(other, state, payouts, last, last.amount.units)
+    a_payment_loses_at_most_its_rounding(other, state, payouts, last, last.cents_due())
   }
 }
 
 proof fn a_total_is_cut(
   other: Settlement,
   state: State,
-  payouts: [ExactPayout],
+  payouts: [FinePayout],
   who: Int,
   debts: [Debt],
 ) {
@@ -163,7 +116,7 @@ proof fn a_total_is_cut(
 
   claim other.paid_by(who, debts)
     == paid_by(who, state.payouts[who], debts) * other.scale
-      - cents_rounded(who, payouts[who], debts) * payouts[who].cut(other.scale)
+      - rounding_from(who, payouts, debts) * (other.scale / payouts[who].divisor)
 
   if debts.last() is some(last) {
     a_total_is_cut(other, state, payouts, who, debts[..debts.size - 1])
@@ -175,7 +128,7 @@ proof fn exact_payouts_are_possible_for(
   other: Settlement,
   corrected: State,
   network: Network,
-  payouts: [ExactPayout],
+  payouts: [FinePayout],
   who: Int,
   position: Position,
 ) {
@@ -191,13 +144,13 @@ proof fn exact_payouts_are_possible_for(
   (debts, exact, after) = (network.debts, payouts[who], corrected.positions[who])
   a_recovery_is_cut(other, corrected, payouts, who, 1)
   a_total_is_cut(other, corrected, payouts, who, debts)
-  receipts_lose_at_most_their_excess(other, corrected, payouts, who, debts)
+  receipts_lose_at_most_their_rounding(other, corrected, payouts, who, debts)
 
   given = after.cash
     + after.loan_book
     - position.cash
     - position.loan_book
-    + excess_received(who, payouts, debts)
+    + most_rounding_to(who, payouts, debts)
   prove other.assets(who, network, position)
     >= (corrected.assets(network, who) - given) * other.scale
   prove other.paid_by(who, debts) <= other.assets(who, network, position)
@@ -216,7 +169,7 @@ proof fn a_corrected_survivor_need_not_fail(
   corrected: State,
   network: Network,
   shock: Shock,
-  payouts: [ExactPayout],
+  payouts: [FinePayout],
   who: Int,
 ) {
   spec start = State.after(shock, network)
@@ -240,11 +193,11 @@ proof fn a_corrected_survivor_need_not_fail(
   everyone = range_list(0, network.institutions.size)
   scale = common_scale(payouts)
   the_scale_is_common(payouts, 0)
-  prove every each in 0..payouts.size { scale % payouts[each].owed == 0 } by {
+  prove every each in 0..payouts.size { scale % payouts[each].divisor == 0 } by {
     the_scale_is_common(payouts, each)
   }
 
-  conduct = everyone.map(each => payouts[each].conduct(scale, corrected.sales(network, each)))
+  conduct = everyone.map(each => fine_conduct(payouts[each], scale, corrected.sales(network, each)))
   other = Settlement { scale, conduct, price: corrected.price.units }
   sum_same(everyone, each => other.units_sold(each), each => corrected.sales(network, each))
   prove every each in everyone { other.is_possible_for(each, network, start.positions[each]) } by {
