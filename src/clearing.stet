@@ -3,8 +3,8 @@
 // Everyone starts out paying in full at the shocked price. Each round finds those who can't, and
 // then lowers the payouts of all who have failed, and the price, until they agree with each other.
 // Nothing ever goes back up, so this stops at the best equilibrium there is.
-part capital, clearing_terms, jump, sure_survival, ties
-part proofs/clearing, proofs/best, proofs/jump, proofs/shocks, proofs/ties
+part capital, clearing_terms, jump, proposal, sure_survival
+part proofs/clearing, proofs/best, proofs/jump, proofs/proposal, proofs/shocks
 
 import ./accounts { lost_by }
 import ./amounts { Amount, Money, Percent, Price, Rank, Units }
@@ -13,9 +13,7 @@ import ./fine_payout {
   rounding_from, rounding_in, rounding_paid, rounding_received, rounding_to,
 }
 import ./market { is_lone_sale, sale_price, units_needed, worth }
-import ./network {
-  Debt, Network, Tranche, cents_owed_through, due_to, loans_add_up, owed_by, owed_through, owed_to,
-}
+import ./network { Debt, Network, Tranche, due_to, loans_add_up, owed_by, owed_to }
 import ./payout {
   Funds, PartialRecovery, Payout, affordable, funds_of, most_rounding, paid_by, round_down,
   round_up, whole,

@@ -15,24 +15,44 @@ pub fn is_sure_to_survive(network: Network, shock: Shock, who: Size) -> Bool {
     }
   }
 
-  everyone = network.everyone()
-  settled = State.after(shock, network).without_rounds(network, everyone, who)
+  (shocked, everyone) = (State.after(shock, network), network.everyone())
+  settled = shocked.without_rounds(network, everyone, who)
   if settled.payouts[who] is not :in_full { return false }
 
-  prove every smaller: Percent {
-    if smaller <= shock.size { can_survive(network, Shock { ..shock, size: smaller }, who) }
-  } by {
-    survivors_survive_smaller_shocks(network, shock, settled, who, smaller)
-  }
-
-  // Holding back from everyone tips over all who can just pay, so that's the last choice.
-  survives_in_whole_cents(network, shock, who, settled)
-    or survives_exactly(network, shock, who, settled.failed(network))
-    or survives_exactly(network, shock, who, everyone)
+  failed = everyone.filter(each => settled.payouts[each] is not :in_full)
+  in_whole_cents(shocked, network, settled, failed, who).shows_survival(network, shock, who)
+    or holding_back(shocked, network, failed, who).shows_survival(network, shock, who)
+    or holding_back(shocked, network, everyone, who).shows_survival(network, shock, who)
 }
 
-fn State.failed(self, network: Network) -> List<Size> {
-  network.everyone().filter(who => @payouts[who] is not :in_full)
+// What a failed debtor really pays in all is between its rounded total and the one with rounding
+// held back, and made-up figures are round. So this proposes any whole number of cents between the
+// two. Nobody else may fail, and the price stays where it settled, so that nothing is tipped over.
+fn in_whole_cents(
+  shocked: State,
+  network: Network,
+  settled: State,
+  failed: [Size],
+  who: Size,
+) -> Proposal {
+  price = settled.price
+  pegged = State { ..shocked, opening_price: price, floor: price, price }
+  cautious = pegged.less_most_rounding(network, failed).without_rounds(network, failed, who)
+  payouts = List.filled_by(network.books.size, each => {
+    tranches = network.books[each].tranches
+    whole_cents = funds_of(round_down(settled.payouts[each].total(tranches)))
+    FinePayout.of(max(whole_cents, cautious.payouts[each].total(tranches)), tranches)
+  })
+
+  Proposal { payouts, price }
+}
+
+// Proposes what the network settles at if these debtors hold back the most that rounding can add.
+fn holding_back(shocked: State, network: Network, debtors: [Size], who: Size) -> Proposal {
+  cautious =
+    shocked.less_most_rounding(network, debtors).without_rounds(network, network.everyone(), who)
+  payouts = cautious.payouts.map(payout => FinePayout { rounded: payout })
+  Proposal { payouts, price: cautious.price }
 }
 
 // Lets each of these debtors fail as soon as it's short, so that the network settles just once.
@@ -52,38 +72,11 @@ fn State.without_rounds(self, network: Network, debtors: [Size], watched: Size) 
   state
 }
 
-fn State.holding_back(self, network: Network, held_back: [Size]) -> State {
+fn State.less_most_rounding(self, network: Network, held_back: [Size]) -> State {
   var cautious = copy self
   for each in held_back {
     cautious.positions[each].loan_book -= most_rounding(network.books[each].tranches)
   }
 
   cautious
-}
-
-// Returns true if the institution pays in full, and nobody pays any more than it has.
-fn survives_exactly(network: Network, shock: Shock, who: Size, held_back: [Size]) -> Bool {
-  require who < network.institutions.size
-  claim if result { not must_fail(network, shock, who) }
-
-  shocked = State.after(shock, network)
-  cautious =
-    shocked.holding_back(network, held_back).without_rounds(network, network.everyone(), who)
-  settled = State { ..cautious, positions: shocked.positions }
-  if settled.payouts[who] is not :in_full or not settled.is_exact(network) { return false }
-
-  proof an_exact_survivor_need_not_fail(settled, network, shock, who)
-  true
-}
-
-fn State.is_exact(self, network: Network) -> Bool {
-  proved require @fits(network)
-  claim if result { @is_exactly_sustainable(network) }
-
-  for who, book in network.books {
-    proof payout.cost_is_paid_on_the_debts(network, who, @payouts[who])
-    if @payouts[who].total(book.tranches) > @funds(network, who) { return false }
-  }
-
-  @price <= @price_after_sales(network)
 }

@@ -92,18 +92,6 @@ proof fn failures_fail_with_less(network: Network, worse: Shock, state: State, w
   }
 }
 
-proof fn an_exact_survivor_need_not_fail(state: State, network: Network, shock: Shock, who: Int) {
-  require state.fits(network) and state.starts_from(shock, network)
-  require state.is_exactly_sustainable(network) and state.payouts.get(who) == :in_full
-
-  claim not must_fail(network, shock, who)
-
-  prove state.positions == State.after(shock, network).positions
-
-  settlements_include_exact_states(state, network)
-  payout.paid_in_full(who, network.debts)
-}
-
 spec fn State.starts_no_richer(self, richer: State, network: Network) -> Bool {
   @fits(network)
     and richer.fits(network)
