@@ -3,7 +3,7 @@
 // Everyone starts out paying in full at the shocked price. Each round finds those who can't, and
 // then lowers the payouts of all who have failed, and the price, until they agree with each other.
 // Nothing ever goes back up, so this stops at the best equilibrium there is.
-part capital, clearing_terms, jump, proposal, sure_survival
+part capital, clearing_terms, jump, proposal, sure_survival, trial
 part proofs/clearing, proofs/best, proofs/jump, proofs/proposal, proofs/shocks
 
 import ./accounts { lost_by }
@@ -220,43 +220,32 @@ fn State.cause_of_failure(self, network: Network, institution: Size) -> Cause {
   if own_assets >= i128(owed - lent) * whole { :contagion } else { :direct }
 }
 
-// Lowers these debtors' payouts and the price, until a whole pass changes nothing, or until an
-// institution that's watched has failed.
-fn State.settle(edit self, network: Network, debtors: [Size], watched: Size? = none) {
+// Lowers these failed debtors' payouts and the price, until a whole pass changes nothing.
+fn State.settle(edit self, network: Network, debtors: [Size]) {
   proved require @fits(network) and @is_not_too_low(network)
-  proved require every who in debtors { who < @payouts.size }
+  proved require every who in debtors { who < @payouts.size and @payouts[who] is not :in_full }
   claim @is_at_most(old self) and @is_not_too_low(network)
   claim every who in 0..@payouts.size {
-    debtors.has(who) or (@payouts[who] is :in_full) == ((old @payouts)[who] is :in_full)
+    (@payouts[who] is :in_full) == ((old @payouts)[who] is :in_full)
   }
 
-  claim if watched is not some(one) or @payouts.get(one) == :in_full {
-    @price.units == @market_price(network)
-      and every who in debtors { @pays_within_means(network, who) }
-  }
+  claim @price.units == @market_price(network)
+  claim every who in debtors { @pays_within_means(network, who) }
 
-  var shortcut = Shortcut(), order = copy debtors
+  var shortcut = Shortcut()
   loop {
-    invariant is_permutation(order, debtors)
-
-    var has_moved = false, has_spread = false
-    for at, institution in order {
+    var has_moved = false
+    for at, institution in debtors {
       invariant @is_at_most(old self) and @is_not_too_low(network)
-      invariant has_moved or every who in order[..at] { @pays_within_means(network, who) }
+      invariant has_moved or every who in debtors[..at] { @pays_within_means(network, who) }
 
       spec before = self
-      had_failed = @payouts[institution] is not :in_full
       if @lower_payout(institution, @can_afford(network, institution)) {
         has_moved = true
-        if had_failed { shortcut.note_move(institution) } else { has_spread = true }
+        shortcut.note_move(institution)
         proof a_step_is_not_too_low(before, self, network)
       }
     }
-
-    if watched is some(who) and @payouts[who] is not :in_full { return }
-
-    // Losses travel furthest in a pass if it goes in the order of the failures.
-    if has_spread { order.sort_by(debtor => @payouts[debtor] is :in_full) }
 
     spec paid = self
     price = @price_after_sales(network)

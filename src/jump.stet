@@ -9,21 +9,44 @@ part of clearing
 fn State.jump_to(edit self, network: Network, limits: [FinePayout]) -> Bool {
   proved require @fits(network)
   proved require @is_not_too_low(network)
-  require limits.size == @payouts.size and limits.all(limit => limit.divisor == whole)
   claim @is_at_most(old self) and @is_not_too_low(network)
   claim every who in 0..@payouts.size {
     (@payouts[who] is :in_full) == ((old @payouts)[who] is :in_full)
   }
 
-  lowered = State { ..self, payouts: limits.map(limit => limit.rounded) }
-  for who, limit in limits {
-    if limit.rounded == @payouts[who] and limit.rounding == 0 { continue }
-    if not can_replace(@payouts[who], limit.rounded) { return false }
-    if not lowered.overpays(network, limits, who) { return false }
-  }
+  lowered = @lowered_to(limits)
+  if not @can_jump_to(network, limits, who => lowered.funds(network, who)) { return false }
 
   proof a_jump_is_not_too_low(self, lowered, network, limits)
   self = lowered
+  true
+}
+
+fn State.lowered_to(self, limits: [FinePayout]) -> State {
+  require limits.size == @payouts.size
+
+  State { ..self, payouts: limits.map(limit => limit.rounded) }
+}
+
+// This is the check. `funds` gives what an institution would have after the jump.
+fn State.can_jump_to(
+  self,
+  network: Network,
+  limits: [FinePayout],
+  funds: fn(Size) -> Funds,
+) -> Bool {
+  proved require @fits(network)
+  require limits.size == @payouts.size and limits.all(limit => limit.divisor == whole)
+  claim if result {
+    every who in 0..limits.size { @passes_check(network, limits, who, funds(who)) }
+  }
+
+  for who, limit in limits {
+    if limit.rounded == @payouts[who] and limit.rounding == 0 { continue }
+    if not can_replace(@payouts[who], limit.rounded) { return false }
+    if not overpays(network, limits, who, funds(who)) { return false }
+  }
+
   true
 }
 
@@ -32,16 +55,15 @@ fn can_replace(payout: Payout, lower: Payout) -> Bool {
   payout is not :in_full and not payout.is_below(lower)
 }
 
-// Returns true if the institution would pay more than it has, with the limits' rounding taken back.
-// The state's payouts are those of the limits.
-fn State.overpays(self, network: Network, limits: [FinePayout], who: Size) -> Bool {
-  proved require @fits(network) and limits.size == @payouts.size
-  claim result == (fine_surplus(self, network, limits, who) < 0)
+// Returns true if the institution would pay more than its funds, with the rounding taken back.
+fn overpays(network: Network, limits: [FinePayout], who: Size, funds: Funds) -> Bool {
+  proved require who < limits.size == network.books.size
+  claim result == (fine_surplus(network, limits, who, funds) < 0)
 
   paid = limits[who].rounded.total(network.books[who].tranches)
   proof payout.cost_is_paid_on_the_debts(network, who, limits[who].rounded)
   rounding = rounding_paid(network, limits, who) - rounding_received(network, limits, who)
 
   // Multiplying the left side by `whole` would overflow, so this divides the right, rounding down.
-  paid - @funds(network, who) > rounding.floor_div(whole)
+  paid - funds > rounding.floor_div(whole)
 }

@@ -1,8 +1,7 @@
 // Makes sure that an institution doesn't owe its survival to rounding.
 //
-// Clearing rounds recoveries up, so a payout can be a little more than there is. Holding that much
-// back from an institution's loan book makes its payout err the other way. Taking it from the cash
-// would also force sales that aren't needed.
+// This proposes up to three ways in which the network could settle with the institution paying in
+// full. They come from trials (trial.stet), and one check judges them all (proposal.stet).
 part of clearing
 
 // Returns false if the institution fails, or if it's too close to call.
@@ -15,68 +14,46 @@ pub fn is_sure_to_survive(network: Network, shock: Shock, who: Size) -> Bool {
     }
   }
 
-  (shocked, everyone) = (State.after(shock, network), network.everyone())
-  settled = shocked.without_rounds(network, everyone, who)
+  settled = Trial(network, shock).settle(network, watched: who)
   if settled.payouts[who] is not :in_full { return false }
 
-  failed = everyone.filter(each => settled.payouts[each] is not :in_full)
-  in_whole_cents(shocked, network, settled, failed, who).shows_survival(network, shock, who)
-    or holding_back(shocked, network, failed, who).shows_survival(network, shock, who)
-    or holding_back(shocked, network, everyone, who).shows_survival(network, shock, who)
+  // Holding back from everyone tips over all who can just pay, so that's the last choice.
+  (failed, everyone) = (settled.failed(network), network.everyone())
+  Proposal.in_whole_cents(network, shock, settled).shows_survival(network, shock, who)
+    or Proposal.holding_back(network, shock, failed, who).shows_survival(network, shock, who)
+    or Proposal.holding_back(network, shock, everyone, who).shows_survival(network, shock, who)
 }
 
-// What a failed debtor really pays in all is between its rounded total and the one with rounding
-// held back, and made-up figures are round. So this proposes any whole number of cents between the
-// two. Nobody else may fail, and the price stays where it settled, so that nothing is tipped over.
-fn in_whole_cents(
-  shocked: State,
-  network: Network,
-  settled: State,
-  failed: [Size],
-  who: Size,
-) -> Proposal {
-  price = settled.price
-  pegged = State { ..shocked, opening_price: price, floor: price, price }
-  cautious = pegged.less_most_rounding(network, failed).without_rounds(network, failed, who)
-  payouts = List.filled_by(network.books.size, each => {
-    tranches = network.books[each].tranches
-    whole_cents = funds_of(round_down(settled.payouts[each].total(tranches)))
-    FinePayout.of(max(whole_cents, cautious.payouts[each].total(tranches)), tranches)
+fn State.failed(self, network: Network) -> List<Size> {
+  network.everyone().filter(who => @payouts[who] is not :in_full)
+}
+
+// This is for when an institution has nothing to spare, so that a cautious debtor would tip it
+// over. What a failed debtor really pays in all is between its settled total and its cautious one,
+// and made-up figures are round. So it proposes any whole number of cents that's between the two.
+fn Proposal.in_whole_cents(network: Network, shock: Shock, settled: State) -> Proposal {
+  // Nobody else may fail, and the price stays where it settled, so holding back tips nothing over.
+  failed = settled.failed(network)
+  cautious = Trial(network, shock, cautious: failed).settle_at(network, settled.price, failed)
+
+  payouts = List.filled_by(network.books.size, who => {
+    tranches = network.books[who].tranches
+    whole_cents = funds_of(round_down(settled.payouts[who].total(tranches)))
+    FinePayout.of(max(whole_cents, cautious.payouts[who].total(tranches)), tranches)
   })
 
-  Proposal { payouts, price }
+  Proposal { payouts, price: settled.price }
 }
 
-// Proposes what the network settles at if these debtors hold back the most that rounding can add.
-fn holding_back(shocked: State, network: Network, debtors: [Size], who: Size) -> Proposal {
-  cautious =
-    shocked.less_most_rounding(network, debtors).without_rounds(network, network.everyone(), who)
-  payouts = cautious.payouts.map(payout => FinePayout { rounded: payout })
-  Proposal { payouts, price: cautious.price }
-}
-
-// Lets each of these debtors fail as soon as it's short, so that the network settles just once.
-// This stops early if the watched institution fails.
-fn State.without_rounds(self, network: Network, debtors: [Size], watched: Size) -> State {
-  proved require @fits(network) and @price == @opening_price
-  proved require every payout in @payouts { payout is :in_full }
-  proved require every who in debtors { who < @payouts.size }
-  claim result.is_at_most(self)
-  claim if debtors == network.everyone() and result.payouts.get(watched) == :in_full {
-    result.is_sustainable(network)
-  }
-
-  var state = copy self
-  proof nothing_starts_too_low(state, network)
-  state.settle(network, debtors, watched)
-  state
-}
-
-fn State.less_most_rounding(self, network: Network, held_back: [Size]) -> State {
-  var cautious = copy self
-  for each in held_back {
-    cautious.positions[each].loan_book -= most_rounding(network.books[each].tranches)
-  }
-
-  cautious
+// Proposes just what the network settles at if these debtors are cautious. Others may then fail,
+// and the price may fall further.
+fn Proposal.holding_back(
+  network: Network,
+  shock: Shock,
+  cautious: [Size],
+  watched: Size,
+) -> Proposal {
+  settled = Trial(network, shock, cautious).settle(network, watched)
+  payouts = settled.payouts.map(payout => FinePayout { rounded: payout })
+  Proposal { payouts, price: settled.price }
 }

@@ -2,26 +2,25 @@
 part of clearing
 
 // What an institution would have left, with recoveries to 36 places.
-spec fn fine_surplus(lowered: State, network: Network, limits: [FinePayout], who: Int) -> Int {
-  (lowered.assets(network, who) - paid_by(who, limits[who].rounded, network.debts)) * whole
+spec fn fine_surplus(network: Network, limits: [FinePayout], who: Int, funds: Int) -> Int {
+  (funds - paid_by(who, limits[who].rounded, network.debts)) * whole
     + rounding_from(who, limits, network.debts)
     - rounding_to(who, limits, network.debts)
 }
 
 spec fn State.passes_check(
   self,
-  lowered: State,
   network: Network,
   limits: [FinePayout],
   who: Int,
+  funds: Int,
 ) -> Bool {
   limit = limits[who]
   (limit.rounded == @payouts[who] and limit.rounding == 0)
-    or (can_replace(@payouts[who], limit.rounded)
-      and fine_surplus(lowered, network, limits, who) < 0)
+    or (can_replace(@payouts[who], limit.rounded) and fine_surplus(network, limits, who, funds) < 0)
 }
 
-spec fn State.can_jump(self, lowered: State, network: Network, limits: [FinePayout]) -> Bool {
+spec fn State.is_safe_jump(self, lowered: State, network: Network, limits: [FinePayout]) -> Bool {
   @fits(network)
     and lowered.fits(network)
     and limits.size == @payouts.size
@@ -30,7 +29,8 @@ spec fn State.can_jump(self, lowered: State, network: Network, limits: [FinePayo
     and lowered.floor == @floor
     and lowered.price == @price
     and every who in 0..limits.size {
-      lowered.payouts[who] == limits[who].rounded and @passes_check(lowered, network, limits, who)
+      lowered.payouts[who] == limits[who].rounded
+        and @passes_check(network, limits, who, lowered.assets(network, who))
     }
 }
 
@@ -40,7 +40,7 @@ proof fn a_jump_is_not_too_low(
   network: Network,
   limits: [FinePayout],
 ) {
-  require earlier.can_jump(lowered, network, limits) and earlier.is_not_too_low(network)
+  require earlier.is_safe_jump(lowered, network, limits) and earlier.is_not_too_low(network)
 
   claim lowered.is_at_most(earlier) and lowered.is_not_too_low(network)
 
@@ -88,7 +88,7 @@ proof fn a_jump_stays_above(
   network: Network,
   limits: [FinePayout],
 ) {
-  require earlier.can_jump(lowered, network, limits) and earlier.is_above(other, network)
+  require earlier.is_safe_jump(lowered, network, limits) and earlier.is_above(other, network)
 
   claim lowered.is_as_good_as(other, network)
 
@@ -114,7 +114,7 @@ proof fn an_excess_needs_a_larger_one(
   limits: [FinePayout],
   debt: Debt,
 ) {
-  require earlier.can_jump(lowered, network, limits) and earlier.is_above(other, network)
+  require earlier.is_safe_jump(lowered, network, limits) and earlier.is_above(other, network)
   require network.debts.has(debt) and excess(other, lowered, limits, debt) > 0
 
   claim total_from(debt.debtor, network.debts, each => max(excess(other, lowered, limits, each), 0))
@@ -122,10 +122,10 @@ proof fn an_excess_needs_a_larger_one(
 
   who = debt.debtor
   debts = network.debts
-  prove earlier.passes_check(lowered, network, limits, who)
+  prove earlier.passes_check(network, limits, who, lowered.assets(network, who))
   prove other.paid_on(debt) <= earlier.paid_on(debt) * other.scale
   prove can_replace(earlier.payouts[who], limits[who].rounded)
-    and fine_surplus(lowered, network, limits, who) < 0
+    and fine_surplus(network, limits, who, lowered.assets(network, who)) < 0
   prove other.is_possible_for(who, network, earlier.positions[who])
   prove every each in debts {
     if each.debtor == who { excess(other, lowered, limits, each) >= 0 }
@@ -138,7 +138,7 @@ proof fn an_excess_needs_a_larger_one(
   holdings = network.institutions[who].holdings
   prove worth(holdings, other.price) * other.scale
     <= worth(holdings, lowered.price.units) * other.scale
-  prove fine_surplus(lowered, network, limits, who) * other.scale < 0
+  prove fine_surplus(network, limits, who, lowered.assets(network, who)) * other.scale < 0
   prove total_from(who, debts, each => excess(other, lowered, limits, each))
     < total_to(who, debts, each => excess(other, lowered, limits, each))
   prove total_to(who, debts, each => excess(other, lowered, limits, each))
