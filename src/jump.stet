@@ -15,7 +15,8 @@ fn State.jump_to(edit self, network: Network, limits: [FinePayout]) -> Bool {
   }
 
   lowered = @lowered_to(limits)
-  if not @can_jump_to(network, limits, who => lowered.funds(network, who)) { return false }
+  funds = List.filled_by(limits.size, who => lowered.funds(network, who))
+  if not @can_jump_to(network, limits, funds) { return false }
 
   proof a_jump_is_not_too_low(self, lowered, network, limits)
   self = lowered
@@ -28,23 +29,18 @@ fn State.lowered_to(self, limits: [FinePayout]) -> State {
   State { ..self, payouts: limits.map(limit => limit.rounded) }
 }
 
-// This is the check. `funds` gives what an institution would have after the jump.
-fn State.can_jump_to(
-  self,
-  network: Network,
-  limits: [FinePayout],
-  funds: fn(Size) -> Funds,
-) -> Bool {
-  proved require @fits(network)
+// This is the check. The funds are what each institution would have after the jump.
+fn State.can_jump_to(self, network: Network, limits: [FinePayout], funds: [Funds]) -> Bool {
+  proved require @fits(network) and funds.size == limits.size
   require limits.size == @payouts.size and limits.all(limit => limit.divisor == whole)
   claim if result {
-    every who in 0..limits.size { @passes_check(network, limits, who, funds(who)) }
+    every who in 0..limits.size { @passes_check(network, limits, who, funds[who]) }
   }
 
   for who, limit in limits {
     if limit.rounded == @payouts[who] and limit.rounding == 0 { continue }
     if not can_replace(@payouts[who], limit.rounded) { return false }
-    if not overpays(network, limits, who, funds(who)) { return false }
+    if not overpays(network, limits, who, funds[who]) { return false }
   }
 
   true

@@ -37,6 +37,9 @@ fn State.can_sustain(self, network: Network, payouts: [FinePayout]) -> Bool {
 
   var sold = 0
   for who, book in network.books {
+    invariant sold == range_list(0, who).sum(each => @fine_sales(network, payouts, each))
+    invariant every each in 0..who { @affords(network, payouts, each) }
+
     (overpaid, overpaid_now) = most_rounding_received(network, payouts, who)
     proof payout.cost_is_paid_on_the_debts(network, who, @payouts[who])
     paid = @payouts[who].total(book.tranches)

@@ -90,7 +90,6 @@ fn Trial.skip_ahead(edit self, network: Network) {
   ) else return
 
   lowered = @state.lowered_to(limits)
-  if @state.can_jump_to(network, limits, who => lowered.funds(network, who) - @held_back[who]) {
-    @state = lowered
-  }
+  funds = List.filled_by(limits.size, who => lowered.funds(network, who) - @held_back[who])
+  if @state.can_jump_to(network, limits, funds) { @state = lowered }
 }

@@ -202,7 +202,12 @@ proof fn fine_payouts_are_possible_for(
     >= (state.assets(network, who) - most_rounding_to(who, payouts, debts)) * other.scale
   prove other.paid_by(who, debts) <= other.assets(who, network, position)
 
-  payout.paid_in_full(who, debts)
+  if state.payouts[who] is :in_full {
+    payout.paid_in_full(who, debts)
+    prove rounding == 0
+    prove other.covers_debts(who, network, position)
+  }
+
   needed = state.cash_gap(network, who) + most_rounding_now_to(who, payouts, debts)
   market.no_fewer_units_would_do(needed, network.institutions[who].holdings, other.price, 0)
   raised = worth(other.units_sold(who), other.price)
