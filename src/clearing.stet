@@ -252,7 +252,7 @@ fn State.settle(edit self, network: Network, debtors: [Size]) {
     if price < @price { @price = price } else if not has_moved { return }
     proof a_step_is_not_too_low(paid, self, network)
 
-    limits = shortcut.limits(network, @payouts, institution => @funds(network, institution))
+    limits = shortcut.after_pass(network, @payouts, institution => @funds(network, institution))
     if limits is some(proposed) { _ = @jump_to(network, proposed) }
   }
 }

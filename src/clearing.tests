@@ -497,7 +497,7 @@ test "the shortcut's own limits pass the check" {
     var shortcut = Shortcut(), limits: List<FinePayout>? = none
     while limits is none {
       for failure in failures { shortcut.note_move(failure.institution) }
-      limits = shortcut.limits(network, state.payouts, who => state.funds(network, who))
+      limits = shortcut.after_pass(network, state.payouts, who => state.funds(network, who))
     }
 
     before = copy state.payouts
@@ -517,7 +517,7 @@ test "Newton's limits pass the check, and leave nothing for the next pass to low
     everyone = network.everyone()
     var state = clear(network, price_shock(15)).state
     failed = everyone.filter(who => state.payouts[who] is not :in_full)
-    limits = newton.limits(network, state.payouts, failed, who => state.funds(network, who))
+    limits = newton.find_limits(network, state.payouts, failed, who => state.funds(network, who))
     expect (seed, limits is not none) == (seed, true)
 
     for who in failed { state.payouts[who] = :partial(rank: 4, fraction: 0) }

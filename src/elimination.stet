@@ -1,24 +1,74 @@
-// Bounds the recoveries of failed institutions that owe each other, by Gaussian elimination.
+// Bounds the payouts of failed institutions that owe each other, by Gaussian elimination.
 import big { Integer }
 import ./amounts { Amount }
-import ./payout { Funds, whole }
+import ./fine_payout { FinePayout }
+import ./network { Book, Network, Tranche }
+import ./payout { Funds, PartialRecovery, Payout, funds_of, whole }
+import ./unknowns { Unknown, unknown_behind, unknowns_of }
+
+// Returns the limits that shortcut.stet describes. Returns none if that would take more than
+// `budget` multiplications.
+pub fn find_limits(
+  network: Network,
+  payouts: [Payout],
+  moving: [Size],
+  funds: fn(Size) -> Funds,
+  budget: Int,
+) -> List<FinePayout>? {
+  var limits = payouts.map(payout => FinePayout { rounded: payout })
+  unknowns = unknowns_of(network, limits, moving)
+  tranches = moving.map(who => payouts[who].open_tranche(network.books[who].tranches))
+  constraints = List.filled_by(moving.size, at => {
+    Constraint.of(tranches[at], network.books[moving[at]], funds(moving[at]), payouts, unknowns)
+  })
+
+  recoveries = try highest_recoveries(constraints, budget)
+  for at, who in moving {
+    fraction = PartialRecovery.of((recoveries[at] + whole - 1) / whole) else continue
+    rounding = Int(i128(fraction) * whole - recoveries[at])
+    limits[who] = FinePayout { rounded: :partial(rank: tranches[at].rank, fraction), rounding }
+  }
+
+  limits
+}
 
 // What one tranche can recover, given what the others do. With `r` for the list of recoveries:
 //
-//     owed × r[this] <= max(0, base + the sum of amount × r[debtor] over the loans)
+//     owed × r[this] <= max(0, base + the sum of amount × r[debtor] over the terms)
 //
-// A tranche's debts have to add up to no more than it owes, over all the constraints' loans.
-pub data Constraint { owed: Amount, base: Funds, loans: List<Loan> }
-pub data Loan { debtor: Size, amount: Amount }
+// A tranche's debts have to add up to no more than it owes, over all the constraints' terms.
+data Constraint { owed: Amount, base: Funds, terms: List<Term> }
+data Term { debtor: Size, amount: Amount }
+
+fn Constraint.of(
+  open: Tranche,
+  book: Book,
+  funds: Funds,
+  payouts: [Payout],
+  unknowns: [Unknown?],
+) -> Constraint {
+  var constraint = Constraint { owed: open.owed, base: funds, terms: [] }
+  for tranche in book.tranches {
+    if tranche.rank < open.rank { constraint.base -= funds_of(tranche.owed) }
+  }
+
+  for loan in book.loans {
+    debtor = unknown_behind(loan, unknowns) else continue
+    constraint.base -= payouts[loan.debtor].recovered(loan.amount, loan.rank)
+    constraint.terms.push(Term { debtor: debtor.at, amount: loan.amount })
+  }
+
+  constraint
+}
 
 // A recovery to 36 places, with `whole` of these to each part of a plain one.
-pub const fine_whole = i128(whole) * whole
-pub type FineRecovery = i128 where 0 <= it <= fine_whole
+const fine_whole = i128(whole) * whole
+type FineRecovery = i128 where 0 <= it <= fine_whole
 
 // Returns bounds just above the highest recoveries that meet all the constraints. At those bounds,
 // each tranche that isn't paid in full gets more than its constraint allows, which is how a caller
 // can check them. Returns none if that would take more than `budget` multiplications.
-pub fn highest_recoveries(constraints: [Constraint], budget: Int) -> List<FineRecovery>? {
+fn highest_recoveries(constraints: [Constraint], budget: Int) -> List<FineRecovery>? {
   rows = constraints.map(constraint => Row.of(constraint))
   var recoveries = List.filled(rows.size, fixed_point(0)), payers = Set<Size>(), work_left = budget
 
@@ -83,16 +133,16 @@ fn divide_up(dividend: Integer, divisor: Integer) -> Integer {
   dividend.div_rounded(divisor, :ceiling) else panic("a solved row owes more than 0")
 }
 
-// This is more than the loans gain when their debtors' bounds are rounded up to 36 places.
+// This is more than the terms gain when their debtors' bounds are rounded up to 36 places.
 fn margin(constraint: Constraint) -> Integer {
-  lent = constraint.loans.sum(loan => loan.amount.units)
+  lent = constraint.terms.sum(term => term.amount.units)
   divide_up(fixed_point(2 * lent + 1), Integer.from_int(whole))
 }
 
 fn Row.of(constraint: Constraint) -> Row {
   owed = fixed_point(constraint.owed.units)
   var row = Row { owed, base: fixed_point(constraint.base).add(margin(constraint)), weights: Map() }
-  for loan in constraint.loans { row.add_weight(loan.debtor, fixed_point(loan.amount.units)) }
+  for term in constraint.terms { row.add_weight(term.debtor, fixed_point(term.amount.units)) }
   row
 }
 
@@ -107,7 +157,7 @@ fn Row.solve_for(edit self, own: Size) {
 
   // If all that it pays comes back to it, nothing limits it short of paying in full.
   if @owed.sign() <= 0 {
-    self = Row.of(Constraint { owed: 0.01, base: whole, loans: [] })
+    self = Row.of(Constraint { owed: 0.01, base: whole, terms: [] })
   }
 }
 

@@ -1,11 +1,10 @@
 import random
-import ./payout { funds_of }
 
 // Two tranches, of which the first pays 100 to the second, and the second pays 100 back.
 fn pair(first_owes: Amount, first_base: Funds, second_base: Funds) -> List<Constraint> {
   [
-    Constraint { owed: first_owes, base: first_base, loans: [Loan { debtor: 1, amount: 100 }] },
-    Constraint { owed: 100, base: second_base, loans: [Loan { debtor: 0, amount: 100 }] },
+    Constraint { owed: first_owes, base: first_base, terms: [Term { debtor: 1, amount: 100 }] },
+    Constraint { owed: 100, base: second_base, terms: [Term { debtor: 0, amount: 100 }] },
   ]
 }
 
@@ -29,7 +28,7 @@ test "a closed cycle that isn't short isn't limited" {
 test "a bound isn't negative, even for one in a closed cycle that's short when it's paid in full" {
   bases = [funds_of(500), 0, funds_of(-200)]
   ring = List.filled_by(3, at => {
-    Constraint { owed: 100, base: bases[at], loans: [Loan { debtor: (at + 2) % 3, amount: 100 }] }
+    Constraint { owed: 100, base: bases[at], terms: [Term { debtor: (at + 2) % 3, amount: 100 }] }
   })
 
   expect highest_recoveries(ring, 100) == [fine_whole, fine_whole, 0]
@@ -65,7 +64,7 @@ test "a sparse network takes work in step with its size, however it's listed" (s
   // The bases are worked back from the answer, and many are negative.
   percents = List.filled_by(count, _ => 1 + rng.below(99))
   var constraints =
-    percents.map(percent => Constraint { owed: 100, base: funds_of(Amount(percent)), loans: [] })
+    percents.map(percent => Constraint { owed: 100, base: funds_of(Amount(percent)), terms: [] })
   for (one, other) in links(Shape.all[rng.below(3)], count, edit rng) {
     for (debtor, creditor) in [(one, other), (other, one)] {
       amount = Amount(1 + rng.below(1000))
@@ -73,7 +72,7 @@ test "a sparse network takes work in step with its size, however it's listed" (s
       constraints[debtor].owed += amount
       constraints[debtor].base += paid
       constraints[creditor].base -= paid
-      constraints[creditor].loans.push(Loan { debtor, amount })
+      constraints[creditor].terms.push(Term { debtor, amount })
     }
   }
 

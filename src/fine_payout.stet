@@ -15,11 +15,10 @@ pub data FinePayout { rounded: Payout, rounding: PartialRecovery = 0, divisor: I
 // Returns the payout that comes to this total, unless that's within rounding of a whole rank.
 pub fn FinePayout.of(total: Funds, tranches: [Tranche]) -> FinePayout {
   rounded = affordable(tranches, total)
-  tranche = tranches.first_where(each => 0 < rounded.recovery(each.rank) < whole)
-    else return FinePayout { rounded }
+  if rounded is not :partial(_, fraction) or fraction == 0 { return FinePayout { rounded } }
 
-  rounding = rounded.total(tranches) - total
-  FinePayout { rounded, rounding: Int(rounding), divisor: tranche.owed.units }
+  rounding = Int(rounded.total(tranches) - total)
+  FinePayout { rounded, rounding, divisor: rounded.open_tranche(tranches).owed.units }
 }
 
 pub fn FinePayout.rounding_at(self, debt_rank: Int) -> PartialRecovery {

@@ -7,6 +7,7 @@ import ./fine_payout { FinePayout, rounding_received }
 import ./flows { Share }
 import ./network { Book, Network, Tranche }
 import ./payout { Funds, Payout, affordable, whole }
+import ./unknowns { Unknown, unknown_behind, unknowns_of }
 
 // It usually takes 10 to 20, and more if the institutions owe each other at several ranks.
 const max_steps = 100
@@ -15,10 +16,9 @@ const max_steps = 100
 // there are, the better elimination does, and so the sooner it's worth giving up.
 const passes_per_loan = 30
 
-// Returns a limit for each institution. The moving ones pay a shade more than they have, which is
-// how a caller can check them, and the rest are held where they are. Returns none if the steps
-// don't get there soon, as they may not if the institutions are far apart or hardly anything leaks.
-pub fn limits(
+// Returns the limits that shortcut.stet describes. Returns none if the steps don't get there soon,
+// as they may not if the institutions are far apart or hardly anything leaks.
+pub fn find_limits(
   network: Network,
   payouts: [Payout],
   moving: [Size],
@@ -43,7 +43,9 @@ pub fn limits(
 
     if every at in 0..gaps.size { gaps[at].abs() < margins[at] } { return guess }
 
-    unknowns = unknowns_of(guess, network, moving)
+    // If a step overshoots to paying in full, any more money still goes to the last tranche.
+    // Letting it stop there would look like a leak that the cycle doesn't have.
+    unknowns = unknowns_of(network, guess, moving)
     if unknowns != last_unknowns { shares = shares_of(unknowns, network, moving) }
     last_unknowns = unknowns
 
@@ -99,35 +101,14 @@ fn surplus(network: Network, guess: [FinePayout], who: Size, own_funds: Funds) -
 
 // Returns what rounding adds to the payout.
 fn estimated_rounding(limit: FinePayout, tranches: [Tranche]) -> F64 {
-  F64(open_tranche(limit.rounded, tranches).owed.units) * F64(limit.rounding) / F64(whole)
-}
-
-// Returns the tranche that any more money goes to. If a step overshoots to paying in full, that's
-// still the last. Letting the money stop there would look like a leak that the cycle doesn't have.
-fn open_tranche(payout: Payout, tranches: [Tranche]) -> Tranche {
-  tranches.last_where(tranche => payout is not :partial(rank, _) or tranche.rank == rank)
-    else panic("a failed institution owes something at its payout's rank")
-}
-
-// The open tranche of the institution at this place in `moving`.
-data Unknown { at: Size, tranche: Tranche }
-
-fn unknowns_of(guess: [FinePayout], network: Network, moving: [Size]) -> List<Unknown?> {
-  var unknowns = List<Unknown?>.filled(guess.size, none)
-  for at, who in moving {
-    tranche = open_tranche(guess[who].rounded, network.books[who].tranches)
-    unknowns[who] = Unknown { at, tranche }
-  }
-
-  unknowns
+  F64(limit.rounded.open_tranche(tranches).owed.units) * F64(limit.rounding) / F64(whole)
 }
 
 // Returns each moving institution's shares of any more that the others pay.
 fn shares_of(unknowns: [Unknown?], network: Network, moving: [Size]) -> List<List<Share>> {
   moving.map(who => {
     network.books[who].loans.filter_map(loan => {
-      debtor = try unknowns[loan.debtor]
-      if loan.rank != debtor.tranche.rank { return none }
+      debtor = try unknown_behind(loan, unknowns)
       Share { debtor: debtor.at, part: F64(loan.amount.units) / F64(debtor.tranche.owed.units) }
     })
   })
@@ -143,17 +124,18 @@ fn with_a_leak(shares: [List<Share>]) -> List<List<Share>> {
 fn corrected(limit: FinePayout, correction: F64, tranches: [Tranche]) -> FinePayout? {
   total = limit.rounded.total(tranches)
   change = correction - estimated_rounding(limit, tranches)
-  payout = affordable(tranches, max(total + try round_up(change), 0))
+  payout = affordable(tranches, max(total + try to_funds(change), 0))
   if payout is not :partial(_, fraction) or fraction == 0 { return FinePayout { rounded: payout } }
 
   // After a large change this is only noise, which a later step corrects.
   added = F64(payout.total(tranches) - total) - change
-  rounding = added / F64(open_tranche(payout, tranches).owed.units)
+  rounding = added / F64(payout.open_tranche(tranches).owed.units)
   FinePayout { rounded: payout, rounding: (rounding * F64(whole)).to_int_clamped(0, whole - 1) }
 }
 
-// A float only converts to an Int, so this takes it in two halves.
-fn round_up(estimate: F64) -> Funds? {
+// Returns the least Funds that are no less than the estimate. A float only converts to an Int, so
+// this takes it in two halves.
+fn to_funds(estimate: F64) -> Funds? {
   high = estimate.ldexp(-62).trunc()
   low = (estimate - high.ldexp(62)).ceil()
   i128(try high.to_int()) * (1 << 62) + try low.to_int()

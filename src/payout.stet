@@ -80,6 +80,13 @@ pub fn Payout.recovery(self, debt_rank: Rank) -> Recovery {
   if debt_rank < rank { whole } else if debt_rank == rank { fraction } else { 0 }
 }
 
+// Returns the tranche that's paid in part. For a payout in full it's the last, which would be the
+// first to lose.
+pub fn Payout.open_tranche(self, tranches: [Tranche]) -> Tranche {
+  tranches.last_where(tranche => self is not :partial(rank, _) or tranche.rank == rank)
+    else panic("a failed institution owes something at its payout's rank")
+}
+
 pub fn Payout.is_below(self, other: Payout) -> Bool {
   :partial(rank, fraction) = self else return false
   :partial(other_rank, other_fraction) = other else return true

@@ -3,12 +3,15 @@
 // If two failed institutions owe each other a billion and are a cent short, each pass lowers their
 // payments by a cent. So after many passes, this solves for the payouts that are still moving, with
 // all else held where it is. All else can only fall, so the equilibrium is never above the answer.
-// None of this is proved, and it needn't be, since jump.stet checks an answer before it's used.
-import ./elimination { Constraint, Loan }
+//
+// It has two methods, in newton.stet and elimination.stet. Each finds a limit for every
+// institution's payout, at which the moving ones pay a shade more than they have, and the rest are
+// held where they are. None of this is proved, and it needn't be, since jump.stet checks that.
+import ./elimination
 import ./fine_payout { FinePayout }
 import ./network { Network }
 import ./newton
-import ./payout { Funds, PartialRecovery, Payout, funds_of, whole }
+import ./payout { Funds, Payout }
 
 // Most rounds settle before the first attempt.
 const first_wait = 64
@@ -31,9 +34,9 @@ pub fn Shortcut.new() -> Shortcut { Shortcut {} }
 
 pub fn Shortcut.note_move(edit self, institution: Size) { @last_moved[institution] = @passes }
 
-// Call this after each pass. Now and then, it returns a limit for each institution's payout.
-// An elimination may take as long as the passes before it did, so it never slows a round by much.
-pub fn Shortcut.limits(
+// Call this after each pass. Now and then, it returns a limit for each institution's payout, which
+// is no higher than that payout.
+pub fn Shortcut.after_pass(
   edit self,
   network: Network,
   payouts: [Payout],
@@ -48,29 +51,38 @@ pub fn Shortcut.limits(
     none
   })
 
+  // An elimination may take about as long as the passes that it waited for. If Newton's method runs
+  // first, that comes on top, and only its own counts of steps and passes bound it.
   budget = @wait * (1 + network.debts.size / debts_per_multiplication)
-  limits =
-    estimate(network, payouts, moving, funds) else solve(network, payouts, moving, budget, funds)
+  limits = by_either_method(network, payouts, moving, funds, budget)
   if limits is none { @wait *= 2 }
   @next_attempt = @passes + @wait
-  limits
+  capped(try limits, payouts)
 }
 
-// Returns none if Newton's method lowers no payout, since elimination is finer, and still might.
-fn estimate(
+fn by_either_method(
   network: Network,
   payouts: [Payout],
   moving: [Size],
   funds: fn(Size) -> Funds,
+  budget: Int,
 ) -> List<FinePayout>? {
-  if not is_tangled(network, moving) { return none }
+  // If Newton's method lowers no payout, elimination still might, since it's finer.
+  if is_tangled(network, moving)
+      and newton.find_limits(network, payouts, moving, funds) is some(limits)
+      and moving.any(who => limits[who].rounded.is_below(payouts[who])) {
+    return limits
+  }
 
-  var limits = try newton.limits(network, payouts, moving, funds)
+  elimination.find_limits(network, payouts, moving, funds, budget)
+}
+
+fn capped(take limits: List<FinePayout>, payouts: [Payout]) -> List<FinePayout> {
   for who, payout in payouts {
     if payout.is_below(limits[who].rounded) { limits[who] = FinePayout { rounded: payout } }
   }
 
-  if moving.any(who => limits[who].rounded.is_below(payouts[who])) { limits } else { none }
+  limits
 }
 
 // A line or a tree has about one linked pair for each institution, and each pair more adds a cycle.
@@ -86,61 +98,4 @@ fn is_tangled(network: Network, moving: [Size]) -> Bool {
   }
 
   false
-}
-
-// The unknowns are the recoveries on the ranks that the moving institutions pay in part.
-fn solve(
-  network: Network,
-  payouts: [Payout],
-  moving: [Size],
-  budget: Int,
-  funds: fn(Size) -> Funds,
-) -> List<FinePayout>? {
-  var unknowns = Map<Size, Size>()
-  for index, institution in moving { unknowns[institution] = index }
-
-  constraints = moving.map(each => constraint(network, payouts, unknowns, each, funds(each)))
-  recoveries = try elimination.highest_recoveries(constraints, budget)
-
-  var limits = payouts.map(payout => FinePayout { rounded: payout })
-  for index, institution in moving {
-    fraction = PartialRecovery.of((recoveries[index] + whole - 1) / whole) else continue
-    payout = Payout.partial(rank: partly_paid_rank(payouts[institution]), fraction)
-    if payouts[institution].is_below(payout) { continue }
-
-    rounding = Int(i128(fraction) * whole - recoveries[index])
-    limits[institution] = FinePayout { rounded: payout, rounding }
-  }
-
-  limits
-}
-
-fn constraint(
-  network: Network,
-  payouts: [Payout],
-  unknowns: Map<Size, Size>,
-  institution: Size,
-  funds: Funds,
-) -> Constraint {
-  book = network.books[institution]
-  rank = partly_paid_rank(payouts[institution])
-  var constraint = Constraint { owed: 0, base: funds, loans: [] }
-  for tranche in book.tranches {
-    if tranche.rank < rank { constraint.base -= funds_of(tranche.owed) }
-    if tranche.rank == rank { constraint.owed = tranche.owed }
-  }
-
-  for loan in book.loans {
-    debtor = unknowns.get(loan.debtor) else continue
-    if loan.rank != partly_paid_rank(payouts[loan.debtor]) { continue }
-    constraint.base -= payouts[loan.debtor].recovered(loan.amount, loan.rank)
-    constraint.loans.push(Loan { debtor, amount: loan.amount })
-  }
-
-  constraint
-}
-
-fn partly_paid_rank(payout: Payout) -> Int {
-  :partial(rank, _) = payout else panic("a payout that has moved is partial")
-  rank
 }

@@ -83,7 +83,7 @@ fn Trial.skip_ahead(edit self, network: Network) {
   proved require @state.fits(network)
   claim @state.fits(network)
 
-  limits = @shortcut.limits(
+  limits = @shortcut.after_pass(
     network,
     @state.payouts,
     who => @state.funds(network, who) - @held_back[who],
