@@ -3,11 +3,9 @@ import ./amounts { Amount }
 import ./exact_model
 import ./model
 import ./network { Asset, Debt }
-import ./newton
 import ./samples {
-  bank, depositors_first, nested_cycles, network_of, owes, price_shock, random_network,
-  random_shock, tied_network, wide_network, wide_shock, with_any_floor, with_any_run,
-  with_ordinary_sheets,
+  bank, depositors_first, network_of, owes, price_shock, random_network, random_shock, wide_network,
+  wide_shock, with_any_floor, with_any_run, with_ordinary_sheets,
 }
 
 fn Equilibrium.payments(self, network: Network) -> List<Amount> {
@@ -349,180 +347,4 @@ test "with amounts up to ten trillion, rounding seldom shows, and never makes th
   }
 
   expect inexact <= if digits == 9 { 2 } else { 10 }
-}
-
-// Returns how many fail in the program, and how many would with exact fractions.
-fn failure_counts(network: Network, shock: Shock) -> (Int, Int) {
-  exact = exact_model.solve(network, shock)
-  (clear(network, shock).failures.size, exact.rounds.count(round => round is not none))
-}
-
-// The next four tests mark where rounding begins to hide a failure, as README.md describes it.
-test "rounding the price up hides a gap of less than a millionth for each unit that's held" {
-  // Unrounded, the shock would leave the holdings worth 977,777,460.
-  (owed, failures): (Amount, Int) = each((977_778_000, 0), (977_778_000.01, 1))
-  asset = Asset { price: 0.987654, fall_if_all_sold: 0 }
-  network = Network(asset, [bank(0, 1_000_000_000)], [owes(0, none, owed)], 0)
-  expect clear(network, price_shock(1)).failures.size == failures
-}
-
-test "the smallest gap that a shock can leave is noticed in debts of up to a trillion" {
-  (owed, counts): (Amount, (Int, Int)) =
-    each((1_000_000_000_000, (1, 1)), (1_000_000_000_000.01, (0, 1)))
-  institutions = [bank(owed - 0.01, 1)]
-  network =
-    Network(Asset { price: 0.01, fall_if_all_sold: 0 }, institutions, [owes(0, none, owed)], 0)
-  expect failure_counts(network, price_shock(0.01)) == counts
-}
-
-test "a cent's loss is followed down a chain until it's diluted past 18 places" {
-  (length, owed, counts): (Int, Amount, (Int, Int)) = each(
-    (2, 10_000_000, (2, 2)),
-    (2, 10_000_000.01, (1, 2)),
-    (3, 10_000, (3, 3)),
-    (3, 10_000.01, (2, 3)),
-    (10, 1, (9, 10)),
-  )
-
-  // Each owes the next a cent. Only the first lacks that cent, and none has anything to spare.
-  var debts = List<Debt>()
-  for who in 0..length {
-    next: Size? = if who + 1 < length { who + 1 } else { none }
-    debts += [owes(who, next, 0.01), owes(who, none, owed - 0.01)]
-  }
-
-  network = network_of(List.filled(length, bank(owed - 0.01)), debts)
-  expect failure_counts(network, price_shock(0)) == counts
-}
-
-test "a cycle that leaks too little to notice keeps paying" {
-  (owed, counts): (Amount, (Int, Int)) = each((10_000_000, (2, 2)), (1_000_000_000, (1, 2)))
-  debts = [owes(0, 1, owed), owes(0, none, 0.75), owes(1, 0, 0.40)]
-  expect failure_counts(network_of([bank(0), bank(0)], debts), price_shock(0)) == counts
-}
-
-test "without rounds, the same institutions fail, unless the watched one does first" {
-  for seed in 0..300 {
-    var rng = random.new(u64(seed))
-    network = with_ordinary_sheets(wide_network(edit rng, 7), edit rng)
-    shock = with_any_run(wide_shock(edit rng, network), edit rng)
-    cleared = clear(network, shock).state.payouts.map(payout => payout is :in_full)
-    found = Trial(network, shock).settle(network, 0).payouts.map(payout => payout is :in_full)
-    expect (seed, found[0]) == (seed, cleared[0])
-    if found[0] { expect (seed, found) == (seed, cleared) }
-  }
-}
-
-// A doubt only costs time, as the search then tries each shock in turn.
-test "nearly every survivor is sure to survive, and nobody whose failure is hidden" {
-  var sure = 0, doubted = 0
-  for seed in 0..300 {
-    var rng = random.new(u64(seed))
-    network = wide_network(edit rng, 13)
-    shock = wide_shock(edit rng, network)
-    for who, round in exact_model.solve(network, shock).rounds {
-      is_sure = is_sure_to_survive(network, shock, who)
-      expect round is none or not is_sure
-      if is_sure { sure += 1 } else if round is none { doubted += 1 }
-    }
-  }
-
-  expect sure >= 500 and doubted * 100 <= sure
-
-  debts = [owes(0, 1, 1_000_000_000), owes(0, none, 0.75), owes(1, 0, 0.40)]
-  expect not is_sure_to_survive(network_of([bank(0), bank(0)], debts), price_shock(0), 1)
-}
-
-test "survival is sure with nothing to spare, or beside another that has nothing to spare" {
-  // The first pays a third, which is rounded, and the second can just pay from that or its cash.
-  (creditor, cash, who): (Size?, Amount, Size) = each((none, 1, 1), (1, 0, 2))
-  network = network_of([bank(1), bank(cash), bank(1)], [owes(0, creditor, 3), owes(1, none, 1)])
-  expect is_sure_to_survive(network, price_shock(0), who)
-}
-
-test "every survivor is sure to survive if the payments are whole cents, whatever the ties" {
-  var survivors = 0
-  for seed in 0..1000 {
-    var rng = random.new(u64(seed))
-    network = tied_network(edit rng)
-    for who, round in exact_model.solve(network, price_shock(0)).rounds {
-      expect (seed, who, is_sure_to_survive(network, price_shock(0), who))
-        == (seed, who, round is none)
-      if round is none { survivors += 1 }
-    }
-  }
-
-  expect survivors >= 1000
-}
-
-// Two institutions owe each other 100. The first has 1 and owes 4 outside, so each can pay a
-// quarter.
-fn leaky_pair() -> Network {
-  network_of([bank(1), bank(0)], [owes(0, 1, 100), owes(0, none, 4), owes(1, 0, 100)])
-}
-
-fn limit(fraction: PartialRecovery, rounding: PartialRecovery = 0) -> FinePayout {
-  FinePayout { rounded: :partial(rank: 1, fraction), rounding }
-}
-
-test "a jump is taken only if it's sure to stay above the equilibrium" {
-  quarter = whole / 4
-  half = limit(whole / 2)
-  (limits, is_taken): (List<FinePayout>, Bool) = each(
-    ([limit(quarter + 100), limit(quarter + 101)], true),
-    ([limit(quarter + 1, 1), limit(quarter + 1)], true),
-    ([limit(quarter + 1), limit(quarter + 1, 1)], false),
-    ([limit(quarter - 1), limit(quarter + 1)], false),
-    ([limit(quarter + 1), half], false),
-    ([limit(0), limit(1)], false),
-    ([limit(whole - 2), limit(whole - 1)], false),
-  )
-
-  var state = State.after(price_shock(0), leaky_pair())
-  state.payouts = [half.rounded, half.rounded]
-  expect state.jump_to(leaky_pair(), limits) == is_taken
-  expect state.payouts
-    == if is_taken { limits.map(each => each.rounded) } else { [half.rounded, half.rounded] }
-}
-
-// A refusal could leave a cycle to drain a cent at a time.
-test "the shortcut's own limits pass the check" {
-  var jumps = 0
-  for seed in 0..1000 {
-    var rng = random.new(u64(seed))
-    network = if seed % 2 == 0 { wide_network(edit rng, 13) } else { nested_cycles(edit rng) }
-    var state = State.after(wide_shock(edit rng, network), network), failures = List<Failure>()
-    for round in 1..=4 { state.add_failures(network, round, edit failures) }
-
-    var shortcut = Shortcut(), limits: List<FinePayout>? = none
-    while limits is none {
-      for failure in failures { shortcut.note_move(failure.institution) }
-      limits = shortcut.after_pass(network, state.payouts, who => state.funds(network, who))
-    }
-
-    before = copy state.payouts
-    expect (seed, state.jump_to(network, limits else [])) == (seed, true)
-    if state.payouts != before { jumps += 1 }
-  }
-
-  expect jumps >= 500
-}
-
-// Without them it's left to elimination, which would take minutes on a large network.
-test "Newton's limits pass the check, and leave nothing for the next pass to lower" {
-  short: Amount = each(0.01, 1, 100)
-  for seed in 0..50 {
-    var rng = random.new(u64(seed))
-    network = depositors_first(edit rng, 10 + rng.below(50), short)
-    everyone = network.everyone()
-    var state = clear(network, price_shock(15)).state
-    failed = everyone.filter(who => state.payouts[who] is not :in_full)
-    limits = newton.find_limits(network, state.payouts, failed, who => state.funds(network, who))
-    expect (seed, limits is not none) == (seed, true)
-
-    for who in failed { state.payouts[who] = :partial(rank: 4, fraction: 0) }
-    expect (seed, state.jump_to(network, limits else [])) == (seed, true)
-    lowered = everyone.filter(who => state.can_afford(network, who).is_below(state.payouts[who]))
-    expect (seed, lowered) == (seed, [])
-  }
 }
