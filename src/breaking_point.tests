@@ -1,9 +1,7 @@
 import random
 import ./amounts { Price }
 import ./exact_model
-import ./samples {
-  bank, network_of, owes, price_shock, random_network, random_shock, wide_network, wide_shock,
-}
+import ./samples { bank, network_of, owes, price_shock, random_network, random_shock, wide_case }
 
 test "the tested sizes include both ends, and the one that was asked about" {
   expect sizes_to_test(30, 45.5) == [0, 30, 45.5, 60, 90, 100]
@@ -75,9 +73,7 @@ test "every shock from the breaking point up is fatal, and none below it" (seed:
 test "the search finds what trying every shock in the exact model does" {
   var above_zero = 0
   for seed in 0..300 {
-    var rng = random.new(u64(seed))
-    network = wide_network(edit rng, 7)
-    asked = wide_shock(edit rng, network)
+    (network, asked) = wide_case(seed, :plain, 7)
     sizes: List<Percent> = [0, 15, 30, 45, 60, 75, 90, 100, asked.size]
     fatal = sizes.filter(
       size => exact_model.solve(network, Shock { ..asked, size }).rounds[0] is not none

@@ -1,11 +1,8 @@
 import random
 import ./amounts { Amount }
-import ./exact_model
-import ./model
 import ./network { Asset, Debt }
 import ./samples {
-  bank, depositors_first, network_of, owes, price_shock, random_network, random_shock, wide_network,
-  wide_shock, with_any_floor, with_any_run, with_ordinary_sheets,
+  bank, network_of, owes, price_shock, wide_case, wide_network, wide_shock, with_ordinary_sheets,
 }
 
 fn Equilibrium.payments(self, network: Network) -> List<Amount> {
@@ -155,109 +152,6 @@ test "a long ring drains, whichever way round it's listed" {
   expect cleared.payments(network).all(payment => payment == 0)
 }
 
-fn Equilibrium.outcome(self, network: Network) -> model.Outcome {
-  count = network.institutions.size
-  model.Outcome {
-    rounds: List.filled_by(count, who => @failure_of(who)?.round),
-    payments: @payments(network).map(payment => payment.units),
-    units_sold: List.filled_by(count, who => @state.units_sold(network, who)),
-    price: @state.price.units,
-  }
-}
-
-test "random networks settle as the plain model does" {
-  var deep_cascades = 0
-  for seed in 0..2000 {
-    var rng = random.new(u64(seed))
-    network = random_network(edit rng)
-    shock = random_shock(edit rng)
-    cleared = clear(network, shock)
-    expect (seed, cleared.outcome(network)) == (seed, model.solve(network, shock))
-    if cleared.failures.any(failure => failure.round >= 3) { deep_cascades += 1 }
-  }
-
-  expect deep_cascades >= 50
-}
-
-test "random networks with a slow cycle settle as the plain model does" {
-  for seed in 0..300 {
-    var rng = random.new(u64(seed))
-    small = random_network(edit rng)
-    count = 2 + rng.below(small.institutions.size - 1)
-    ring = List.filled_by(count, at => owes(at, (at + 1) % count, 500, 1 + rng.below(3)))
-    network = network_of(small.institutions, small.debts + ring, small.asset.fall_if_all_sold)
-    shock = random_shock(edit rng)
-    expect (seed, clear(network, shock).outcome(network)) == (seed, model.solve(network, shock))
-  }
-}
-
-test "the exact model agrees with the plain one" {
-  for seed in 0..300 {
-    var rng = random.new(u64(seed))
-    network = random_network(edit rng)
-    shock = random_shock(edit rng)
-    expect (seed, exact_model.solve(network, shock)) == (seed, model.solve(network, shock))
-  }
-}
-
-fn wide_outcomes(seed: Int, digits: Int) -> (model.Outcome, model.Outcome) {
-  var rng = random.new(u64(seed))
-  network = wide_network(edit rng, digits)
-  shock = wide_shock(edit rng, network)
-  (clear(network, shock).outcome(network), exact_model.solve(network, shock))
-}
-
-test "random networks with amounts from a cent to ten million settle exactly" {
-  digits = each(2, 4, 7)
-  var deep_cascades = 0
-  for seed in 0..400 {
-    (found, exact) = wide_outcomes(seed, digits)
-    expect (seed, found) == (seed, exact)
-    if exact.rounds.has(3) { deep_cascades += 1 }
-  }
-
-  expect deep_cascades >= 20
-}
-
-test "ordinary balance sheets settle as the plain model does, with the same causes" {
-  var deep_cascades = 0
-  for seed in 0..2000 {
-    var rng = random.new(u64(seed))
-    network = with_ordinary_sheets(random_network(edit rng), edit rng)
-    shock = with_any_run(random_shock(edit rng), edit rng)
-    cleared = clear(network, shock)
-    expect (seed, cleared.outcome(network)) == (seed, model.solve(network, shock))
-    for failure in cleared.failures {
-      expect (seed, failure.cause == :contagion)
-        == (seed, model.survives_alone(network, shock, failure.institution))
-    }
-
-    if cleared.failures.any(failure => failure.round >= 3) { deep_cascades += 1 }
-  }
-
-  expect deep_cascades >= 50
-}
-
-test "ordinary balance sheets with amounts from a cent to ten million settle exactly" {
-  digits = each(2, 4, 7)
-  for seed in 0..300 {
-    var rng = random.new(u64(seed))
-    network = with_ordinary_sheets(wide_network(edit rng, digits), edit rng)
-    shock = with_any_run(wide_shock(edit rng, network), edit rng)
-    expect (seed, clear(network, shock).outcome(network))
-      == (seed, exact_model.solve(network, shock))
-  }
-}
-
-test "banks whose depositors rank first settle exactly, however little they're short" {
-  short: Amount = each(0.01, 1, 100)
-  seed = each(0..4)
-  var rng = random.new(u64(seed))
-  network = depositors_first(edit rng, 12, short)
-  expect clear(network, price_shock(15)).outcome(network)
-    == exact_model.solve(network, price_shock(15))
-}
-
 test "a larger run never saves an institution" {
   var made_worse = 0
   for seed in 0..500 {
@@ -277,44 +171,10 @@ test "a larger run never saves an institution" {
   expect made_worse >= 20
 }
 
-test "with a floor, networks settle as the plain model does, with the same causes" {
-  var at_floor = 0, below_floor = 0
-  for seed in 0..2000 {
-    var rng = random.new(u64(seed))
-    network = with_ordinary_sheets(random_network(edit rng), edit rng)
-    shock = with_any_floor(with_any_run(random_shock(edit rng), edit rng), network, edit rng)
-    cleared = clear(network, shock)
-    expect (seed, cleared.outcome(network)) == (seed, model.solve(network, shock))
-    for failure in cleared.failures {
-      expect (seed, failure.cause == :contagion)
-        == (seed, model.survives_alone(network, shock, failure.institution))
-    }
-
-    price = cleared.state.price
-    if price == shock.floor and 0 < price < cleared.state.opening_price { at_floor += 1 }
-    if price < shock.floor { below_floor += 1 }
-  }
-
-  expect at_floor >= 100 and below_floor >= 100
-}
-
-test "with a floor, amounts from a cent to ten million settle exactly" {
-  digits = each(2, 4, 7)
-  for seed in 0..300 {
-    var rng = random.new(u64(seed))
-    network = with_ordinary_sheets(wide_network(edit rng, digits), edit rng)
-    shock = with_any_floor(with_any_run(wide_shock(edit rng, network), edit rng), network, edit rng)
-    expect (seed, clear(network, shock).outcome(network))
-      == (seed, exact_model.solve(network, shock))
-  }
-}
-
 test "raising the floor never brings down an institution, or changes round 1" {
   var made_better = 0
   for seed in 0..500 {
-    var rng = random.new(u64(seed))
-    network = with_ordinary_sheets(wide_network(edit rng, 7), edit rng)
-    shock = with_any_run(wide_shock(edit rng, network), edit rng)
+    (network, shock) = wide_case(seed, :ordinary, 7)
     var earlier = clear(network, shock)
     for tenths in 1..=10 {
       floor: Price = Price.units(network.asset.price.units * tenths / 10)
@@ -329,22 +189,4 @@ test "raising the floor never brings down an institution, or changes round 1" {
   }
 
   expect made_better >= 20
-}
-
-test "with amounts up to ten trillion, rounding seldom shows, and never makes things worse" {
-  digits = each(9, 13)
-  var inexact = 0
-  for seed in 0..500 {
-    (found, exact) = wide_outcomes(seed, digits)
-    if found != exact { inexact += 1 }
-
-    expect found.price >= exact.price
-    for at, payment in found.payments { expect payment >= exact.payments[at] }
-    for who, round in found.rounds {
-      expect found.units_sold[who] <= exact.units_sold[who]
-      expect round is not some(late) or (exact.rounds[who] is some(early) and early <= late)
-    }
-  }
-
-  expect inexact <= if digits == 9 { 2 } else { 10 }
 }

@@ -3,9 +3,7 @@ import random
 import server/scenarios { CommandResult, run_command, start_command }
 import ./amounts { Percentage }
 import ./report_model
-import ./samples {
-  random_network, wide_network, wide_shock, with_any_floor, with_any_run, with_ordinary_sheets,
-}
+import ./samples { Features, random_network, wide_network, wide_shock }
 
 const lenders: Str = embed "../examples/lenders.json"
 
@@ -27,22 +25,19 @@ fn single_spaced(report: Str) -> List<Text> {
 }
 
 test "the whole report on a random network is the one that the exact model expects" with scenarios {
-  (is_ordinary, has_floor) = each((false, false), (true, false), (true, true))
+  features = each(Features.all)
   with_tool(
     () => for seed in 0..200 {
       var rng = random.new(u64(seed))
-      var drawn = wide_network(edit rng, 7)
-      if is_ordinary { drawn = with_ordinary_sheets(drawn, edit rng) }
+      drawn = features.add_to_network(wide_network(edit rng, 7), edit rng)
       own_bank = rng.below(drawn.institutions.size)
       network = Network(drawn.asset, drawn.institutions, drawn.debts, own_bank)
       step: Percent = Percentage.units(1000 + rng.below(9001))
 
-      var shock = wide_shock(edit rng, network)
-      if is_ordinary { shock = with_any_run(shock, edit rng) }
-      if has_floor { shock = with_any_floor(shock, network, edit rng) }
+      var shock = features.add_to_shock(wide_shock(edit rng, network), network, edit rng)
       var command = "- --shock {shock.size} --step {step}"
-      if is_ordinary { command.add(" --run {shock.run}") }
-      if has_floor { command.add(" --floor {shock.floor}") }
+      if features.is_ordinary { command.add(" --run {shock.run}") }
+      if features.has_floor { command.add(" --floor {shock.floor}") }
 
       // With no --hit, the shock is to the price.
       if shock.target == :cash([]) { shock.target = :price }

@@ -204,13 +204,41 @@ pub fn wide_shock(edit rng: random.Rng, network: Network) -> Shock {
 }
 
 // Half of the shocks are made mild, so that there's someone left for the run to bring down.
-pub fn with_any_run(shock: Shock, edit rng: random.Rng) -> Shock {
+fn with_any_run(shock: Shock, edit rng: random.Rng) -> Shock {
   size = if rng.below(2) == 0 { shock.size } else { Percentage.units(shock.size.units / 5) }
   Shock { ..shock, size, run: any_share(edit rng) }
 }
 
 // Half of the floors are a share of the shocked price, and the rest may be above it.
-pub fn with_any_floor(shock: Shock, network: Network, edit rng: random.Rng) -> Shock {
+fn with_any_floor(shock: Shock, network: Network, edit rng: random.Rng) -> Shock {
   most = if rng.below(2) == 0 { shock.opening_price(network) } else { network.asset.price }
   Shock { ..shock, floor: UnitPrice.units(most.units * any_share(edit rng).units / 10_000) }
+}
+
+// What a drawn case may have. Ordinary banks have loan books and debts due later, and face a run.
+pub table Features    | is_ordinary: Bool | has_floor: Bool {
+  plain               | false             | false
+  ordinary            | true              | false
+  ordinary_with_floor | true              | true
+}
+
+pub fn Features.add_to_network(self, network: Network, edit rng: random.Rng) -> Network {
+  if @is_ordinary { with_ordinary_sheets(network, edit rng) } else { network }
+}
+
+pub fn Features.add_to_shock(self, shock: Shock, network: Network, edit rng: random.Rng) -> Shock {
+  with_run = if @is_ordinary { with_any_run(shock, edit rng) } else { shock }
+  if @has_floor { with_any_floor(with_run, network, edit rng) } else { with_run }
+}
+
+pub fn small_case(seed: Int, features: Features) -> (Network, Shock) {
+  var rng = random.new(u64(seed))
+  network = features.add_to_network(random_network(edit rng), edit rng)
+  (network, features.add_to_shock(random_shock(edit rng), network, edit rng))
+}
+
+pub fn wide_case(seed: Int, features: Features, digits: Int) -> (Network, Shock) {
+  var rng = random.new(u64(seed))
+  network = features.add_to_network(wide_network(edit rng, digits), edit rng)
+  (network, features.add_to_shock(wide_shock(edit rng, network), network, edit rng))
 }

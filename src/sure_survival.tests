@@ -1,14 +1,12 @@
 import random
 import ./exact_model
-import ./samples { bank, network_of, owes, price_shock, tied_network, wide_network, wide_shock }
+import ./samples { bank, network_of, owes, price_shock, tied_network, wide_case }
 
 // A doubt only costs time, as the search then tries each shock in turn.
 test "nearly every survivor is sure to survive, and nobody whose failure is hidden" {
   var sure = 0, doubted = 0
   for seed in 0..300 {
-    var rng = random.new(u64(seed))
-    network = wide_network(edit rng, 13)
-    shock = wide_shock(edit rng, network)
+    (network, shock) = wide_case(seed, :plain, 13)
     for who, round in exact_model.solve(network, shock).rounds {
       is_sure = is_sure_to_survive(network, shock, who)
       expect round is none or not is_sure
