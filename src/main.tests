@@ -6,22 +6,47 @@ import ./report_model
 import ./samples { Features, random_network, wide_network, wide_shock }
 
 const lenders: Str = embed "../examples/lenders.json"
+const banks: Str = embed "../examples/banks.json"
+const lenders_at_30: Str = embed "../test/lenders-30.out"
+const cases = embed "../test/cases/"
 
 fn with_tool(scene: fn()) {
   scenarios.run(main, autostart: false, files: [("lenders.json", lenders)], scene)
 }
 
-const lenders_at_30: Str = embed "../test/lenders-30.out"
+fn case_file(name: Str) -> Text {
+  (_, contents) = cases.first_where(file => file.0 == name) else panic("no such case")
+  contents.utf8_lossy()
+}
+
+// Expects the report in NAME.out. The network is NAME.json, or examples/banks.json if the name
+// begins with "banks-".
+fn expect_case(name: Str, options: Str) {
+  input: Text = if name.starts_with("banks-") { banks } else { case_file("{name}.json") }
+  with_tool(() => {
+    expect run_command("- {options}", input: input)
+      == CommandResult { stdout: case_file("{name}.out") }
+  })
+}
+
+fn expect_refusal(exit_code: u8, complaint: Str, command: Str, input: Str = "") {
+  with_tool(() => {
+    expect run_command(command, input: input)
+      == CommandResult { exit_code, stderr: "cascade: {complaint}\n" }
+  })
+}
+
+fn single_spaced(report: Str) -> List<Text> {
+  report.lines().map(line => line.words().list().join(" "))
+}
+
+// The whole report
 
 test "the whole report, from a file or from standard input" with scenarios {
   with_tool(() => {
     expect run_command("lenders.json --shock 30") == CommandResult { stdout: lenders_at_30 }
     expect run_command("- --shock 30", input: lenders) == CommandResult { stdout: lenders_at_30 }
   })
-}
-
-fn single_spaced(report: Str) -> List<Text> {
-  report.lines().map(line => line.words().list().join(" "))
 }
 
 test "the whole report on a random network is the one that the exact model expects" with scenarios {
@@ -53,6 +78,41 @@ test "the whole report on a random network is the one that the exact model expec
   )
 }
 
+test "the report says so if nothing fails" with scenarios {
+  with_tool(() => {
+    report = run_command("lenders.json").stdout
+    expect report.contains("Failures: 0 of 5 (0 direct, 0 by contagion)\nHarbor Bank survives.\n")
+    expect report.contains("\nNo institution fails.\n")
+    expect report.contains("\nEvery debt is paid in full.\n")
+  })
+}
+
+// Failures and payments
+
+test "a failure is only reported as contagion if it takes somebody else" with scenarios {
+  (name, options) = each(
+    ("own-sales", "--shock 10"),
+    ("exact-cover", "--shock 0"),
+    ("steep-fall", "--shock 0"),
+    ("unpaid-and-selling", "--shock 50 --hit Alder"),
+    ("own-sale-in-run", "--run 47.5"),
+    ("floor-and-cause", "--shock 50 --hit Alder --floor 80"),
+  )
+
+  expect_case(name, options)
+}
+
+test "each debt has its own payment, even in a cycle, and one of 0 no recovery" with scenarios {
+  (name, options) = each(
+    ("two-debts-to-one", "--shock 55.5 --step 30"),
+    ("leaky-cycle", ""),
+    ("depositors-first", "--shock 12 --floor 85 --step 0.1"),
+    ("debts-of-0", ""),
+  )
+
+  expect_case(name, options)
+}
+
 test "a recovery reads as a loss just when some of the debt is unpaid" with scenarios {
   with_tool(() => {
     var debts_of_0 = 0
@@ -72,30 +132,87 @@ test "a recovery reads as a loss just when some of the debt is unpaid" with scen
   })
 }
 
-const cases = embed "../test/cases/"
+// Sales, borrowing and the price
 
-fn case_file(name: Str) -> Text {
-  (_, contents) = cases.first_where(file => file.0 == name) else panic("no such case")
-  contents.utf8_lossy()
-}
-
-// Runs the tool on NAME.json, and expects the report in NAME.out.
-fn expect_case(name: Str, options: Str) {
-  with_tool(() => {
-    expect run_command("- {options}", input: case_file("{name}.json"))
-      == CommandResult { stdout: case_file("{name}.out") }
-  })
-}
-
-test "a failure is only reported as contagion if it takes somebody else" with scenarios {
+test "a survivor sells only for what's due, and borrows what it still lacks" with scenarios {
   (name, options) = each(
-    ("own-sales", "--shock 10"),
-    ("exact-cover", "--shock 0"),
-    ("steep-fall", "--shock 0"),
-    ("unpaid-and-selling", "--shock 50 --hit Alder"),
+    ("banks-calm", ""),
+    ("banks-run", "--run 40"),
+    ("must-borrow", "--shock 40"),
+    ("parts-of-a-cent", "--run 33.33"),
   )
 
   expect_case(name, options)
+}
+
+test "a floor stops the fire sale, and is shown if it's above 0, reached or not" with scenarios {
+  (name, options) = each(
+    ("banks-floor-saves", "--shock 1 --hit Alder --run 40 --floor 90"),
+    ("banks-floor-unreached", "--run 20 --floor 60.5"),
+    ("banks-floor-at-price", "--shock 10 --hit Alder --run 40 --floor 100"),
+    ("floor-too-low", "--shock 10 --floor 75"),
+    ("floor-above-shock", "--shock 30 --floor 90"),
+    ("own-sales", "--shock 10 --floor 0"),
+  )
+
+  expect_case(name, options)
+}
+
+test "a floor above the shocked price is shown as given, and lifts nothing" with scenarios {
+  with_tool(() => {
+    report = run_command("lenders.json --shock 30 --floor 90").stdout
+    expect report.lines()[..2] == [
+      "Shock: 30% off the asset's price, with a floor of 90",
+      "Asset price: 100 before, 70 after the shock, 70 at equilibrium",
+    ]
+    expect report.lines()[1..]
+      == run_command("lenders.json --shock 30 --floor 70").stdout.lines()[1..]
+  })
+}
+
+// Whom the shock hits
+
+test "--hit takes loans as well as cash, and may be repeated, even with one name" with scenarios {
+  (name, options) = each(
+    ("hit-on-loans", "--shock 20 --hit Alder"),
+    ("repeated-hit", "--hit Alder --shock 50 --hit Birch --hit Alder"),
+  )
+
+  expect_case(name, options)
+}
+
+test "--hit takes the shock off the named institutions' cash" with scenarios {
+  with_tool(() => {
+    hits = `--hit "birch trust" --hit "Dune Mutual" --hit "Birch Trust"`
+    expect run_command("lenders.json --shock 80 {hits}").stdout.lines()[..4] == [
+      "Shock: 80% off the cash of Birch Trust, Dune Mutual",
+      "Asset price: 100 before, 100 after the shock, 81 at equilibrium",
+      "Failures: 3 of 5 (2 direct, 1 by contagion)",
+      "Harbor Bank survives.",
+    ]
+  })
+}
+
+// The committee's bank and its smallest fatal shock
+
+test "a bank survives until a tested shock takes more than it has to spare" with scenarios {
+  (name, options) = each(
+    ("nothing-to-spare", "--step 0.01"),
+    ("tie-in-thirds", "--shock 30 --step 0.5"),
+    ("floor-exact-cover", "--shock 50 --hit Harbor --floor 1100.123456 --step 0.5"),
+    ("fatal-only-at-100", "--step 30"),
+  )
+
+  expect_case(name, options)
+}
+
+test "--step sets which shocks are tested" with scenarios {
+  with_tool(() => {
+    expect run_command("lenders.json --step 25").stdout
+      .ends_with("(in steps of 25%):\n50%, at which it fails by contagion in round 3\n")
+    expect run_command(`lenders.json --hit "Dune Mutual"`).stdout
+      .ends_with("\nnone, even at 100%\n")
+  })
 }
 
 test "our bank isn't said to survive a shock above its fatal one" with scenarios {
@@ -113,215 +230,64 @@ test "a hidden failure takes precedence over borrowing" with scenarios {
   })
 }
 
-const banks: Str = embed "../examples/banks.json"
+// Exit codes
 
-test "ordinary banks sell nothing until there's a run" with scenarios {
-  (options, expected) = each(("", "banks-calm.out"), ("--run 40", "banks-run.out"))
-  with_tool(() => {
-    expect run_command("- {options}", input: banks) == CommandResult { stdout: case_file(expected) }
-  })
-}
-
-test "the report shows loan books, debts due later and borrowing" with scenarios {
-  (name, options) = each(
-    ("must-borrow", "--shock 40"),
-    ("hit-on-loans", "--shock 20 --hit Alder"),
-    ("own-sale-in-run", "--run 47.5"),
-    ("parts-of-a-cent", "--run 33.33"),
+test "a mistake in the network exits with 1" with scenarios {
+  (part, replacement, complaint) = each(
+    ("7700", "-1", "institutions[0].cash: must be from 0 to 1,000,000,000,000,000"),
+    (
+      "2000",
+      `2000, "percent_due": 100.01`,
+      "debts[0].percent_due: must be a percentage from 0 to 100",
+    ),
+    ("creditor", "lender", "debts[1].lender: line 13: the name at column 33 isn't allowed here"),
+    (
+      "Alder Capital",
+      " (Outside) ",
+      `institutions[1].name: " (Outside) " is reserved for creditors outside the network`,
+    ),
+    ("Alder Capital", `\u200b \u2060`, "institutions[1].name: can't be blank"),
   )
 
-  expect_case(name, options)
+  expect_refusal(1, complaint, "-", input: lenders.replace(part, replacement))
 }
 
-test "a floor goes with a run and a hit, and is shown even if it isn't reached" with scenarios {
-  (options, expected) = each(
-    ("--shock 1 --hit Alder --run 40 --floor 90", "banks-floor-saves.out"),
-    ("--run 20 --floor 60.5", "banks-floor-unreached.out"),
-    ("--shock 10 --hit Alder --run 40 --floor 100", "banks-floor-at-price.out"),
+test "a file that can't be read exits with 2" with scenarios {
+  expect_refusal(2, `"x": no such file or folder`, "x")
+}
+
+test "a wrong option exits with 2" with scenarios {
+  (option, complaint) = each(
+    ("--shock 101", "--shock: must be a percentage from 0 to 100 (see --help)"),
+    ("--hit Oak", `--hit: no institution is named "Oak"`),
+    ("--run 101", "--run: must be a percentage from 0 to 100 (see --help)"),
+    ("--floor 100.000001", "--floor: must be from 0 to the asset's price of 100"),
+    ("--floor 1000000000001", "--floor: must be from 0 to the asset's price of 100"),
+    ("--floor -1", "--floor: must be from 0 to the asset's price (see --help)"),
+    ("--floor 75.0000001", "--floor has to be a number with at most 6 decimal places (see --help)"),
+    ("--floor high", "--floor has to be a number with at most 6 decimal places (see --help)"),
+    ("--step 0", "--step: must be more than 0, and at most 100 (see --help)"),
   )
 
-  with_tool(() => {
-    expect run_command("- {options}", input: banks) == CommandResult { stdout: case_file(expected) }
-  })
-}
-
-test "failures, their causes and the tested shocks all go by the floor" with scenarios {
-  (name, options) = each(
-    ("floor-too-low", "--shock 10 --floor 75"),
-    ("floor-and-cause", "--shock 50 --hit Alder --floor 80"),
-    ("floor-exact-cover", "--shock 50 --hit Harbor --floor 1100.123456 --step 0.5"),
-  )
-
-  expect_case(name, options)
-}
-
-test "losses go round between banks whose depositors rank first" with scenarios {
-  expect_case("depositors-first", "--shock 12 --floor 85 --step 0.1")
-}
-
-test "a bank with nothing to spare survives until the shock reaches it" with scenarios {
-  expect_case("nothing-to-spare", "--step 0.01")
-}
-
-test "a debt of 0 has no recovery, whatever its rank gets" with scenarios {
-  expect_case("debts-of-0", "")
-}
-
-test "the reports on ties, cycles, repeated debts and the ends of the search" with scenarios {
-  (name, options) = each(
-    ("two-debts-to-one", "--shock 55.5 --step 30"),
-    ("floor-above-shock", "--shock 30 --floor 90"),
-    ("tie-in-thirds", "--shock 30 --step 0.5"),
-    ("leaky-cycle", ""),
-    ("fatal-only-at-100", "--step 30"),
-  )
-
-  expect_case(name, options)
-}
-
-test "a misspelled field exits with 1" with scenarios {
-  with_tool(() => {
-    expect run_command("-", input: lenders.replace("creditor", "lender")) == CommandResult {
-      exit_code: 1,
-      stderr: "cascade: debts[1].lender: line 13: the name at column 33 isn't allowed here\n",
-    }
-  })
-}
-
-test "a floor of 0 changes nothing" with scenarios {
-  expect_case("own-sales", "--shock 10 --floor 0")
-}
-
-test "a floor above the shocked price is shown as given, and lifts nothing" with scenarios {
-  with_tool(() => {
-    report = run_command("lenders.json --shock 30 --floor 90").stdout
-    expect report.lines()[..2] == [
-      "Shock: 30% off the asset's price, with a floor of 90",
-      "Asset price: 100 before, 70 after the shock, 70 at equilibrium",
-    ]
-    expect report.lines()[1..]
-      == run_command("lenders.json --shock 30 --floor 70").stdout.lines()[1..]
-  })
-}
-
-test "the report says so if nothing fails" with scenarios {
-  with_tool(() => {
-    report = run_command("lenders.json").stdout
-    expect report.contains("Failures: 0 of 5 (0 direct, 0 by contagion)\nHarbor Bank survives.\n")
-    expect report.contains("\nNo institution fails.\n")
-    expect report.contains("\nEvery debt is paid in full.\n")
-  })
-}
-
-test "--hit takes the shock off the named institutions' cash" with scenarios {
-  with_tool(() => {
-    hits = `--hit "birch trust" --hit "Dune Mutual" --hit "Birch Trust"`
-    expect run_command("lenders.json --shock 80 {hits}").stdout.lines()[..4] == [
-      "Shock: 80% off the cash of Birch Trust, Dune Mutual",
-      "Asset price: 100 before, 100 after the shock, 81 at equilibrium",
-      "Failures: 3 of 5 (2 direct, 1 by contagion)",
-      "Harbor Bank survives.",
-    ]
-    expect run_command("lenders.json --hit Oak")
-      == CommandResult { exit_code: 2, stderr: "cascade: --hit: no institution is named \"Oak\"\n" }
-  })
-}
-
-test "--step sets which shocks are tested" with scenarios {
-  with_tool(() => {
-    expect run_command("lenders.json --step 25").stdout
-      .ends_with("(in steps of 25%):\n50%, at which it fails by contagion in round 3\n")
-    expect run_command(`lenders.json --hit "Dune Mutual"`).stdout
-      .ends_with("\nnone, even at 100%\n")
-    expect run_command("lenders.json --step 0") == CommandResult {
-      exit_code: 2,
-      stderr: "cascade: --step: must be more than 0, and at most 100 (see --help)\n",
-    }
-  })
-}
-
-test "a bad network exits with 1, and a bad command line with 2" with scenarios {
-  with_tool(() => {
-    expect run_command("-", input: lenders.replace("7700", "-1")) == CommandResult {
-      exit_code: 1,
-      stderr: "cascade: institutions[0].cash: must be from 0 to 1,000,000,000,000,000\n",
-    }
-
-    expect run_command("x")
-      == CommandResult { exit_code: 2, stderr: "cascade: \"x\": no such file or folder\n" }
-    expect run_command("lenders.json --shock 101") == CommandResult {
-      exit_code: 2,
-      stderr: "cascade: --shock: must be a percentage from 0 to 100 (see --help)\n",
-    }
-  })
-}
-
-test "a bad share that's due exits with 1, and a bad run with 2" with scenarios {
-  with_tool(() => {
-    expect run_command("-", input: lenders.replace("2000", `2000, "percent_due": 100.01`))
-      == CommandResult {
-        exit_code: 1,
-        stderr: "cascade: debts[0].percent_due: must be a percentage from 0 to 100\n",
-      }
-
-    expect run_command("lenders.json --run 101") == CommandResult {
-      exit_code: 2,
-      stderr: "cascade: --run: must be a percentage from 0 to 100 (see --help)\n",
-    }
-  })
-}
-
-test "a bad floor exits with 2" with scenarios {
-  (floor, complaint) = each(
-    ("100.000001", "--floor: must be from 0 to the asset's price of 100"),
-    ("1000000000001", "--floor: must be from 0 to the asset's price of 100"),
-    ("-1", "--floor: must be from 0 to the asset's price (see --help)"),
-    ("75.0000001", "--floor has to be a number with at most 6 decimal places (see --help)"),
-    ("high", "--floor has to be a number with at most 6 decimal places (see --help)"),
-  )
-
-  with_tool(() => {
-    expect run_command("lenders.json --floor {floor}")
-      == CommandResult { exit_code: 2, stderr: "cascade: {complaint}\n" }
-  })
+  expect_refusal(2, complaint, "lenders.json {option}")
 }
 
 test "an option that takes one value can't be given twice, in either form" with scenarios {
   option = each("--shock", "--run", "--floor", "--step")
   (first, second) = (each(" 20", "=20"), each(" 20", "=20", " 5"))
-  with_tool(() => {
-    expect run_command("lenders.json {option}{first} {option}{second}")
-      == CommandResult { exit_code: 2, stderr: "cascade: {option} was given twice (see --help)\n" }
-  })
+  command = "lenders.json {option}{first} {option}{second}"
+  expect_refusal(2, "{option} was given twice (see --help)", command)
 }
 
 test "a repeat is refused among other options, or after a bad value" with scenarios {
-  (options, complaint) = each(
-    ("--hit Alder --shock 50 --hit Birch --shock 5", "--shock was given twice"),
-    ("--step 5 --shock 10 --step 1", "--step was given twice"),
-    ("--floor x --floor 10", "--floor was given twice"),
+  (options, repeated) = each(
+    ("--hit Alder --shock 50 --hit Birch --shock 5", "--shock"),
+    ("--step 5 --shock 10 --step 1", "--step"),
+    ("--floor x --floor 10", "--floor"),
   )
 
-  with_tool(() => {
-    expect run_command("- {options}", input: case_file("repeated-hit.json"))
-      == CommandResult { exit_code: 2, stderr: "cascade: {complaint} (see --help)\n" }
-  })
-}
-
-test "--hit may be repeated, even with the same name" with scenarios {
-  expect_case("repeated-hit", "--hit Alder --shock 50 --hit Birch --hit Alder")
-}
-
-test "a name that can't be read in the report is refused" with scenarios {
-  (name, complaint) = each(
-    (" (Outside) ", `" (Outside) " is reserved for creditors outside the network`),
-    (`\u200b \u2060`, "can't be blank"),
-  )
-
-  with_tool(() => {
-    expect run_command("-", input: lenders.replace("Alder Capital", name))
-      == CommandResult { exit_code: 1, stderr: "cascade: institutions[1].name: {complaint}\n" }
-  })
+  input = case_file("repeated-hit.json")
+  expect_refusal(2, "{repeated} was given twice (see --help)", "- {options}", input)
 }
 
 test "a reader that goes away ends the tool with 141" with scenarios {
