@@ -1,14 +1,14 @@
 #!/bin/sh
 # Times the search on a large network in which an institution has nothing to spare.
 set -eu
+. "$(dirname "$0")/helpers.sh"
 
 # Adds these institutions and debts to 10,000 banks, and searches with the rest as options. That
 # takes a second or two, and minutes if it has to try every shock.
 search() {
-  awk -v first=1 -v fall=20 -v own=H -v banks="$1" -v debts="$2" -f "$(dirname "$0")/banks.awk" \
-    > banks.json
+  draw_banks -v first=1 -v fall=20 -v own=H -v banks="$1" -v debts="$2"
   shift 2
-  timeout 20 "$PROGRAM" banks.json --step 0.01 "$@" > out || { echo "no report in time"; exit 1; }
+  report_within 20 banks.json --step 0.01 "$@"
 }
 
 bank() { printf '{"name": "%s", "cash": %s, "holdings": %s},' "$@"; }
