@@ -59,8 +59,7 @@ fn State.capital(self, network: Network, who: Size) -> Funds {
   proved require @fits(network)
   claim result == @assets(network, who) - owed_by(who, network.debts) * whole
 
-  owed = network.books[who].tranches.sum(tranche => tranche.owed.units)
-  @funds(network, who) - i128(owed) * whole
+  @funds(network, who) - funds_of(total_owed(network.books[who].tranches))
 }
 
 // Rounding a recovery up can let an institution pay in full with slightly negative capital.

@@ -13,7 +13,7 @@ import ./fine_payout {
   rounding_from, rounding_in, rounding_paid, rounding_received, rounding_to,
 }
 import ./market { is_lone_sale, sale_price, units_needed, worth }
-import ./network { Debt, Network, Tranche, due_to, loans_add_up, owed_by, owed_to }
+import ./network { Debt, Network, Tranche, due_to, loans_add_up, owed_by, owed_to, total_owed }
 import ./payout {
   Funds, PartialRecovery, Payout, affordable, funds_of, most_rounding, paid_by, round_down,
   round_up, whole,
@@ -202,7 +202,7 @@ fn State.cause_of_failure(self, network: Network, institution: Size) -> Cause {
   book = network.books[institution]
   proof loans_add_up(network, institution, loan => loan.amount.units)
   proof loans_add_up(network, institution, loan => loan.due.units)
-  owed = book.tranches.sum(tranche => tranche.owed.units)
+  owed = total_owed(book.tranches).units
   lent = book.loans.sum(loan => loan.amount.units)
   received_now = book.loans.sum(loan => loan.due.units)
   position = @positions[institution]

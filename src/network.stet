@@ -39,6 +39,12 @@ pub const outside_name = "(outside)"
 // All that one institution owes at one rank.
 pub data Tranche { rank: Rank, owed: Amount }
 
+pub fn total_owed(tranches: [Tranche]) -> Money {
+  claim result.units == cents_owed(tranches)
+
+  Money.units(tranches.sum(tranche => tranche.owed.units))
+}
+
 // A debt as its creditor sees it. Clearing spends most of its time reading these, so they're kept
 // small.
 pub data Receivable { debtor: Size, rank: Rank, amount: Amount, due: Amount }

@@ -5,7 +5,7 @@
 // rank. So the first steps find the ranks that are paid in part, and the rest add digits.
 import ./fine_payout { FinePayout, rounding_received }
 import ./flows { Share }
-import ./network { Book, Network, Tranche }
+import ./network { Book, Network, Tranche, total_owed }
 import ./payout { Funds, Payout, affordable, whole }
 import ./unknowns { Unknown, unknown_behind, unknowns_of }
 
@@ -83,8 +83,7 @@ fn Damping.stride(edit self, corrections: [F64]) -> F64 {
 // floating point. Like all the money here, it's in the same parts of a cent as Funds.
 fn margin(book: Book) -> F64 {
   lent = book.loans.sum(loan => loan.amount.units)
-  owed = book.tranches.sum(tranche => tranche.owed.units)
-  1e-3 + 1e-13 * F64(lent + owed)
+  1e-3 + 1e-13 * F64(lent + total_owed(book.tranches).units)
 }
 
 fn receipts(book: Book, guess: [FinePayout]) -> Funds {

@@ -2,6 +2,7 @@
 import ./amounts { Amount, Money, Rank }
 import ./network {
   Debt, Network, Tranche, cents_owed, cents_owed_through, is_in_rank_order, owed_by, owed_through,
+  total_owed,
 }
 
 // A recovery is the fraction of a debt that's paid, in parts of `whole`.
@@ -66,7 +67,7 @@ pub fn affordable(tranches: [Tranche], funds: Funds) -> Payout {
 pub fn most_rounding(tranches: [Tranche]) -> Funds {
   claim result == cents_owed(tranches)
 
-  tranches.sum(tranche => i128(tranche.owed.units))
+  total_owed(tranches).units
 }
 
 pub fn Payout.total(self, tranches: [Tranche]) -> Funds {
