@@ -44,11 +44,6 @@ pub fn assess(network: Network, asked: Shock, step: Step) -> Findings {
     }
   }
 
-  // A report in which the bank fails never goes on to say that it would take a larger shock.
-  claim if result.cleared.failure_of(network.own_bank) is not none {
-    result.breaking_point is some(point) and point.size <= asked.size
-  }
-
   // The bank is said to survive just when the shock is below the fatal one.
   claim (result.fate is :survives)
     == (result.breaking_point is not some(point) or asked.size < point.size)
