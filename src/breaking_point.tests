@@ -18,7 +18,7 @@ test "a bank that can just pay survives, and the next step brings it down" {
   }
 
   expect find(network, price_shock(0), sizes_to_test(0.01, 0))?.size == 30.01
-  expect find(network, Shock { size: 0, target: :cash([1]) }, sizes_to_test(1, 0)) is none
+  expect find(network, Shock { size: 0, target: :cash_and_loans([1]) }, sizes_to_test(1, 0)) is none
 }
 
 test "the run is the same for every tested shock" {
@@ -107,7 +107,7 @@ test "a fatal shock is reported, even if rounding hides the failure at every lar
   (banks[3], banks[4]) = (bank(100), bank(1_000_000))
   network = network_of(banks, cycle[..] + payers + chain)
 
-  asked = Shock { size: each(0, 5, 100), target: :cash([3]) }
+  asked = Shock { size: each(0, 5, 100), target: :cash_and_loans([3]) }
   expect own_failure(network, asked, 1) is none
   expect assess(network, asked, 1).breaking_point == BreakingPoint {
     size: 0,

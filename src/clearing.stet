@@ -13,7 +13,9 @@ import ./fine_payout {
   rounding_from, rounding_in, rounding_paid, rounding_received, rounding_to,
 }
 import ./market { is_lone_sale, sale_price, units_needed, worth }
-import ./network { Debt, Network, Tranche, due_to, loans_add_up, owed_by, owed_to, total_owed }
+import ./network {
+  Debt, Network, Tranche, due_to, receivables_add_up, owed_by, owed_to, total_owed,
+}
 import ./payout {
   Funds, PartialRecovery, Payout, affordable, funds_of, most_rounding, paid_by, round_down,
   round_up, whole,
@@ -200,11 +202,11 @@ fn State.cause_of_failure(self, network: Network, institution: Size) -> Cause {
   claim (result == :contagion) == @survives_alone(network, institution)
 
   book = network.books[institution]
-  proof loans_add_up(network, institution, loan => loan.amount.units)
-  proof loans_add_up(network, institution, loan => loan.due.units)
+  proof receivables_add_up(network, institution, receivable => receivable.amount.units)
+  proof receivables_add_up(network, institution, receivable => receivable.due.units)
   owed = total_owed(book.tranches).units
-  lent = book.loans.sum(loan => loan.amount.units)
-  received_now = book.loans.sum(loan => loan.due.units)
+  lent = book.receivables.sum(receivable => receivable.amount.units)
+  received_now = book.receivables.sum(receivable => receivable.due.units)
   position = @positions[institution]
   holdings = network.institutions[institution].holdings
   price = market.price_after_raising(
@@ -270,13 +272,15 @@ fn State.cash_needed(self, network: Network, institution: Size) -> Funds {
   claim result == @cash_gap(network, institution)
 
   position = @positions[institution]
-  loans = network.books[institution].loans
-  proof loans_add_up(
+  receivables = network.books[institution].receivables
+  proof receivables_add_up(
     network,
     institution,
-    loan => loan.due.units * @recovery(loan.debtor, loan.rank),
+    receivable => receivable.due.units * @recovery(receivable.debtor, receivable.rank),
   )
-  received = loans.sum(loan => @payouts[loan.debtor].recovered(loan.due, loan.rank))
+  received = receivables.sum(
+    receivable => @payouts[receivable.debtor].recovered(receivable.due, receivable.rank)
+  )
   funds_of(position.due) - position.cash - received
 }
 
@@ -286,13 +290,15 @@ fn State.funds(self, network: Network, institution: Size) -> Funds {
   claim result == @assets(network, institution)
 
   position = @positions[institution]
-  loans = network.books[institution].loans
-  proof loans_add_up(
+  receivables = network.books[institution].receivables
+  proof receivables_add_up(
     network,
     institution,
-    loan => loan.amount.units * @recovery(loan.debtor, loan.rank),
+    receivable => receivable.amount.units * @recovery(receivable.debtor, receivable.rank),
   )
-  received = loans.sum(loan => @payouts[loan.debtor].recovered(loan.amount, loan.rank))
+  received = receivables.sum(
+    receivable => @payouts[receivable.debtor].recovered(receivable.amount, receivable.rank)
+  )
   holdings = network.institutions[institution].holdings
   position.cash + position.loan_book + received + market.value_of(holdings, @price)
 }

@@ -52,10 +52,10 @@ fn Constraint.of(
     if tranche.rank < open.rank { constraint.base -= funds_of(tranche.owed) }
   }
 
-  for loan in book.loans {
-    debtor = unknown_behind(loan, unknowns) else continue
-    constraint.base -= payouts[loan.debtor].recovered(loan.amount, loan.rank)
-    constraint.terms.push(Term { debtor: debtor.at, amount: loan.amount })
+  for receivable in book.receivables {
+    debtor = unknown_behind(receivable, unknowns) else continue
+    constraint.base -= payouts[receivable.debtor].recovered(receivable.amount, receivable.rank)
+    constraint.terms.push(Term { debtor: debtor.at, amount: receivable.amount })
   }
 
   constraint

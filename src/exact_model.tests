@@ -50,7 +50,7 @@ fn World.cents_paid(self, counts: fn(Debt) -> Bool) -> Int {
 }
 
 fn World.after_hit(self, who: Int, amount: Amount) -> Fraction {
-  is_hit = @shock.target is :cash(hit) and hit.has(who)
+  is_hit = @shock.target is :cash_and_loans(hit) and hit.has(who)
   kept = if is_hit { 10_000 - @shock.size.units } else { 10_000 }
   Fraction.of(i128(amount.units) * kept).over(Fraction.of(10_000))
 }

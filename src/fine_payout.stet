@@ -4,7 +4,7 @@
 // would magnify the rounding in a jump, and a survivor with nothing to spare may owe its survival
 // to it.
 import ./amounts { Amount, Rank }
-import ./network { Debt, Network, Tranche, loans_add_up }
+import ./network { Debt, Network, Tranche, receivables_add_up }
 import ./payout { Funds, PartialRecovery, Payout, affordable, paid_by, whole }
 
 // The recovery on the rank that's paid in part was rounded up by `rounding / divisor` of a part.
@@ -53,12 +53,15 @@ pub fn rounding_received(network: Network, payouts: [FinePayout], who: Size) -> 
   require who < payouts.size == network.books.size
   claim result == rounding_to(who, payouts, network.debts)
 
-  proof loans_add_up(
+  proof receivables_add_up(
     network,
     who,
-    loan => loan.amount.units * rounding_of(payouts, loan.debtor, loan.rank),
+    receivable => receivable.amount.units
+      * rounding_of(payouts, receivable.debtor, receivable.rank),
   )
-  network.books[who].loans.sum(loan => payouts[loan.debtor].rounding_on(loan.amount, loan.rank))
+  network.books[who].receivables.sum(
+    receivable => payouts[receivable.debtor].rounding_on(receivable.amount, receivable.rank)
+  )
 }
 
 // Returns no less than rounding adds to what the institution is paid, in all and now, whatever the
@@ -72,19 +75,27 @@ pub fn most_rounding_received(
   claim result.0 == most_rounding_to(who, payouts, network.debts)
   claim result.1 == most_rounding_now_to(who, payouts, network.debts)
 
-  proof loans_add_up(
+  proof receivables_add_up(
     network,
     who,
-    loan => most_rounding_of(payouts, loan.debtor, loan.amount.units, loan.rank),
+    receivable => most_rounding_of(
+      payouts, receivable.debtor, receivable.amount.units, receivable.rank,
+    ),
   )
-  proof loans_add_up(
+  proof receivables_add_up(
     network,
     who,
-    loan => most_rounding_of(payouts, loan.debtor, loan.due.units, loan.rank),
+    receivable => most_rounding_of(
+      payouts, receivable.debtor, receivable.due.units, receivable.rank,
+    ),
   )
-  loans = network.books[who].loans
-  in_all = loans.sum(loan => payouts[loan.debtor].most_rounding_on(loan.amount, loan.rank))
-  now = loans.sum(loan => payouts[loan.debtor].most_rounding_on(loan.due, loan.rank))
+  receivables = network.books[who].receivables
+  in_all = receivables.sum(
+    receivable => payouts[receivable.debtor].most_rounding_on(receivable.amount, receivable.rank)
+  )
+  now = receivables.sum(
+    receivable => payouts[receivable.debtor].most_rounding_on(receivable.due, receivable.rank)
+  )
   (in_all, now)
 }
 

@@ -42,7 +42,7 @@ fn target_of(hit: [Text], network: Network) -> Target {
     institutions.push_unique(network.find(name) else fail UnknownName { name })
   }
 
-  :cash(institutions)
+  :cash_and_loans(institutions)
 }
 
 fn analyze(source: [u8], options: Options) -> Text {
@@ -54,7 +54,7 @@ fn analyze(source: [u8], options: Options) -> Text {
   findings = breaking_point.assess(network, shock, options.step)
   report.cascade(network, shock, findings.cleared, findings.fate)
     + "\n"
-    + report.own_bank(network, options.step, findings.breaking_point)
+    + report.smallest_fatal_shock(network, options.step, findings.breaking_point)
 }
 
 fn complain(exit_code: u8, message: Str) -> u8 {

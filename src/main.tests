@@ -65,8 +65,8 @@ test "the whole report on a random network is the one that the exact model expec
       if features.has_floor { command.add(" --floor {shock.floor}") }
 
       // With no --hit, the shock is to the price.
-      if shock.target == :cash([]) { shock.target = :price }
-      if shock.target is :cash(hit) {
+      if shock.target == :cash_and_loans([]) { shock.target = :price }
+      if shock.target is :cash_and_loans(hit) {
         for who in hit { command.add(" --hit \"{report_model.name(who)}\"") }
       }
 

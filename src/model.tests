@@ -26,7 +26,7 @@ fn World.owed(self, who: Int, counts: fn(Debt) -> Bool) -> i128 {
 }
 
 fn World.after_hit(self, who: Int, amount: Amount) -> i128 {
-  kept = if @shock.target is :cash(hit) and hit.has(who) {
+  kept = if @shock.target is :cash_and_loans(hit) and hit.has(who) {
     10_000 - @shock.size.units
   } else {
     10_000

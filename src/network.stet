@@ -55,8 +55,8 @@ pub fn Debt.receivable(self) -> Receivable {
 
 // One institution's debts, arranged for clearing.
 pub data Book {
-  tranches: List<Tranche>,  // What it owes, in the order of payment.
-  loans: List<Receivable>,  // What it's owed.
+  tranches: List<Tranche>,        // What it owes, in the order of payment.
+  receivables: List<Receivable>,  // What it's owed.
 }
 
 pub type Network {
@@ -70,7 +70,7 @@ pub type Network {
   claim @books.size == @institutions.size
   claim every book in @books { is_in_rank_order(book.tranches) }
   claim every book in @books {
-    every loan in book.loans { loan.debtor < @books.size }
+    every receivable in book.receivables { receivable.debtor < @books.size }
   }
   claim @own_bank < @institutions.size
   claim every debt in @debts { debt.is_within(@institutions.size) }
@@ -80,7 +80,7 @@ pub type Network {
 
 // The book has each debt that's owed to the institution, and what it owes up to each rank.
 pub spec fn Book.records(self, who: Int, debts: [Debt]) -> Bool {
-  is_permutation(@loans, receivables_of(who, debts))
+  is_permutation(@receivables, receivables_of(who, debts))
     and cents_owed(@tranches) == owed_by(who, debts)
     and every rank: Int {
       cents_owed_through(rank, @tranches) == owed_through(rank, who, debts)
@@ -168,19 +168,22 @@ fn books_of(institution_count: Size, debts: [Debt]) -> List<Book> {
   claim result.size == institution_count
   claim every book in result { is_in_rank_order(book.tranches) }
   claim every book in result {
-    every loan in book.loans { loan.debtor < institution_count }
+    every receivable in book.receivables { receivable.debtor < institution_count }
   }
 
   claim every who, book in result { book.records(who, debts) }
 
-  var books = List.filled(institution_count, Book { tranches: [], loans: [] })
+  var books = List.filled(institution_count, Book { tranches: [], receivables: [] })
   by_rank = debts.sorted_by(debt => debt.rank)
   for at, debt in by_rank {
     invariant every book in books {
       every tranche in book.tranches { at > 0 and tranche.rank <= by_rank[at - 1].rank }
     }
 
-    invariant every who, book in books { identical(book.loans, receivables_of(who, by_rank[..at])) }
+    invariant every who, book in books {
+      identical(book.receivables, receivables_of(who, by_rank[..at]))
+    }
+
     invariant every who, book in books { cents_owed(book.tranches) == owed_by(who, by_rank[..at]) }
     invariant every who, book in books {
       every rank: Int {
@@ -189,7 +192,7 @@ fn books_of(institution_count: Size, debts: [Debt]) -> List<Book> {
     }
 
     if debt.amount == 0 { continue }
-    if debt.creditor is some(creditor) { books[creditor].loans.push(debt.receivable()) }
+    if debt.creditor is some(creditor) { books[creditor].receivables.push(debt.receivable()) }
 
     edit tranches = books[debt.debtor].tranches
     if tranches.last()?.rank != debt.rank { tranches.push(Tranche { rank: debt.rank, owed: 0 }) }
@@ -211,13 +214,13 @@ proof fn receivables_in_any_order(who: Int, sorted: [Debt], debts: [Debt]) {
   claim is_permutation(receivables_of(who, sorted), receivables_of(who, debts))
 }
 
-// A total over a book's loans is a total over the network's debts.
-pub proof fn loans_add_up(network: Network, who: Int, value: fn(Receivable) -> Int) {
+// A total over a book's receivables is a total over the network's debts.
+pub proof fn receivables_add_up(network: Network, who: Int, value: fn(Receivable) -> Int) {
   require 0 <= who < network.books.size
   require every debt in network.debts { debt.amount > 0 or value(debt.receivable()) == 0 }
 
-  claim network.books[who].loans.sum(value)
+  claim network.books[who].receivables.sum(value)
     == network.debts.sum(debt => if debt.creditor == who { value(debt.receivable()) } else { 0 })
 
-  permutation_sum(network.books[who].loans, receivables_of(who, network.debts), value)
+  permutation_sum(network.books[who].receivables, receivables_of(who, network.debts), value)
 }

@@ -14,8 +14,11 @@ test "a book has a tranche for each rank that's owed anything, in the order of p
   ]
 
   expect Network(asset, pair(), debts, 0).books == [
-    Book { tranches: [Tranche { rank: 2, owed: 3 }, Tranche { rank: 7, owed: 6.50 }], loans: [] },
-    Book { tranches: [], loans: [Receivable { debtor: 0, rank: 7, amount: 5, due: 1.66 }] },
+    Book {
+      tranches: [Tranche { rank: 2, owed: 3 }, Tranche { rank: 7, owed: 6.50 }],
+      receivables: [],
+    },
+    Book { tranches: [], receivables: [Receivable { debtor: 0, rank: 7, amount: 5, due: 1.66 }] },
   ]
 }
 

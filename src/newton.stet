@@ -12,9 +12,9 @@ import ./unknowns { Unknown, unknown_behind, unknowns_of }
 // It usually takes 10 to 20, and more if the institutions owe each other at several ranks.
 const max_steps = 100
 
-// A step may take this many passes for each loan that the average institution has made. The fewer
+// A step may take this many passes for each receivable that the average institution has. The fewer
 // there are, the better elimination does, and so the sooner it's worth giving up.
-const passes_per_loan = 30
+const passes_per_receivable = 30
 
 // Returns the limits that shortcut.stet describes. Returns none if the steps don't get there soon,
 // as they may not if the institutions are far apart or hardly anything leaks.
@@ -27,7 +27,8 @@ pub fn find_limits(
   require not moving.is_empty()
 
   var guess = payouts.map(payout => FinePayout { rounded: payout })
-  max_passes = passes_per_loan * moving.sum(who => network.books[who].loans.size) / moving.size
+  max_passes =
+    passes_per_receivable * moving.sum(who => network.books[who].receivables.size) / moving.size
   own_funds = moving.map(who => funds(who) - receipts(network.books[who], guess))
   margins = moving.map(who => margin(network.books[who]))
   for who in moving {
@@ -82,12 +83,14 @@ fn Damping.stride(edit self, corrections: [F64]) -> F64 {
 // This is far less than rounding a recovery can add to a payout, but well above the error of
 // floating point. Like all the money here, it's in the same parts of a cent as Funds.
 fn margin(book: Book) -> F64 {
-  lent = book.loans.sum(loan => loan.amount.units)
+  lent = book.receivables.sum(receivable => receivable.amount.units)
   1e-3 + 1e-13 * F64(lent + total_owed(book.tranches).units)
 }
 
 fn receipts(book: Book, guess: [FinePayout]) -> Funds {
-  book.loans.sum(loan => guess[loan.debtor].rounded.recovered(loan.amount, loan.rank))
+  book.receivables.sum(
+    receivable => guess[receivable.debtor].rounded.recovered(receivable.amount, receivable.rank)
+  )
 }
 
 // Returns what the institution has less what it pays, with the limits' rounding taken back.
@@ -106,9 +109,12 @@ fn estimated_rounding(limit: FinePayout, tranches: [Tranche]) -> F64 {
 // Returns each moving institution's shares of any more that the others pay.
 fn shares_of(unknowns: [Unknown?], network: Network, moving: [Size]) -> List<List<Share>> {
   moving.map(who => {
-    network.books[who].loans.filter_map(loan => {
-      debtor = try unknown_behind(loan, unknowns)
-      Share { debtor: debtor.at, part: F64(loan.amount.units) / F64(debtor.tranche.owed.units) }
+    network.books[who].receivables.filter_map(receivable => {
+      debtor = try unknown_behind(receivable, unknowns)
+      Share {
+        debtor: debtor.at,
+        part: F64(receivable.amount.units) / F64(debtor.tranche.owed.units),
+      }
     })
   })
 }

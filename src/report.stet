@@ -16,7 +16,7 @@ pub fn cascade(network: Network, shock: Shock, cleared: Equilibrium, fate: Fate)
   sections = [
     summary(network, shock, cleared, own_fate(fate, standings[network.own_bank])),
     failures_by_round(network, cleared.failures),
-    institutions(network, cleared.state),
+    shortfalls(network, cleared.state),
     capital_and_funding(network, standings),
     repayments(network, cleared.state),
   ]
@@ -24,7 +24,7 @@ pub fn cascade(network: Network, shock: Shock, cleared: Equilibrium, fate: Fate)
   sections.join("\n")
 }
 
-pub fn own_bank(network: Network, step: Step, found: BreakingPoint?) -> Text {
+pub fn smallest_fatal_shock(network: Network, step: Step, found: BreakingPoint?) -> Text {
   answer = match found {
     none => "none, even at 100%"
     some(point) => "{percent(point.size)}, at which it fails {when(point.failure)}"
@@ -72,7 +72,7 @@ fn failures_by_round(network: Network, failures: [Failure]) -> Text {
   "Failures by round\n" + unicode.format_table(rows, [:right, :left, :left, :right])
 }
 
-fn institutions(network: Network, state: State) -> Text {
+fn shortfalls(network: Network, state: State) -> Text {
   proved require state.fits(network)
 
   var rows: List<List<Text>> = [
@@ -133,7 +133,7 @@ fn repayments(network: Network, state: State) -> Text {
 fn describe(network: Network, shock: Shock) -> Text {
   match shock.target {
     :price => "{percent(shock.size)} off the asset's price"
-    :cash(hit) => {
+    :cash_and_loans(hit) => {
       names = hit.map(institution => name(network, institution)).join(", ")
       has_loans = hit.any(institution => network.institutions[institution].loan_book > 0)
       "{percent(shock.size)} off the {if has_loans { "cash and loans" } else { "cash" }} of {names}"

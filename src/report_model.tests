@@ -58,9 +58,9 @@ fn how_it_fails(network: Network, shock: Shock, round: Int) -> Text {
 fn summary(network: Network, shock: Shock, solution: Solution) -> Text {
   target = match shock.target {
     :price => "the asset's price"
-    :cash(hit) if hit.any(who => network.institutions[who].loan_book > 0) =>
+    :cash_and_loans(hit) if hit.any(who => network.institutions[who].loan_book > 0) =>
       "the cash and loans of {hit.map(who => name(who)).join(", ")}"
-    :cash(hit) => "the cash of {hit.map(who => name(who)).join(", ")}"
+    :cash_and_loans(hit) => "the cash of {hit.map(who => name(who)).join(", ")}"
   }
 
   rounds = solution.outcome.rounds

@@ -45,7 +45,7 @@ pub fn random_network(edit rng: random.Rng) -> Network {
 
 pub fn random_shock(edit rng: random.Rng) -> Shock {
   size = Percent(5 * rng.below(21))
-  Shock { size, target: if rng.below(2) == 0 { :price } else { :cash([rng.below(2)]) } }
+  Shock { size, target: if rng.below(2) == 0 { :price } else { :cash_and_loans([rng.below(2)]) } }
 }
 
 // Returns a number of up to this many digits. Each length is as likely as any other.
@@ -200,7 +200,10 @@ fn any_share(edit rng: random.Rng) -> Percent {
 pub fn wide_shock(edit rng: random.Rng, network: Network) -> Shock {
   everyone = List<Size>.filled_by(network.institutions.size, who => who)
   hit = everyone.filter(_ => rng.below(2) == 0)
-  Shock { size: any_percent(edit rng), target: if rng.below(2) == 0 { :price } else { :cash(hit) } }
+  Shock {
+    size: any_percent(edit rng),
+    target: if rng.below(2) == 0 { :price } else { :cash_and_loans(hit) },
+  }
 }
 
 // Half of the shocks are made mild, so that there's someone left for the run to bring down.

@@ -6,7 +6,7 @@ import ./payout { Funds, funds_of, whole }
 
 // A shock takes a percentage off the asset's price, or off the cash and the loan books of the
 // listed institutions.
-pub type Target = price | cash(List<Size>)
+pub type Target = price | cash_and_loans(List<Size>)
 
 pub data Shock {
   size: Percent,
@@ -31,7 +31,7 @@ pub fn Shock.opening_price(self, network: Network) -> Price {
   price = network.asset.price
   match @target {
     :price => price - UnitPrice.units(Int(i128(price.units) * @size.units / hundred_percent))
-    :cash(_) => price
+    :cash_and_loans(_) => price
   }
 }
 
@@ -58,14 +58,14 @@ pub spec fn Shock.leaves(self, position: Position, network: Network, who: Int) -
 
 // This is in hundredths of a percent.
 spec fn Shock.hit_on(self, who: Int) -> Int {
-  if @target is :cash(hit) and hit.any(each => each == who) { @size.units } else { 0 }
+  if @target is :cash_and_loans(hit) and hit.any(each => each == who) { @size.units } else { 0 }
 }
 
 fn Shock.left_of(self, amount: Amount, owner: Size) -> Funds {
   claim result == amount.units * (10_000 - @hit_on(owner)) * (whole / 10_000)
 
   funds = funds_of(amount)
-  is_hit = @target is :cash(hit) and hit.has(owner)
+  is_hit = @target is :cash_and_loans(hit) and hit.has(owner)
   if is_hit { funds - funds / hundred_percent * @size.units } else { funds }
 }
 

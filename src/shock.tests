@@ -17,7 +17,7 @@ test "a shock to the price leaves cash and loans alone" {
 }
 
 test "a shock to cash and loans hits only those who are named, and only once" {
-  shock = Shock { size: 12.5, target: :cash([1, 1]) }
+  shock = Shock { size: 12.5, target: :cash_and_loans([1, 1]) }
   expect shock.opening_price(pair()) == 2
   expect shock.positions(pair())[0].cash == funds_of(80)
   expect shock.positions(pair())[0].loan_book == funds_of(16)

@@ -90,8 +90,10 @@ fn is_tangled(network: Network, moving: [Size]) -> Bool {
   members = Set.of(moving)
   var pairs = Set<(Size, Size)>()
   for who in moving {
-    for loan in network.books[who].loans {
-      if members.has(loan.debtor) { pairs.add((min(who, loan.debtor), max(who, loan.debtor))) }
+    for receivable in network.books[who].receivables {
+      if members.has(receivable.debtor) {
+        pairs.add((min(who, receivable.debtor), max(who, receivable.debtor)))
+      }
     }
 
     if pairs.size > moving.size + few_cycles { return true }

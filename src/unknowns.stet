@@ -18,7 +18,7 @@ pub fn unknowns_of(network: Network, payouts: [FinePayout], moving: [Size]) -> L
 }
 
 // Returns the unknown that the payment on this debt depends on, if there is one.
-pub fn unknown_behind(loan: Receivable, unknowns: [Unknown?]) -> Unknown? {
-  unknown = try unknowns[loan.debtor]
-  if loan.rank == unknown.tranche.rank { unknown } else { none }
+pub fn unknown_behind(receivable: Receivable, unknowns: [Unknown?]) -> Unknown? {
+  unknown = try unknowns[receivable.debtor]
+  if receivable.rank == unknown.tranche.rank { unknown } else { none }
 }
