@@ -24,18 +24,18 @@ test "small networks settle as the plain model does, with the same causes" {
   features = each(Features.all)
   var deep_cascades = 0, at_floor = 0, below_floor = 0
   for seed in 0..2000 {
-    (network, shock) = small_case(seed, features)
-    cleared = clear(network, shock)
-    expect (seed, outcome_of(cleared, network)) == (seed, model.solve(network, shock))
+    (network, scenario) = small_case(seed, features)
+    cleared = clear(network, scenario)
+    expect (seed, outcome_of(cleared, network)) == (seed, model.solve(network, scenario))
     for failure in cleared.failures {
       expect (seed, failure.cause == :contagion)
-        == (seed, model.survives_alone(network, shock, failure.institution))
+        == (seed, model.survives_alone(network, scenario, failure.institution))
     }
 
     price = cleared.state.price
     if cleared.failures.any(failure => failure.round >= 3) { deep_cascades += 1 }
-    if price == shock.floor and 0 < price < cleared.state.opening_price { at_floor += 1 }
-    if price < shock.floor { below_floor += 1 }
+    if price == scenario.floor and 0 < price < cleared.state.opening_price { at_floor += 1 }
+    if price < scenario.floor { below_floor += 1 }
   }
 
   expect deep_cascades >= 50
@@ -49,22 +49,23 @@ test "small networks with a slow cycle settle as the plain model does" {
     count = 2 + rng.below(small.institutions.size - 1)
     ring = List.filled_by(count, at => owes(at, (at + 1) % count, 500, 1 + rng.below(3)))
     network = network_of(small.institutions, small.debts + ring, small.asset.fall_if_all_sold)
-    shock = random_shock(edit rng)
-    expect (seed, outcome_of(clear(network, shock), network)) == (seed, model.solve(network, shock))
+    scenario = random_shock(edit rng)
+    expect (seed, outcome_of(clear(network, scenario), network))
+      == (seed, model.solve(network, scenario))
   }
 }
 
 test "the exact model agrees with the plain one" {
   for seed in 0..300 {
-    (network, shock) = small_case(seed, :plain)
-    expect (seed, exact_model.solve(network, shock)) == (seed, model.solve(network, shock))
+    (network, scenario) = small_case(seed, :plain)
+    expect (seed, exact_model.solve(network, scenario)) == (seed, model.solve(network, scenario))
   }
 }
 
 // Returns the program's outcome and the exact model's.
 fn wide_outcomes(seed: Int, features: Features, digits: Int) -> (Outcome, Outcome) {
-  (network, shock) = wide_case(seed, features, digits)
-  (outcome_of(clear(network, shock), network), exact_model.solve(network, shock))
+  (network, scenario) = wide_case(seed, features, digits)
+  (outcome_of(clear(network, scenario), network), exact_model.solve(network, scenario))
 }
 
 test "networks with amounts from a cent to ten million settle exactly" {

@@ -2,7 +2,7 @@
 import ./amounts { Percent, Percentage }
 import ./clearing { Equilibrium, Failure, can_survive, clear, is_sure_to_survive, must_fail }
 import ./network { Network }
-import ./shock { Shock }
+import ./scenario { Scenario }
 
 pub type Step = Percentage where 0 < it <= 100, "must be more than 0, and at most 100"
 
@@ -15,30 +15,30 @@ pub type Fate = survives | listed(Failure) | hidden
 pub data Findings { cleared: Equilibrium, fate: Fate, breaking_point: BreakingPoint? }
 
 // Clears the network after the shock that the user asked about, and searches the tested shocks.
-pub fn assess(network: Network, asked: Shock, step: Step) -> Findings {
+pub fn assess(network: Network, asked: Scenario, step: Step) -> Findings {
   claim result.cleared == clear(network, asked)
   claim result.cleared.state.is_settled(network)
 
   // The bank fails as reported, at a tested size.
   claim if result.breaking_point is some(point) {
-    is_tested(point.size, step, asked.size)
+    is_tested(point.size, step, asked.shock)
       and own_failure(network, asked, point.size) == point.failure
-      and must_fail(network, Shock { ..asked, size: point.size }, network.own_bank)
+      and must_fail(network, Scenario { ..asked, shock: point.size }, network.own_bank)
   }
 
   // It can survive every smaller tested shock, to within rounding.
   claim every size: Percent {
-    if is_tested(size, step, asked.size)
+    if is_tested(size, step, asked.shock)
         and (result.breaking_point is not some(point) or size < point.size) {
-      can_survive(network, Shock { ..asked, size }, network.own_bank)
+      can_survive(network, Scenario { ..asked, shock: size }, network.own_bank)
     }
   }
 
   // Asking about a smaller tested shock never shows the bank failing.
   claim every size: Percent {
-    if is_tested(size, step, asked.size)
+    if is_tested(size, step, asked.shock)
         and (result.breaking_point is not some(point) or size < point.size) {
-      if clear(network, Shock { ..asked, size }) returns other {
+      if clear(network, Scenario { ..asked, shock: size }) returns other {
         other.failure_of(network.own_bank) is none
       }
     }
@@ -46,7 +46,7 @@ pub fn assess(network: Network, asked: Shock, step: Step) -> Findings {
 
   // The bank is said to survive just when the shock is below the fatal one.
   claim (result.fate is :survives)
-    == (result.breaking_point is not some(point) or asked.size < point.size)
+    == (result.breaking_point is not some(point) or asked.shock < point.size)
   claim match result.fate {
     :listed(failure) => result.cleared.failure_of(network.own_bank) == failure
     else => result.cleared.failure_of(network.own_bank) is none
@@ -59,9 +59,9 @@ pub fn assess(network: Network, asked: Shock, step: Step) -> Findings {
   listed = cleared.failure_of(network.own_bank)
 
   // The search needn't look above a shock that's known to be fatal.
-  tested = sizes_to_test(step, asked.size)
+  tested = sizes_to_test(step, asked.shock)
   sizes = if listed is not none {
-    tested[..=tested.find(asked.size) else panic("the asked size is tested")]
+    tested[..=tested.find(asked.shock) else panic("the asked size is tested")]
   } else {
     tested[..]
   }
@@ -69,7 +69,7 @@ pub fn assess(network: Network, asked: Shock, step: Step) -> Findings {
   breaking_point = find(network, asked, sizes)
   fate: Fate = match listed {
     some(failure) => :listed(failure)
-    none if breaking_point is some(point) and point.size < asked.size => :hidden
+    none if breaking_point is some(point) and point.size < asked.shock => :hidden
     none => :survives
   }
 
@@ -103,7 +103,7 @@ spec fn is_rising(sizes: [Percent]) -> Bool {
 
 // Tries the shock at each of the sizes, which are in rising order. Returns none if the bank
 // survives them all.
-fn find(network: Network, asked: Shock, sizes: [Percent]) -> BreakingPoint? {
+fn find(network: Network, asked: Scenario, sizes: [Percent]) -> BreakingPoint? {
   proved require is_rising(sizes)
 
   // The bank fails as reported at this size, and survives every one before it.
@@ -118,9 +118,9 @@ fn find(network: Network, asked: Shock, sizes: [Percent]) -> BreakingPoint? {
   // It can survive the sizes below that one, to within rounding, and can't survive the rest.
   claim every size in sizes {
     if result is some(point) and size >= point.size {
-      must_fail(network, Shock { ..asked, size }, network.own_bank)
+      must_fail(network, Scenario { ..asked, shock: size }, network.own_bank)
     } else {
-      can_survive(network, Shock { ..asked, size }, network.own_bank)
+      can_survive(network, Scenario { ..asked, shock: size }, network.own_bank)
     }
   }
 
@@ -131,7 +131,7 @@ fn find(network: Network, asked: Shock, sizes: [Percent]) -> BreakingPoint? {
   for at in harmless..sizes.size {
     invariant every size in sizes[..at] {
       own_failure(network, asked, size) is none
-        and can_survive(network, Shock { ..asked, size }, network.own_bank)
+        and can_survive(network, Scenario { ..asked, shock: size }, network.own_bank)
     }
 
     failure = own_failure(network, asked, sizes[at]) else continue
@@ -141,53 +141,55 @@ fn find(network: Network, asked: Shock, sizes: [Percent]) -> BreakingPoint? {
   none
 }
 
-fn is_harmless(network: Network, asked: Shock, size: Percent) -> Bool {
+fn is_harmless(network: Network, asked: Scenario, size: Percent) -> Bool {
   claim every smaller: Percent {
     if result and smaller <= size { own_failure(network, asked, smaller) is none }
   }
 
   claim every smaller: Percent {
     if result and smaller <= size {
-      can_survive(network, Shock { ..asked, size: smaller }, network.own_bank)
+      can_survive(network, Scenario { ..asked, shock: smaller }, network.own_bank)
     }
   }
 
-  is_sure_to_survive(network, Shock { ..asked, size }, network.own_bank)
+  is_sure_to_survive(network, Scenario { ..asked, shock: size }, network.own_bank)
 }
 
-fn own_failure(network: Network, asked: Shock, size: Percent) -> Failure? {
-  claim result == clear(network, Shock { ..asked, size }).failure_of(network.own_bank)
+fn own_failure(network: Network, asked: Scenario, size: Percent) -> Failure? {
+  claim result == clear(network, Scenario { ..asked, shock: size }).failure_of(network.own_bank)
   claim every smaller: Percent {
     if result is none and smaller <= size {
-      can_survive(network, Shock { ..asked, size: smaller }, network.own_bank)
+      can_survive(network, Scenario { ..asked, shock: smaller }, network.own_bank)
     }
   }
 
   claim every larger: Percent {
     if result is not none and larger >= size {
-      must_fail(network, Shock { ..asked, size: larger }, network.own_bank)
+      must_fail(network, Scenario { ..asked, shock: larger }, network.own_bank)
     }
   }
 
-  shock = Shock { ..asked, size }
-  cleared = clear(network, shock)
+  scenario = Scenario { ..asked, shock: size }
+  cleared = clear(network, scenario)
   failure = cleared.failure_of(network.own_bank)
   prove every smaller: Percent {
     if failure is none and smaller <= size {
-      can_survive(network, Shock { ..asked, size: smaller }, network.own_bank)
+      can_survive(network, Scenario { ..asked, shock: smaller }, network.own_bank)
     }
   } by {
     clearing.survivors_survive_smaller_shocks(
-      network, shock, cleared.state, network.own_bank, smaller,
+      network, scenario, cleared.state, network.own_bank, smaller,
     )
   }
 
   prove every larger: Percent {
     if failure is not none and larger >= size {
-      must_fail(network, Shock { ..asked, size: larger }, network.own_bank)
+      must_fail(network, Scenario { ..asked, shock: larger }, network.own_bank)
     }
   } by {
-    clearing.failures_fail_at_larger_shocks(network, shock, cleared.state, network.own_bank, larger)
+    clearing.failures_fail_at_larger_shocks(
+      network, scenario, cleared.state, network.own_bank, larger,
+    )
   }
 
   failure

@@ -18,21 +18,23 @@ test "a bank that can just pay survives, and the next step brings it down" {
   }
 
   expect find(network, price_shock(0), sizes_to_test(0.01, 0))?.size == 30.01
-  expect find(network, Shock { size: 0, target: :cash_and_loans([1]) }, sizes_to_test(1, 0)) is none
+  expect find(network, Scenario { shock: 0, target: :cash_and_loans([1]) }, sizes_to_test(1, 0))
+    is none
 }
 
 test "the run is the same for every tested shock" {
   // With nothing due, the holdings only have to be worth 60. A full run makes the bank sell them.
   (run, fatal): (Percent, Percent) = each((0, 41), (100, 26))
   network = network_of([bank(0, 10)], [owes(0, none, 60, percent_due: 0)], 20)
-  expect assess(network, Shock { size: 0, target: :price, run }, 1).breaking_point?.size == fatal
+  expect assess(network, Scenario { shock: 0, target: :price, run }, 1).breaking_point?.size
+    == fatal
 }
 
 test "the floor is the same for every tested shock, and softens none of them" {
   // The bank needs a price of 6. Its sale takes a fifth off, unless the floor stops that.
   (floor, fatal): (Price, Percent) = each((0, 26), (5.999999, 26), (6, 41), (10, 41))
   network = network_of([bank(0, 10)], [owes(0, none, 60)], 20)
-  asked = Shock { ..price_shock(each(0, 30, 90)), floor }
+  asked = Scenario { ..price_shock(each(0, 30, 90)), floor }
   expect assess(network, asked, 1).breaking_point?.size == fatal
 }
 
@@ -64,7 +66,7 @@ test "every shock from the breaking point up is fatal, and none below it" (seed:
     asked = random_shock(edit rng)
     found = find(network, asked, sizes)
     for size in sizes {
-      is_fatal = clear(network, Shock { ..asked, size }).failure_of(0) is not none
+      is_fatal = clear(network, Scenario { ..asked, shock: size }).failure_of(0) is not none
       expect is_fatal == (found is some(point) and size >= point.size)
     }
   }
@@ -74,9 +76,9 @@ test "the search finds what trying every shock in the exact model does" {
   var above_zero = 0
   for seed in 0..300 {
     (network, asked) = wide_case(seed, :plain, 7)
-    sizes: List<Percent> = [0, 15, 30, 45, 60, 75, 90, 100, asked.size]
+    sizes: List<Percent> = [0, 15, 30, 45, 60, 75, 90, 100, asked.shock]
     fatal = sizes.filter(
-      size => exact_model.solve(network, Shock { ..asked, size }).rounds[0] is not none
+      size => exact_model.solve(network, Scenario { ..asked, shock: size }).rounds[0] is not none
     )
     found = assess(network, asked, 15).breaking_point
     expect (seed, found?.size) == (seed, fatal.min())
@@ -107,7 +109,7 @@ test "a fatal shock is reported, even if rounding hides the failure at every lar
   (banks[3], banks[4]) = (bank(100), bank(1_000_000))
   network = network_of(banks, cycle[..] + payers + chain)
 
-  asked = Shock { size: each(0, 5, 100), target: :cash_and_loans([3]) }
+  asked = Scenario { shock: each(0, 5, 100), target: :cash_and_loans([3]) }
   expect own_failure(network, asked, 1) is none
   expect assess(network, asked, 1).breaking_point == BreakingPoint {
     size: 0,

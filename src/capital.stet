@@ -21,7 +21,7 @@ pub fn State.standings(self, network: Network) -> List<Standing> {
       and (standing.borrowing is none) == (@payouts[who] is not :in_full)
   }
 
-  calm = State.after(Shock { size: 0, target: :price }, network)
+  calm = State.after(Scenario { shock: 0, target: :price }, network)
   prove every who in 0..network.institutions.size {
     calm.assets(network, who) == starting_assets(network, who)
   } by {

@@ -2,8 +2,8 @@ import ./amounts { Amount }
 import ./network { Asset }
 import ./samples { bank, network_of, owes, price_shock }
 
-fn own_standing(network: Network, shock: Shock) -> Standing {
-  clear(network, shock).state.standings(network)[0]
+fn own_standing(network: Network, scenario: Scenario) -> Standing {
+  clear(network, scenario).state.standings(network)[0]
 }
 
 test "capital is rounded down, even below 0, and borrowing up" {

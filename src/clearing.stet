@@ -21,7 +21,7 @@ import ./payout {
   round_up, whole,
 }
 import ./settlement { Conduct, Settlement }
-import ./shock { Position, Shock }
+import ./scenario { Position, Scenario }
 import ./shortcut { Shortcut }
 
 // A failure is direct if it would happen with every debt to the institution paid, and nobody else
@@ -55,25 +55,25 @@ pub fn Equilibrium.failure_of(self, institution: Size) -> Failure? {
   @failures.first_where(failure => failure.institution == institution)
 }
 
-pub fn clear(network: Network, shock: Shock) -> Equilibrium {
+pub fn clear(network: Network, scenario: Scenario) -> Equilibrium {
   // Each failure is listed once, and the list is in the order of the rounds.
   claim is_listed_in_order(result.failures)
 
   // Whoever fails in any round is still failed at the end, and everyone else pays in full.
   claim lists_the_failed(result.failures, result.state.payouts)
-  claim result.state.fits(network) and result.state.starts_from(shock, network)
+  claim result.state.fits(network) and result.state.starts_from(scenario, network)
 
   // A failure is contagion just when it takes somebody else's default or sales to bring it about.
-  claim is_classed_by(State.after(shock, network), network, result.failures)
+  claim is_classed_by(State.after(scenario, network), network, result.failures)
 
   // A failure is in round 1 only if the shock leaves the institution short with every debt to it
   // paid, and nothing sold. Every other institution could pay at that point.
-  claim is_first_judged_by(State.after(shock, network), network, result.failures)
+  claim is_first_judged_by(State.after(scenario, network), network, result.failures)
 
   // Rounding can't hide such a failure of an institution that owes less than a trillion.
   claim every who in 0..network.institutions.size {
     if owed_by(who, network.debts) < 100_000_000_000_000 {
-      is_in_round_1(result.failures, who) == State.after(shock, network).is_short(network, who)
+      is_in_round_1(result.failures, who) == State.after(scenario, network).is_short(network, who)
     }
   }
 
@@ -93,14 +93,14 @@ pub fn clear(network: Network, shock: Shock) -> Equilibrium {
   claim result.state.price.units == result.state.market_price(network)
 
   // Sales never take the price below the floor, and the floor never undoes any of the shock.
-  spec opening = shock.opening_price(network)
-  claim min(shock.floor, opening) <= result.state.price <= opening
+  spec opening = scenario.opening_price(network)
+  claim min(scenario.floor, opening) <= result.state.price <= opening
 
   // No equilibrium is better for anyone, even in exact fractions.
   claim result.state.is_best(network)
 
-  shocked = State.after(shock, network)
-  proof a_shock_leaves_no_tiny_gaps(shocked, shock, network)
+  shocked = State.after(scenario, network)
+  proof a_shock_leaves_no_tiny_gaps(shocked, scenario, network)
   shocked.cascade(network)
 }
 
@@ -144,19 +144,19 @@ fn State.cascade(self, network: Network) -> Equilibrium {
   }
 }
 
-fn State.after(shock: Shock, network: Network) -> State {
+fn State.after(scenario: Scenario, network: Network) -> State {
   // Every debt is paid, and no sale has moved the price yet.
   claim every payout in result.payouts { payout is :in_full }
   claim result.price == result.opening_price
-  claim result.fits(network) and result.starts_from(shock, network)
+  claim result.fits(network) and result.starts_from(scenario, network)
 
   count = network.institutions.size
-  price = shock.opening_price(network)
+  price = scenario.opening_price(network)
   State {
-    positions: shock.positions(network),
+    positions: scenario.positions(network),
     payouts: List.filled(count, Payout.in_full),
     opening_price: price,
-    floor: shock.floor,
+    floor: scenario.floor,
     price,
   }
 }

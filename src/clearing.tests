@@ -98,13 +98,13 @@ test "a floor can save a holder from a fire sale, or from its own sale alone" {
   network = network_of([bank(0, 10), bank(0, 10)], debts, 40)
   (floor, cause): (Price, Cause?) =
     each((8.499999, :direct), (8.5, :contagion), (8.999999, :contagion), (9, none))
-  cleared = clear(network, Shock { ..price_shock(0), floor })
+  cleared = clear(network, Scenario { ..price_shock(0), floor })
   expect (cleared.state.price, cleared.failure_of(0)?.cause) == (floor, cause)
 }
 
 test "a floor above the shocked price stops the fire sale, but doesn't undo the shock" {
   network = network_of([bank(0, 10)], [owes(0, none, 80)], 40)
-  cleared = clear(network, Shock { ..price_shock(30), floor: each(7, 7.000001, 9, 10) })
+  cleared = clear(network, Scenario { ..price_shock(30), floor: each(7, 7.000001, 9, 10) })
   expect cleared.failures == [Failure { institution: 0, round: 1, cause: :direct, price: 7 }]
   expect cleared.state.price == 7
   expect cleared.payments(network) == [70]
@@ -157,10 +157,10 @@ test "a larger run never saves an institution" {
   for seed in 0..500 {
     var rng = random.new(u64(seed))
     network = with_ordinary_sheets(wide_network(edit rng, 7), edit rng)
-    shock = wide_shock(edit rng, network)
-    var earlier = clear(network, shock).failures
+    scenario = wide_shock(edit rng, network)
+    var earlier = clear(network, scenario).failures
     for tenths in 1..=10 {
-      cleared = clear(network, Shock { ..shock, run: Percent(10 * tenths) })
+      cleared = clear(network, Scenario { ..scenario, run: Percent(10 * tenths) })
       saved = earlier.filter(failure => cleared.failure_of(failure.institution) is none)
       expect (seed, saved) == (seed, [])
       if cleared.failures.size > earlier.size { made_worse += 1 }
@@ -174,11 +174,11 @@ test "a larger run never saves an institution" {
 test "raising the floor never brings down an institution, or changes round 1" {
   var made_better = 0
   for seed in 0..500 {
-    (network, shock) = wide_case(seed, :ordinary, 7)
-    var earlier = clear(network, shock)
+    (network, scenario) = wide_case(seed, :ordinary, 7)
+    var earlier = clear(network, scenario)
     for tenths in 1..=10 {
       floor: Price = Price.units(network.asset.price.units * tenths / 10)
-      cleared = clear(network, Shock { ..shock, floor })
+      cleared = clear(network, Scenario { ..scenario, floor })
       harmed = cleared.failures.filter(failure => earlier.failure_of(failure.institution) is none)
       expect (seed, harmed) == (seed, [])
       expect (seed, cleared.failures.filter(failure => failure.round == 1))

@@ -24,10 +24,10 @@ pub spec fn State.fits(self, network: Network) -> Bool {
   @positions.size == network.institutions.size and @payouts.size == network.institutions.size
 }
 
-spec fn State.starts_from(self, shock: Shock, network: Network) -> Bool {
-  @opening_price == shock.opening_price(network)
-    and @floor == shock.floor
-    and every who in 0..network.institutions.size { shock.leaves(@positions[who], network, who) }
+spec fn State.starts_from(self, scenario: Scenario, network: Network) -> Bool {
+  @opening_price == scenario.opening_price(network)
+    and @floor == scenario.floor
+    and every who in 0..network.institutions.size { scenario.leaves(@positions[who], network, who) }
 }
 
 // The institution's cash, loan book, receipts and holdings.
@@ -165,10 +165,10 @@ spec fn is_first_judged_by(shocked: State, network: Network, failures: [Failure]
 
 // After this shock, the network can settle with the institution paying in full. This allows for
 // rounding, as `pays_within_means` does.
-pub spec fn can_survive(network: Network, shock: Shock, who: Int) -> Bool {
+pub spec fn can_survive(network: Network, scenario: Scenario, who: Int) -> Bool {
   any state: State {
     state.fits(network)
-      and state.starts_from(shock, network)
+      and state.starts_from(scenario, network)
       and state.is_sustainable(network)
       and state.payouts.get(who) == :in_full
   }
@@ -187,8 +187,8 @@ spec fn State.is_exactly_sustainable(self, network: Network) -> Bool {
 }
 
 // After this shock, the institution can't cover its debts however the network settles.
-pub spec fn must_fail(network: Network, shock: Shock, who: Int) -> Bool {
-  start = State.after(shock, network)
+pub spec fn must_fail(network: Network, scenario: Scenario, who: Int) -> Bool {
+  start = State.after(scenario, network)
   0 <= who < network.institutions.size and every other: Settlement {
     if other.is_possible(network, start.positions, start.opening_price, start.floor) {
       not other.covers_debts(who, network, start.positions[who])

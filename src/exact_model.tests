@@ -4,13 +4,13 @@ import ./amounts { Amount }
 import ./fraction { Fraction }
 import ./model { Outcome }
 import ./network { Debt, Network }
-import ./shock { Shock }
+import ./scenario { Scenario }
 
 // A failed institution pays the ranks before its cutoff in full, its recovery on that rank, and
 // nothing after.
 type World {
   network: Network,
-  shock: Shock,
+  scenario: Scenario,
   cutoffs: List<Int?>,
   recoveries: List<Fraction>,
   price: Int,
@@ -32,7 +32,12 @@ fn World.payment(self, debt: Debt) -> Fraction {
 }
 
 fn World.due(self, debt: Debt) -> Int {
-  percent = if debt.creditor is none { max(debt.percent_due, @shock.run) } else { debt.percent_due }
+  percent = if debt.creditor is none {
+    max(debt.percent_due, @scenario.run)
+  } else {
+    debt.percent_due
+  }
+
   Int(i128(debt.amount.units) * percent.units / 10_000)
 }
 
@@ -50,8 +55,8 @@ fn World.cents_paid(self, counts: fn(Debt) -> Bool) -> Int {
 }
 
 fn World.after_hit(self, who: Int, amount: Amount) -> Fraction {
-  is_hit = @shock.target is :cash_and_loans(hit) and hit.has(who)
-  kept = if is_hit { 10_000 - @shock.size.units } else { 10_000 }
+  is_hit = @scenario.target is :cash_and_loans(hit) and hit.has(who)
+  kept = if is_hit { 10_000 - @scenario.shock.units } else { 10_000 }
   Fraction.of(i128(amount.units) * kept).over(Fraction.of(10_000))
 }
 
@@ -164,7 +169,7 @@ fn World.market_price(self, opening: Int) -> Int {
   fall = Fraction.of(i128(@network.asset.fall_if_all_sold.units) * sold)
     .over(Fraction.of(i128(held) * 10_000))
   on_line = Fraction.of(opening).times(Fraction.of(1).minus(fall)).rounded(:ceiling)
-  @shock.floor.units.clamp(on_line, opening)
+  @scenario.floor.units.clamp(on_line, opening)
 }
 
 // These are in cents.
@@ -173,7 +178,7 @@ pub data Funding { capital_before: Int, capital_after: Int, due: Int, lacking: I
 fn World.funding(self, who: Int) -> Funding {
   calm = World {
     ..self,
-    shock: Shock { size: 0, target: :price },
+    scenario: Scenario { shock: 0, target: :price },
     cutoffs: List.filled(@cutoffs.size, none),
     price: @network.asset.price.units,
   }
@@ -196,16 +201,18 @@ pub data Solution {
   funding: List<Funding>,
 }
 
-pub fn solve(network: Network, shock: Shock) -> Outcome { solve_in_detail(network, shock).outcome }
+pub fn solve(network: Network, scenario: Scenario) -> Outcome {
+  solve_in_detail(network, scenario).outcome
+}
 
-pub fn solve_in_detail(network: Network, shock: Shock) -> Solution {
+pub fn solve_in_detail(network: Network, scenario: Scenario) -> Solution {
   count = network.institutions.size
-  kept = if shock.target is :price { 10_000 - shock.size.units } else { 10_000 }
+  kept = if scenario.target is :price { 10_000 - scenario.shock.units } else { 10_000 }
   opening =
     Fraction.of(i128(network.asset.price.units) * kept).over(Fraction.of(10_000)).rounded(:ceiling)
   var world = World {
     network,
-    shock,
+    scenario,
     cutoffs: List.filled(count, none),
     recoveries: [],
     price: opening,

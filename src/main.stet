@@ -7,7 +7,7 @@ import ./breaking_point { Step }
 import ./network { Network }
 import ./network_file { Invalid }
 import ./report
-import ./shock { Shock, Target }
+import ./scenario { Scenario, Target }
 
 // Its upper limit is checked once the file has been read.
 type Floor = UnitPrice where it >= 0, "must be from 0 to the asset's price"
@@ -50,9 +50,9 @@ fn analyze(source: [u8], options: Options) -> Text {
   if options.floor > network.asset.price { fail FloorTooHigh { price: network.asset.price } }
 
   target = target_of(options.hit, network)
-  shock = Shock { size: options.shock, target, run: options.run, floor: options.floor }
-  findings = breaking_point.assess(network, shock, options.step)
-  report.cascade(network, shock, findings.cleared, findings.fate)
+  scenario = Scenario { shock: options.shock, target, run: options.run, floor: options.floor }
+  findings = breaking_point.assess(network, scenario, options.step)
+  report.cascade(network, scenario, findings.cleared, findings.fate)
     + "\n"
     + report.smallest_fatal_shock(network, options.step, findings.breaking_point)
 }

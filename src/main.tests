@@ -59,21 +59,21 @@ test "the whole report on a random network is the one that the exact model expec
       network = Network(drawn.asset, drawn.institutions, drawn.debts, own_bank)
       step: Percent = Percentage.units(1000 + rng.below(9001))
 
-      var shock = features.add_to_shock(wide_shock(edit rng, network), network, edit rng)
-      var command = "- --shock {shock.size} --step {step}"
-      if features.is_ordinary { command.add(" --run {shock.run}") }
-      if features.has_floor { command.add(" --floor {shock.floor}") }
+      var scenario = features.add_to_scenario(wide_shock(edit rng, network), network, edit rng)
+      var command = "- --shock {scenario.shock} --step {step}"
+      if features.is_ordinary { command.add(" --run {scenario.run}") }
+      if features.has_floor { command.add(" --floor {scenario.floor}") }
 
       // With no --hit, the shock is to the price.
-      if shock.target == :cash_and_loans([]) { shock.target = :price }
-      if shock.target is :cash_and_loans(hit) {
+      if scenario.target == :cash_and_loans([]) { scenario.target = :price }
+      if scenario.target is :cash_and_loans(hit) {
         for who in hit { command.add(" --hit \"{report_model.name(who)}\"") }
       }
 
       run = run_command(command, input: report_model.file(network))
       expect (seed, run.exit_code, run.stderr) == (seed, 0, "")
       expect (seed, single_spaced(run.stdout))
-        == (seed, report_model.report(network, shock, step).lines().map(line => Text(line)))
+        == (seed, report_model.report(network, scenario, step).lines().map(line => Text(line)))
     }
   )
 }

@@ -2,7 +2,7 @@
 // each debt, works everything out afresh at each step, and calls none of the program's code.
 import ./amounts { Amount }
 import ./network { Debt, Network }
-import ./shock { Shock }
+import ./scenario { Scenario }
 
 const cent: i128 = 1_000_000_000_000_000_000_000_000
 
@@ -13,7 +13,13 @@ pub data Outcome {
   price: Int,  // In millionths.
 }
 
-type World { network: Network, shock: Shock, rounds: List<Int?>, payments: List<i128>, price: Int }
+type World {
+  network: Network,
+  scenario: Scenario,
+  rounds: List<Int?>,
+  payments: List<i128>,
+  price: Int,
+}
 
 fn divide_up(a: i128, b: i128) -> i128 { (a + b - 1) / b }
 
@@ -26,8 +32,8 @@ fn World.owed(self, who: Int, counts: fn(Debt) -> Bool) -> i128 {
 }
 
 fn World.after_hit(self, who: Int, amount: Amount) -> i128 {
-  kept = if @shock.target is :cash_and_loans(hit) and hit.has(who) {
-    10_000 - @shock.size.units
+  kept = if @scenario.target is :cash_and_loans(hit) and hit.has(who) {
+    10_000 - @scenario.shock.units
   } else {
     10_000
   }
@@ -36,7 +42,12 @@ fn World.after_hit(self, who: Int, amount: Amount) -> i128 {
 }
 
 fn World.due(self, debt: Debt) -> Int {
-  percent = if debt.creditor is none { max(debt.percent_due, @shock.run) } else { debt.percent_due }
+  percent = if debt.creditor is none {
+    max(debt.percent_due, @scenario.run)
+  } else {
+    debt.percent_due
+  }
+
   debt.amount.units * percent.units / 10_000
 }
 
@@ -100,21 +111,21 @@ fn World.price_after(self, opening: Int, sold: Int) -> Int {
   on_line = (opening * (held * 10_000 - fall * sold)).ceil_div(held * 10_000)
 
   // It's the higher of the line and the floor, but sales never raise the price.
-  min(max(on_line, @shock.floor.units), opening)
+  min(max(on_line, @scenario.floor.units), opening)
 }
 
-fn World.after(shock: Shock, network: Network) -> World {
-  kept = if shock.target is :price { 10_000 - shock.size.units } else { 10_000 }
+fn World.after(scenario: Scenario, network: Network) -> World {
+  kept = if scenario.target is :price { 10_000 - scenario.shock.units } else { 10_000 }
   opening = (network.asset.price.units * kept).ceil_div(10_000)
   in_full = network.debts.map(debt => cent * debt.amount.units)
   rounds = List<Int?>.filled(network.institutions.size, none)
-  World { network, shock, rounds, payments: in_full, price: opening }
+  World { network, scenario, rounds, payments: in_full, price: opening }
 }
 
 // Sells a unit at a time until what's due is covered, with the institution's debtors paying and
 // nobody else selling, and judges it at that price.
-pub fn survives_alone(network: Network, shock: Shock, who: Int) -> Bool {
-  var world = World.after(shock, network)
+pub fn survives_alone(network: Network, scenario: Scenario, who: Int) -> Bool {
+  var world = World.after(scenario, network)
   opening = world.price
   lacks = world.lacks(who)
   for units in 0..=network.institutions[who].holdings {
@@ -125,8 +136,8 @@ pub fn survives_alone(network: Network, shock: Shock, who: Int) -> Bool {
   world.assets(who) >= world.owed(who, _ => true) * cent
 }
 
-pub fn solve(network: Network, shock: Shock) -> Outcome {
-  var world = World.after(shock, network)
+pub fn solve(network: Network, scenario: Scenario) -> Outcome {
+  var world = World.after(scenario, network)
   opening = world.price
 
   // Every round but the first has a failure, so this is enough of them.

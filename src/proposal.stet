@@ -5,25 +5,27 @@ part of clearing
 data Proposal { payouts: List<FinePayout>, price: Price }
 
 // Returns true if the proposal passes the check, and has the institution paying in full.
-fn Proposal.shows_survival(self, network: Network, shock: Shock, who: Size) -> Bool {
+fn Proposal.shows_survival(self, network: Network, scenario: Scenario, who: Size) -> Bool {
   require who < @payouts.size == network.institutions.size
-  claim if result { not must_fail(network, shock, who) }
+  claim if result { not must_fail(network, scenario, who) }
   claim every smaller: Percent {
-    if result and smaller <= shock.size {
-      can_survive(network, Shock { ..shock, size: smaller }, who)
+    if result and smaller <= scenario.shock {
+      can_survive(network, Scenario { ..scenario, shock: smaller }, who)
     }
   }
 
   payouts = @payouts.map(payout => payout.rounded)
-  rounded = State { ..State.after(shock, network), payouts, price: @price }
+  rounded = State { ..State.after(scenario, network), payouts, price: @price }
   if payouts[who] is not :in_full or not rounded.can_sustain(network, @payouts) { return false }
 
-  proof an_exact_survivor_need_not_fail(rounded, network, shock, @payouts, who)
+  proof an_exact_survivor_need_not_fail(rounded, network, scenario, @payouts, who)
   proof rounding_up_stays_sustainable(rounded, network, @payouts)
   prove every smaller: Percent {
-    if smaller <= shock.size { can_survive(network, Shock { ..shock, size: smaller }, who) }
+    if smaller <= scenario.shock {
+      can_survive(network, Scenario { ..scenario, shock: smaller }, who)
+    }
   } by {
-    survivors_survive_smaller_shocks(network, shock, rounded, who, smaller)
+    survivors_survive_smaller_shocks(network, scenario, rounded, who, smaller)
   }
 
   true

@@ -7,14 +7,14 @@ import ./clearing { Equilibrium, Failure, Standing, State }
 import ./market { hundred_percent }
 import ./network { Network, outside_name }
 import ./payout { Recovery, whole }
-import ./shock { Shock }
+import ./scenario { Scenario }
 
-pub fn cascade(network: Network, shock: Shock, cleared: Equilibrium, fate: Fate) -> Text {
+pub fn cascade(network: Network, scenario: Scenario, cleared: Equilibrium, fate: Fate) -> Text {
   proved require cleared.state.is_settled(network)
 
   standings = cleared.state.standings(network)
   sections = [
-    summary(network, shock, cleared, own_fate(fate, standings[network.own_bank])),
+    summary(network, scenario, cleared, own_fate(fate, standings[network.own_bank])),
     failures_by_round(network, cleared.failures),
     shortfalls(network, cleared.state),
     capital_and_funding(network, standings),
@@ -34,10 +34,10 @@ pub fn smallest_fatal_shock(network: Network, step: Step, found: BreakingPoint?)
     + "(in steps of {percent(step)}):\n{answer}\n"
 }
 
-fn summary(network: Network, shock: Shock, cleared: Equilibrium, fate: Str) -> Text {
+fn summary(network: Network, scenario: Scenario, cleared: Equilibrium, fate: Str) -> Text {
   failures = cleared.failures
   direct = failures.count(failure => failure.cause == :direct)
-  "Shock: {describe(network, shock)}{conditions(shock)}\n"
+  "Shock: {describe(network, scenario)}{conditions(scenario)}\n"
     + "Asset price: {price(network.asset.price)} before, "
     + "{price(cleared.state.opening_price)} after the shock, "
     + "{price(cleared.state.price)} at equilibrium\n"
@@ -130,21 +130,22 @@ fn repayments(network: Network, state: State) -> Text {
     + unicode.format_table(rows, [:left, :left, :right, :right, :right, :right])
 }
 
-fn describe(network: Network, shock: Shock) -> Text {
-  match shock.target {
-    :price => "{percent(shock.size)} off the asset's price"
+fn describe(network: Network, scenario: Scenario) -> Text {
+  match scenario.target {
+    :price => "{percent(scenario.shock)} off the asset's price"
     :cash_and_loans(hit) => {
       names = hit.map(institution => name(network, institution)).join(", ")
       has_loans = hit.any(institution => network.institutions[institution].loan_book > 0)
-      "{percent(shock.size)} off the {if has_loans { "cash and loans" } else { "cash" }} of {names}"
+      assets = if has_loans { "cash and loans" } else { "cash" }
+      "{percent(scenario.shock)} off the {assets} of {names}"
     }
   }
 }
 
-fn conditions(shock: Shock) -> Text {
+fn conditions(scenario: Scenario) -> Text {
   var parts = List<Text>()
-  if shock.run > 0 { parts.push("a run of {percent(shock.run)}") }
-  if shock.floor > 0 { parts.push("a floor of {price(shock.floor)}") }
+  if scenario.run > 0 { parts.push("a run of {percent(scenario.run)}") }
+  if scenario.floor > 0 { parts.push("a floor of {price(scenario.floor)}") }
   if parts.is_empty() { "" } else { ", with {parts.join(" and ")}" }
 }
 

@@ -4,7 +4,7 @@ import ./amounts { Percent }
 import ./exact_model { Solution }
 import ./model
 import ./network { Network }
-import ./shock { Shock }
+import ./scenario { Scenario }
 
 pub fn name(who: Int) -> Text { "Lender {who}" }
 
@@ -38,25 +38,25 @@ pub fn file(network: Network) -> Text {
     + "\"institutions\": [{institutions.join(", ")}], \"debts\": [{debts.join(", ")}]}"
 }
 
-pub fn report(network: Network, shock: Shock, step: Percent) -> Text {
-  solution = exact_model.solve_in_detail(network, shock)
+pub fn report(network: Network, scenario: Scenario, step: Percent) -> Text {
+  solution = exact_model.solve_in_detail(network, scenario)
   [
-    summary(network, shock, solution),
-    failures(network, shock, solution),
+    summary(network, scenario, solution),
+    failures(network, scenario, solution),
     shortfalls(network, solution),
     capital_and_funding(solution),
     payments(network, solution),
-    breaking_point(network, shock, step),
+    breaking_point(network, scenario, step),
   ].join("\n")
 }
 
-fn how_it_fails(network: Network, shock: Shock, round: Int) -> Text {
-  is_contagion = model.survives_alone(network, shock, network.own_bank)
+fn how_it_fails(network: Network, scenario: Scenario, round: Int) -> Text {
+  is_contagion = model.survives_alone(network, scenario, network.own_bank)
   if is_contagion { "fails by contagion in round {round}" } else { "fails directly" }
 }
 
-fn summary(network: Network, shock: Shock, solution: Solution) -> Text {
-  target = match shock.target {
+fn summary(network: Network, scenario: Scenario, solution: Solution) -> Text {
+  target = match scenario.target {
     :price => "the asset's price"
     :cash_and_loans(hit) if hit.any(who => network.institutions[who].loan_book > 0) =>
       "the cash and loans of {hit.map(who => name(who)).join(", ")}"
@@ -65,19 +65,24 @@ fn summary(network: Network, shock: Shock, solution: Solution) -> Text {
 
   rounds = solution.outcome.rounds
   failed = List.filled_by(rounds.size, who => who).filter(who => rounds[who] is not none)
-  direct = failed.count(who => not model.survives_alone(network, shock, who))
+  direct = failed.count(who => not model.survives_alone(network, scenario, who))
   fate = if rounds[network.own_bank] is some(round) {
-    how_it_fails(network, shock, round)
+    how_it_fails(network, scenario, round)
   } else if solution.funding[network.own_bank].lacking > 0 {
     "survives, but must borrow {money(solution.funding[network.own_bank].lacking)}"
   } else {
     "survives"
   }
 
-  run = if shock.run == 0 { "" } else { ", with a run of {brief(shock.run.units, 2)}%" }
-  joiner = if shock.run == 0 { ", with" } else { " and" }
-  floor = if shock.floor == 0 { "" } else { "{joiner} a floor of {brief(shock.floor.units, 6)}" }
-  "Shock: {brief(shock.size.units, 2)}% off {target}{run}{floor}\n"
+  run = if scenario.run == 0 { "" } else { ", with a run of {brief(scenario.run.units, 2)}%" }
+  joiner = if scenario.run == 0 { ", with" } else { " and" }
+  floor = if scenario.floor == 0 {
+    ""
+  } else {
+    "{joiner} a floor of {brief(scenario.floor.units, 6)}"
+  }
+
+  "Shock: {brief(scenario.shock.units, 2)}% off {target}{run}{floor}\n"
     + "Asset price: {brief(network.asset.price.units, 6)} before, "
     + "{brief(solution.round_prices[0], 6)} after the shock, "
     + "{brief(solution.outcome.price, 6)} at equilibrium\n"
@@ -86,12 +91,12 @@ fn summary(network: Network, shock: Shock, solution: Solution) -> Text {
     + "{name(network.own_bank)} {fate}.\n"
 }
 
-fn failures(network: Network, shock: Shock, solution: Solution) -> Text {
+fn failures(network: Network, scenario: Scenario, solution: Solution) -> Text {
   var rows = ""
   for at, price in solution.round_prices {
     for who, round in solution.outcome.rounds {
       if round == at + 1 {
-        cause = if model.survives_alone(network, shock, who) { "contagion" } else { "direct" }
+        cause = if model.survives_alone(network, scenario, who) { "contagion" } else { "direct" }
         rows.add("{at + 1} {name(who)} {cause} {decimal(price, 6)}\n")
       }
     }
@@ -148,13 +153,13 @@ fn payments(network: Network, solution: Solution) -> Text {
 }
 
 // This tries every tested shock in turn.
-fn breaking_point(network: Network, shock: Shock, step: Percent) -> Text {
+fn breaking_point(network: Network, scenario: Scenario, step: Percent) -> Text {
   heading = "Smallest tested shock that brings down {name(network.own_bank)} "
     + "(in steps of {brief(step.units, 2)}%):\n"
-  var sizes: List<Percent> = [shock.size, 100]
+  var sizes: List<Percent> = [scenario.shock, 100]
   for times in 0..=10_000 / step.units { sizes.push(step * times) }
   for size in sizes.sorted() {
-    tried = Shock { ..shock, size }
+    tried = Scenario { ..scenario, shock: size }
     round = exact_model.solve(network, tried).rounds[network.own_bank] else continue
     return "{heading}{brief(size.units, 2)}%, at which it {how_it_fails(network, tried, round)}\n"
   }

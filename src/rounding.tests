@@ -4,12 +4,12 @@ import ./clearing { clear }
 import ./exact_model
 import ./network { Asset, Debt, Network }
 import ./samples { bank, network_of, owes, price_shock }
-import ./shock { Shock }
+import ./scenario { Scenario }
 
 // Returns how many fail in the program, and how many would with exact fractions.
-fn failure_counts(network: Network, shock: Shock) -> (Int, Int) {
-  exact = exact_model.solve(network, shock)
-  (clear(network, shock).failures.size, exact.rounds.count(round => round is not none))
+fn failure_counts(network: Network, scenario: Scenario) -> (Int, Int) {
+  exact = exact_model.solve(network, scenario)
+  (clear(network, scenario).failures.size, exact.rounds.count(round => round is not none))
 }
 
 test "rounding the price up hides a gap of less than a millionth for each unit that's held" {

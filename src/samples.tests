@@ -2,7 +2,7 @@
 import random
 import ./amounts { Amount, Money, Percent, Percentage, Rank, UnitPrice, Units }
 import ./network { Asset, Debt, Institution, Network }
-import ./shock { Shock }
+import ./scenario { Scenario }
 
 pub fn bank(cash: Amount, holdings: Units = 0, loan_book: Amount = 0) -> Institution {
   Institution { name: "Bank", cash, holdings, loan_book }
@@ -23,7 +23,7 @@ pub fn network_of(banks: [Institution], debts: [Debt], fall_if_all_sold: Percent
   Network(Asset { price: 10, fall_if_all_sold }, banks, debts, 0)
 }
 
-pub fn price_shock(size: Percent) -> Shock { Shock { size, target: :price } }
+pub fn price_shock(size: Percent) -> Scenario { Scenario { shock: size, target: :price } }
 
 // Amounts are whole and small, so that ties are common.
 pub fn random_network(edit rng: random.Rng) -> Network {
@@ -43,9 +43,12 @@ pub fn random_network(edit rng: random.Rng) -> Network {
   network_of(banks, debts, Percent(10 * rng.below(11)))
 }
 
-pub fn random_shock(edit rng: random.Rng) -> Shock {
+pub fn random_shock(edit rng: random.Rng) -> Scenario {
   size = Percent(5 * rng.below(21))
-  Shock { size, target: if rng.below(2) == 0 { :price } else { :cash_and_loans([rng.below(2)]) } }
+  Scenario {
+    shock: size,
+    target: if rng.below(2) == 0 { :price } else { :cash_and_loans([rng.below(2)]) },
+  }
 }
 
 // Returns a number of up to this many digits. Each length is as likely as any other.
@@ -197,25 +200,25 @@ fn any_share(edit rng: random.Rng) -> Percent {
 }
 
 // It may hit any number of the institutions.
-pub fn wide_shock(edit rng: random.Rng, network: Network) -> Shock {
+pub fn wide_shock(edit rng: random.Rng, network: Network) -> Scenario {
   everyone = List<Size>.filled_by(network.institutions.size, who => who)
   hit = everyone.filter(_ => rng.below(2) == 0)
-  Shock {
-    size: any_percent(edit rng),
+  Scenario {
+    shock: any_percent(edit rng),
     target: if rng.below(2) == 0 { :price } else { :cash_and_loans(hit) },
   }
 }
 
 // Half of the shocks are made mild, so that there's someone left for the run to bring down.
-fn with_any_run(shock: Shock, edit rng: random.Rng) -> Shock {
-  size = if rng.below(2) == 0 { shock.size } else { Percentage.units(shock.size.units / 5) }
-  Shock { ..shock, size, run: any_share(edit rng) }
+fn with_any_run(scenario: Scenario, edit rng: random.Rng) -> Scenario {
+  size = if rng.below(2) == 0 { scenario.shock } else { Percentage.units(scenario.shock.units / 5) }
+  Scenario { ..scenario, shock: size, run: any_share(edit rng) }
 }
 
 // Half of the floors are a share of the shocked price, and the rest may be above it.
-fn with_any_floor(shock: Shock, network: Network, edit rng: random.Rng) -> Shock {
-  most = if rng.below(2) == 0 { shock.opening_price(network) } else { network.asset.price }
-  Shock { ..shock, floor: UnitPrice.units(most.units * any_share(edit rng).units / 10_000) }
+fn with_any_floor(scenario: Scenario, network: Network, edit rng: random.Rng) -> Scenario {
+  most = if rng.below(2) == 0 { scenario.opening_price(network) } else { network.asset.price }
+  Scenario { ..scenario, floor: UnitPrice.units(most.units * any_share(edit rng).units / 10_000) }
 }
 
 // What a drawn case may have. Ordinary banks have loan books and debts due later, and face a run.
@@ -229,19 +232,24 @@ pub fn Features.add_to_network(self, network: Network, edit rng: random.Rng) -> 
   if @is_ordinary { with_ordinary_sheets(network, edit rng) } else { network }
 }
 
-pub fn Features.add_to_shock(self, shock: Shock, network: Network, edit rng: random.Rng) -> Shock {
-  with_run = if @is_ordinary { with_any_run(shock, edit rng) } else { shock }
+pub fn Features.add_to_scenario(
+  self,
+  scenario: Scenario,
+  network: Network,
+  edit rng: random.Rng,
+) -> Scenario {
+  with_run = if @is_ordinary { with_any_run(scenario, edit rng) } else { scenario }
   if @has_floor { with_any_floor(with_run, network, edit rng) } else { with_run }
 }
 
-pub fn small_case(seed: Int, features: Features) -> (Network, Shock) {
+pub fn small_case(seed: Int, features: Features) -> (Network, Scenario) {
   var rng = random.new(u64(seed))
   network = features.add_to_network(random_network(edit rng), edit rng)
-  (network, features.add_to_shock(random_shock(edit rng), network, edit rng))
+  (network, features.add_to_scenario(random_shock(edit rng), network, edit rng))
 }
 
-pub fn wide_case(seed: Int, features: Features, digits: Int) -> (Network, Shock) {
+pub fn wide_case(seed: Int, features: Features, digits: Int) -> (Network, Scenario) {
   var rng = random.new(u64(seed))
   network = features.add_to_network(wide_network(edit rng, digits), edit rng)
-  (network, features.add_to_shock(wide_shock(edit rng, network), network, edit rng))
+  (network, features.add_to_scenario(wide_shock(edit rng, network), network, edit rng))
 }

@@ -4,7 +4,7 @@ import ./amounts { Price }
 import ./market { sale_price, worth }
 import ./network { Debt, Network, owed_by }
 import ./payout { whole }
-import ./shock { Position }
+import ./scenario { Position }
 
 // An institution pays the ranks before `rank` in full, a fraction of that rank, and nothing after.
 pub spec data Conduct { rank: Int, fraction: Int, units_sold: Int }
@@ -13,7 +13,7 @@ pub spec data Conduct { rank: Int, fraction: Int, units_sold: Int }
 // fractions can be written. The price is in millionths.
 pub spec data Settlement { scale: Int, conduct: List<Conduct>, price: Int }
 
-// The positions, the opening price and the floor are those of a shock.
+// The positions, the opening price and the floor are those of a scenario.
 pub spec fn Settlement.is_possible(
   self,
   network: Network,

@@ -6,9 +6,9 @@ import ./samples { bank, network_of, owes, price_shock, tied_network, wide_case 
 test "nearly every survivor is sure to survive, and nobody whose failure is hidden" {
   var sure = 0, doubted = 0
   for seed in 0..300 {
-    (network, shock) = wide_case(seed, :plain, 13)
-    for who, round in exact_model.solve(network, shock).rounds {
-      is_sure = is_sure_to_survive(network, shock, who)
+    (network, scenario) = wide_case(seed, :plain, 13)
+    for who, round in exact_model.solve(network, scenario).rounds {
+      is_sure = is_sure_to_survive(network, scenario, who)
       expect round is none or not is_sure
       if is_sure { sure += 1 } else if round is none { doubted += 1 }
     }

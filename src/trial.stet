@@ -13,13 +13,13 @@ data Trial {
 
 // Rounding a recovery up can make a payout a little more than there is. The cautious debtors hold
 // that much back, so that theirs err the other way. They don't sell any more to make up for it.
-fn Trial.new(network: Network, shock: Shock, cautious: [Size] = []) -> Trial {
+fn Trial.new(network: Network, scenario: Scenario, cautious: [Size] = []) -> Trial {
   claim result.state.fits(network)
 
   var held_back = List<Funds>.filled(network.books.size, 0)
   for who in cautious { held_back[who] = most_rounding(network.books[who].tranches) }
 
-  Trial { state: State.after(shock, network), held_back }
+  Trial { state: State.after(scenario, network), held_back }
 }
 
 // Lowers everyone's payout and the price, until they settle or the watched institution fails.

@@ -220,18 +220,18 @@ proof fn fine_payouts_are_possible_for(
 proof fn an_exact_survivor_need_not_fail(
   state: State,
   network: Network,
-  shock: Shock,
+  scenario: Scenario,
   payouts: [FinePayout],
   who: Int,
 ) {
-  require state.fits(network) and state.starts_from(shock, network)
+  require state.fits(network) and state.starts_from(scenario, network)
   require payouts.size == state.payouts.size and state.payouts.get(who) == :in_full
   require every each in 0..payouts.size { state.payouts[each] == payouts[each].rounded }
   require state.sustains(network, payouts)
 
-  claim not must_fail(network, shock, who)
+  claim not must_fail(network, scenario, who)
 
-  prove state.positions == State.after(shock, network).positions
+  prove state.positions == State.after(scenario, network).positions
 
   everyone = range_list(0, network.institutions.size)
   scale = common_scale(payouts)

@@ -3,53 +3,58 @@ part of clearing
 
 pub proof fn survivors_survive_smaller_shocks(
   network: Network,
-  shock: Shock,
+  scenario: Scenario,
   state: State,
   who: Int,
   smaller: Percent,
 ) {
   require state.fits(network)
-    and state.starts_from(shock, network)
+    and state.starts_from(scenario, network)
     and state.is_sustainable(network)
-  require state.payouts.get(who) == :in_full and smaller <= shock.size
+  require state.payouts.get(who) == :in_full and smaller <= scenario.shock
 
-  claim can_survive(network, Shock { ..shock, size: smaller }, who)
+  claim can_survive(network, Scenario { ..scenario, shock: smaller }, who)
 
-  start = State.after(Shock { ..shock, size: smaller }, network)
+  start = State.after(Scenario { ..scenario, shock: smaller }, network)
   richer = State { ..start, payouts: state.payouts, price: state.price }
   more_means_sustain_the_same(state, richer, network)
 }
 
 pub proof fn failures_fail_at_larger_shocks(
   network: Network,
-  shock: Shock,
+  scenario: Scenario,
   state: State,
   who: Int,
   larger: Percent,
 ) {
-  require state.fits(network) and state.starts_from(shock, network) and state.is_best(network)
+  require state.fits(network) and state.starts_from(scenario, network) and state.is_best(network)
   require 0 <= who < network.institutions.size
     and state.is_short(network, who)
-    and larger >= shock.size
+    and larger >= scenario.shock
 
-  claim must_fail(network, Shock { ..shock, size: larger }, who)
+  claim must_fail(network, Scenario { ..scenario, shock: larger }, who)
 
-  failures_fail_with_less(network, Shock { ..shock, size: larger }, state, who)
+  failures_fail_with_less(network, Scenario { ..scenario, shock: larger }, state, who)
 }
 
 // Whoever is listed as failed can't cover its debts after a larger run, however the network
 // settles.
-pub proof fn a_larger_run_saves_nobody(network: Network, shock: Shock, who: Size, larger: Percent) {
-  require larger >= shock.run
+pub proof fn a_larger_run_saves_nobody(
+  network: Network,
+  scenario: Scenario,
+  who: Size,
+  larger: Percent,
+) {
+  require larger >= scenario.run
 
-  claim if clear(network, shock) returns cleared and is_listed(cleared.failures, who) {
-    must_fail(network, Shock { ..shock, run: larger }, who)
+  claim if clear(network, scenario) returns cleared and is_listed(cleared.failures, who) {
+    must_fail(network, Scenario { ..scenario, run: larger }, who)
   }
 
-  if clear(network, shock) returns cleared and is_listed(cleared.failures, who) {
-    worse = Shock { ..shock, run: larger }
+  if clear(network, scenario) returns cleared and is_listed(cleared.failures, who) {
+    worse = Scenario { ..scenario, run: larger }
     prove every each in 0..network.institutions.size {
-      shock.due_from(each, network.debts) <= worse.due_from(each, network.debts)
+      scenario.due_from(each, network.debts) <= worse.due_from(each, network.debts)
     }
 
     failures_fail_with_less(network, worse, cleared.state, who)
@@ -60,22 +65,22 @@ pub proof fn a_larger_run_saves_nobody(network: Network, shock: Shock, who: Size
 // settles.
 pub proof fn a_higher_floor_brings_down_nobody(
   network: Network,
-  shock: Shock,
+  scenario: Scenario,
   who: Size,
   lower: Price,
 ) {
-  require lower <= shock.floor
+  require lower <= scenario.floor
 
-  claim if clear(network, shock) returns cleared and is_listed(cleared.failures, who) {
-    must_fail(network, Shock { ..shock, floor: lower }, who)
+  claim if clear(network, scenario) returns cleared and is_listed(cleared.failures, who) {
+    must_fail(network, Scenario { ..scenario, floor: lower }, who)
   }
 
-  if clear(network, shock) returns cleared and is_listed(cleared.failures, who) {
-    failures_fail_with_less(network, Shock { ..shock, floor: lower }, cleared.state, who)
+  if clear(network, scenario) returns cleared and is_listed(cleared.failures, who) {
+    failures_fail_with_less(network, Scenario { ..scenario, floor: lower }, cleared.state, who)
   }
 }
 
-proof fn failures_fail_with_less(network: Network, worse: Shock, state: State, who: Int) {
+proof fn failures_fail_with_less(network: Network, worse: Scenario, state: State, who: Int) {
   require State.after(worse, network).starts_no_richer(state, network) and state.is_best(network)
   require 0 <= who < network.institutions.size and state.is_short(network, who)
 
@@ -146,8 +151,8 @@ proof fn more_means_allow_the_same(
 }
 
 // Until a debt goes unpaid, every amount is a whole number of ten-thousandths of a cent.
-proof fn a_shock_leaves_no_tiny_gaps(state: State, shock: Shock, network: Network) {
-  require state.fits(network) and state.starts_from(shock, network)
+proof fn a_shock_leaves_no_tiny_gaps(state: State, scenario: Scenario, network: Network) {
+  require state.fits(network) and state.starts_from(scenario, network)
   require every payout in state.payouts { payout is :in_full }
 
   claim every who in 0..network.institutions.size {
