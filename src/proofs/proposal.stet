@@ -39,7 +39,6 @@ proof fn rounding_up_stays_sustainable(state: State, network: Network, payouts: 
     holdings = network.institutions[who].holdings
     needed = state.cash_gap(network, who)
     more = needed + most_rounding_now_to(who, payouts, network.debts)
-    market.no_fewer_units_would_do(more, holdings, state.price.units, 0)
     market.no_fewer_units_would_do(
       needed,
       holdings,
@@ -47,14 +46,6 @@ proof fn rounding_up_stays_sustainable(state: State, network: Network, payouts: 
       units_needed(more, holdings, state.price.units),
     )
   }
-
-  market.more_sales_lower_the_price(
-    state.opening_price.units,
-    network.asset.fall_if_all_sold.units,
-    everyone.sum(who => state.sales(network, who)),
-    everyone.sum(who => state.fine_sales(network, payouts, who)),
-    network.total_holdings,
-  )
 }
 
 proof fn rounding_is_within_a_part(who: Int, payouts: [FinePayout], debts: [Debt]) {
