@@ -14,14 +14,14 @@ import ./fine_payout {
 }
 import ./market { is_lone_sale, sale_price, units_needed, worth }
 import ./network {
-  Debt, Network, Tranche, due_to, receivables_add_up, owed_by, owed_to, total_owed,
+  Debt, Network, Tranche, due_to, owed_by, owed_to, receivables_add_up, total_owed,
 }
 import ./payout {
   Funds, PartialRecovery, Payout, affordable, funds_of, most_rounding, paid_by, round_down,
   round_up, whole,
 }
-import ./settlement { Conduct, Settlement }
 import ./scenario { Position, Scenario }
+import ./settlement { Conduct, Settlement }
 import ./shortcut { Shortcut }
 
 // A failure is direct if it would happen with every debt to the institution paid, and nobody else
